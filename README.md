@@ -1,0 +1,3 @@
+# A Stranger on Campus
+
+An anonymous chat relay for students, over TCP. SPEC.md says what it's for.

@@ -1,0 +1,42 @@
+// stranger --listen HOST:PORT --roster FILE [--data DIR]
+//
+// An anonymous chat relay for students. README.md has the protocol.
+import cli
+import net
+import system
+import tasks
+import server/listener
+import server/saved_state
+import ./roster { Roster }
+import ./state { database }
+import ./talk
+
+data Options is cli.Cli {
+  listen: net.Address,  // where callers connect
+  roster: cli.File,     // who may sign in, with a name, a role and a token on each line
+  data: cli.File?,      // the folder that holds the records (data by default)
+}
+
+fn run_listener(address: net.Address, members: Roster) {
+  has_listened = listener.serve(
+    address.host,
+    address.port,
+    talk.options,
+    port => Console.line("listening on {address.line_with_port(port)}"),
+    connection => talk.handle_connection(edit connection, members),
+    talk.send_goodbye,
+  )
+  if not has_listened { tasks.quit(1) }
+}
+
+// The exit code is 2 for a bad setting, 3 if the data is in use, 4 if it's damaged, and 1 for any
+// other failure.
+fn main() {
+  system.private_file_modes()  // so that this machine's other users can't read what it saves
+  options = cli.read<Options>("stranger")
+  members = Roster.load(options.roster.path())
+  data: Path = options.data?.path() else "data"
+  with saved_state.Store = database.open_in(data, saved_state.Options {}) {
+    database.upkeep().run(() => run_listener(options.listen, members))
+  }
+}

@@ -1,0 +1,24 @@
+// Helpers for tests that run the real main on a simulated network, disk and clock. Each person has
+// a connection that goes by their name.
+import server/scenarios { write_bytes }
+import ./main
+
+const students: List<Text> = ["ann", "bob", "cyd", "dee", "eve", "fay", "gus", "hal"]
+
+pub const settings = ["--listen", "127.0.0.1:8090", "--roster", "roster"]
+
+pub fn token(name: Str) -> Text { "a-long-token-of-{name}" }
+
+pub fn with_server(scene: fn()) {
+  lines = students.map(name => "{name} 0 {token(name)}\n").join("") + "mod 1 {token("mod")}\n"
+  scenarios.run(main.main, settings: settings, files: [("roster", lines)], scene)
+}
+
+// Sends a line, and returns what arrives within a second, without its last line break.
+pub fn send(connection: Str, line: Str) -> Text {
+  write_bytes(connection, "{line}\n", 1s).bytes().utf8_lossy().trim_end()
+}
+
+pub fn sign_in(names: [Str]) {
+  for name in names { expect send(name, "HELLO {token(name)}").starts_with("OK ") }
+}

@@ -1,0 +1,58 @@
+// Handles one connection: it signs the caller in, and then answers each line.
+import net
+import tasks
+import server/listener
+import ./protocol
+import ./rejection { Rejection }
+import ./roster { Name, Roster }
+import ./state { database }
+
+const max_line_size = 2_048
+
+pub const options: listener.Options = listener.Options {
+  files_per_connection: 0,
+  shutdown_timeout: 4s,
+}
+
+pub fn handle_connection(edit connection: listener.Connection, members: Roster) {
+  connection.mark_idle()
+  token = protocol.parse_hello(connection.read_line(max_line_size))
+    else return connection.send("BYE hello_expected\n")
+
+  match members.identify(connection.socket, token) {
+    :valid(:student(name)) => serve_student(edit connection, name)
+    :valid(:moderator(_)) => connection.send("OK moderator\n")
+    :invalid => connection.send("BYE bad_token\n")
+    :try_later => connection.send("BYE try_later\n")
+  }
+}
+
+fn serve_student(edit connection: listener.Connection, name: Name) {
+  connection.send("OK student\n")
+  loop {
+    connection.mark_idle()  // A shutdown doesn't wait for a connection that is between commands.
+    line = connection.read_line(max_line_size)
+    command = protocol.parse_command(line) catch reason {
+      connection.send(refusal(reason))
+      continue
+    }
+
+    match command {
+      :status => connection.send("OK trust={database.state().record(name).trust}\n")
+      :quit => return connection.send("BYE quit\n")
+    }
+  }
+}
+
+fn refusal(reason: Rejection) -> Text { "ERR {reason.name} {reason.explanation}\n" }
+
+// The listener calls this whenever a connection ends, unless handle_connection returned normally.
+pub fn send_goodbye(socket: net.Conn, reason: listener.EndReason) {
+  match reason {
+    :full => _ = Net.write(socket, "BYE full\n")
+    :draining => _ = Net.write(socket, "BYE shutdown\n")
+    :idle => _ = Net.write(socket, "BYE idle\n")
+    :too_long => _ = Net.write(socket, "BYE too_long\n")
+    :stopped(_) | :closed | :aborted => {}
+  }
+}
