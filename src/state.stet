@@ -4,7 +4,15 @@ import server/store
 import ./roster { Name }
 import ./trust { Record }
 
-pub type State { pub records: store.Table<Name, Record> = store.Table() }
+// Tells a student's connection from an earlier one that it replaced.
+pub type SessionId = distinct Text
+
+pub type State {
+  pub records: store.Table<Name, Record> = store.Table(),
+
+  // The rest isn't saved, since a restart ends every connection.
+  pub sessions: store.Table<Name, SessionId, store.Unsaved> = store.Table(),
+}
 
 pub State is store.Tables
 

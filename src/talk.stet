@@ -1,16 +1,20 @@
 // Handles one connection: it signs the caller in, and then answers each line.
+import error
 import net
 import tasks
 import server/listener
 import ./protocol
 import ./rejection { Rejection }
 import ./roster { Name, Roster }
+import ./session { Session }
 import ./state { database }
 
 const max_line_size = 2_048
+const student_idle_timeout = 2h
 
 pub const options: listener.Options = listener.Options {
   files_per_connection: 0,
+  request_read_timeout: 60s,
   shutdown_timeout: 4s,
 }
 
@@ -28,17 +32,33 @@ pub fn handle_connection(edit connection: listener.Connection, members: Roster) 
 }
 
 fn serve_student(edit connection: listener.Connection, name: Name) {
+  converse(edit connection, Session.open(name)) catch e {
+    match e {
+      listener.EndReason(reason) => fail reason
+      session.Replaced(_) => connection.send("BYE replaced\n")
+      error.Error(failure) => {
+        Log.line("can't make a change: {failure}")
+        connection.send("BYE down\n")
+      }
+    }
+  }
+}
+
+fn converse(edit connection: listener.Connection, caller: Session) {
   connection.send("OK student\n")
+  connection.idle_timeout = student_idle_timeout
   loop {
+    news = caller.watch()
     connection.mark_idle()  // A shutdown doesn't wait for a connection that is between commands.
-    line = connection.read_line(max_line_size)
-    command = protocol.parse_command(line) catch reason {
+    line = connection.read_line_or(max_line_size, news.key, () => news.is_due())
+    caller.check()
+    command = protocol.parse_command(line else continue) catch reason {
       connection.send(refusal(reason))
       continue
     }
 
     match command {
-      :status => connection.send("OK trust={database.state().record(name).trust}\n")
+      :status => connection.send("OK trust={database.state().record(caller.name).trust}\n")
       :quit => return connection.send("BYE quit\n")
     }
   }
