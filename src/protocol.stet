@@ -1,7 +1,10 @@
 // Parses a line into a command. README.md lists them.
+import ./events { Message }
 import ./rejection { Rejection }
 
-pub type Command = status | quit
+pub type Request = command(Command) | quit
+
+pub type Command = find | say(Message) | leave | status
 
 // Returns the token in a connection's first line.
 pub fn parse_hello(line: [u8]) -> Text? {
@@ -9,14 +12,19 @@ pub fn parse_hello(line: [u8]) -> Text? {
   if verb.upper_ascii() == "HELLO" and not token.is_empty() { token } else { none }
 }
 
-pub fn parse_command(line: [u8]) -> Command {
-  (verb, rest) = split_word(line.utf8() else fail Rejection.unknown)
+pub fn parse_request(line: [u8]) -> Request {
+  (verb, rest) = split_word(line.utf8() else fail Rejection.bad_text)
   match (verb.upper_ascii()[..], rest.words().list()[..]) {
-    ("STATUS", []) => :status
+    ("FIND", []) => :command(:find)
+    ("SAY", _) => :command(:say(parse_message(rest)))
+    ("LEAVE", []) => :command(:leave)
+    ("STATUS", []) => :command(:status)
     ("QUIT", []) => :quit
     else => fail Rejection.unknown
   }
 }
+
+fn parse_message(text: Str) -> Message { Message.of(text) else fail Rejection.bad_text }
 
 // Returns the first word, and all that follows it.
 fn split_word(text: Str) -> (Str, Str) {

@@ -1,4 +1,11 @@
 // Why a command was rejected. The client gets "ERR", the case's name and its explanation.
 pub table Rejection | explanation: Str {
   unknown           | "there's no such command, or it has the wrong arguments"
+  bad_text          | "that takes 1 to 1000 bytes of text, with no control characters"
+  busy              | "you're already waiting or chatting, so LEAVE first"
+  no_chat           | "you aren't in a chat"
+  behind            | "your partner has fallen behind, so that wasn't sent"
+  unavailable       | "that couldn't be saved, so try again later"
 }
+
+pub fn Rejection.line(self) -> Text { "ERR {@name} {@explanation}\n" }

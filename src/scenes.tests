@@ -22,3 +22,24 @@ pub fn send(connection: Str, line: Str) -> Text {
 pub fn sign_in(names: [Str]) {
   for name in names { expect send(name, "HELLO {token(name)}").starts_with("OK ") }
 }
+
+pub fn receive(connection: Str) -> Text {
+  write_bytes(connection, "", 1s).bytes().utf8_lossy().trim_end()
+}
+
+pub data Pairing { partner: Text, you: Text }
+
+// Finds a PAIRED event among the lines.
+pub fn pairing(text: Str) -> Pairing? {
+  lines = text.lines()
+  words = (try lines.first_where(line => line.starts_with("* PAIRED "))).words().list()
+  Pairing { partner: words[2], you: words[3].trim_prefix("you=") }
+}
+
+// Has two callers find each other, and returns their nicknames.
+pub fn pair(a: Str, b: Str) -> (Text, Text) {
+  expect send(a, "FIND") == "OK"
+  expect send(b, "FIND").starts_with("OK")
+  found = pairing(receive(a)) else panic("{a} and {b} weren't paired")
+  (found.you, found.partner)
+}

@@ -3,34 +3,61 @@
 import codec
 import server/rules
 import server/saved_state
+import ./commands
+import ./lobby
+import ./protocol { Command }
 import ./roster { Name }
-import ./state { database, SessionId, State }
+import ./state { database, Presence, SessionId, State }
 
 pub data Replaced {}
 
 // However its connection ends, even in a panic, a Session is dropped, and that runs the cleanup.
-pub unique type Session { pub readonly name: Name, id: SessionId } cleanup close(name, id)
+pub unique type Session { name: Name, id: SessionId } cleanup close(name, id)
 
 pub fn Session.open(name: Name) -> Session {
   // This is built first, so that it's cleaned up even if the task is stopped during the change.
   opened = Session { name, id: SessionId(codec.hex(Random.bytes(16))) }
-  database.change(rules.no_caller(), (state, _) => state.sessions.put(name, opened.id))
+  database.change(rules.no_caller(), (state, _) => {
+    lobby.leave(edit state, name)
+    state.online.put(name, Presence { session: opened.id })
+  })
+
   opened
 }
 
 fn close(name: Name, id: SessionId) {
   database.change(rules.no_caller(), (state, _) => {
-    if state.sessions.get(name) == id { state.sessions.remove(name) }
+    if not state.is_current(name, id) { return }
+    lobby.leave(edit state, name)
+    state.online.remove(name)
   }) catch e {
     Log.line("can't close a session: {e}")
   }
 }
 
-fn Session.is_current(self, state: State) -> Bool { state.sessions.get(@name) == @id }
-
-pub fn Session.check(self) {
-  if not @is_current(database.state()) { fail Replaced {} }
+// Returns the events that came before the command and then its reply, once its edits are on disk.
+pub fn Session.run(self, command: Command) -> Text {
+  now = Clock.monotonic()
+  database.change(rules.no_caller(), (state, _) => {
+    earlier = @take_events_from(edit state)
+    earlier + commands.run(edit state, @name, command, now)
+  })
 }
 
-// The watch is due when the session has been replaced.
-pub fn Session.watch(self) -> saved_state.Watch { database.watch(state => not @is_current(state)) }
+// Returns the lines that this student has yet to be sent.
+pub fn Session.take_events(self) -> Text {
+  if not @has_news(database.state()) { return "" }
+  database.change(rules.no_caller(), (state, _) => @take_events_from(edit state))
+}
+
+fn Session.take_events_from(self, edit state: State) -> Text {
+  if not state.is_current(@name, @id) { fail Replaced {} }
+  state.take_events(@name).map(event => event.line()).join("")
+}
+
+// The watch is due when there's an event to take, or the session has been replaced.
+pub fn Session.watch(self) -> saved_state.Watch { database.watch(state => @has_news(state)) }
+
+fn Session.has_news(self, state: State) -> Bool {
+  not state.is_current(@name, @id) or state.unsent_count(@name) > 0
+}

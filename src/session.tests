@@ -23,7 +23,7 @@ test "of three connections that sign in at once as one student, one stays" {
     })
 
     replies = tasks.map_index(3, i => send("device-{i}", "STATUS"))
-    expect replies.count(reply => reply.starts_with("OK trust")) == 1
+    expect replies.count(reply => reply.starts_with("OK idle")) == 1
   })
 }
 

@@ -1,17 +1,30 @@
 // The relay's tables, and the rules that every change to them has to follow.
 import server/saved_state
 import server/store
+import ./events { Event }
+import ./nicknames { Nickname }
 import ./roster { Name }
 import ./trust { Record }
 
 // Tells a student's connection from an earlier one that it replaced.
 pub type SessionId = distinct Text
 
+// A student who is connected, and what they have yet to be sent.
+pub data Presence { session: SessionId, unsent: List<Event> = [] }
+
+pub data Waiter { since: MonotonicTime }
+
+// One side of a chat. The partner has a row that mirrors it.
+pub data Chat { nickname: Nickname, partner: Name, partner_nickname: Nickname }
+
 pub type State {
   pub records: store.Table<Name, Record> = store.Table(),
 
-  // The rest isn't saved, since a restart ends every connection.
-  pub sessions: store.Table<Name, SessionId, store.Unsaved> = store.Table(),
+  // The rest isn't saved, since a restart ends every connection. It's in the store so that a
+  // pairing and the records that allowed it are read and written in one change.
+  pub online: store.Table<Name, Presence, store.Unsaved> = store.Table(),
+  pub waiting: store.Table<Name, Waiter, store.Unsaved> = store.Table(),
+  pub chats: store.Table<Name, Chat, store.Unsaved> = store.Table(),
 }
 
 pub State is store.Tables
@@ -25,3 +38,24 @@ pub State is saved_state.Stored {
 
 // A student has no row until something happens to their record.
 pub fn State.record(self, name: Name) -> Record { @records.get(name) else Record() }
+
+// ## Students who are connected
+
+pub fn State.is_current(self, name: Name, session: SessionId) -> Bool {
+  @online.read(name, presence => presence.session == session) else false
+}
+
+// A student who isn't connected misses the event.
+pub fn State.tell(edit self, name: Name, event: Event) {
+  _ = @online.update(name, presence => presence.unsent.push(event))
+}
+
+pub fn State.unsent_count(self, name: Name) -> Size {
+  @online.read(name, presence => presence.unsent.size) else 0
+}
+
+pub fn State.take_events(edit self, name: Name) -> List<Event> {
+  var taken = List<Event>()
+  _ = @online.update(name, presence => swap(edit taken, edit presence.unsent))
+  taken
+}

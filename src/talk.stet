@@ -7,7 +7,6 @@ import ./protocol
 import ./rejection { Rejection }
 import ./roster { Name, Roster }
 import ./session { Session }
-import ./state { database }
 
 const max_line_size = 2_048
 const student_idle_timeout = 2h
@@ -48,23 +47,31 @@ fn converse(edit connection: listener.Connection, caller: Session) {
   connection.send("OK student\n")
   connection.idle_timeout = student_idle_timeout
   loop {
+    connection.send(caller.take_events())
     news = caller.watch()
     connection.mark_idle()  // A shutdown doesn't wait for a connection that is between commands.
-    line = connection.read_line_or(max_line_size, news.key, () => news.is_due())
-    caller.check()
-    command = protocol.parse_command(line else continue) catch reason {
-      connection.send(refusal(reason))
-      continue
+    line = connection.read_line_or(max_line_size, news.key, () => news.is_due()) else continue
+    reply = match protocol.parse_request(line) {
+      :command(command) => caller.run(command)
+      :quit => return connection.send("BYE quit\n")
+    } catch e {
+      match e {
+        Rejection(reason) => reason.line()
+        error.Error(failure) => refuse_unsaved(failure)
+        else => fail e
+      }
     }
 
-    match command {
-      :status => connection.send("OK trust={database.state().record(caller.name).trust}\n")
-      :quit => return connection.send("BYE quit\n")
-    }
+    connection.send(reply)
   }
 }
 
-fn refusal(reason: Rejection) -> Text { "ERR {reason.name} {reason.explanation}\n" }
+// A change that may have been saved has no honest reply, so that failure is passed on.
+fn refuse_unsaved(failure: error.Error) -> Text {
+  if not failure.had_no_effect() { fail failure }
+  Log.line("can't save a change: {failure}")
+  Rejection.unavailable.line()
+}
 
 // The listener calls this whenever a connection ends, unless handle_connection returned normally.
 pub fn send_goodbye(socket: net.Conn, reason: listener.EndReason) {

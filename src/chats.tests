@@ -1,0 +1,73 @@
+import tasks
+import server/scenarios { close, set_disk_fault, wait, write_bytes }
+import ./scenes { pair, pairing, receive, send, sign_in, token, with_server }
+
+with scenarios
+
+test "two callers chat under nicknames, and a third hears nothing" {
+  with_server(() => {
+    sign_in(["ann", "bob", "cyd"])
+    (ann, bob) = pair("ann", "bob")
+    expect send("cyd", "FIND") == "OK"
+
+    expect send("ann", "SAY hello,  café") == "OK"
+    expect send("bob", "SAY hi") == "* FROM {ann} hello,  café\nOK"
+    expect send("ann", "LEAVE") == "* FROM {bob} hi\nOK\n* ENDED {bob}"
+    expect receive("bob") == "* ENDED {ann}"
+    expect send("bob", "SAY wait").starts_with("ERR no_chat ")
+    expect send("cyd", "STATUS").starts_with("OK waiting ")
+  })
+}
+
+test "a message can't be empty or too long, or pass for a line from the relay" {
+  with_server(() => {
+    sign_in(["ann", "bob"])
+    (ann, _) = pair("ann", "bob")
+    for text in ["", "x".repeat(1_001), "a\r* ENDED", "a\u{1b}[2K", "a\u{2028}b"] {
+      expect send("ann", "SAY {text}").starts_with("ERR bad_text ")
+    }
+
+    expect send("ann", "SAY {"x".repeat(1_000)}") == "OK"
+    expect receive("bob") == "* FROM {ann} {"x".repeat(1_000)}"
+  })
+}
+
+test "a chat ends when a caller quits, hangs up or signs in elsewhere, even if the disk is full" {
+  with_server(() => {
+    sign_in(["ann", "bob"])
+    (ann, _) = pair("ann", "bob")
+    set_disk_fault(each(:ok, :full), optional: true)
+    match each(0..3) {
+      0 => expect send("ann", "QUIT") == "BYE quit"
+      1 => close("ann")
+      else => expect send("laptop", "HELLO {token("ann")}") == "OK student"
+    }
+
+    expect receive("bob") == "* ENDED {ann}"
+  })
+}
+
+test "a caller who doesn't read stays connected, and their partner is told what wasn't sent" {
+  with_server(() => {
+    sign_in(["ann", "bob"])
+    _ = pair("ann", "bob")
+    var sent = 0
+    while send("ann", "SAY {"x".repeat(1_000)}") == "OK" { sent += 1 }
+    expect send("ann", "SAY x").starts_with("ERR behind ")
+
+    expect receive("bob").lines().size == sent
+    expect send("ann", "SAY x") == "OK"
+  })
+}
+
+test "of three callers who ask at once, two are paired with each other and one waits" {
+  with_server(() => {
+    names: List<Text> = ["ann", "bob", "cyd"]
+    for name in names { sign_in([name]) }
+    replies = simulate(only: [], () => tasks.map(names, name => send(name, "FIND") + receive(name)))
+
+    [first, second] = replies.filter_map(reply => pairing(reply)) else panic("not one pair")
+    expect first.you == second.partner and first.partner == second.you
+    expect first.you != second.you
+  })
+}

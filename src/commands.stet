@@ -1,0 +1,30 @@
+// Carries out a student's command on a draft of the State, which is discarded if it's rejected.
+import ./chats
+import ./lobby
+import ./protocol { Command }
+import ./roster { Name }
+import ./state { State }
+
+// Returns the reply.
+pub fn run(edit state: State, name: Name, command: Command, now: MonotonicTime) -> Text {
+  match command {
+    :find => lobby.find(edit state, name, now)
+    :say(message) => chats.say(edit state, name, message)
+    :leave => lobby.leave(edit state, name)
+    :status => return "OK {status(state, name)}\n"
+  }
+
+  "OK\n"
+}
+
+fn status(state: State, name: Name) -> Text {
+  activity = if state.chats.has(name) {
+    "chatting"
+  } else if state.waiting.has(name) {
+    "waiting"
+  } else {
+    "idle"
+  }
+
+  "{activity} trust={state.record(name).trust}"
+}
