@@ -1,5 +1,6 @@
 // A chat between two callers. Messages are passed on, and never saved.
 import ./events { Message }
+import ./interests { Interest }
 import ./nicknames
 import ./rejection { Rejection }
 import ./roster { Name }
@@ -8,17 +9,27 @@ import ./state { Chat, State }
 // A caller who is further behind than this gets no more messages until they catch up.
 const max_unsent_events = 64
 
-pub fn begin(edit state: State, a: Name, b: Name) {
+pub fn begin(edit state: State, a: Name, b: Name, shared: [Interest]) {
   a_nickname = nicknames.fresh([])
   b_nickname = nicknames.fresh([a_nickname])
-  seat(edit state, a, Chat { partner: b, partner_nickname: b_nickname, nickname: a_nickname })
-  seat(edit state, b, Chat { partner: a, partner_nickname: a_nickname, nickname: b_nickname })
+  seat(
+    edit state,
+    a,
+    Chat { partner: b, partner_nickname: b_nickname, nickname: a_nickname },
+    shared,
+  )
+  seat(
+    edit state,
+    b,
+    Chat { partner: a, partner_nickname: a_nickname, nickname: b_nickname },
+    shared,
+  )
 }
 
-fn seat(edit state: State, name: Name, chat: Chat) {
+fn seat(edit state: State, name: Name, chat: Chat, shared: [Interest]) {
   state.waiting.remove(name)
   state.chats.insert(name, chat)
-  state.tell(name, :paired(chat.partner_nickname, chat.nickname))
+  state.tell(name, :paired(chat.partner_nickname, chat.nickname, copy shared))
 }
 
 pub fn say(edit state: State, name: Name, message: Message) {

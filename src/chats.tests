@@ -8,7 +8,7 @@ test "two callers chat under nicknames, and a third hears nothing" {
   with_server(() => {
     sign_in(["ann", "bob", "cyd"])
     (ann, bob) = pair("ann", "bob")
-    expect send("cyd", "FIND") == "OK"
+    expect send("cyd", "FIND jazz") == "OK"
 
     expect send("ann", "SAY hello,  café") == "OK"
     expect send("bob", "SAY hi") == "* FROM {ann} hello,  café\nOK"
@@ -64,7 +64,8 @@ test "of three callers who ask at once, two are paired with each other and one w
   with_server(() => {
     names: List<Text> = ["ann", "bob", "cyd"]
     for name in names { sign_in([name]) }
-    replies = simulate(only: [], () => tasks.map(names, name => send(name, "FIND") + receive(name)))
+    replies =
+      simulate(only: [], () => tasks.map(names, name => send(name, "FIND jazz") + receive(name)))
 
     [first, second] = replies.filter_map(reply => pairing(reply)) else panic("not one pair")
     expect first.you == second.partner and first.partner == second.you

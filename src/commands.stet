@@ -8,7 +8,7 @@ import ./state { State }
 // Returns the reply.
 pub fn run(edit state: State, name: Name, command: Command, now: MonotonicTime) -> Text {
   match command {
-    :find => lobby.find(edit state, name, now)
+    :find(interests) => lobby.find(edit state, name, interests, now)
     :say(message) => chats.say(edit state, name, message)
     :leave => lobby.leave(edit state, name)
     :status => return "OK {status(state, name)}\n"

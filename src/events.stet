@@ -1,4 +1,5 @@
 // What the relay tells a student without being asked. No event has room for a name from the roster.
+import ./interests { Interest }
 import ./nicknames { Nickname }
 
 const max_message_size = 1_000
@@ -8,13 +9,13 @@ pub type Message = Text
   where 1 <= it.size <= max_message_size and it.chars.all(c => not c.is_unsafe_to_print())
 
 pub type Event =
-  | paired(partner: Nickname, you: Nickname)
+  | paired(partner: Nickname, you: Nickname, shared: List<Interest>)
   | said(partner: Nickname, message: Message)
   | ended(partner: Nickname)
 
 pub fn Event.line(self) -> Text {
   match self {
-    :paired(partner, you) => "* PAIRED {partner} you={you}\n"
+    :paired(partner, you, shared) => "* PAIRED {partner} you={you} shared={shared.join(",")}\n"
     :said(partner, message) => "* FROM {partner} {message}\n"
     :ended(partner) => "* ENDED {partner}\n"
   }

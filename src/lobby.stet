@@ -1,22 +1,67 @@
-// Waiting for a partner, and being paired with one.
+// Waiting for a partner, and being paired with one. A caller looks through the queue on arriving,
+// and again whenever they become ready to settle for less.
 import ./chats
+import ./interests { Interests }
+import ./matching { Candidate }
 import ./rejection { Rejection }
 import ./roster { Name }
-import ./state { State, Waiter }
+import ./state { Profile, State, Waiter }
 
 // Pairs the caller at once if anyone suits, and otherwise leaves them waiting.
-pub fn find(edit state: State, name: Name, now: MonotonicTime) {
+pub fn find(edit state: State, name: Name, listed: Interests, now: MonotonicTime) {
   if state.chats.has(name) or state.waiting.has(name) { fail Rejection.busy }
-
-  if state.waiting.all().to_list().min_by(((_, waiter)) => waiter.since) is some((partner, _)) {
-    chats.begin(edit state, name, partner)
-  } else {
-    state.waiting.put(name, Waiter { since: now })
-  }
+  state.profiles.put(name, Profile { interests: listed })
+  state.waiting.put(name, Waiter { interests: listed, since: now })
+  search(edit state, name)
 }
 
 // Takes the caller out of the queue, or out of their chat. They may be in neither.
 pub fn leave(edit state: State, name: Name) {
   state.waiting.remove(name)
   chats.end(edit state, name)
+}
+
+// Returns the callers who are due to settle for less, starting with the one who has waited longest.
+pub fn overdue(state: State, now: MonotonicTime) -> List<Name> {
+  state.waiting.all()
+    .to_list()
+    .filter(((_, waiter)) => waiter.patience != matching.patience_after(now - waiter.since))
+    .sorted_by(((_, waiter)) => waiter.since)
+    .map(((name, _)) => name)
+}
+
+pub fn widen_search(edit state: State, name: Name, now: MonotonicTime) {
+  _ = state.waiting.update(name, waiter => {
+    waiter.patience = matching.patience_after(now - waiter.since)
+  })
+
+  search(edit state, name)
+}
+
+// Pairs the caller with the best partner there is, if they're still waiting and anyone suits.
+fn search(edit state: State, name: Name) {
+  caller = state.waiting.get(name) else return
+  chosen = matching.choose(caller.patience, candidates(state, name, caller)) else return
+  partner = state.waiting.get(chosen.name) else panic("a candidate is waiting")
+  shared = caller.interests.filter(interest => partner.interests.has(interest))
+  chats.begin(edit state, name, chosen.name, shared)
+}
+
+fn candidates(state: State, name: Name, caller: Waiter) -> List<Candidate> {
+  weights = Map.of(caller.interests, it => (it, interests.weight(state.students_listing(it))))
+  var found = List<Candidate>()
+  for row in state.waiting.all() {
+    (other, waiter) = (row.key(), row.value())
+    if other == name { continue }
+    shared_weights = waiter.interests.filter_map(interest => weights.get(interest))
+    found.push(Candidate {
+      name: other,
+      since: waiter.since,
+      patience: waiter.patience,
+      shares_interest: not shared_weights.is_empty(),
+      affinity: shared_weights.sum(),
+    })
+  }
+
+  found
 }

@@ -1,10 +1,11 @@
 // Parses a line into a command. README.md lists them.
 import ./events { Message }
+import ./interests { Interests }
 import ./rejection { Rejection }
 
 pub type Request = command(Command) | quit
 
-pub type Command = find | say(Message) | leave | status
+pub type Command = find(Interests) | say(Message) | leave | status
 
 // Returns the token in a connection's first line.
 pub fn parse_hello(line: [u8]) -> Text? {
@@ -15,7 +16,7 @@ pub fn parse_hello(line: [u8]) -> Text? {
 pub fn parse_request(line: [u8]) -> Request {
   (verb, rest) = split_word(line.utf8() else fail Rejection.bad_text)
   match (verb.upper_ascii()[..], rest.words().list()[..]) {
-    ("FIND", []) => :command(:find)
+    ("FIND", _) => :command(:find(interests.parse(rest) else fail Rejection.bad_interests))
     ("SAY", _) => :command(:say(parse_message(rest)))
     ("LEAVE", []) => :command(:leave)
     ("STATUS", []) => :command(:status)

@@ -2,6 +2,7 @@
 pub table Rejection | explanation: Str {
   unknown           | "there's no such command, or it has the wrong arguments"
   bad_text          | "that takes 1 to 1000 bytes of text, with no control characters"
+  bad_interests     | "give 1 to 5 interests, each a word of up to 40 bytes"
   busy              | "you're already waiting or chatting, so LEAVE first"
   no_chat           | "you aren't in a chat"
   behind            | "your partner has fallen behind, so that wasn't sent"

@@ -38,8 +38,8 @@ pub fn pairing(text: Str) -> Pairing? {
 
 // Has two callers find each other, and returns their nicknames.
 pub fn pair(a: Str, b: Str) -> (Text, Text) {
-  expect send(a, "FIND") == "OK"
-  expect send(b, "FIND").starts_with("OK")
+  expect send(a, "FIND {a}-{b}") == "OK"
+  expect send(b, "FIND {a}-{b}").starts_with("OK")
   found = pairing(receive(a)) else panic("{a} and {b} weren't paired")
   (found.you, found.partner)
 }

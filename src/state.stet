@@ -2,9 +2,21 @@
 import server/saved_state
 import server/store
 import ./events { Event }
+import ./interests { Interest, Interests }
+import ./matching { Patience }
 import ./nicknames { Nickname }
 import ./roster { Name }
 import ./trust { Record }
+
+// The interests that a student gave last. Each student counts once toward how common one is.
+pub data Profile { interests: Interests }
+pub data ProfileIndexes { interest: store.Index<Text> }
+
+pub ProfileIndexes is store.Indexes<Name, Profile> {
+  fn add_keys(edit self, _name: Name, profile: Profile) {
+    for interest in profile.interests { @interest.add(interest) }
+  }
+}
 
 // Tells a student's connection from an earlier one that it replaced.
 pub type SessionId = distinct Text
@@ -12,13 +24,18 @@ pub type SessionId = distinct Text
 // A student who is connected, and what they have yet to be sent.
 pub data Presence { session: SessionId, unsent: List<Event> = [] }
 
-pub data Waiter { since: MonotonicTime }
+pub data Waiter {
+  interests: Interests,
+  since: MonotonicTime,
+  patience: Patience = :shared_interest,
+}
 
 // One side of a chat. The partner has a row that mirrors it.
 pub data Chat { nickname: Nickname, partner: Name, partner_nickname: Nickname }
 
 pub type State {
   pub records: store.Table<Name, Record> = store.Table(),
+  pub profiles: store.Table<Name, Profile, store.InMemory, ProfileIndexes> = store.Table(),
 
   // The rest isn't saved, since a restart ends every connection. It's in the store so that a
   // pairing and the records that allowed it are read and written in one change.
@@ -38,6 +55,10 @@ pub State is saved_state.Stored {
 
 // A student has no row until something happens to their record.
 pub fn State.record(self, name: Name) -> Record { @records.get(name) else Record() }
+
+pub fn State.students_listing(self, interest: Interest) -> Int {
+  @profiles.count_by(it => it.interest, interest)
+}
 
 // ## Students who are connected
 
