@@ -1,32 +1,30 @@
 // A chat between two callers. Messages are passed on, and never saved.
 import ./events { Message }
+import ./history { Chat }
 import ./interests { Interest }
 import ./nicknames
 import ./rejection { Rejection }
 import ./roster { Name }
-import ./state { Chat, State }
+import ./state { State }
 
 // A caller who is further behind than this gets no more messages until they catch up.
 const max_unsent_events = 64
 
 pub fn begin(edit state: State, a: Name, b: Name, shared: [Interest]) {
-  a_nickname = nicknames.fresh([])
-  b_nickname = nicknames.fresh([a_nickname])
-  seat(
-    edit state,
-    a,
-    Chat { partner: b, partner_nickname: b_nickname, nickname: a_nickname },
-    shared,
-  )
-  seat(
-    edit state,
-    b,
-    Chat { partner: a, partner_nickname: a_nickname, nickname: b_nickname },
-    shared,
-  )
+  taken = state.history(a).nicknames() + state.history(b).nicknames()
+  a_nickname = nicknames.fresh(taken)
+  b_nickname = nicknames.fresh(taken + [a_nickname])
+  a_side = Chat { nickname: a_nickname, partner: b, partner_nickname: b_nickname }
+  b_side = Chat { nickname: b_nickname, partner: a, partner_nickname: a_nickname }
+  seat(edit state, a, a_side, shared)
+  seat(edit state, b, b_side, shared)
 }
 
 fn seat(edit state: State, name: Name, chat: Chat, shared: [Interest]) {
+  var past = state.history(name)
+  past.add(chat)
+  state.histories.put(name, past)
+
   state.waiting.remove(name)
   state.chats.insert(name, chat)
   state.tell(name, :paired(chat.partner_nickname, chat.nickname, copy shared))

@@ -11,10 +11,15 @@ pub fn run(edit state: State, name: Name, command: Command, now: MonotonicTime) 
     :find(interests) => lobby.find(edit state, name, interests, now)
     :say(message) => chats.say(edit state, name, message)
     :leave => lobby.leave(edit state, name)
+    :recent => return "OK{recent(state, name)}\n"
     :status => return "OK {status(state, name)}\n"
   }
 
   "OK\n"
+}
+
+fn recent(state: State, name: Name) -> Text {
+  state.history(name).partner_nicknames().map(nickname => " {nickname}").join("")
 }
 
 fn status(state: State, name: Name) -> Text {

@@ -11,7 +11,8 @@ import ./state { Profile, State, Waiter }
 pub fn find(edit state: State, name: Name, listed: Interests, now: MonotonicTime) {
   if state.chats.has(name) or state.waiting.has(name) { fail Rejection.busy }
   state.profiles.put(name, Profile { interests: listed })
-  state.waiting.put(name, Waiter { interests: listed, since: now })
+  recent_partners = state.history(name).recent_partners()
+  state.waiting.put(name, Waiter { interests: listed, recent_partners, since: now })
   search(edit state, name)
 }
 
@@ -58,6 +59,7 @@ fn candidates(state: State, name: Name, caller: Waiter) -> List<Candidate> {
       name: other,
       since: waiter.since,
       patience: waiter.patience,
+      is_recent: caller.recent_partners.has(other) or waiter.recent_partners.has(name),
       shares_interest: not shared_weights.is_empty(),
       affinity: shared_weights.sum(),
     })

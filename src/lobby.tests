@@ -1,5 +1,5 @@
-import server/scenarios { close, power_loss, start, wait }
-import ./scenes { pairing, receive, send, sign_in, with_server }
+import server/scenarios { close, wait }
+import ./scenes { crash_and_sign_in, pairing, receive, send, sign_in, with_server }
 
 with scenarios
 
@@ -23,9 +23,8 @@ test "partners are told the interests that they share, and no others" {
 test "one rare interest outweighs two common ones and a longer wait, even after a restart" {
   with_server(() => {
     make_popular("music films", ["dee", "eve", "fay", "gus"])
-    power_loss()
-    start([])
-    for name in ["ann", "bob", "cyd"] { sign_in([name]) }
+    sign_in(["ann", "bob", "cyd"])
+    crash_and_sign_in(["ann", "bob", "cyd"])
     expect send("ann", "FIND music films") == "OK"
     expect send("bob", "FIND bonsai") == "OK"
     expect send("cyd", "FIND music films bonsai").ends_with(" shared=bonsai")

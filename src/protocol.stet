@@ -5,7 +5,7 @@ import ./rejection { Rejection }
 
 pub type Request = command(Command) | quit
 
-pub type Command = find(Interests) | say(Message) | leave | status
+pub type Command = find(Interests) | say(Message) | leave | recent | status
 
 // Returns the token in a connection's first line.
 pub fn parse_hello(line: [u8]) -> Text? {
@@ -19,6 +19,7 @@ pub fn parse_request(line: [u8]) -> Request {
     ("FIND", _) => :command(:find(interests.parse(rest) else fail Rejection.bad_interests))
     ("SAY", _) => :command(:say(parse_message(rest)))
     ("LEAVE", []) => :command(:leave)
+    ("RECENT", []) => :command(:recent)
     ("STATUS", []) => :command(:status)
     ("QUIT", []) => :quit
     else => fail Rejection.unknown

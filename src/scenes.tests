@@ -1,6 +1,6 @@
 // Helpers for tests that run the real main on a simulated network, disk and clock. Each person has
 // a connection that goes by their name.
-import server/scenarios { write_bytes }
+import server/scenarios { close, power_loss, start, write_bytes }
 import ./main
 
 const students: List<Text> = ["ann", "bob", "cyd", "dee", "eve", "fay", "gus", "hal"]
@@ -42,4 +42,20 @@ pub fn pair(a: Str, b: Str) -> (Text, Text) {
   expect send(b, "FIND {a}-{b}").starts_with("OK")
   found = pairing(receive(a)) else panic("{a} and {b} weren't paired")
   (found.you, found.partner)
+}
+
+// Has two callers chat and part, and returns their nicknames.
+pub fn meet(a: Str, b: Str) -> (Text, Text) {
+  (a_nickname, b_nickname) = pair(a, b)
+  expect send(a, "LEAVE") == "OK\n* ENDED {b_nickname}"
+  expect receive(b) == "* ENDED {a_nickname}"
+  (a_nickname, b_nickname)
+}
+
+// Cuts the power, starts the server again, and gives these people new connections to it.
+pub fn crash_and_sign_in(names: [Str]) {
+  power_loss()
+  start([])
+  for name in names { close(name) }
+  sign_in(names)
 }

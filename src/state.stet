@@ -2,9 +2,9 @@
 import server/saved_state
 import server/store
 import ./events { Event }
+import ./history { Chat, History }
 import ./interests { Interest, Interests }
 import ./matching { Patience }
-import ./nicknames { Nickname }
 import ./roster { Name }
 import ./trust { Record }
 
@@ -26,15 +26,14 @@ pub data Presence { session: SessionId, unsent: List<Event> = [] }
 
 pub data Waiter {
   interests: Interests,
+  recent_partners: List<Name>,
   since: MonotonicTime,
   patience: Patience = :shared_interest,
 }
 
-// One side of a chat. The partner has a row that mirrors it.
-pub data Chat { nickname: Nickname, partner: Name, partner_nickname: Nickname }
-
 pub type State {
   pub records: store.Table<Name, Record> = store.Table(),
+  pub histories: store.Table<Name, History> = store.Table(),
   pub profiles: store.Table<Name, Profile, store.InMemory, ProfileIndexes> = store.Table(),
 
   // The rest isn't saved, since a restart ends every connection. It's in the store so that a
@@ -55,6 +54,8 @@ pub State is saved_state.Stored {
 
 // A student has no row until something happens to their record.
 pub fn State.record(self, name: Name) -> Record { @records.get(name) else Record() }
+
+pub fn State.history(self, name: Name) -> History { @histories.get(name) else History() }
 
 pub fn State.students_listing(self, interest: Interest) -> Int {
   @profiles.count_by(it => it.interest, interest)
