@@ -11,6 +11,8 @@ import ./state { State }
 const max_unsent_events = 64
 
 pub fn begin(edit state: State, a: Name, b: Name, shared: [Interest]) {
+  proved require state.may_meet(a, b)
+
   taken = state.history(a).nicknames() + state.history(b).nicknames()
   a_nickname = nicknames.fresh(taken)
   b_nickname = nicknames.fresh(taken + [a_nickname])
@@ -43,4 +45,11 @@ pub fn end(edit state: State, name: Name) {
   state.chats.remove(chat.partner)
   state.tell(name, :ended(chat.partner_nickname))
   state.tell(chat.partner, :ended(chat.nickname))
+}
+
+// Call this after any change that could keep the caller from meeting their partner.
+pub fn end_if_forbidden(edit state: State, name: Name) {
+  if state.chats.get(name) is some(chat) and not state.may_meet(name, chat.partner) {
+    end(edit state, name)
+  }
 }

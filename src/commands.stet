@@ -1,5 +1,6 @@
 // Carries out a student's command on a draft of the State, which is discarded if it's rejected.
 import ./chats
+import ./feedback
 import ./lobby
 import ./protocol { Command }
 import ./roster { Name }
@@ -11,6 +12,7 @@ pub fn run(edit state: State, name: Name, command: Command, now: MonotonicTime) 
     :find(interests) => lobby.find(edit state, name, interests, now)
     :say(message) => chats.say(edit state, name, message)
     :leave => lobby.leave(edit state, name)
+    :block(partner) => feedback.block(edit state, name, partner)
     :recent => return "OK{recent(state, name)}\n"
     :status => return "OK {status(state, name)}\n"
   }

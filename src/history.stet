@@ -24,6 +24,10 @@ pub fn History.add(edit self, chat: Chat) {
   @meetings.truncate(max_meetings)
 }
 
+pub fn History.chat_with(self, nickname: Nickname) -> Chat? {
+  @meetings.first_where(meeting => meeting.chat.partner_nickname == nickname)?.chat
+}
+
 pub fn History.recent_partners(self) -> List<Name> {
   @meetings.first_items(recent_partner_count).map(meeting => meeting.chat.partner)
 }

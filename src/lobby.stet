@@ -49,11 +49,13 @@ fn search(edit state: State, name: Name) {
 }
 
 fn candidates(state: State, name: Name, caller: Waiter) -> List<Candidate> {
+  claim every candidate in result { state.may_meet(name, candidate.name) }
+
   weights = Map.of(caller.interests, it => (it, interests.weight(state.students_listing(it))))
   var found = List<Candidate>()
   for row in state.waiting.all() {
     (other, waiter) = (row.key(), row.value())
-    if other == name { continue }
+    if not state.may_meet(name, other) { continue }
     shared_weights = waiter.interests.filter_map(interest => weights.get(interest))
     found.push(Candidate {
       name: other,

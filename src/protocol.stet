@@ -1,11 +1,12 @@
 // Parses a line into a command. README.md lists them.
 import ./events { Message }
 import ./interests { Interests }
+import ./nicknames { Nickname }
 import ./rejection { Rejection }
 
 pub type Request = command(Command) | quit
 
-pub type Command = find(Interests) | say(Message) | leave | recent | status
+pub type Command = find(Interests) | say(Message) | leave | block(Nickname) | recent | status
 
 // Returns the token in a connection's first line.
 pub fn parse_hello(line: [u8]) -> Text? {
@@ -19,6 +20,7 @@ pub fn parse_request(line: [u8]) -> Request {
     ("FIND", _) => :command(:find(interests.parse(rest) else fail Rejection.bad_interests))
     ("SAY", _) => :command(:say(parse_message(rest)))
     ("LEAVE", []) => :command(:leave)
+    ("BLOCK", [partner]) => :command(:block(Nickname(partner)))
     ("RECENT", []) => :command(:recent)
     ("STATUS", []) => :command(:status)
     ("QUIT", []) => :quit

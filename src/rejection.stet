@@ -5,6 +5,7 @@ pub table Rejection | explanation: Str {
   bad_interests     | "give 1 to 5 interests, each a word of up to 40 bytes"
   busy              | "you're already waiting or chatting, so LEAVE first"
   no_chat           | "you aren't in a chat"
+  no_partner        | "RECENT doesn't list that nickname"
   behind            | "your partner has fallen behind, so that wasn't sent"
   unavailable       | "that couldn't be saved, so try again later"
 }

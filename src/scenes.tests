@@ -1,6 +1,6 @@
 // Helpers for tests that run the real main on a simulated network, disk and clock. Each person has
 // a connection that goes by their name.
-import server/scenarios { close, power_loss, start, write_bytes }
+import server/scenarios { close, power_loss, start, wait, write_bytes }
 import ./main
 
 const students: List<Text> = ["ann", "bob", "cyd", "dee", "eve", "fay", "gus", "hal"]
@@ -58,4 +58,13 @@ pub fn crash_and_sign_in(names: [Str]) {
   start([])
   for name in names { close(name) }
   sign_in(names)
+}
+
+// Has two callers wait for each other until they'd settle for anyone, and then leave.
+pub fn are_kept_apart(a: Str, b: Str) -> Bool {
+  for name in [a, b] { expect send(name, "FIND jazz").starts_with("OK") }
+  wait(65s)
+  heard = send(a, "LEAVE")
+  expect send(b, "LEAVE").ends_with("OK")
+  heard == "OK"
 }

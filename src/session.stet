@@ -38,7 +38,8 @@ fn close(name: Name, id: SessionId) {
 // Returns the events that came before the command and then its reply, once its edits are on disk.
 pub fn Session.run(self, command: Command) -> Text {
   now = Clock.monotonic()
-  database.change(rules.no_caller(), (state, _) => {
+  database.change(rules.no_caller(), (state, tx) => {
+    if command is :block(_) { tx.allow_when_full() }
     earlier = @take_events_from(edit state)
     earlier + commands.run(edit state, @name, command, now)
   })

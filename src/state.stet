@@ -18,6 +18,8 @@ pub ProfileIndexes is store.Indexes<Name, Profile> {
   }
 }
 
+data Block {}
+
 // Tells a student's connection from an earlier one that it replaced.
 pub type SessionId = distinct Text
 
@@ -34,6 +36,7 @@ pub data Waiter {
 pub type State {
   pub records: store.Table<Name, Record> = store.Table(),
   pub histories: store.Table<Name, History> = store.Table(),
+  blocks: store.Table<(Name, Name), Block> = store.Table(),  // by who blocked whom
   pub profiles: store.Table<Name, Profile, store.InMemory, ProfileIndexes> = store.Table(),
 
   // The rest isn't saved, since a restart ends every connection. It's in the store so that a
@@ -49,8 +52,52 @@ pub const database = saved_state.Database<State>.new()
 
 pub State is saved_state.Stored {
   // This runs after every change, and nothing is saved if a rule is broken.
-  fn rules(_before: State, _after: State, edit _tx: saved_state.Tx) {}
+  fn rules(before: State, after: State, edit tx: saved_state.Tx) {
+    blocks_stay = after.blocks.all_changes(before.blocks, (_, _, block) => block is not none)
+    kept_blocks = tx.keeps_rule("a block is never removed", blocks_stay)
+    proved require kept_blocks
+
+    pairings_are_safe = after.chats.all_changes(before.chats, (name, _, chat) => {
+      if chat is some(side) { after.is_safe(name, side.partner) } else { true }
+    })
+
+    kept_pairings = tx.keeps_rule("only those who may meet are paired", pairings_are_safe)
+    proved require kept_pairings
+
+    if not tx.skips_proof {
+      proved require if before.has_safe_chats() { after.has_safe_chats() }
+    }
+  }
 }
+
+// The harm that a pairing must never do. It's written apart from `may_meet`, which it checks.
+fn State.is_safe(self, name: Name, partner: Name) -> Bool {
+  not @blocks.has((name, partner)) and not @blocks.has((partner, name))
+}
+
+// A chat stays safe for as long as it lasts. There are no chats at a start, so that holds then too.
+spec fn State.has_safe_chats(self) -> Bool {
+  every name: Name {
+    if @chats.row(name) is some(chat) {
+      @chats.row(chat.partner) is some(mirror)
+        and mirror.partner == name
+        and @is_safe(name, chat.partner)
+    }
+  }
+}
+
+// ## Who may meet
+
+pub fn State.has_blocked(self, name: Name, other: Name) -> Bool { @blocks.has((name, other)) }
+
+pub fn State.add_block(edit self, name: Name, other: Name) { @blocks.put((name, other), Block {}) }
+
+// No wait changes this answer.
+pub fn State.may_meet(self, a: Name, b: Name) -> Bool {
+  a != b and not @has_blocked(a, b) and not @has_blocked(b, a)
+}
+
+// ## Saved rows
 
 // A student has no row until something happens to their record.
 pub fn State.record(self, name: Name) -> Record { @records.get(name) else Record() }
