@@ -12,6 +12,7 @@ pub fn run(edit state: State, name: Name, command: Command, now: MonotonicTime) 
     :find(interests) => lobby.find(edit state, name, interests, now)
     :say(message) => chats.say(edit state, name, message)
     :leave => lobby.leave(edit state, name)
+    :rate(partner, rating) => feedback.rate(edit state, name, partner, rating)
     :block(partner) => feedback.block(edit state, name, partner)
     :recent => return "OK{recent(state, name)}\n"
     :status => return "OK {status(state, name)}\n"
@@ -33,5 +34,6 @@ fn status(state: State, name: Name) -> Text {
     "idle"
   }
 
-  "{activity} trust={state.record(name).trust}"
+  record = state.record(name)
+  "{activity} trust={record.trust} {if record.is_newcomer() { "newcomer" } else { "regular" }}"
 }

@@ -2,7 +2,8 @@ import sim
 import tasks
 import server/scenarios { close, set_disk_fault, wait }
 import ./scenes {
-  are_kept_apart, crash_and_sign_in, meet, pair, receive, send, sign_in, with_server,
+  are_kept_apart, crash_and_sign_in, get_along, meet, pair, pairing, receive, send, sign_in,
+  trust_of, with_server,
 }
 
 with scenarios
@@ -77,5 +78,69 @@ test "a block that can't be saved is refused, and the caller can still leave" {
 
     set_disk_fault(:ok)
     expect send("ann", "BLOCK {bob}") == "OK"
+  })
+}
+
+// ## Ratings
+
+test "trust grows only if both rate the chat well, and a rating can't be changed" {
+  with_server(() => {
+    sign_in(["ann", "bob"])
+    (ann, bob) = meet("ann", "bob")
+    (first, second) = (each("good", "bad"), each("good", "bad"))
+    expect send("ann", "RATE {bob} {first}") == "OK"
+    expect trust_of("bob") == 60
+    expect send("bob", "RATE {ann} {second}") == "OK"
+    expect send("ann", "RATE {bob} good").starts_with("ERR rated ")
+
+    expected = if first == "good" and second == "good" { 65 } else { 60 }
+    expect trust_of("ann") == expected and trust_of("bob") == expected
+  })
+}
+
+test "two who rate at once each gain trust once" {
+  with_server(() => {
+    sign_in(["ann", "bob"])
+    (ann, bob) = meet("ann", "bob")
+    simulate(only: [], () => {
+      _ = tasks.all(() => send("ann", "RATE {bob} good"), () => send("bob", "RATE {ann} good"))
+    })
+
+    expect trust_of("ann") == 65 and trust_of("bob") == 65
+  })
+}
+
+test "a second good chat with the same partner earns nothing" {
+  with_server(() => {
+    sign_in(["ann", "bob"])
+    get_along("ann", "bob")
+    for name in ["ann", "bob"] { expect send(name, "FIND jazz") == "OK" }
+    wait(62s)
+    for name in ["ann", "bob"] {
+      again = pairing(receive(name)) else panic("they weren't paired")
+      expect send(name, "RATE {again.partner} good") == "OK"
+    }
+
+    expect trust_of("ann") == 65 and trust_of("bob") == 65
+  })
+}
+
+test "a good rating earns nothing once its giver has blocked the partner" {
+  with_server(() => {
+    sign_in(["ann", "bob"])
+    (ann, bob) = meet("ann", "bob")
+    expect send("ann", "RATE {bob} good\nBLOCK {bob}") == "OK\nOK"
+    expect send("bob", "RATE {ann} good") == "OK"
+    expect trust_of("bob") == 60
+  })
+}
+
+test "a newcomer becomes a regular after three good chats" {
+  with_server(() => {
+    sign_in(["ann", "bob", "cyd", "dee"])
+    for other in ["bob", "cyd"] { get_along("ann", other) }
+    expect send("ann", "STATUS") == "OK idle trust=70 newcomer"
+    get_along("ann", "dee")
+    expect send("ann", "STATUS") == "OK idle trust=75 regular"
   })
 }

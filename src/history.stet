@@ -2,6 +2,7 @@
 // nickname after either side has hung up.
 import server/store
 import ./nicknames { Nickname }
+import ./rejection { Rejection }
 import ./roster { Name }
 
 const max_meetings = 20
@@ -13,7 +14,9 @@ pub data Chat { nickname: Nickname, partner: Name, partner_nickname: Nickname }
 // The newest comes first.
 pub type History { meetings: List<Meeting> = [] }
 
-data Meeting { chat: Chat }
+pub type Rating = good | bad
+
+data Meeting { chat: Chat, rating: Rating? = none }
 
 pub History is store.Row
 
@@ -24,8 +27,21 @@ pub fn History.add(edit self, chat: Chat) {
   @meetings.truncate(max_meetings)
 }
 
-pub fn History.chat_with(self, nickname: Nickname) -> Chat? {
-  @meetings.first_where(meeting => meeting.chat.partner_nickname == nickname)?.chat
+pub fn History.chat_with(self, nickname: Nickname) -> Chat? { @meeting_with(nickname)?.chat }
+
+pub fn History.rating_of(self, nickname: Nickname) -> Rating? { @meeting_with(nickname)?.rating }
+
+fn History.meeting_with(self, nickname: Nickname) -> Meeting? {
+  @meetings.first_where(meeting => meeting.chat.partner_nickname == nickname)
+}
+
+// Returns the chat that was rated.
+pub fn History.rate(edit self, nickname: Nickname, rating: Rating) -> Chat {
+  edit meeting = @meetings.first_where(each => each.chat.partner_nickname == nickname)
+    else fail Rejection.no_partner
+  if meeting.rating is not none { fail Rejection.rated }
+  meeting.rating = rating
+  meeting.chat
 }
 
 pub fn History.recent_partners(self) -> List<Name> {

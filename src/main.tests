@@ -8,7 +8,7 @@ test "a token says whether its owner is a student or a moderator" {
   with_server(() => {
     expect send("ann", "HELLO {token("ann")}") == "OK student"
     expect send("mod", "hello {token("mod")}\r") == "OK moderator"
-    expect send("ann", "STATUS") == "OK idle trust=60"
+    expect send("ann", "STATUS") == "OK idle trust=60 newcomer"
   })
 }
 

@@ -1,12 +1,20 @@
 // Parses a line into a command. README.md lists them.
 import ./events { Message }
+import ./history { Rating }
 import ./interests { Interests }
 import ./nicknames { Nickname }
 import ./rejection { Rejection }
 
 pub type Request = command(Command) | quit
 
-pub type Command = find(Interests) | say(Message) | leave | block(Nickname) | recent | status
+pub type Command =
+  | find(Interests)
+  | say(Message)
+  | leave
+  | rate(Nickname, Rating)
+  | block(Nickname)
+  | recent
+  | status
 
 // Returns the token in a connection's first line.
 pub fn parse_hello(line: [u8]) -> Text? {
@@ -20,12 +28,17 @@ pub fn parse_request(line: [u8]) -> Request {
     ("FIND", _) => :command(:find(interests.parse(rest) else fail Rejection.bad_interests))
     ("SAY", _) => :command(:say(parse_message(rest)))
     ("LEAVE", []) => :command(:leave)
+    ("RATE", [partner, rating]) => :command(:rate(Nickname(partner), parse_rating(rating)))
     ("BLOCK", [partner]) => :command(:block(Nickname(partner)))
     ("RECENT", []) => :command(:recent)
     ("STATUS", []) => :command(:status)
     ("QUIT", []) => :quit
     else => fail Rejection.unknown
   }
+}
+
+fn parse_rating(word: Str) -> Rating {
+  Rating.from_name(word.lower_ascii()) else fail Rejection.unknown
 }
 
 fn parse_message(text: Str) -> Message { Message.of(text) else fail Rejection.bad_text }

@@ -6,6 +6,7 @@ pub table Rejection | explanation: Str {
   busy              | "you're already waiting or chatting, so LEAVE first"
   no_chat           | "you aren't in a chat"
   no_partner        | "RECENT doesn't list that nickname"
+  rated             | "you've already rated that chat"
   behind            | "your partner has fallen behind, so that wasn't sent"
   unavailable       | "that couldn't be saved, so try again later"
 }

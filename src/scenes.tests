@@ -68,3 +68,14 @@ pub fn are_kept_apart(a: Str, b: Str) -> Bool {
   expect send(b, "LEAVE").ends_with("OK")
   heard == "OK"
 }
+
+// Has two callers chat, part, and rate each other well.
+pub fn get_along(a: Str, b: Str) {
+  (a_nickname, b_nickname) = meet(a, b)
+  expect send(a, "RATE {b_nickname} good") == "OK"
+  expect send(b, "RATE {a_nickname} good") == "OK"
+}
+
+pub fn trust_of(name: Str) -> Int {
+  send(name, "STATUS").words().list()[2].trim_prefix("trust=").to_int() else panic("no trust")
+}

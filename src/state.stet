@@ -20,6 +20,9 @@ pub ProfileIndexes is store.Indexes<Name, Profile> {
 
 data Block {}
 
+// What has passed between a student and someone they've met. Unlike a History, it's kept for good.
+pub data Tie { has_earned_trust: Bool = false }
+
 // Tells a student's connection from an earlier one that it replaced.
 pub type SessionId = distinct Text
 
@@ -36,6 +39,7 @@ pub data Waiter {
 pub type State {
   pub records: store.Table<Name, Record> = store.Table(),
   pub histories: store.Table<Name, History> = store.Table(),
+  pub ties: store.Table<(Name, Name), Tie> = store.Table(),
   blocks: store.Table<(Name, Name), Block> = store.Table(),  // by who blocked whom
   pub profiles: store.Table<Name, Profile, store.InMemory, ProfileIndexes> = store.Table(),
 
@@ -90,17 +94,23 @@ spec fn State.has_safe_chats(self) -> Bool {
 
 pub fn State.has_blocked(self, name: Name, other: Name) -> Bool { @blocks.has((name, other)) }
 
+pub fn State.is_blocked_either_way(self, a: Name, b: Name) -> Bool {
+  @has_blocked(a, b) or @has_blocked(b, a)
+}
+
 pub fn State.add_block(edit self, name: Name, other: Name) { @blocks.put((name, other), Block {}) }
 
 // No wait changes this answer.
 pub fn State.may_meet(self, a: Name, b: Name) -> Bool {
-  a != b and not @has_blocked(a, b) and not @has_blocked(b, a)
+  a != b and not @is_blocked_either_way(a, b)
 }
 
 // ## Saved rows
 
 // A student has no row until something happens to their record.
 pub fn State.record(self, name: Name) -> Record { @records.get(name) else Record() }
+
+pub fn State.tie(self, name: Name, other: Name) -> Tie { @ties.get((name, other)) else Tie {} }
 
 pub fn State.history(self, name: Name) -> History { @histories.get(name) else History() }
 
