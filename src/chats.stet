@@ -5,7 +5,7 @@ import ./interests { Interest }
 import ./nicknames
 import ./rejection { Rejection }
 import ./roster { Name }
-import ./state { State }
+import ./state { State, Tie }
 
 // A caller who is further behind than this gets no more messages until they catch up.
 const max_unsent_events = 64
@@ -26,6 +26,7 @@ fn seat(edit state: State, name: Name, chat: Chat, shared: [Interest]) {
   var past = state.history(name)
   past.add(chat)
   state.histories.put(name, past)
+  if not state.ties.has((name, chat.partner)) { state.ties.insert((name, chat.partner), Tie {}) }
 
   state.waiting.remove(name)
   state.chats.insert(name, chat)

@@ -14,6 +14,7 @@ pub fn run(edit state: State, name: Name, command: Command, now: MonotonicTime) 
     :leave => lobby.leave(edit state, name)
     :rate(partner, rating) => feedback.rate(edit state, name, partner, rating)
     :block(partner) => feedback.block(edit state, name, partner)
+    :report(partner, reason) => feedback.report(edit state, name, partner, reason)
     :recent => return "OK{recent(state, name)}\n"
     :status => return "OK {status(state, name)}\n"
   }

@@ -1,11 +1,17 @@
 // What a student can do about a partner. They name the partner by a nickname from their own
 // history, so a command can't land on whoever they were paired with next.
 import ./chats
+import ./events { Message }
 import ./history { Rating }
 import ./nicknames { Nickname }
 import ./rejection { Rejection }
 import ./roster { Name }
 import ./state { State, Tie }
+import ./trust { Complaint }
+
+fn partner_called(state: State, name: Name, nickname: Nickname) -> Name {
+  state.history(name).chat_with(nickname)?.partner else fail Rejection.no_partner
+}
 
 // The partner isn't told, apart from seeing the chat end.
 pub fn block(edit state: State, name: Name, nickname: Nickname) {
@@ -13,8 +19,7 @@ pub fn block(edit state: State, name: Name, nickname: Nickname) {
     succeeds and state.has_blocked(name, chat.partner)
   }
 
-  chat = state.history(name).chat_with(nickname) else fail Rejection.no_partner
-  state.add_block(name, chat.partner)
+  state.add_block(name, partner_called(state, name, nickname))
   chats.end_if_forbidden(edit state, name)
 }
 
@@ -40,4 +45,22 @@ fn earn_trust(edit state: State, name: Name, partner: Name) {
   var record = state.record(name)
   record.add_good_chat()
   state.records.put(name, record)
+}
+
+// A complaint also blocks the partner. Nobody can complain twice about the same person, and a
+// second try gets the same reply as the first, so that it doesn't link two nicknames.
+pub fn report(edit state: State, name: Name, nickname: Nickname, reason: Message?) {
+  accused = partner_called(state, name, nickname)
+  block(edit state, name, nickname)
+  tie = state.tie(name, accused)
+  if tie.has_complained { return }
+
+  ties = state.ties.all().under(name).values()
+  accused_before = ties.count(each => each.has_complained)
+  weight = trust.complaint_weight(state.record(name), ties.size, accused_before)
+  state.ties.put((name, accused), Tie { ..tie, has_complained: true })
+
+  var record = state.record(accused)
+  record.add_complaint(name, Complaint { weight, reason })
+  state.records.put(accused, record)
 }

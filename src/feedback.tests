@@ -2,8 +2,8 @@ import sim
 import tasks
 import server/scenarios { close, set_disk_fault, wait }
 import ./scenes {
-  are_kept_apart, crash_and_sign_in, get_along, meet, pair, pairing, receive, send, sign_in,
-  trust_of, with_server,
+  are_kept_apart, complain, crash_and_sign_in, get_along, meet, pair, pairing, receive, send,
+  sign_in, trust_of, with_server,
 }
 
 with scenarios
@@ -142,5 +142,76 @@ test "a newcomer becomes a regular after three good chats" {
     expect send("ann", "STATUS") == "OK idle trust=70 newcomer"
     get_along("ann", "dee")
     expect send("ann", "STATUS") == "OK idle trust=75 regular"
+  })
+}
+
+// ## Complaints
+
+test "a complaint costs trust, ends the chat and blocks the partner" {
+  with_server(() => {
+    sign_in(["ann", "bob"])
+    (ann, bob) = pair("ann", "bob")
+    expect send("ann", "REPORT {bob}") == "OK\n* ENDED {bob}"
+    expect receive("bob") == "* ENDED {ann}"
+    expect trust_of("bob") == 40 and trust_of("ann") == 60
+    expect are_kept_apart("ann", "bob")
+  })
+}
+
+test "one person's complaint counts once, even if they met twice" {
+  with_server(() => {
+    sign_in(["ann", "bob"])
+    (_, bob) = meet("ann", "bob")
+    for name in ["ann", "bob"] { expect send(name, "FIND jazz") == "OK" }
+    wait(62s)
+    again = pairing(receive("ann")) else panic("they weren't paired")
+    for nickname in [bob, again.partner, bob] {
+      expect send("ann", "REPORT {nickname} was rude").starts_with("OK")
+    }
+
+    expect send("bob", "STATUS").contains(" trust=40 ")
+  })
+}
+
+test "the complaints of someone who complains about everyone count for less and less" {
+  with_server(() => {
+    others = ["bob", "cyd", "dee", "eve", "fay"]
+    sign_in(["ann"])
+    sign_in(others)
+    for other in others { complain("ann", other) }
+    expect others.map(other => 60 - trust_of(other)) == [20, 10, 6, 5, 4]
+  })
+}
+
+test "someone who seldom complains keeps most of their weight" {
+  with_server(() => {
+    sign_in(["ann", "bob", "cyd", "dee", "eve", "fay"])
+    complain("ann", "bob")
+    for other in ["cyd", "dee", "eve"] { _ = meet("ann", other) }
+    complain("ann", "fay")
+    expect trust_of("fay") == 60 - 16
+  })
+}
+
+test "a complaint from someone below the threshold counts half" {
+  with_server(() => {
+    sign_in(["ann", "bob", "cyd"])
+    complain("bob", "ann")
+    (ann, cyd) = meet("ann", "cyd")
+    expect send("cyd", "REPORT {ann}") == "OK"
+    expect send("ann", "REPORT {cyd}") == "OK"
+    expect trust_of("ann") == 20 and trust_of("cyd") == 50
+  })
+}
+
+test "whatever fails, a complaint and its block are kept once confirmed" {
+  with_server(() => {
+    sign_in(["ann", "bob"])
+    (_, bob) = pair("ann", "bob")
+    reply = simulate(() => send("ann", "REPORT {bob}"))
+    crash_and_sign_in(["ann", "bob"])
+    was_saved = trust_of("bob") == 40
+    expect was_saved or not reply.starts_with("OK")
+    if was_saved { expect are_kept_apart("ann", "bob") }
   })
 }

@@ -13,6 +13,7 @@ pub type Command =
   | leave
   | rate(Nickname, Rating)
   | block(Nickname)
+  | report(Nickname, reason: Message?)
   | recent
   | status
 
@@ -30,6 +31,9 @@ pub fn parse_request(line: [u8]) -> Request {
     ("LEAVE", []) => :command(:leave)
     ("RATE", [partner, rating]) => :command(:rate(Nickname(partner), parse_rating(rating)))
     ("BLOCK", [partner]) => :command(:block(Nickname(partner)))
+    ("REPORT", [partner]) => :command(:report(Nickname(partner), none))
+    ("REPORT", [partner, ..]) =>
+      :command(:report(Nickname(partner), parse_message(split_word(rest).1)))
     ("RECENT", []) => :command(:recent)
     ("STATUS", []) => :command(:status)
     ("QUIT", []) => :quit

@@ -79,3 +79,9 @@ pub fn get_along(a: Str, b: Str) {
 pub fn trust_of(name: Str) -> Int {
   send(name, "STATUS").words().list()[2].trim_prefix("trust=").to_int() else panic("no trust")
 }
+
+// Has two callers chat and part, and then the first complain about the second.
+pub fn complain(complainer: Str, accused: Str) {
+  (_, nickname) = meet(complainer, accused)
+  expect send(complainer, "REPORT {nickname} was rude") == "OK"
+}

@@ -39,7 +39,7 @@ fn close(name: Name, id: SessionId) {
 pub fn Session.run(self, command: Command) -> Text {
   now = Clock.monotonic()
   database.change(rules.no_caller(), (state, tx) => {
-    if command is :block(_) { tx.allow_when_full() }
+    if command is :block(_) | :report(_, _) { tx.allow_when_full() }
     earlier = @take_events_from(edit state)
     earlier + commands.run(edit state, @name, command, now)
   })

@@ -21,7 +21,7 @@ pub ProfileIndexes is store.Indexes<Name, Profile> {
 data Block {}
 
 // What has passed between a student and someone they've met. Unlike a History, it's kept for good.
-pub data Tie { has_earned_trust: Bool = false }
+pub data Tie { has_earned_trust: Bool = false, has_complained: Bool = false }
 
 // Tells a student's connection from an earlier one that it replaced.
 pub type SessionId = distinct Text
@@ -110,7 +110,9 @@ pub fn State.may_meet(self, a: Name, b: Name) -> Bool {
 // A student has no row until something happens to their record.
 pub fn State.record(self, name: Name) -> Record { @records.get(name) else Record() }
 
-pub fn State.tie(self, name: Name, other: Name) -> Tie { @ties.get((name, other)) else Tie {} }
+pub fn State.tie(self, name: Name, partner: Name) -> Tie {
+  @ties.get((name, partner)) else panic("a chat gives each side a tie")
+}
 
 pub fn State.history(self, name: Name) -> History { @histories.get(name) else History() }
 

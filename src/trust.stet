@@ -1,17 +1,30 @@
 // One student's record, and how trust is earned and lost.
 import server/store
+import ./events { Message }
+import ./roster { Name }
 
 pub const starting_trust = 60
+const threshold = 40
 const max_trust = 100
+const max_weight = 20
 const trust_per_good_chat = 5
 const good_chats_to_settle_in = 3
 
 pub type Trust = Int where 0 <= it <= max_trust
 
+// How much trust a complaint takes away.
+pub type Weight = Int where 0 <= it <= max_weight
+
+pub data Complaint { weight: Weight, reason: Message? }
+
 pub type Record {
   pub readonly trust: Trust = starting_trust,
-  pub readonly good_chats: Size = 0,  // Each was with a different partner.
+  pub readonly good_chats: Size = 0,         // Each was with a different partner.
+  complaints: Map<Name, Complaint> = Map(),  // by who made them
 }
+  // Nobody loses more than `max_weight` to any one person. Saved rows are tested against this as
+  // they're read, so changing either number may need a migration.
+  claim @trust >= starting_trust - max_weight * @complaints.size
 
 pub Record is store.Row
 
@@ -19,9 +32,48 @@ pub fn Record.new() -> Record { Record {} }
 
 pub fn Record.is_newcomer(self) -> Bool { @good_chats < good_chats_to_settle_in }
 
+pub fn Record.is_below_threshold(self) -> Bool { @trust < threshold }
+
 pub fn Record.add_good_chat(edit self) {
   @good_chats += 1
   @trust = min(@trust + trust_per_good_chat, max_trust)
+}
+
+pub fn Record.add_complaint(edit self, complainer: Name, complaint: Complaint) {
+  require not @complaints.has(complainer)
+  claim @trust == max(old @trust - complaint.weight, 0)
+
+  @complaints[complainer] = complaint
+  @trust = max(@trust - complaint.weight, 0)
+}
+
+// Weighs a complaint from someone who has met `partners` people, including the accused, and has
+// already complained about `accused_before` of them.
+pub fn complaint_weight(complainer: Record, partners: Size, accused_before: Size) -> Weight {
+  require accused_before < partners
+
+  // Someone in good standing who has never complained is heard in full.
+  claim if accused_before == 0 and complainer.trust >= 40 { result == 20 }
+
+  // Someone who complains about everyone has one complaint's weight to divide among them all.
+  claim if accused_before == partners - 1 { result * partners <= 20 }
+
+  weight = max_weight * (partners - accused_before) / partners
+  if complainer.is_below_threshold() { weight / 2 } else { weight }
+}
+
+pub proof fn complaining_more_never_adds_weight(
+  complainer: Record,
+  partners: Size,
+  few: Size,
+  many: Size,
+) {
+  require few <= many < partners
+  claim complaint_weight(complainer, partners, many) <= complaint_weight(complainer, partners, few)
+}
+
+pub proof fn one_person_cannot_narrow_a_pool(record: Record) {
+  claim if record.complaints.size <= 1 { not record.is_below_threshold() }
 }
 
 test "trust stops at 100, so nobody can save up against complaints" {
