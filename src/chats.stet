@@ -12,24 +12,28 @@ const max_unsent_events = 64
 
 pub fn begin(edit state: State, a: Name, b: Name, shared: [Interest]) {
   proved require state.may_meet(a, b)
+  claim if (old state).has_safe_chats() { state.has_safe_chats() }
 
   taken = state.history(a).nicknames() + state.history(b).nicknames()
   a_nickname = nicknames.fresh(taken)
   b_nickname = nicknames.fresh(taken + [a_nickname])
   a_side = Chat { nickname: a_nickname, partner: b, partner_nickname: b_nickname }
   b_side = Chat { nickname: b_nickname, partner: a, partner_nickname: a_nickname }
-  seat(edit state, a, a_side, shared)
-  seat(edit state, b, b_side, shared)
+  state.chats.insert(a, a_side)
+  state.chats.insert(b, b_side)
+  introduce(edit state, a, a_side, shared)
+  introduce(edit state, b, b_side, shared)
 }
 
-fn seat(edit state: State, name: Name, chat: Chat, shared: [Interest]) {
+fn introduce(edit state: State, name: Name, chat: Chat, shared: [Interest]) {
+  claim if (old state).has_safe_chats() { state.has_safe_chats() }
+
   var past = state.history(name)
   past.add(chat)
   state.histories.put(name, past)
   if not state.ties.has((name, chat.partner)) { state.ties.insert((name, chat.partner), Tie {}) }
 
   state.waiting.remove(name)
-  state.chats.insert(name, chat)
   state.tell(name, :paired(chat.partner_nickname, chat.nickname, copy shared))
 }
 

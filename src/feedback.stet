@@ -3,6 +3,7 @@
 import ./chats
 import ./events { Message }
 import ./history { Rating }
+import ./lobby
 import ./nicknames { Nickname }
 import ./rejection { Rejection }
 import ./roster { Name }
@@ -25,6 +26,8 @@ pub fn block(edit state: State, name: Name, nickname: Nickname) {
 
 // A chat that both rate well earns each of them trust, unless one has blocked the other.
 pub fn rate(edit state: State, name: Name, nickname: Nickname, rating: Rating) {
+  claim if (old state).has_safe_chats() { state.has_safe_chats() }
+
   var past = state.history(name)
   chat = past.rate(nickname, rating)
   state.histories.put(name, past)
@@ -33,11 +36,15 @@ pub fn rate(edit state: State, name: Name, nickname: Nickname, rating: Rating) {
   if both_liked_it and not state.is_blocked_either_way(name, chat.partner) {
     earn_trust(edit state, name, chat.partner)
     earn_trust(edit state, chat.partner, name)
+    lobby.search(edit state, name)
+    lobby.search(edit state, chat.partner)
   }
 }
 
 // Each partner counts once, or two friends could raise each other's trust as far as they liked.
 fn earn_trust(edit state: State, name: Name, partner: Name) {
+  claim if (old state).has_safe_chats() { state.has_safe_chats() }
+
   tie = state.tie(name, partner)
   if tie.has_earned_trust { return }
   state.ties.put((name, partner), Tie { ..tie, has_earned_trust: true })
@@ -50,6 +57,8 @@ fn earn_trust(edit state: State, name: Name, partner: Name) {
 // A complaint also blocks the partner. Nobody can complain twice about the same person, and a
 // second try gets the same reply as the first, so that it doesn't link two nicknames.
 pub fn report(edit state: State, name: Name, nickname: Nickname, reason: Message?) {
+  claim if (old state).has_safe_chats() { state.has_safe_chats() }
+
   accused = partner_called(state, name, nickname)
   block(edit state, name, nickname)
   tie = state.tie(name, accused)
@@ -63,4 +72,6 @@ pub fn report(edit state: State, name: Name, nickname: Nickname, reason: Message
   var record = state.record(accused)
   record.add_complaint(name, Complaint { weight, reason })
   state.records.put(accused, record)
+  chats.end_if_forbidden(edit state, accused)
+  lobby.search(edit state, accused)
 }

@@ -1,5 +1,5 @@
 // Waiting for a partner, and being paired with one. A caller looks through the queue on arriving,
-// and again whenever they become ready to settle for less.
+// and again whenever they become ready to settle for less or their record changes.
 import ./chats
 import ./interests { Interests }
 import ./matching { Candidate }
@@ -39,8 +39,10 @@ pub fn widen_search(edit state: State, name: Name, now: MonotonicTime) {
   search(edit state, name)
 }
 
-// Pairs the caller with the best partner there is, if they're still waiting and anyone suits.
-fn search(edit state: State, name: Name) {
+// Pairs the caller with the best partner there is, if they're waiting and anyone suits.
+pub fn search(edit state: State, name: Name) {
+  claim if (old state).has_safe_chats() { state.has_safe_chats() }
+
   caller = state.waiting.get(name) else return
   chosen = matching.choose(caller.patience, candidates(state, name, caller)) else return
   partner = state.waiting.get(chosen.name) else panic("a candidate is waiting")

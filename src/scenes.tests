@@ -65,7 +65,7 @@ pub fn are_kept_apart(a: Str, b: Str) -> Bool {
   for name in [a, b] { expect send(name, "FIND jazz").starts_with("OK") }
   wait(65s)
   heard = send(a, "LEAVE")
-  expect send(b, "LEAVE").ends_with("OK")
+  expect send(b, "LEAVE").lines().has("OK")
   heard == "OK"
 }
 

@@ -5,8 +5,9 @@ import ./events { Event }
 import ./history { Chat, History }
 import ./interests { Interest, Interests }
 import ./matching { Patience }
+import ./pools
 import ./roster { Name }
-import ./trust { Record }
+import ./trust { Record, Standing }
 
 // The interests that a student gave last. Each student counts once toward how common one is.
 pub data Profile { interests: Interests }
@@ -65,8 +66,7 @@ pub State is saved_state.Stored {
       if chat is some(side) { after.is_safe(name, side.partner) } else { true }
     })
 
-    kept_pairings = tx.keeps_rule("only those who may meet are paired", pairings_are_safe)
-    proved require kept_pairings
+    tx.guard_rule("only those who may meet are paired", pairings_are_safe)
 
     if not tx.skips_proof {
       proved require if before.has_safe_chats() { after.has_safe_chats() }
@@ -74,13 +74,16 @@ pub State is saved_state.Stored {
   }
 }
 
-// The harm that a pairing must never do. It's written apart from `may_meet`, which it checks.
+// The harm that a pairing must never do. It's written apart from `may_meet`, with numbers of its
+// own, so that one slip can't change both.
 fn State.is_safe(self, name: Name, partner: Name) -> Bool {
-  not @blocks.has((name, partner)) and not @blocks.has((partner, name))
+  is_blocked = @blocks.has((name, partner)) or @blocks.has((partner, name))
+  exposes_newcomer = @record(name).good_chats < 3 and @record(partner).trust < 40
+  not is_blocked and not exposes_newcomer
 }
 
 // A chat stays safe for as long as it lasts. There are no chats at a start, so that holds then too.
-spec fn State.has_safe_chats(self) -> Bool {
+pub spec fn State.has_safe_chats(self) -> Bool {
   every name: Name {
     if @chats.row(name) is some(chat) {
       @chats.row(chat.partner) is some(mirror)
@@ -102,7 +105,11 @@ pub fn State.add_block(edit self, name: Name, other: Name) { @blocks.put((name, 
 
 // No wait changes this answer.
 pub fn State.may_meet(self, a: Name, b: Name) -> Bool {
-  a != b and not @is_blocked_either_way(a, b)
+  a != b and not @is_blocked_either_way(a, b) and pools.allow(@standing(a), @standing(b))
+}
+
+fn State.standing(self, name: Name) -> Standing {
+  @records.read(name, record => record.standing()) else Record().standing()
 }
 
 // ## Saved rows

@@ -1,5 +1,6 @@
 // These tests break each rule in `State.rules` on purpose, which the commands never do.
 import ./nicknames { Nickname }
+import ./trust { Complaint }
 
 fn is_allowed(set_up: fn(edit State), make_edit: fn(edit State)) -> Bool {
   var before = State {}
@@ -24,4 +25,19 @@ test "a chat can't begin after a block" {
 
 test "a block can't be removed" {
   expect not is_allowed(state => state.add_block("ann", "bob"), state => state.blocks.clear())
+}
+
+fn lower_trust(edit state: State, name: Name, weights: [trust.Weight]) {
+  var record = Record()
+  for i, weight in weights {
+    record.add_complaint("{i}", Complaint { weight, reason: none })
+  }
+
+  state.records.put(name, record)
+}
+
+test "a newcomer's chat can't begin with someone below the threshold" {
+  name = each("ann", "bob")
+  expect is_allowed(state => lower_trust(edit state, name, [20]), pair_ann_and_bob)
+  expect not is_allowed(state => lower_trust(edit state, name, [20, 1]), pair_ann_and_bob)
 }

@@ -5,12 +5,18 @@ import ./roster { Name }
 
 pub const starting_trust = 60
 const threshold = 40
+const lowest_below = 20
 const max_trust = 100
 const max_weight = 20
 const trust_per_good_chat = 5
 const good_chats_to_settle_in = 3
 
 pub type Trust = Int where 0 <= it <= max_trust
+
+pub type Level = trusted | low | lowest
+
+// All that matching needs to know of a Record.
+pub data Standing { level: Level, is_newcomer: Bool }
 
 // How much trust a complaint takes away.
 pub type Weight = Int where 0 <= it <= max_weight
@@ -32,7 +38,13 @@ pub fn Record.new() -> Record { Record {} }
 
 pub fn Record.is_newcomer(self) -> Bool { @good_chats < good_chats_to_settle_in }
 
-pub fn Record.is_below_threshold(self) -> Bool { @trust < threshold }
+pub fn Record.level(self) -> Level {
+  if @trust >= threshold { :trusted } else if @trust >= lowest_below { :low } else { :lowest }
+}
+
+pub fn Record.standing(self) -> Standing {
+  Standing { level: @level(), is_newcomer: @is_newcomer() }
+}
 
 pub fn Record.add_good_chat(edit self) {
   @good_chats += 1
@@ -59,7 +71,7 @@ pub fn complaint_weight(complainer: Record, partners: Size, accused_before: Size
   claim if accused_before == partners - 1 { result * partners <= 20 }
 
   weight = max_weight * (partners - accused_before) / partners
-  if complainer.is_below_threshold() { weight / 2 } else { weight }
+  if complainer.level() is :trusted { weight } else { weight / 2 }
 }
 
 pub proof fn complaining_more_never_adds_weight(
@@ -73,7 +85,7 @@ pub proof fn complaining_more_never_adds_weight(
 }
 
 pub proof fn one_person_cannot_narrow_a_pool(record: Record) {
-  claim if record.complaints.size <= 1 { not record.is_below_threshold() }
+  claim if record.complaints.size <= 1 { record.level() is :trusted }
 }
 
 test "trust stops at 100, so nobody can save up against complaints" {
