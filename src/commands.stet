@@ -27,14 +27,13 @@ fn recent(state: State, name: Name) -> Text {
 }
 
 fn status(state: State, name: Name) -> Text {
-  activity = if state.chats.has(name) {
-    "chatting"
-  } else if state.waiting.has(name) {
-    "waiting"
-  } else {
-    "idle"
-  }
-
   record = state.record(name)
-  "{activity} trust={record.trust} {if record.is_newcomer() { "newcomer" } else { "regular" }}"
+  seniority = if record.is_newcomer() { "newcomer" } else { "regular" }
+  "{activity(state, name)} trust={record.trust} {seniority}"
+}
+
+fn activity(state: State, name: Name) -> Text {
+  if state.record(name).status is :suspended { return "suspended" }
+  if state.chats.has(name) { return "chatting" }
+  if state.waiting.has(name) { "waiting" } else { "idle" }
 }

@@ -12,11 +12,13 @@ pub type Event =
   | paired(partner: Nickname, you: Nickname, shared: List<Interest>)
   | said(partner: Nickname, message: Message)
   | ended(partner: Nickname)
+  | suspended
 
 pub fn Event.line(self) -> Text {
   match self {
     :paired(partner, you, shared) => "* PAIRED {partner} you={you} shared={shared.join(",")}\n"
     :said(partner, message) => "* FROM {partner} {message}\n"
     :ended(partner) => "* ENDED {partner}\n"
+    :suspended => "* SUSPENDED\n"
   }
 }

@@ -70,7 +70,9 @@ pub fn report(edit state: State, name: Name, nickname: Nickname, reason: Message
   state.ties.put((name, accused), Tie { ..tie, has_complained: true })
 
   var record = state.record(accused)
+  had_case = record.status is not :active
   record.add_complaint(name, Complaint { weight, reason })
+  if record.status is :under_review and not had_case { state.open_case(accused) }
   state.records.put(accused, record)
   chats.end_if_forbidden(edit state, accused)
   lobby.search(edit state, accused)

@@ -9,6 +9,7 @@ import ./state { Profile, State, Waiter }
 
 // Pairs the caller at once if anyone suits, and otherwise leaves them waiting.
 pub fn find(edit state: State, name: Name, listed: Interests, now: MonotonicTime) {
+  if state.record(name).status is :suspended { fail Rejection.suspended }
   if state.chats.has(name) or state.waiting.has(name) { fail Rejection.busy }
   state.profiles.put(name, Profile { interests: listed })
   recent_partners = state.history(name).recent_partners()

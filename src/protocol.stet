@@ -4,8 +4,7 @@ import ./history { Rating }
 import ./interests { Interests }
 import ./nicknames { Nickname }
 import ./rejection { Rejection }
-
-pub type Request = command(Command) | quit
+import ./state { CaseNumber }
 
 pub type Command =
   | find(Interests)
@@ -17,29 +16,43 @@ pub type Command =
   | recent
   | status
 
+pub type ModeratorCommand = cases | case(CaseNumber) | suspend(CaseNumber) | clear(CaseNumber)
+
 // Returns the token in a connection's first line.
 pub fn parse_hello(line: [u8]) -> Text? {
   (verb, token) = split_word(try line.utf8())
   if verb.upper_ascii() == "HELLO" and not token.is_empty() { token } else { none }
 }
 
-pub fn parse_request(line: [u8]) -> Request {
+pub fn is_quit(line: [u8]) -> Bool { line.trim().equals_no_case_ascii("QUIT") }
+
+pub fn parse_command(line: [u8]) -> Command {
   (verb, rest) = split_word(line.utf8() else fail Rejection.bad_text)
   match (verb.upper_ascii()[..], rest.words().list()[..]) {
-    ("FIND", _) => :command(:find(interests.parse(rest) else fail Rejection.bad_interests))
-    ("SAY", _) => :command(:say(parse_message(rest)))
-    ("LEAVE", []) => :command(:leave)
-    ("RATE", [partner, rating]) => :command(:rate(Nickname(partner), parse_rating(rating)))
-    ("BLOCK", [partner]) => :command(:block(Nickname(partner)))
-    ("REPORT", [partner]) => :command(:report(Nickname(partner), none))
-    ("REPORT", [partner, ..]) =>
-      :command(:report(Nickname(partner), parse_message(split_word(rest).1)))
-    ("RECENT", []) => :command(:recent)
-    ("STATUS", []) => :command(:status)
-    ("QUIT", []) => :quit
+    ("FIND", _) => :find(interests.parse(rest) else fail Rejection.bad_interests)
+    ("SAY", _) => :say(parse_message(rest))
+    ("LEAVE", []) => :leave
+    ("RATE", [partner, rating]) => :rate(Nickname(partner), parse_rating(rating))
+    ("BLOCK", [partner]) => :block(Nickname(partner))
+    ("REPORT", [partner]) => :report(Nickname(partner), none)
+    ("REPORT", [partner, ..]) => :report(Nickname(partner), parse_message(split_word(rest).1))
+    ("RECENT", []) => :recent
+    ("STATUS", []) => :status
     else => fail Rejection.unknown
   }
 }
+
+pub fn parse_moderator_command(line: [u8]) -> ModeratorCommand {
+  match (line.utf8() else fail Rejection.bad_text).upper_ascii().words().list()[..] {
+    ["CASES"] => :cases
+    ["CASE", number] => :case(parse_case_number(number))
+    ["SUSPEND", number] => :suspend(parse_case_number(number))
+    ["CLEAR", number] => :clear(parse_case_number(number))
+    else => fail Rejection.unknown
+  }
+}
+
+fn parse_case_number(word: Str) -> CaseNumber { word.parse_digits(10) else fail Rejection.no_case }
 
 fn parse_rating(word: Str) -> Rating {
   Rating.from_name(word.lower_ascii()) else fail Rejection.unknown

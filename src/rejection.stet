@@ -8,6 +8,8 @@ pub table Rejection | explanation: Str {
   no_partner        | "RECENT doesn't list that nickname"
   rated             | "you've already rated that chat"
   behind            | "your partner has fallen behind, so that wasn't sent"
+  suspended         | "a moderator has suspended you"
+  no_case           | "CASES doesn't list that number"
   unavailable       | "that couldn't be saved, so try again later"
 }
 

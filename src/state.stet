@@ -24,6 +24,9 @@ data Block {}
 // What has passed between a student and someone they've met. Unlike a History, it's kept for good.
 pub data Tie { has_earned_trust: Bool = false, has_complained: Bool = false }
 
+// Cases count from 1, and a number is never used again.
+pub type CaseNumber = Int
+
 // Tells a student's connection from an earlier one that it replaced.
 pub type SessionId = distinct Text
 
@@ -42,6 +45,8 @@ pub type State {
   pub histories: store.Table<Name, History> = store.Table(),
   pub ties: store.Table<(Name, Name), Tie> = store.Table(),
   blocks: store.Table<(Name, Name), Block> = store.Table(),  // by who blocked whom
+  pub cases: store.Table<CaseNumber, Name> = store.Table(),
+  pub readonly last_case: CaseNumber = 0,
   pub profiles: store.Table<Name, Profile, store.InMemory, ProfileIndexes> = store.Table(),
 
   // The rest isn't saved, since a restart ends every connection. It's in the store so that a
@@ -79,7 +84,7 @@ pub State is saved_state.Stored {
 fn State.is_safe(self, name: Name, partner: Name) -> Bool {
   is_blocked = @blocks.has((name, partner)) or @blocks.has((partner, name))
   exposes_newcomer = @record(name).good_chats < 3 and @record(partner).trust < 40
-  not is_blocked and not exposes_newcomer
+  not is_blocked and not exposes_newcomer and @record(name).status is not :suspended
 }
 
 // A chat stays safe for as long as it lasts. There are no chats at a start, so that holds then too.
@@ -122,6 +127,11 @@ pub fn State.tie(self, name: Name, partner: Name) -> Tie {
 }
 
 pub fn State.history(self, name: Name) -> History { @histories.get(name) else History() }
+
+pub fn State.open_case(edit self, name: Name) {
+  @last_case += 1
+  @cases.insert(@last_case, name)
+}
 
 pub fn State.students_listing(self, interest: Interest) -> Int {
   @profiles.count_by(it => it.interest, interest)

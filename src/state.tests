@@ -41,3 +41,15 @@ test "a newcomer's chat can't begin with someone below the threshold" {
   expect is_allowed(state => lower_trust(edit state, name, [20]), pair_ann_and_bob)
   expect not is_allowed(state => lower_trust(edit state, name, [20, 1]), pair_ann_and_bob)
 }
+
+test "a chat can't begin with someone who is suspended, even if their trust has recovered" {
+  var record = Record()
+  for name in ["x", "y", "z"] {
+    record.add_complaint(name, Complaint { weight: 20, reason: none })
+  }
+
+  for _ in 0..9 { record.add_good_chat() }
+  expect is_allowed(state => state.records.put("ann", record), pair_ann_and_bob)
+  record.suspend()
+  expect not is_allowed(state => state.records.put("ann", record), pair_ann_and_bob)
+}

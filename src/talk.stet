@@ -3,13 +3,17 @@ import error
 import net
 import tasks
 import server/listener
+import server/rules
+import server/saved_state
+import ./moderation
 import ./protocol
 import ./rejection { Rejection }
-import ./roster { Name, Roster }
+import ./roster { Member, Name, Roster }
 import ./session { Session }
+import ./state { CaseNumber, database }
 
 const max_line_size = 2_048
-const student_idle_timeout = 2h
+const signed_in_idle_timeout = 2h
 
 pub const options: listener.Options = listener.Options {
   files_per_connection: 0,
@@ -22,16 +26,14 @@ pub fn handle_connection(edit connection: listener.Connection, members: Roster) 
   token = protocol.parse_hello(connection.read_line(max_line_size))
     else return connection.send("BYE hello_expected\n")
 
-  match members.identify(connection.socket, token) {
-    :valid(:student(name)) => serve_student(edit connection, name)
-    :valid(:moderator(_)) => connection.send("OK moderator\n")
-    :invalid => connection.send("BYE bad_token\n")
-    :try_later => connection.send("BYE try_later\n")
+  member = match members.identify(connection.socket, token) {
+    :valid(found) => found
+    :invalid => return connection.send("BYE bad_token\n")
+    :try_later => return connection.send("BYE try_later\n")
   }
-}
 
-fn serve_student(edit connection: listener.Connection, name: Name) {
-  converse(edit connection, Session.open(name)) catch e {
+  connection.idle_timeout = signed_in_idle_timeout
+  serve(edit connection, member) catch e {
     match e {
       listener.EndReason(reason) => fail reason
       session.Replaced(_) => connection.send("BYE replaced\n")
@@ -43,18 +45,23 @@ fn serve_student(edit connection: listener.Connection, name: Name) {
   }
 }
 
-fn converse(edit connection: listener.Connection, caller: Session) {
+fn serve(edit connection: listener.Connection, member: Member) {
+  match member {
+    :student(name) => serve_student(edit connection, Session.open(name))
+    :moderator(name) => serve_moderator(edit connection, name)
+  }
+
+  connection.send("BYE quit\n")
+}
+
+// Returns when the student quits.
+fn serve_student(edit connection: listener.Connection, caller: Session) {
   connection.send("OK student\n")
-  connection.idle_timeout = student_idle_timeout
   loop {
     connection.send(caller.take_events())
-    news = caller.watch()
-    connection.mark_idle()  // A shutdown doesn't wait for a connection that is between commands.
-    line = connection.read_line_or(max_line_size, news.key, () => news.is_due()) else continue
-    reply = match protocol.parse_request(line) {
-      :command(command) => caller.run(command)
-      :quit => return connection.send("BYE quit\n")
-    } catch e {
+    line = next_line(edit connection, caller.watch()) else continue
+    if protocol.is_quit(line) { return }
+    reply = caller.run(protocol.parse_command(line)) catch e {
       match e {
         Rejection(reason) => reason.line()
         error.Error(failure) => refuse_unsaved(failure)
@@ -64,6 +71,50 @@ fn converse(edit connection: listener.Connection, caller: Session) {
 
     connection.send(reply)
   }
+}
+
+// Returns when the moderator quits.
+fn serve_moderator(edit connection: listener.Connection, name: Name) {
+  connection.send("OK moderator\n")
+  var last_seen = 0
+  loop {
+    connection.send(announce_cases(edit last_seen))
+    news = database.watch(state => state.last_case > last_seen)
+    line = next_line(edit connection, news) else continue
+    if protocol.is_quit(line) { return }
+    reply = moderate(name, protocol.parse_moderator_command(line)) catch e {
+      match e {
+        Rejection(reason) => reason.line()
+        error.Error(failure) => refuse_unsaved(failure)
+      }
+    }
+
+    connection.send(reply)
+  }
+}
+
+fn announce_cases(edit last_seen: CaseNumber) -> Text {
+  saved = database.state()
+  moderation.announcements(saved, replace(edit last_seen, saved.last_case))
+}
+
+fn moderate(name: Name, command: protocol.ModeratorCommand) -> Text {
+  database.change(rules.no_caller(), (state, tx) => {
+    tx.allow_when_full()
+    match command {
+      :suspend(number) => tx.log_after_commit("{name} suspended the caller in case {number}")
+      :clear(number) => tx.log_after_commit("{name} cleared case {number}")
+      :cases | :case(_) => {}
+    }
+
+    moderation.run(edit state, command)
+  })
+}
+
+// Returns none if there's news to send first.
+fn next_line(edit connection: listener.Connection, news: saved_state.Watch) -> List<u8>? {
+  connection.mark_idle()  // A shutdown doesn't wait for a connection that is between commands.
+  connection.read_line_or(max_line_size, news.key, () => news.is_due())
 }
 
 // A change that may have been saved has no honest reply, so that failure is passed on.

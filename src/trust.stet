@@ -13,7 +13,9 @@ const good_chats_to_settle_in = 3
 
 pub type Trust = Int where 0 <= it <= max_trust
 
-pub type Level = trusted | low | lowest
+pub type Level = trusted | low | lowest | suspended
+
+pub type Status = active | under_review | suspended
 
 // All that matching needs to know of a Record.
 pub data Standing { level: Level, is_newcomer: Bool }
@@ -25,12 +27,19 @@ pub data Complaint { weight: Weight, reason: Message? }
 
 pub type Record {
   pub readonly trust: Trust = starting_trust,
-  pub readonly good_chats: Size = 0,         // Each was with a different partner.
+  pub readonly good_chats: Size = 0,  // Each was with a different partner.
+  pub readonly status: Status = :active,
   complaints: Map<Name, Complaint> = Map(),  // by who made them
 }
   // Nobody loses more than `max_weight` to any one person. Saved rows are tested against this as
   // they're read, so changing either number may need a migration.
   claim @trust >= starting_trust - max_weight * @complaints.size
+
+  // A case, and so a suspension, takes complaints from three different people.
+  claim @status is :active or @complaints.size >= 3
+
+  // Complaints alone suspend nobody.
+  claim every method except [suspend] { @status is not :suspended or old @status is :suspended }
 
 pub Record is store.Row
 
@@ -39,6 +48,7 @@ pub fn Record.new() -> Record { Record {} }
 pub fn Record.is_newcomer(self) -> Bool { @good_chats < good_chats_to_settle_in }
 
 pub fn Record.level(self) -> Level {
+  if @status is :suspended { return :suspended }
   if @trust >= threshold { :trusted } else if @trust >= lowest_below { :low } else { :lowest }
 }
 
@@ -54,9 +64,27 @@ pub fn Record.add_good_chat(edit self) {
 pub fn Record.add_complaint(edit self, complainer: Name, complaint: Complaint) {
   require not @complaints.has(complainer)
   claim @trust == max(old @trust - complaint.weight, 0)
+  claim if @trust < 20 { @status is not :active }
 
   @complaints[complainer] = complaint
   @trust = max(@trust - complaint.weight, 0)
+  if @level() is :lowest { @status = :under_review }
+}
+
+// The oldest comes first. They don't say who made them.
+pub fn Record.complaint_list(self) -> List<Complaint> { @complaints.values() }
+
+pub fn Record.suspend(edit self) {
+  require @status is :under_review
+
+  @status = :suspended
+}
+
+// Dismisses every complaint, and lifts a suspension.
+pub fn Record.clear(edit self) {
+  @status = :active
+  @trust = max(@trust, starting_trust)
+  @complaints.clear()
 }
 
 // Weighs a complaint from someone who has met `partners` people, including the accused, and has
@@ -65,7 +93,9 @@ pub fn complaint_weight(complainer: Record, partners: Size, accused_before: Size
   require accused_before < partners
 
   // Someone in good standing who has never complained is heard in full.
-  claim if accused_before == 0 and complainer.trust >= 40 { result == 20 }
+  claim if accused_before == 0 and complainer.status is :active and complainer.trust >= 40 {
+    result == 20
+  }
 
   // Someone who complains about everyone has one complaint's weight to divide among them all.
   claim if accused_before == partners - 1 { result * partners <= 20 }

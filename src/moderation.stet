@@ -1,0 +1,74 @@
+// What a moderator can see and do. They know a caller only by a case's number, and never see a
+// name or a message.
+import ./lobby
+import ./protocol { ModeratorCommand }
+import ./rejection { Rejection }
+import ./roster { Name }
+import ./state { CaseNumber, State }
+import ./trust { Complaint }
+
+// Returns the reply.
+pub fn run(edit state: State, command: ModeratorCommand) -> Text {
+  match command {
+    :cases => return listing(state.cases.all().keys().map(number => summary(state, number)))
+    :case(number) =>
+      return listing(state.record(accused(state, number)).complaint_list().map(describe))
+    :suspend(number) => suspend(edit state, number)
+    :clear(number) => clear(edit state, number)
+  }
+
+  "OK\n"
+}
+
+// Returns an event for each case after `last_seen` that still needs a decision.
+pub fn announcements(state: State, last_seen: CaseNumber) -> Text {
+  state.cases.all()
+    .after(last_seen)
+    .to_list()
+    .filter(((_, name)) => state.record(name).status is :under_review)
+    .map(((number, _)) => "* CASE {number}\n")
+    .join("")
+}
+
+fn accused(state: State, number: CaseNumber) -> Name {
+  state.cases.get(number) else fail Rejection.no_case
+}
+
+fn listing(lines: [Text]) -> Text { "OK {lines.size}\n" + lines.map(line => "{line}\n").join("") }
+
+fn summary(state: State, number: CaseNumber) -> Text {
+  record = state.record(accused(state, number))
+  "{number} {record.status.name} trust={record.trust} complaints={record.complaint_list().size}"
+}
+
+fn describe(complaint: Complaint) -> Text {
+  if complaint.reason is some(reason) {
+    "weight={complaint.weight} {reason}"
+  } else {
+    "weight={complaint.weight}"
+  }
+}
+
+// The case stays on the list, so that a moderator can lift the suspension.
+fn suspend(edit state: State, number: CaseNumber) {
+  claim if (old state).has_safe_chats() { state.has_safe_chats() }
+
+  name = accused(state, number)
+  var record = state.record(name)
+  if record.status is :suspended { return }
+  lobby.leave(edit state, name)
+  record.suspend()
+  state.records.put(name, record)
+  state.tell(name, :suspended)
+}
+
+fn clear(edit state: State, number: CaseNumber) {
+  claim if (old state).has_safe_chats() { state.has_safe_chats() }
+
+  name = accused(state, number)
+  var record = state.record(name)
+  record.clear()
+  state.records.put(name, record)
+  state.cases.remove(number)
+  lobby.search(edit state, name)
+}

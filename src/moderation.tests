@@ -1,0 +1,108 @@
+import tasks
+import server/scenarios { wait }
+import ./scenes {
+  are_kept_apart, crash_and_sign_in, meet, pairing, receive, send, sign_in, trust_of, with_server,
+}
+
+with scenarios
+
+// Has ann meet three students, and then has the first `count` of them complain.
+fn complain_about_ann(count: Size) {
+  complainers = ["bob", "cyd", "dee"]
+  sign_in(["ann", "mod"])
+  sign_in(complainers)
+  nicknames = complainers.map(name => meet(name, "ann").1)
+  for i in 0..count {
+    expect send(complainers[i], "REPORT {nicknames[i]} reason  {i}") == "OK"
+  }
+}
+
+test "two complaints open no case, so nobody can be suspended for them" {
+  with_server(() => {
+    complain_about_ann(2)
+    expect send("mod", "CASES") == "OK 0"
+    for verb in ["CASE", "SUSPEND", "CLEAR"] {
+      expect send("mod", "{verb} 1").starts_with("ERR no_case ")
+    }
+  })
+}
+
+test "a moderator is told of a case at once and at each sign-in, and sees no names in it" {
+  with_server(() => {
+    complain_about_ann(3)
+    expect receive("mod") == "* CASE 1"
+    crash_and_sign_in(["ann"])
+    expect send("laptop", "HELLO {scenes.token("mod")}") == "OK moderator\n* CASE 1"
+    expect send("laptop", "CASES") == "OK 1\n1 under_review trust=0 complaints=3"
+    expect send("laptop", "CASE 1")
+      == "OK 3\nweight=20 reason  0\nweight=20 reason  1\nweight=20 reason  2"
+    expect send("ann", "FIND jazz") == "OK"
+  })
+}
+
+test "a student can't moderate, and a moderator can't chat" {
+  with_server(() => {
+    complain_about_ann(3)
+    for line in ["CASES", "CASE 1", "SUSPEND 1", "CLEAR 1"] {
+      expect send("ann", line).starts_with("ERR unknown ")
+    }
+
+    expect send("mod", "FIND jazz").starts_with("* CASE 1\nERR unknown ")
+    expect send("mod", "QUIT") == "BYE quit"
+  })
+}
+
+test "a suspended student leaves the queue, and can't join it again until they're cleared" {
+  with_server(() => {
+    complain_about_ann(3)
+    expect send("ann", "FIND jazz") == "OK"
+    expect send("mod", "SUSPEND 1\nSUSPEND 1") == "* CASE 1\nOK\nOK"
+    expect send("ann", "STATUS") == "* SUSPENDED\nOK suspended trust=0 newcomer"
+    expect send("ann", "FIND jazz").starts_with("ERR suspended ")
+    expect send("mod", "CASES") == "OK 1\n1 suspended trust=0 complaints=3"
+
+    expect send("mod", "CLEAR 1\nCASES") == "OK\nOK 0"
+    expect send("ann", "FIND jazz") == "OK"
+  })
+}
+
+test "clearing a case restores trust and the pool, but not the partners who complained" {
+  with_server(() => {
+    complain_about_ann(3)
+    sign_in(["eve"])
+    for name in ["ann", "eve"] { expect send(name, "FIND jazz") == "OK" }
+    wait(65s)
+    expect send("mod", "CLEAR 1") == "* CASE 1\nOK"
+    expect pairing(receive("eve")) is not none
+    expect send("ann", "LEAVE").contains("* ENDED ")
+
+    nickname = send("bob", "RECENT").trim_prefix("OK ")
+    expect send("bob", "REPORT {nickname} again") == "OK"
+    expect trust_of("ann") == 60
+    expect are_kept_apart("ann", "bob")
+  })
+}
+
+test "if two moderators suspend and clear at once, the student ends up cleared" {
+  with_server(() => {
+    complain_about_ann(3)
+    _ = send("laptop", "HELLO {scenes.token("mod")}")
+    simulate(only: [], () => {
+      _ = tasks.all(() => send("mod", "SUSPEND 1"), () => send("laptop", "CLEAR 1"))
+    })
+
+    expect send("ann", "STATUS").ends_with("OK idle trust=60 newcomer")
+  })
+}
+
+test "whatever fails, a confirmed suspension is kept" {
+  with_server(() => {
+    complain_about_ann(3)
+    expect receive("mod") == "* CASE 1"
+    reply = simulate(() => send("mod", "SUSPEND 1"))
+    crash_and_sign_in(["ann"])
+    if reply.starts_with("OK") {
+      expect send("ann", "FIND jazz").starts_with("ERR suspended ")
+    }
+  })
+}
