@@ -1,5 +1,5 @@
 import tasks
-import server/scenarios { close, set_disk_fault, wait, write_bytes }
+import server/scenarios { close, set_disk_fault, wait, write_bytes_until }
 import ./scenes { pair, pairing, receive, send, sign_in, token, with_server }
 
 with scenarios
@@ -70,5 +70,16 @@ test "of three callers who ask at once, two are paired with each other and one w
     [first, second] = replies.filter_map(reply => pairing(reply)) else panic("not one pair")
     expect first.you == second.partner and first.partner == second.you
     expect first.you != second.you
+  })
+}
+
+test "a flood is slowed to five lines a second, and its target can still end it" {
+  with_server(() => {
+    sign_in(["ann", "bob"])
+    (ann, _) = pair("ann", "bob")
+    _ = send("ann", "SAY spam\n".repeat(500).trim_end())
+    heard = write_bytes_until("bob", "", 10s, _ => false).bytes().utf8_lossy().lines().size
+    expect 95 <= heard <= 105
+    expect send("bob", "BLOCK {ann}").ends_with("OK\n* ENDED {ann}")
   })
 }

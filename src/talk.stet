@@ -1,6 +1,7 @@
 // Handles one connection: it signs the caller in, and then answers each line.
 import error
 import net
+import rate_limit { Bucket, BucketLimit }
 import tasks
 import server/listener
 import server/rules
@@ -14,6 +15,9 @@ import ./state { CaseNumber, database }
 
 const max_line_size = 2_048
 const signed_in_idle_timeout = 2h
+
+// Far faster than anyone types, but too slow to bury a partner or keep the disk busy.
+const pace = BucketLimit { n: 5, per: 1s, burst: 50 }
 
 pub const options: listener.Options = listener.Options {
   files_per_connection: 0,
@@ -57,10 +61,12 @@ fn serve(edit connection: listener.Connection, member: Member) {
 // Returns when the student quits.
 fn serve_student(edit connection: listener.Connection, caller: Session) {
   connection.send("OK student\n")
+  var allowance = Bucket.full(pace, Clock.monotonic())
   loop {
     connection.send(caller.take_events())
     line = next_line(edit connection, caller.watch()) else continue
     if protocol.is_quit(line) { return }
+    wait_for_turn(edit connection, edit allowance)
     reply = caller.run(protocol.parse_command(line)) catch e {
       match e {
         Rejection(reason) => reason.line()
@@ -70,6 +76,14 @@ fn serve_student(edit connection: listener.Connection, caller: Session) {
     }
 
     connection.send(reply)
+  }
+}
+
+// A caller who goes too fast is slowed down and not refused, so that a BLOCK is never lost.
+fn wait_for_turn(edit connection: listener.Connection, edit allowance: Bucket) {
+  while allowance.try_take(pace, Clock.monotonic()) is :wait(delay) {
+    connection.flush()
+    if tasks.sleep(delay) is not :woke { fail listener.EndReason.draining }
   }
 }
 
