@@ -1,0 +1,286 @@
+// Plays random nights on the relay and on a slow, plain model of README.md, and compares the two
+// after every command. The model calls nothing of the relay's.
+import random
+import server/saved_state
+import ./commands
+import ./lobby
+import ./moderation
+import ./protocol
+import ./state { Presence, SessionId, State }
+
+const people = 12
+const topics: List<Text> = ["music", "music", "music", "films", "films", "chess", "moss", "bonsai"]
+
+// ## The model
+
+data Person {
+  trust: Int = 60,
+  friends: Set<Int> = Set(),
+  accused: Set<Int> = Set(),
+  blocked: Set<Int> = Set(),
+  chats: List<Int> = [],  // positions in the model's list of chats, with the newest first
+  interests: Set<Text> = Set(),
+  partner: Int? = none,
+  waiting_since: Int? = none,
+  wait_noticed: Int = 0,  // how long they had waited at the last tick, in milliseconds
+  case: Int? = none,
+  is_suspended: Bool = false,
+}
+
+data ModelChat { a: Int, b: Int, liked_by: Map<Int, Bool> = Map() }
+
+data Model {
+  all: List<Person> = List.filled(people, Person {}),
+  chats: List<ModelChat> = [],
+  now: Int = 0,
+  last_case: Int = 0,
+}
+
+fn Model.partner_in(self, who: Int, chat: Int) -> Int { @chats[chat].a + @chats[chat].b - who }
+
+fn Model.is_barred_from(self, who: Int, other: Int) -> Bool {
+  (one, two) = (@all[who], @all[other])
+  one.is_suspended
+    or one.blocked.has(other)
+    or (one.trust < 40 and two.friends.size < 3)
+    or (one.trust < 20 and two.trust >= 40)
+}
+
+fn Model.are_barred(self, a: Int, b: Int) -> Bool { @is_barred_from(a, b) or @is_barred_from(b, a) }
+
+fn Model.met_lately(self, who: Int, other: Int) -> Bool {
+  @all[who].chats.first_items(5).any(chat => @partner_in(who, chat) == other)
+}
+
+fn Model.look_for_partner(edit self, who: Int) {
+  if @all[who].waiting_since is none { return }
+  var ranked = List<(Bool, Int, Int, Int)>()
+  for other, person in @all {
+    since = person.waiting_since else continue
+    if other == who or @are_barred(who, other) { continue }
+    shared = person.interests.intersection(@all[who].interests).keys()
+    is_recent = @met_lately(who, other) or @met_lately(other, who)
+    wait_needed = if is_recent { 60_000 } else if shared.is_empty() { 15_000 } else { 0 }
+    if min(person.wait_noticed, @all[who].wait_noticed) < wait_needed { continue }
+    score = shared.sum(topic => 1_000_000_000 / @all.count(each => each.interests.has(topic)))
+    ranked.push((is_recent, -score, since, other))
+  }
+
+  partner = (ranked.min() else return).3
+  for (one, two) in [(who, partner), (partner, who)] {
+    @all[one].partner = two
+    @all[one].waiting_since = none
+    @all[one].chats.insert(0, @chats.size)
+  }
+
+  @chats.push(ModelChat { a: who, b: partner })
+}
+
+fn Model.find(edit self, who: Int, listed: [Text]) {
+  edit person = @all[who]
+  if person.is_suspended or person.partner is not none or person.waiting_since is not none {
+    return
+  }
+
+  person.interests = Set.of(listed)
+  person.waiting_since = @now
+  person.wait_noticed = 0
+  @look_for_partner(who)
+}
+
+fn Model.tick(edit self) {
+  for who in List.filled_by(people, i => i).sorted_by(i => @all[i].waiting_since else 0) {
+    since = @all[who].waiting_since else continue
+    before = replace(edit @all[who].wait_noticed, @now - since)
+    if [15_000, 60_000].any(mark => before < mark <= @now - since) { @look_for_partner(who) }
+  }
+}
+
+fn Model.leave(edit self, who: Int) {
+  @all[who].waiting_since = none
+  if @all[who].partner.take() is some(partner) { @all[partner].partner = none }
+}
+
+fn Model.part_if_barred(edit self, who: Int) {
+  if @all[who].partner is some(partner) and @are_barred(who, partner) { @leave(who) }
+}
+
+fn Model.rate(edit self, who: Int, chat: Int, is_good: Bool) {
+  other = @partner_in(who, chat)
+  if @chats[chat].liked_by.has(who) { return }
+  @chats[chat].liked_by[who] = is_good
+  if not is_good or @chats[chat].liked_by.get(other) != true { return }
+  if not @all[other].chats.first_items(20).has(chat) { return }
+  if @all[who].blocked.has(other) or @all[other].blocked.has(who) { return }
+  for (one, two) in [(who, other), (other, who)] {
+    if @all[one].friends.add(two) { @all[one].trust = min(@all[one].trust + 5, 100) }
+  }
+
+  for one in [who, other] { @look_for_partner(one) }
+}
+
+fn Model.block(edit self, who: Int, chat: Int) {
+  other = @partner_in(who, chat)
+  @all[who].blocked.add(other)
+  if @all[who].partner == other { @leave(who) }
+}
+
+fn Model.report(edit self, who: Int, chat: Int) {
+  @block(who, chat)
+  other = @partner_in(who, chat)
+  met = Set.of(@all[who].chats.map(each => @partner_in(who, each))).size
+  spared = met - @all[who].accused.size
+  if not @all[who].accused.add(other) { return }
+  full_weight = if @all[who].trust < 40 or @all[who].is_suspended { 10 } else { 20 }
+  @all[other].trust = max(@all[other].trust - full_weight * spared / met, 0)
+  if @all[other].trust < 20 and @all[other].case is none {
+    @last_case += 1
+    @all[other].case = @last_case
+  }
+
+  @part_if_barred(other)
+  @look_for_partner(other)
+}
+
+fn Model.decide(edit self, case: Int, suspends: Bool) {
+  who = @all.find_where(person => person.case == case) else return
+  @all[who].is_suspended = suspends
+  if suspends { return @leave(who) }
+  @all[who].case = none
+  @all[who].trust = max(@all[who].trust, 60)
+  @look_for_partner(who)
+}
+
+fn Model.status(self, who: Int) -> Text {
+  person = @all[who]
+  activity = match (person.is_suspended, person.partner, person.waiting_since) {
+    (true, _, _) => "suspended"
+    (_, some(_), _) => "chatting"
+    (_, _, some(_)) => "waiting"
+    else => "idle"
+  }
+
+  "OK {activity} trust={person.trust} {if person.friends.size < 3 { "newcomer" } else { "regular" }}\n"
+}
+
+// ## The relay
+
+data Relay { state: State = State(), now: MonotonicTime, output: Text = "" }
+
+fn name_of(who: Int) -> Text { "student#{who}" }
+
+// Handles a line as talk.stet does, but without a disk. A rejected command's draft is discarded.
+fn Relay.send(edit self, who: Int, line: Str) -> Text {
+  var draft = copy @state, tx = saved_state.fake_tx("", Moment.epoch())
+  reply = commands.run(edit draft, name_of(who), protocol.parse_command(line), @now) catch e {
+    return e.line()
+  }
+
+  saved_state.run_rules(@state, draft, edit tx)
+  expect tx.broken_rule is none
+  @state = draft
+  @output.add(reply)
+  reply
+}
+
+fn Relay.moderate(edit self, line: Str) {
+  reply = moderation.run(edit @state, protocol.parse_moderator_command(line)) catch e { e.line() }
+  @output.add(reply)
+}
+
+fn Relay.tick(edit self) {
+  for name in lobby.overdue(@state, @now) { lobby.widen_search(edit @state, name, @now) }
+}
+
+// Returns who was sent a message.
+fn Relay.deliver(edit self) -> List<Int> {
+  var hearers = List<Int>()
+  for who in 0..people {
+    for event in @state.take_events(name_of(who)) {
+      @output.add(event.line())
+      if event is :said(_, _) { hearers.push(who) }
+    }
+  }
+
+  hearers
+}
+
+// ## A night
+
+// Three of the people are pests, so that some lose their trust while the others settle in.
+fn give_feedback(edit relay: Relay, edit model: Model, edit rng: random.Rng, who: Int) {
+  nicknames = relay.send(who, "RECENT").words().list().map(word => Text(word))
+  if nicknames.size == 1 { return }
+  back = rng.below(min(nicknames.size - 1, if rng.chance(0.8) { 2 } else { 20 }))
+  (nickname, chat) = (nicknames[back + 1], model.all[who].chats[back])
+  if rng.chance(
+    if model.partner_in(who, chat) < 3 { 0.002 * F64(model.chats.size) } else { 0.02 }
+  ) {
+    _ = relay.send(who, "REPORT {nickname} rude")
+    model.report(who, chat)
+  } else if rng.chance(0.02) {
+    _ = relay.send(who, "BLOCK {nickname}")
+    model.block(who, chat)
+  } else {
+    is_good = rng.chance(0.9)
+    _ = relay.send(who, "RATE {nickname} {if is_good { "good" } else { "bad" }}")
+    model.rate(who, chat, is_good)
+  }
+}
+
+fn take_step(edit relay: Relay, edit model: Model, edit rng: random.Rng) {
+  who = rng.below(people)
+  elapsed_ms = 1 + rng.below(2_000)
+  relay.now += Duration.from_ms(elapsed_ms)
+  model.now += elapsed_ms
+  _ = relay.deliver()
+  match rng.below(100) {
+    0..=24 => {
+      listed = rng.sample(topics, 1 + rng.below(3))
+      _ = relay.send(who, "FIND {listed.join(" ")}")
+      model.find(who, listed)
+    }
+    25..=36 => {
+      _ = relay.send(who, "LEAVE")
+      model.leave(who)
+    }
+    37..=44 => {
+      _ = relay.send(who, "SAY hello")
+      hearers = relay.deliver()
+      expect hearers.size <= 1 and hearers.first() == model.all[who].partner
+    }
+    45..=54 => {
+      relay.tick()
+      model.tick()
+    }
+    55 => {
+      (case, suspends) = (rng.below(model.last_case + 1), rng.chance(0.5))
+      for line in ["CASES", "CASE {case}"] { relay.moderate(line) }
+      relay.moderate("{if suspends { "SUSPEND" } else { "CLEAR" }} {case}")
+      model.decide(case, suspends)
+    }
+    else => give_feedback(edit relay, edit model, edit rng, who)
+  }
+}
+
+test "the relay agrees with the model, and never gives away a name" {
+  set_time_limit(120s)
+  var rng = random.new(each(0..10)), model = Model {}, relay = Relay { now: Clock.monotonic() }
+  for who in 0..people {
+    relay.state.online.put(name_of(who), Presence { session: SessionId("") })
+  }
+
+  for _ in 0..2_000 {
+    take_step(edit relay, edit model, edit rng)
+    for who, person in model.all {
+      expect relay.state.chats.get(name_of(who))?.partner == person.partner.map(name_of)
+      expect commands.run(edit relay.state, name_of(who), :status, relay.now) == model.status(who)
+    }
+  }
+
+  expect not relay.output.contains("student#")
+
+  // The night was busy enough to test something.
+  expect model.chats.size > 50 and model.last_case > 0
+  expect model.all.any(person => person.friends.size >= 3)
+}
