@@ -1,5 +1,7 @@
 import tasks
-import server/scenarios { close, set_disk_fault, wait, write_bytes_until }
+import server/scenarios {
+  close, count_writes_containing, server_log, set_disk_fault, wait, write_bytes_until,
+}
 import ./scenes { pair, pairing, receive, send, sign_in, token, with_server }
 
 with scenarios
@@ -81,5 +83,44 @@ test "a flood is slowed to five lines a second, and its target can still end it"
     heard = write_bytes_until("bob", "", 10s, _ => false).bytes().utf8_lossy().lines().size
     expect 95 <= heard <= 105
     expect send("bob", "BLOCK {ann}").ends_with("OK\n* ENDED {ann}")
+  })
+}
+
+test "what's said is never saved or logged" {
+  with_server(() => {
+    sign_in(["ann", "bob"])
+    (ann, _) = pair("ann", "bob")
+    expect send("ann", "SAY my-little-secret") == "OK"
+    expect send("bob", "REPORT {ann} my-reason").contains("my-little-secret\nOK")
+    expect count_writes_containing("my-reason") > 0
+    expect count_writes_containing("my-little-secret") == 0
+    expect not server_log(0).any(line => line.contains("my-little-secret"))
+  })
+}
+
+test "whatever fails, a caller who has hung up isn't left in their chat" {
+  with_server(() => {
+    sign_in(["ann", "bob", "cyd"])
+    _ = pair("ann", "bob")
+    simulate(() => {
+      _ = tasks.all(() => send("cyd", "FIND jazz"), () => send("ann", "QUIT"))
+      wait(5s)
+    })
+
+    expect not send("bob", "STATUS").contains("chatting")
+  })
+}
+
+test "a caller who hangs up while the disk is failing isn't left in their chat" {
+  with_server(() => {
+    sign_in(["ann", "bob", "cyd"])
+    (ann, _) = pair("ann", "bob")
+    set_disk_fault(:error)
+    expect send("cyd", "FIND jazz") == "BYE down"
+    close("ann")
+    wait(10s)
+    set_disk_fault(:ok)
+    wait(5s)
+    expect receive("bob") == "* ENDED {ann}"
   })
 }

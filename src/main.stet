@@ -6,9 +6,8 @@ import net
 import system
 import tasks
 import server/listener
-import server/rules
 import server/saved_state
-import ./lobby
+import ./chores
 import ./roster { Roster }
 import ./state { database }
 import ./talk
@@ -19,22 +18,6 @@ data Options is cli.Cli {
   data: cli.File?,      // the folder that holds the records (data by default)
 }
 
-// Each caller gets a change of their own, so that a long queue doesn't hold up the chats. One that
-// fails is still overdue a second later.
-fn widen_searches() {
-  while tasks.sleep(1s) is :woke {
-    now = Clock.monotonic()
-    for name in lobby.overdue(database.state(), now) {
-      if tasks.is_canceled() { return }
-      tasks.isolated(() => {
-        database.change(rules.no_caller(), (state, _) => lobby.widen_search(edit state, name, now))
-      }) catch e {
-        Log.line("can't widen a search: {e}")
-      }
-    }
-  }
-}
-
 fn run_listener(address: net.Address, members: Roster) {
   has_listened = listener.serve(
     address.host,
@@ -43,7 +26,7 @@ fn run_listener(address: net.Address, members: Roster) {
     port => Console.line("listening on {address.line_with_port(port)}"),
     connection => talk.handle_connection(edit connection, members),
     talk.send_goodbye,
-    background: widen_searches,
+    background: chores.run,
   )
   if not has_listened { tasks.quit(1) }
 }

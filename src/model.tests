@@ -1,12 +1,13 @@
 // Plays random nights on the relay and on a slow, plain model of README.md, and compares the two
 // after every command. The model calls nothing of the relay's.
 import random
+import tasks
 import server/saved_state
 import ./commands
 import ./lobby
 import ./moderation
 import ./protocol
-import ./state { Presence, SessionId, State }
+import ./state { Presence, State }
 
 const people = 12
 const topics: List<Text> = ["music", "music", "music", "films", "films", "chess", "moss", "bonsai"]
@@ -267,7 +268,7 @@ test "the relay agrees with the model, and never gives away a name" {
   set_time_limit(120s)
   var rng = random.new(each(0..10)), model = Model {}, relay = Relay { now: Clock.monotonic() }
   for who in 0..people {
-    relay.state.online.put(name_of(who), Presence { session: SessionId("") })
+    relay.state.online.put(name_of(who), Presence { session: tasks.current_unit() })
   }
 
   for _ in 0..2_000 {

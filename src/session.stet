@@ -1,6 +1,6 @@
 // A student's presence on the relay. Each has one session at most, so nobody can be in two chats at
 // once, or be paired with themselves. A new session replaces the old, whose connection may be dead.
-import codec
+import tasks
 import server/rules
 import server/saved_state
 import ./commands
@@ -16,7 +16,7 @@ pub unique type Session { name: Name, id: SessionId } cleanup close(name, id)
 
 pub fn Session.open(name: Name) -> Session {
   // This is built first, so that it's cleaned up even if the task is stopped during the change.
-  opened = Session { name, id: SessionId(codec.hex(Random.bytes(16))) }
+  opened = Session { name, id: tasks.current_unit() }
   database.change(rules.no_caller(), (state, _) => {
     lobby.leave(edit state, name)
     state.online.put(name, Presence { session: opened.id })
@@ -25,14 +25,25 @@ pub fn Session.open(name: Name) -> Session {
   opened
 }
 
+// While the disk is failing, the store refuses even this change. `abandoned` then finds the
+// session.
 fn close(name: Name, id: SessionId) {
-  database.change(rules.no_caller(), (state, _) => {
-    if not state.is_current(name, id) { return }
-    lobby.leave(edit state, name)
-    state.online.remove(name)
-  }) catch e {
-    Log.line("can't close a session: {e}")
+  database.change(rules.no_caller(), (state, _) => remove(edit state, name, id)) catch e {
+    Log.line("can't close a session yet: {e}")
   }
+}
+
+pub fn remove(edit state: State, name: Name, id: SessionId) {
+  if not state.is_current(name, id) { return }
+  lobby.leave(edit state, name)
+  state.online.remove(name)
+}
+
+// Returns the sessions that have outlived their connections.
+pub fn abandoned(state: State) -> List<(Name, SessionId)> {
+  state.online.all()
+    .map(row => (row.key(), row.value().session))
+    .filter(((_, id)) => id.has_ended())
 }
 
 // Returns the events that came before the command and then its reply, once its edits are on disk.

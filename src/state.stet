@@ -1,4 +1,5 @@
 // The relay's tables, and the rules that every change to them has to follow.
+import tasks
 import server/saved_state
 import server/store
 import ./events { Event }
@@ -28,7 +29,7 @@ pub data Tie { has_earned_trust: Bool = false, has_complained: Bool = false }
 pub type CaseNumber = Int
 
 // Tells a student's connection from an earlier one that it replaced.
-pub type SessionId = distinct Text
+pub type SessionId = tasks.UnitId
 
 // A student who is connected, and what they have yet to be sent.
 pub data Presence { session: SessionId, unsent: List<Event> = [] }
