@@ -21,6 +21,7 @@ const pace = BucketLimit { n: 5, per: 1s, burst: 50 }
 
 pub const options: listener.Options = listener.Options {
   files_per_connection: 0,
+  memory_per_connection: 128 << 10,  // mostly messages that a slow reader has yet to be sent
   request_read_timeout: 60s,
   shutdown_timeout: 4s,
 }
