@@ -8,7 +8,7 @@ import ./nicknames { Nickname }
 import ./rejection { Rejection }
 import ./roster { Name }
 import ./state { State, Tie }
-import ./trust { Complaint }
+import ./trust { Weight }
 
 fn partner_called(state: State, name: Name, nickname: Nickname) -> Name {
   state.history(name).chat_with(nickname)?.partner else fail Rejection.no_partner
@@ -64,16 +64,33 @@ pub fn report(edit state: State, name: Name, nickname: Nickname, reason: Message
   tie = state.tie(name, accused)
   if tie.has_complained { return }
 
-  ties = state.ties.all().under(name).values()
-  accused_before = ties.count(each => each.has_complained)
-  weight = trust.complaint_weight(state.record(name), ties.size, accused_before)
+  ties = state.ties.all().under(name).to_list()
+  accused_before = ties.filter(((_, each)) => each.has_complained).map(((key, _)) => key.1)
+  weight = trust.complaint_weight(state.record(name), ties.size, accused_before.size)
   state.ties.put((name, accused), Tie { ..tie, has_complained: true })
+  file_complaint(edit state, name, accused, weight, reason)
+
+  // Otherwise the first people that someone complains about would pay in full, however many follow.
+  for earlier in accused_before { discount_complaint(edit state, name, earlier, weight) }
+}
+
+fn file_complaint(edit state: State, name: Name, accused: Name, weight: Weight, reason: Message?) {
+  claim if (old state).has_safe_chats() { state.has_safe_chats() }
 
   var record = state.record(accused)
   had_case = record.status is not :active
-  record.add_complaint(name, Complaint { weight, reason })
+  record.add_complaint(name, weight, reason)
   if record.status is :under_review and not had_case { state.open_case(accused) }
   state.records.put(accused, record)
   chats.end_if_forbidden(edit state, accused)
+  lobby.search(edit state, accused)
+}
+
+fn discount_complaint(edit state: State, name: Name, accused: Name, weight: Weight) {
+  claim if (old state).has_safe_chats() { state.has_safe_chats() }
+
+  var record = state.record(accused)
+  record.discount_complaint(name, weight)
+  state.records.put(accused, record)
   lobby.search(edit state, accused)
 }

@@ -173,13 +173,26 @@ test "one person's complaint counts once, even if they met twice" {
   })
 }
 
-test "the complaints of someone who complains about everyone count for less and less" {
+test "someone who complains about everyone has one complaint's weight to share among them" {
   with_server(() => {
     others = ["bob", "cyd", "dee", "eve", "fay"]
     sign_in(["ann"])
     sign_in(others)
-    for other in others { complain("ann", other) }
-    expect others.map(other => 60 - trust_of(other)) == [20, 10, 6, 5, 4]
+    for i, other in others {
+      complain("ann", other)
+      for accused in others[..=i] { expect 60 - trust_of(accused) == [20, 10, 6, 5, 4][i] }
+    }
+  })
+}
+
+test "saving complaints up, and sending them all at once, doesn't add to their weight" {
+  with_server(() => {
+    others = ["bob", "cyd", "dee", "eve", "fay"]
+    sign_in(["ann"])
+    sign_in(others)
+    nicknames = others.map(other => meet("ann", other).1)
+    for nickname in nicknames { expect send("ann", "REPORT {nickname}") == "OK" }
+    for other in others { expect trust_of(other) == 60 - 4 }
   })
 }
 

@@ -18,6 +18,7 @@ data Person {
   trust: Int = 60,
   friends: Set<Int> = Set(),
   accused: Set<Int> = Set(),
+  lost_to: Map<Int, Int> = Map(),  // the trust that each standing complaint has taken
   blocked: Set<Int> = Set(),
   chats: List<Int> = [],  // positions in the model's list of chats, with the newest first
   interests: Set<Text> = Set(),
@@ -133,7 +134,9 @@ fn Model.report(edit self, who: Int, chat: Int) {
   spared = met - @all[who].accused.size
   if not @all[who].accused.add(other) { return }
   full_weight = if @all[who].trust < 40 or @all[who].is_suspended { 10 } else { 20 }
-  @all[other].trust = max(@all[other].trust - full_weight * spared / met, 0)
+  weight = full_weight * spared / met
+  @all[other].lost_to[who] = min(weight, @all[other].trust)
+  @all[other].trust = max(@all[other].trust - weight, 0)
   if @all[other].trust < 20 and @all[other].case is none {
     @last_case += 1
     @all[other].case = @last_case
@@ -141,6 +144,13 @@ fn Model.report(edit self, who: Int, chat: Int) {
 
   @part_if_barred(other)
   @look_for_partner(other)
+  for earlier in @all[who].accused.keys().sorted_by(each => name_of(each)) {
+    lost = @all[earlier].lost_to.get(who) else continue
+    if lost <= weight { continue }
+    @all[earlier].lost_to[who] = weight
+    @all[earlier].trust = min(@all[earlier].trust + lost - weight, 100)
+    @look_for_partner(earlier)
+  }
 }
 
 fn Model.decide(edit self, case: Int, suspends: Bool) {
@@ -148,6 +158,7 @@ fn Model.decide(edit self, case: Int, suspends: Bool) {
   @all[who].is_suspended = suspends
   if suspends { return @leave(who) }
   @all[who].case = none
+  @all[who].lost_to.clear()
   @all[who].trust = max(@all[who].trust, 60)
   @look_for_partner(who)
 }
@@ -208,14 +219,14 @@ fn Relay.deliver(edit self) -> List<Int> {
 
 // ## A night
 
-// Three of the people are pests, so that some lose their trust while the others settle in.
+// Two of the people are pests, so that some lose their trust while the others settle in.
 fn give_feedback(edit relay: Relay, edit model: Model, edit rng: random.Rng, who: Int) {
   nicknames = relay.send(who, "RECENT").words().list().map(word => Text(word))
   if nicknames.size == 1 { return }
   back = rng.below(min(nicknames.size - 1, if rng.chance(0.8) { 2 } else { 20 }))
   (nickname, chat) = (nicknames[back + 1], model.all[who].chats[back])
   if rng.chance(
-    if model.partner_in(who, chat) < 3 { 0.002 * F64(model.chats.size) } else { 0.02 }
+    if model.partner_in(who, chat) < 2 { 0.004 * F64(model.chats.size) } else { 0.02 }
   ) {
     _ = relay.send(who, "REPORT {nickname} rude")
     model.report(who, chat)

@@ -1,6 +1,5 @@
 // These tests break each rule in `State.rules` on purpose, which the commands never do.
 import ./nicknames { Nickname }
-import ./trust { Complaint }
 
 fn is_allowed(set_up: fn(edit State), make_edit: fn(edit State)) -> Bool {
   var before = State {}
@@ -29,9 +28,7 @@ test "a block can't be removed" {
 
 fn lower_trust(edit state: State, name: Name, weights: [trust.Weight]) {
   var record = Record()
-  for i, weight in weights {
-    record.add_complaint("{i}", Complaint { weight, reason: none })
-  }
+  for i, weight in weights { record.add_complaint("{i}", weight, none) }
 
   state.records.put(name, record)
 }
@@ -44,9 +41,7 @@ test "a newcomer's chat can't begin with someone below the threshold" {
 
 test "a chat can't begin with someone who is suspended, even if their trust has recovered" {
   var record = Record()
-  for name in ["x", "y", "z"] {
-    record.add_complaint(name, Complaint { weight: 20, reason: none })
-  }
+  for name in ["x", "y", "z"] { record.add_complaint(name, 20, none) }
 
   for _ in 0..9 { record.add_good_chat() }
   expect is_allowed(state => state.records.put("ann", record), pair_ann_and_bob)

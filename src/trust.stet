@@ -23,7 +23,8 @@ pub data Standing { level: Level, is_newcomer: Bool }
 // How much trust a complaint takes away.
 pub type Weight = Int where 0 <= it <= max_weight
 
-pub data Complaint { weight: Weight, reason: Message? }
+// `cost` is the trust that it really took, which is less than its weight if there wasn't that much.
+pub data Complaint { weight: Weight, cost: Weight, reason: Message? }
 
 pub type Record {
   pub readonly trust: Trust = starting_trust,
@@ -61,14 +62,27 @@ pub fn Record.add_good_chat(edit self) {
   @trust = min(@trust + trust_per_good_chat, max_trust)
 }
 
-pub fn Record.add_complaint(edit self, complainer: Name, complaint: Complaint) {
+pub fn Record.add_complaint(edit self, complainer: Name, weight: Weight, reason: Message?) {
   require not @complaints.has(complainer)
-  claim @trust == max(old @trust - complaint.weight, 0)
+  claim @trust == max(old @trust - weight, 0)
   claim if @trust < 20 { @status is not :active }
 
-  @complaints[complainer] = complaint
-  @trust = max(@trust - complaint.weight, 0)
+  cost = min(weight, @trust)
+  @complaints[complainer] = Complaint { weight, cost, reason }
+  @trust -= cost
   if @level() is :lowest { @status = :under_review }
+}
+
+// Lowers a complaint's weight to `weight` at most, and gives back what it took beyond that.
+pub fn Record.discount_complaint(edit self, complainer: Name, weight: Weight) {
+  claim @trust >= old @trust and @status == old @status
+
+  var complaint = @complaints.get(complainer) else return  // A moderator has dismissed it.
+  refund = max(complaint.cost - weight, 0)
+  complaint.cost -= refund
+  complaint.weight = min(complaint.weight, weight)
+  @complaints[complainer] = complaint
+  @trust = min(@trust + refund, max_trust)
 }
 
 // The oldest comes first. They don't say who made them.
@@ -97,7 +111,7 @@ pub fn complaint_weight(complainer: Record, partners: Size, accused_before: Size
     result == 20
   }
 
-  // Someone who complains about everyone has one complaint's weight to divide among them all.
+  // Someone who has now complained about everyone has one complaint's weight to share among them.
   claim if accused_before == partners - 1 { result * partners <= 20 }
 
   weight = max_weight * (partners - accused_before) / partners
@@ -122,4 +136,14 @@ test "trust stops at 100, so nobody can save up against complaints" {
   var record = Record()
   for _ in 0..9 { record.add_good_chat() }
   expect record.trust == 100
+}
+
+test "a discounted complaint gives back no more than it took" {
+  var record = Record()
+  for (complainer, weight) in [("a", 20), ("b", 20), ("c", 15), ("d", 20)] {
+    record.add_complaint(complainer, weight, none)
+  }
+
+  for weight in [10, 2, 2, 20] { record.discount_complaint("d", weight) }
+  expect record.trust == 3
 }
