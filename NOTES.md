@@ -15,3 +15,21 @@
 6. While I'm suspended, I'm paired with nobody.
 
 ## Other rules
+- Callers are anonymous to each other and to moderators, but not to whoever can read the data folder. It holds who has met, blocked and complained about whom, the reasons that they gave, and each student's latest interests. Nothing in it expires, apart from the list of recent chats.
+- A moderator can't chat, and the relay won't start if a name has both roles. Their decisions are logged under their name, and the caller's isn't logged.
+- Signing in as a student ends that student's earlier connection, and its chat. A restart ends every chat.
+- A client has a minute to send `HELLO`, and is disconnected after two hours of silence.
+- After a burst of 50 commands, a student's are slowed to five a second. None is dropped.
+- `SAY` is refused while the partner has 64 events that the relay couldn't yet send them.
+- Messages, reasons and interests can't have control characters. Spaces around a message are dropped.
+- Commands and interests ignore case. Interests are separated by spaces or commas, and may have 40 bytes each. A partner sees only the shared ones.
+- A nickname is never one that either partner has seen or used in their last 20 chats.
+- Nobody is told why a chat ended, or that they were blocked. They can see their own trust change.
+- A chat ends at once if a block, a complaint or a suspension means that the two couldn't be paired now.
+- A chat can be rated while it's going on. A `bad` rating costs nobody any trust.
+- Two `good` ratings earn nothing if either has blocked the other by then, or if the chat has dropped out of the first rater's last 20.
+- A complaint's weight is rounded down, and never rises again. When it drops, the accused gets back no more trust than it really took.
+- A second complaint about the same person gets `OK` and changes nothing, even after their case was cleared.
+- A case stays open until a moderator clears it, even if trust recovers. Clearing it removes no block.
+- A newcomer whose trust is under 20 has nobody that they can meet, so they wait until a moderator decides.
+- A suspended student can still sign in, rate, block and complain.

@@ -1,3 +1,91 @@
 # A Stranger on Campus
 
-An anonymous chat relay for students, over TCP. SPEC.md says what it's for.
+An anonymous chat relay for students, over TCP. It pairs callers by their interests under fresh nicknames, weighs complaints by the complainer's record, and keeps callers with low trust away from newcomers.
+
+## Running it
+Build it with `stet build`, which writes tmp/main. The roster has a line for each person, with a name, a role (0 for a student, 1 for a moderator) and a secret token. Give each their own token, and restart after editing the file.
+
+    for person in "ann 0" "bob 0" "max 1"; do
+      echo "$person $(od -An -N16 -tx1 /dev/urandom | tr -d ' ')"
+    done > roster
+    tmp/main --listen 127.0.0.1:7000 --roster roster --data data
+
+In place of a token, a line can have `sha256:` and the token's hash in hex. The relay speaks plain text, so put a TLS tunnel in front of it before other machines connect.
+
+Call it with `nc 127.0.0.1 7000`, or any client that sends lines. Here Ann's lines are on the left:
+
+    HELLO (her token)
+                          OK student
+    FIND jazz bonsai
+                          OK
+                          * PAIRED misty-otter-417 you=calm-lynx-882 shared=bonsai
+    SAY still awake?
+                          OK
+                          * FROM misty-otter-417 repotting, actually
+    LEAVE
+                          OK
+                          * ENDED misty-otter-417
+    RATE misty-otter-417 good
+                          OK
+
+## The protocol
+Each side sends lines of UTF-8, and a client's may have 2,048 bytes. The first is `HELLO token`. Each command then gets `OK …` or `ERR code explanation`, and one that gets `ERR` has changed nothing. A line that starts with `*` is an event, and can come at any time.
+
+| A student sends | To |
+|-|-|
+| `FIND interest…` | Wait for a partner, with 1 to 5 interests |
+| `SAY text` | Send the partner up to 1,000 bytes |
+| `LEAVE` | End the chat, or stop waiting |
+| `RATE nickname good` or `bad` | Rate a chat, once |
+| `BLOCK nickname` | Never meet that person again |
+| `REPORT nickname [reason]` | Complain about them, which also blocks them |
+| `RECENT` | List the last 20 partners' nicknames, which are the ones that those three commands take |
+| `STATUS` | Get a line such as `OK waiting trust=60 newcomer` |
+| `QUIT` | Hang up |
+
+A student's events are `* PAIRED nickname you=nickname shared=a,b`, `* FROM nickname text`, `* ENDED nickname` and `* SUSPENDED`.
+
+| A moderator sends | To |
+|-|-|
+| `CASES` | Get `OK n` and n lines such as `1 under_review trust=0 complaints=3` |
+| `CASE number` | Get `OK n` and n complaints, such as `weight=20 was rude` |
+| `SUSPEND number` | Suspend that caller until the case is cleared |
+| `CLEAR number` | Dismiss the complaints, lift any suspension, and raise trust to at least 60 |
+| `QUIT` | Hang up |
+
+A moderator gets `* CASE number` when a case opens, and on signing in for each that needs a decision.
+
+The relay's last line is `BYE` and one of `quit`, `hello_expected`, `bad_token`, `try_later`, `replaced`, `idle`, `too_long`, `full`, `shutdown` or `down`. After `down`, or no reply, the last command may or may not have been saved. It's safe to send again.
+
+## Matching
+Two callers are paired at once if they share an interest and aren't recent partners. When both have waited 15 seconds, they needn't share one. When both have waited a minute, they may be recent partners, which means that one is in the other's last five chats.
+
+Given a choice, a caller gets a stranger before a recent partner, then the highest score, and then whoever has waited longest. Each shared interest scores 1/n, where n students listed it in their latest `FIND`.
+
+## Trust
+Trust runs from 0 to 100, and starts at 60. A chat that both rate `good` adds 5, once for each pair of people. A caller is a newcomer until they've had three of those, and then a regular.
+
+A complaint takes away 20, times the share of the complainer's partners that they haven't already complained about. That's halved if they're below the threshold or suspended themselves. Their earlier complaints then drop to that weight too, and the difference is given back. So someone who complains about all five of their partners takes just 4 from each. One person's complaint about another only ever counts once.
+
+| Trust | Whom the caller can meet |
+|-|-|
+| 40 (the threshold) or more | Anyone whose own row allows it |
+| 20 to 39 | Only regulars |
+| Under 20 | Only regulars who are below the threshold too. The case goes to a moderator |
+
+## What's proved
+These take the library's store on trust.
+- Two people are never in a chat together if either has blocked the other, and a block is never removed. Finding the person behind a nickname is only tested.
+- A newcomer is never in a chat with a caller below the threshold, and a suspended caller is in no chat at all.
+- A record can't be under review or suspended without complaints under three different names, and adding a complaint never suspends it. One complaint alone can't take it below the threshold. That each complaint is filed under its sender's name, and that only moderators can suspend, is only tested.
+- The formula for a complaint's weight gives 20 to a caller in good standing who has never complained, and at most 20/n once they've complained about all n of their partners. Counting their partners, and discounting their earlier complaints, is only tested.
+- Of the candidates whom the waits allow, the choice is a stranger if there is one, and has the highest score among those. Finding the candidates, their scores and what the waits allow is only tested.
+
+Each new pairing is also checked against the first two as it's made.
+
+The rest is only tested. That includes earning trust, the pool under 20, that no client is sent a name from the roster, that messages reach only the partner and are never saved, and that confirmed blocks, complaints and suspensions survive crashes and failing disks. Random nights are compared with a plain model, and test/busy_night.stet runs 2,000 callers against the built server.
+
+## How it's built
+- **main**, **talk**, **session** and **chores** deal with connections and time, and **roster** with signing in.
+- **protocol** parses commands, and **commands**, **lobby**, **chats**, **feedback** and **moderation** carry each one out as a single change to the tables in **state**.
+- **trust**, **pools**, **matching**, **interests** and **history** have the rules, as plain functions.
