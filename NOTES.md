@@ -31,5 +31,5 @@
 - A complaint's weight is rounded down, and never rises again. When it drops, the accused gets back no more trust than it really took.
 - A second complaint about the same person gets `OK` and changes nothing, even after their case was cleared.
 - A case stays open until a moderator clears it, even if trust recovers. Clearing it removes no block.
-- A newcomer whose trust is under 20 has nobody that they can meet, so they wait until a moderator decides.
+- A newcomer whose trust is under 20 has nobody that they can meet, so they wait until a moderator clears them or their trust recovers.
 - A suspended student can still sign in, rate, block and complain.
