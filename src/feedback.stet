@@ -32,7 +32,7 @@ pub fn rate(edit state: State, name: Name, nickname: Nickname, rating: Rating) {
   chat = past.rate(nickname, rating)
   state.histories.put(name, past)
 
-  both_liked_it = rating is :good and state.history(chat.partner).rating_of(chat.nickname) == :good
+  both_liked_it = rating is :good and state.history(chat.partner).rated_well(chat.mirror(name))
   if both_liked_it and not state.is_blocked_either_way(name, chat.partner) {
     earn_trust(edit state, name, chat.partner)
     earn_trust(edit state, chat.partner, name)

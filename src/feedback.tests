@@ -1,6 +1,7 @@
 import sim
 import tasks
 import server/scenarios { close, set_disk_fault, wait }
+import ./history { Chat, History }
 import ./scenes {
   are_kept_apart, complain, crash_and_sign_in, get_along, meet, pair, pairing, receive, send,
   sign_in, trust_of, with_server,
@@ -133,6 +134,21 @@ test "a good rating earns nothing once its giver has blocked the partner" {
     expect send("bob", "RATE {ann} good") == "OK"
     expect trust_of("bob") == 60
   })
+}
+
+// Bob's chat with Ann has dropped out of his last 20, so the nickname that she had was free again.
+test "a good rating doesn't count for an earlier partner who had the same nickname" {
+  (reused, bob) = (Nickname("misty-owl-101"), Nickname("calm-lynx-882"))
+  var state = State(), anns = History(), bobs = History()
+  anns.add(Chat { nickname: reused, partner: "bob", partner_nickname: bob })
+  bobs.add(Chat { nickname: Nickname("tidy-bat-300"), partner: "cyd", partner_nickname: reused })
+  state.histories.put("ann", anns)
+  state.histories.put("bob", bobs)
+  for key in [("ann", "bob"), ("bob", "ann")] { state.ties.put(key, Tie {}) }
+
+  rate(edit state, "bob", reused, :good)
+  rate(edit state, "ann", bob, :good)
+  for name in ["ann", "bob"] { expect state.record(name).good_chats == 0 }
 }
 
 test "a newcomer becomes a regular after three good chats" {

@@ -11,6 +11,11 @@ const recent_partner_count = 5
 // One side of a chat. The partner has one that mirrors it.
 pub data Chat { nickname: Nickname, partner: Name, partner_nickname: Nickname }
 
+// Returns the partner's side, given whose side this is.
+pub fn Chat.mirror(self, name: Name) -> Chat {
+  Chat { nickname: @partner_nickname, partner: name, partner_nickname: @nickname }
+}
+
 // The newest comes first.
 pub type History { meetings: List<Meeting> = [] }
 
@@ -27,12 +32,14 @@ pub fn History.add(edit self, chat: Chat) {
   @meetings.truncate(max_meetings)
 }
 
-pub fn History.chat_with(self, nickname: Nickname) -> Chat? { @meeting_with(nickname)?.chat }
+pub fn History.chat_with(self, nickname: Nickname) -> Chat? {
+  @meetings.first_where(meeting => meeting.chat.partner_nickname == nickname)?.chat
+}
 
-pub fn History.rating_of(self, nickname: Nickname) -> Rating? { @meeting_with(nickname)?.rating }
-
-fn History.meeting_with(self, nickname: Nickname) -> Meeting? {
-  @meetings.first_where(meeting => meeting.chat.partner_nickname == nickname)
+// This takes the whole chat, since one that has dropped off the list frees its nicknames for
+// others.
+pub fn History.rated_well(self, chat: Chat) -> Bool {
+  @meetings.any(meeting => meeting.chat == chat and meeting.rating == :good)
 }
 
 // Returns the chat that was rated.
