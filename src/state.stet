@@ -1,4 +1,6 @@
 // The relay's tables, and the rules that every change to them has to follow.
+part record_rules
+
 import tasks
 import server/saved_state
 import server/store
@@ -69,6 +71,14 @@ pub State is saved_state.Stored {
     blocks_stay = after.blocks.all_changes(before.blocks, (_, _, block) => block is not none)
     kept_blocks = tx.keeps_rule("a block is never removed", blocks_stay)
     proved require kept_blocks
+
+    cases_stand = all_records(before, after, name => keeps_case(before, after, name))
+    kept_cases = tx.keeps_rule("complaints and suspensions last until they're cleared", cases_stand)
+    proved require kept_cases
+
+    cases_open = all_records(before, after, name => opens_case_if_due(before, after, name))
+    kept_review = tx.keeps_rule("the lowest trust goes to a moderator", cases_open)
+    proved require kept_review
 
     pairings_are_safe = after.chats.all_changes(before.chats, (name, _, chat) => {
       if chat is some(side) { after.is_safe(name, side.partner) } else { true }

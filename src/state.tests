@@ -1,13 +1,18 @@
 // These tests break each rule in `State.rules` on purpose, which the commands never do.
 import ./nicknames { Nickname }
 
-fn is_allowed(set_up: fn(edit State), make_edit: fn(edit State)) -> Bool {
+// Returns the name of the rule that the edit breaks, or "" if there's none.
+fn broken_rule(set_up: fn(edit State), make_edit: fn(edit State)) -> Text {
   var before = State {}
   set_up(edit before)
   var after = copy before, tx = saved_state.fake_tx("", Moment.epoch())
   make_edit(edit after)
   saved_state.run_rules(before, after, edit tx)
-  tx.broken_rule is none
+  tx.broken_rule?.text() else ""
+}
+
+fn is_allowed(set_up: fn(edit State), make_edit: fn(edit State)) -> Bool {
+  broken_rule(set_up, make_edit) == ""
 }
 
 fn pair_ann_and_bob(edit state: State) {
@@ -47,4 +52,69 @@ test "a chat can't begin with someone who is suspended, even if their trust has 
   expect is_allowed(state => state.records.put("ann", record), pair_ann_and_bob)
   record.suspend()
   expect not is_allowed(state => state.records.put("ann", record), pair_ann_and_bob)
+}
+
+// ## Cases
+
+const cases_last = "complaints and suspensions last until they're cleared"
+
+fn edit_record(edit state: State, name: Name, make_edit: fn(edit Record)) {
+  var record = state.record(name)
+  make_edit(edit record)
+  state.records.put(name, record)
+}
+
+fn review_ann(edit state: State) {
+  lower_trust(edit state, "ann", [20, 20, 20])
+  state.open_case("ann")
+}
+
+fn suspend_ann(edit state: State) {
+  review_ann(edit state)
+  edit_record(edit state, "ann", record => record.suspend())
+}
+
+test "a record that has a complaint can't be removed, or replaced by a fresh one" {
+  is_removed = each(true, false)
+  expect cases_last == broken_rule(
+    state => lower_trust(edit state, "ann", [0]),
+    state => {
+      if is_removed { state.records.remove("ann") } else { state.records.put("ann", Record()) }
+    },
+  )
+}
+
+test "a suspension is lifted only by closing that student's own case" {
+  (closed, expected) = each((1, ""), (2, cases_last), (3, cases_last))
+  expect expected == broken_rule(
+    state => {
+      suspend_ann(edit state)
+      state.open_case("bob")
+    },
+    state => {
+      edit_record(edit state, "ann", record => record.clear())
+      state.cases.remove(closed)
+    },
+  )
+}
+
+test "a suspension can't turn back into a review" {
+  expect broken_rule(suspend_ann, state => lower_trust(edit state, "ann", [20, 20, 20]))
+    == cases_last
+}
+
+test "a suspension takes a case that's already open" {
+  expect is_allowed(review_ann, state => edit_record(edit state, "ann", record => record.suspend()))
+  expect broken_rule(_ => {}, suspend_ann) == cases_last
+}
+
+test "trust can't fall under 20 without opening that student's case" {
+  (accused, expected) = each(("ann", ""), ("bob", "the lowest trust goes to a moderator"))
+  expect expected == broken_rule(
+    state => lower_trust(edit state, "ann", [20, 20]),
+    state => {
+      edit_record(edit state, "ann", record => record.add_complaint("bob", 1, none))
+      state.open_case(accused)
+    },
+  )
 }

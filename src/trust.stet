@@ -88,6 +88,10 @@ pub fn Record.discount_complaint(edit self, complainer: Name, weight: Weight) {
 // The oldest comes first. They don't say who made them.
 pub fn Record.complaint_list(self) -> List<Complaint> { @complaints.values() }
 
+pub fn Record.has_complaints_of(self, earlier: Record) -> Bool {
+  earlier.complaints.all((complainer, _) => @complaints.has(complainer))
+}
+
 pub fn Record.suspend(edit self) {
   require @status is :under_review
 
