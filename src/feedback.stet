@@ -7,7 +7,7 @@ import ./lobby
 import ./nicknames { Nickname }
 import ./rejection { Rejection }
 import ./roster { Name }
-import ./state { State, Tie }
+import ./state { earns_good_chats, State, Tie, trust_adds_up }
 import ./trust { Weight }
 
 fn partner_called(state: State, name: Name, nickname: Nickname) -> Name {
@@ -27,12 +27,15 @@ pub fn block(edit state: State, name: Name, nickname: Nickname) {
 // A chat that both rate well earns each of them trust, unless one has blocked the other.
 pub fn rate(edit state: State, name: Name, nickname: Nickname, rating: Rating) {
   claim if (old state).has_safe_chats() { state.has_safe_chats() }
+  claim every other: Name { earns_good_chats(old state, state, other) }
+  claim every other: Name {
+    trust_adds_up((old state).record(other), state.record(other))
+  }
 
   var past = state.history(name)
   chat = past.rate(nickname, rating)
-  state.histories.put(name, past)
-
   both_liked_it = rating is :good and state.history(chat.partner).rated_well(chat.mirror(name))
+  state.histories.put(name, past)
   if both_liked_it and not state.is_blocked_either_way(name, chat.partner) {
     earn_trust(edit state, name, chat.partner)
     earn_trust(edit state, chat.partner, name)
@@ -44,6 +47,8 @@ pub fn rate(edit state: State, name: Name, nickname: Nickname, rating: Rating) {
 // Each partner counts once, or two friends could raise each other's trust as far as they liked.
 fn earn_trust(edit state: State, name: Name, partner: Name) {
   claim if (old state).has_safe_chats() { state.has_safe_chats() }
+  claim state.records.differs_only_at(old state.records, name)
+  claim trust_adds_up((old state).record(name), state.record(name))
 
   tie = state.tie(name, partner)
   if tie.has_earned_trust { return }
@@ -58,6 +63,13 @@ fn earn_trust(edit state: State, name: Name, partner: Name) {
 // second try gets the same reply as the first, so that it doesn't link two nicknames.
 pub fn report(edit state: State, name: Name, nickname: Nickname, reason: Message?) {
   claim if (old state).has_safe_chats() { state.has_safe_chats() }
+  claim every other: Name {
+    state.record(other).good_chats == (old state).record(other).good_chats
+  }
+
+  claim every other: Name {
+    trust_adds_up((old state).record(other), state.record(other))
+  }
 
   accused = partner_called(state, name, nickname)
   block(edit state, name, nickname)
@@ -71,11 +83,20 @@ pub fn report(edit state: State, name: Name, nickname: Nickname, reason: Message
   file_complaint(edit state, name, accused, weight, reason)
 
   // Otherwise the first people that someone complains about would pay in full, however many follow.
-  for earlier in accused_before { discount_complaint(edit state, name, earlier, weight) }
+  for earlier in accused_before {
+    invariant every other: Name {
+      trust_adds_up((old state).record(other), state.record(other))
+    }
+
+    discount_complaint(edit state, name, earlier, weight)
+  }
 }
 
 fn file_complaint(edit state: State, name: Name, accused: Name, weight: Weight, reason: Message?) {
   claim if (old state).has_safe_chats() { state.has_safe_chats() }
+  claim state.records.differs_only_at(old state.records, accused)
+  claim state.record(accused).good_chats == (old state).record(accused).good_chats
+  claim trust_adds_up((old state).record(accused), state.record(accused))
 
   var record = state.record(accused)
   had_case = record.status is not :active
@@ -88,6 +109,9 @@ fn file_complaint(edit state: State, name: Name, accused: Name, weight: Weight, 
 
 fn discount_complaint(edit state: State, name: Name, accused: Name, weight: Weight) {
   claim if (old state).has_safe_chats() { state.has_safe_chats() }
+  claim state.records.differs_only_at(old state.records, accused)
+  claim state.record(accused).good_chats == (old state).record(accused).good_chats
+  claim trust_adds_up((old state).record(accused), state.record(accused))
 
   var record = state.record(accused)
   record.discount_complaint(name, weight)

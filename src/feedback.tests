@@ -1,5 +1,6 @@
 import sim
 import tasks
+import server/saved_state
 import server/scenarios { close, set_disk_fault, wait }
 import ./history { Chat, History }
 import ./scenes {
@@ -149,6 +150,33 @@ test "a good rating doesn't count for an earlier partner who had the same nickna
   rate(edit state, "bob", reused, :good)
   rate(edit state, "ann", bob, :good)
   for name in ["ann", "bob"] { expect state.record(name).good_chats == 0 }
+}
+
+test "a rating counts even if the pairing that it allows pushes that chat off the list" {
+  var state = State()
+  chats.begin(edit state, "ann", "bob", [])
+  rated = state.chats.get("ann") else panic("they weren't paired")
+  chats.end(edit state, "ann")
+  for n in 0..19 {
+    chats.begin(edit state, "ann", "partner {n}", [])
+    chats.end(edit state, "ann")
+  }
+
+  var record = trust.Record()
+  for (complainer, weight) in [("x", 20), ("y", 5)] {
+    record.add_complaint(complainer, weight, none)
+  }
+
+  state.records.put("ann", record)
+  for name in ["ann", "cyd"] { lobby.find(edit state, name, ["jazz"], Clock.monotonic()) }
+  rate(edit state, "bob", rated.nickname, :good)
+
+  var after = copy state, tx = saved_state.fake_tx("", Moment.epoch())
+  rate(edit after, "ann", rated.partner_nickname, :good)
+  saved_state.run_rules(state, after, edit tx)
+  expect tx.broken_rule is none
+  expect after.record("ann").trust == 40 and after.chats.get("ann")?.partner == "cyd"
+  expect after.history("ann").chat_with(rated.partner_nickname) is none
 }
 
 test "a newcomer becomes a regular after three good chats" {

@@ -36,6 +36,10 @@ pub fn History.chat_with(self, nickname: Nickname) -> Chat? {
   @meetings.first_where(meeting => meeting.chat.partner_nickname == nickname)?.chat
 }
 
+pub fn History.has_chat(self, is_wanted: fn(Chat) -> Bool) -> Bool {
+  @meetings.any(meeting => is_wanted(meeting.chat))
+}
+
 // This takes the whole chat, since one that has dropped off the list frees its nicknames for
 // others.
 pub fn History.rated_well(self, chat: Chat) -> Bool {
@@ -44,6 +48,9 @@ pub fn History.rated_well(self, chat: Chat) -> Bool {
 
 // Returns the chat that was rated.
 pub fn History.rate(edit self, nickname: Nickname, rating: Rating) -> Chat {
+  claim if succeeds { (old self).chat_with(nickname) == result }
+  claim if succeeds and rating is :good { @rated_well(result) }
+
   edit meeting = @meetings.first_where(each => each.chat.partner_nickname == nickname)
     else fail Rejection.no_partner
   if meeting.rating is not none { fail Rejection.rated }

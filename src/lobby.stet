@@ -43,6 +43,16 @@ pub fn widen_search(edit state: State, name: Name, now: MonotonicTime) {
 // Pairs the caller with the best partner there is, if they're waiting and anyone suits.
 pub fn search(edit state: State, name: Name) {
   claim if (old state).has_safe_chats() { state.has_safe_chats() }
+  claim state.has_ties_of(old state)
+
+  // Nobody joins the queue, and only those who leave it get a new chat in their history.
+  claim every other: Name {
+    if state.waiting.has(other) == (old state).waiting.has(other) {
+      identical(state.history(other), (old state).history(other))
+    } else {
+      not state.waiting.has(other)
+    }
+  }
 
   caller = state.waiting.get(name) else return
   chosen = matching.choose(caller.patience, candidates(state, name, caller)) else return

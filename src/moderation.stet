@@ -38,7 +38,7 @@ fn listing(lines: [Text]) -> Text { "OK {lines.size}\n" + lines.map(line => "{li
 
 fn summary(state: State, number: CaseNumber) -> Text {
   record = state.record(accused(state, number))
-  "{number} {record.status.name} trust={record.trust} complaints={record.complaint_list().size}"
+  "{number} {record.status.name} trust={record.trust} complaints={record.complaint_count()}"
 }
 
 fn describe(complaint: Complaint) -> Text {

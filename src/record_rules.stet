@@ -35,3 +35,52 @@ fn opens_case(before: State, after: State, name: Name) -> Bool {
 fn closes_case(before: State, after: State, name: Name) -> Bool {
   not after.cases.all_changes(before.cases, (_, was, now) => was != name or now is not none)
 }
+
+// ## Trust
+
+// A tie is what stops a second good chat, or a second complaint, from counting.
+fn keeps_tie(was: Tie?, now: Tie?) -> Bool {
+  earlier = was else return true
+  later = now else return false
+  (later.has_earned_trust or not earlier.has_earned_trust)
+    and (later.has_complained or not earlier.has_complained)
+}
+
+// Good chats are what end a newcomer's protection.
+pub fn earns_good_chats(before: State, after: State, name: Name) -> Bool {
+  (was, now) = (before.record(name).good_chats, after.record(name).good_chats)
+  now == was
+    or (now - was == 1 and before.history(name).has_chat(chat => earns(before, after, name, chat)))
+}
+
+fn earns(before: State, after: State, name: Name, chat: Chat) -> Bool {
+  both_liked_it = is_second_to_like(before, after, name, chat)
+    or is_second_to_like(before, after, chat.partner, chat.mirror(name))
+  both_liked_it
+    and not before.is_blocked_either_way(name, chat.partner)
+    and before.ties.get((name, chat.partner))?.has_earned_trust == false
+    and after.ties.get((name, chat.partner))?.has_earned_trust == true
+}
+
+// A rater who is paired in the same change may have the chat pushed off their list, and their
+// rating with it. `commands.run` claims that they gave one.
+fn is_second_to_like(before: State, after: State, name: Name, chat: Chat) -> Bool {
+  left_queue = before.waiting.has(name) and not after.waiting.has(name)
+  before.history(chat.partner).rated_well(chat.mirror(name))
+    and (after.history(name).rated_well(chat) or left_queue)
+}
+
+fn accounts_for_trust(before: State, after: State, name: Name) -> Bool {
+  trust_adds_up(before.record(name), after.record(name)) or closes_case(before, after, name)
+}
+
+// A good chat adds 5 at most, a new complaint takes 20 at most, and a discount gives back no more
+// than was taken.
+pub fn trust_adds_up(was: Record, now: Record) -> Bool {
+  good_chats = now.good_chats - was.good_chats
+  complaints = now.complaint_count() - was.complaint_count()
+  good_chats >= 0
+    and complaints >= 0
+    and now.trust >= was.trust - 20 * complaints
+    and now.trust + now.trust_lost() <= was.trust + was.trust_lost() + 5 * good_chats
+}

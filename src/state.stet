@@ -80,6 +80,19 @@ pub State is saved_state.Stored {
     kept_review = tx.keeps_rule("the lowest trust goes to a moderator", cases_open)
     proved require kept_review
 
+    ties_stay = after.ties.all_changes(before.ties, (_, was, now) => keeps_tie(was, now))
+    kept_ties = tx.keeps_rule("what has passed between two people is never forgotten", ties_stay)
+    proved require kept_ties
+
+    chats_are_earned = all_records(before, after, name => earns_good_chats(before, after, name))
+    kept_good_chats =
+      tx.keeps_rule("a good chat is earned, once for each partner", chats_are_earned)
+    proved require kept_good_chats
+
+    trust_adds_up = all_records(before, after, name => accounts_for_trust(before, after, name))
+    kept_trust = tx.keeps_rule("trust moves only for good chats and complaints", trust_adds_up)
+    proved require kept_trust
+
     pairings_are_safe = after.chats.all_changes(before.chats, (name, _, chat) => {
       if chat is some(side) { after.is_safe(name, side.partner) } else { true }
     })
@@ -137,6 +150,13 @@ pub fn State.record(self, name: Name) -> Record { @records.get(name) else Record
 
 pub fn State.tie(self, name: Name, partner: Name) -> Tie {
   @ties.get((name, partner)) else panic("a chat gives each side a tie")
+}
+
+// There may be new ties, but none has been edited.
+pub spec fn State.has_ties_of(self, before: State) -> Bool {
+  every key: (Name, Name) {
+    before.ties.row(key) is none or @ties.row(key) == before.ties.row(key)
+  }
 }
 
 pub fn State.history(self, name: Name) -> History { @histories.get(name) else History() }

@@ -118,3 +118,93 @@ test "trust can't fall under 20 without opening that student's case" {
     },
   )
 }
+
+// ## Trust
+
+const good_chat_is_earned = "a good chat is earned, once for each partner"
+const trust_moves = "trust moves only for good chats and complaints"
+
+// Ann and Bob have met, and rated the chat.
+fn rate_chat(edit state: State, anns: history.Rating, bobs: history.Rating) {
+  side = Chat { nickname: Nickname("a"), partner: "bob", partner_nickname: Nickname("b") }
+  for (name, chat, rating) in [("ann", side, anns), ("bob", side.mirror("ann"), bobs)] {
+    var past = History()
+    past.add(chat)
+    _ = past.rate(chat.partner_nickname, rating)
+    state.histories.put(name, past)
+    state.ties.put((name, chat.partner), Tie {})
+  }
+}
+
+fn reward_ann(edit state: State) {
+  state.ties.put(("ann", "bob"), Tie { has_earned_trust: true })
+  edit_record(edit state, "ann", record => record.add_good_chat())
+}
+
+test "a good chat takes a good rating from each side" {
+  (anns, bobs) = (each(history.Rating.all), each(history.Rating.all))
+  expected = if anns is :good and bobs is :good { "" } else { good_chat_is_earned }
+  expect broken_rule(state => rate_chat(edit state, anns, bobs), reward_ann) == expected
+  expect broken_rule(_ => {}, reward_ann) == good_chat_is_earned
+}
+
+test "a good chat isn't earned after a block, or twice from one partner" {
+  expect good_chat_is_earned == broken_rule(state => {
+    rate_chat(edit state, :good, :good)
+    match each(0..3) {
+      0 => state.add_block("ann", "bob")
+      1 => state.add_block("bob", "ann")
+      else => reward_ann(edit state)
+    }
+  }, reward_ann)
+}
+
+test "a good chat counts as one, and has to be marked on its tie" {
+  expect good_chat_is_earned == broken_rule(
+    state => rate_chat(edit state, :good, :good),
+    state => {
+      if each(true, false) { reward_ann(edit state) }
+      edit_record(edit state, "ann", record => record.add_good_chat())
+    },
+  )
+}
+
+test "a record that has a good chat can't be replaced by a fresh one" {
+  expect good_chat_is_earned == broken_rule(reward_ann, state => state.records.put("ann", Record()))
+}
+
+test "a tie can't be removed or reset" {
+  marked = each(Tie { has_earned_trust: true }, Tie { has_complained: true })
+  key: (Name, Name) = ("ann", "bob")
+  expect "what has passed between two people is never forgotten" == broken_rule(
+    state => state.ties.put(key, marked),
+    state => if each(true, false) { state.ties.remove(key) } else { state.ties.put(key, Tie {}) },
+  )
+}
+
+test "a complaint can't take more trust later" {
+  expect trust_moves == broken_rule(
+    state => lower_trust(edit state, "ann", [5]),
+    state => lower_trust(edit state, "ann", [6]),
+  )
+}
+
+test "a discount can't give back more trust than the complaint took" {
+  var capped = Record()
+  for _ in 0..9 { capped.add_good_chat() }
+  capped.add_complaint("bob", 20, none)
+
+  // The same good chats and complaint, in an order that loses less to the limit of 100.
+  var reordered = Record()
+  reordered.add_complaint("bob", 20, none)
+  for _ in 0..9 { reordered.add_good_chat() }
+
+  expect is_allowed(
+    state => state.records.put("ann", capped),
+    state => edit_record(edit state, "ann", record => record.discount_complaint("bob", 0)),
+  )
+  expect trust_moves == broken_rule(
+    state => state.records.put("ann", capped),
+    state => state.records.put("ann", reordered),
+  )
+}

@@ -58,6 +58,9 @@ pub fn Record.standing(self) -> Standing {
 }
 
 pub fn Record.add_good_chat(edit self) {
+  claim @good_chats == old @good_chats + 1 and @trust == min(old @trust + 5, 100)
+  claim @trust_lost() == (old self).trust_lost()
+
   @good_chats += 1
   @trust = min(@trust + trust_per_good_chat, max_trust)
 }
@@ -66,6 +69,7 @@ pub fn Record.add_complaint(edit self, complainer: Name, weight: Weight, reason:
   require not @complaints.has(complainer)
   claim @trust == max(old @trust - weight, 0)
   claim if @trust < 20 { @status is not :active }
+  claim @trust + @trust_lost() == (old self).trust + (old self).trust_lost()
 
   cost = min(weight, @trust)
   @complaints[complainer] = Complaint { weight, cost, reason }
@@ -76,6 +80,8 @@ pub fn Record.add_complaint(edit self, complainer: Name, weight: Weight, reason:
 // Lowers a complaint's weight to `weight` at most, and gives back what it took beyond that.
 pub fn Record.discount_complaint(edit self, complainer: Name, weight: Weight) {
   claim @trust >= old @trust and @status == old @status
+  claim @trust + @trust_lost() <= (old self).trust + (old self).trust_lost()
+  claim @complaint_count() == (old self).complaint_count()
 
   var complaint = @complaints.get(complainer) else return  // A moderator has dismissed it.
   refund = max(complaint.cost - weight, 0)
@@ -87,6 +93,11 @@ pub fn Record.discount_complaint(edit self, complainer: Name, weight: Weight) {
 
 // The oldest comes first. They don't say who made them.
 pub fn Record.complaint_list(self) -> List<Complaint> { @complaints.values() }
+
+pub fn Record.complaint_count(self) -> Size { @complaints.size }
+
+// What the complaints that still stand have taken.
+pub fn Record.trust_lost(self) -> Int { @complaints.values().sum(complaint => complaint.cost) }
 
 pub fn Record.has_complaints_of(self, earlier: Record) -> Bool {
   earlier.complaints.all((complainer, _) => @complaints.has(complainer))
