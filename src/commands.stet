@@ -4,10 +4,39 @@ import ./feedback
 import ./lobby
 import ./protocol { Command }
 import ./roster { Name }
-import ./state { State }
+import ./state { keeps_record_rules, State }
 
 // Returns the reply.
 pub fn run(edit state: State, name: Name, command: Command, now: MonotonicTime) -> Text {
+  claim keeps_record_rules(old state, state)
+
+  // No student's command suspends anyone, or lifts a suspension.
+  claim every other: Name { state.is_suspended(other) == (old state).is_suspended(other) }
+
+  // A student files or discounts complaints only under their own name.
+  claim every other: Name {
+    state.record(other).differs_only_by(name, (old state).record(other))
+  }
+
+  // A first REPORT files one against the person whom it names. Nothing else harms anyone's record.
+  claim every other: Name {
+    if command is :report(nickname, _) and feedback.is_first(old state, name, nickname, other) {
+      succeeds and feedback.was_filed(old state, state, name, other)
+    } else {
+      state.record(other).is_no_worse_than((old state).record(other))
+    }
+  }
+
+  // Only a good rating earns a good chat, and only for the two who were in it.
+  claim every other: Name {
+    if state.record(other).good_chats != (old state).record(other).good_chats {
+      command is :rate(nickname, :good)
+        and (old state).history(name).chat_with(nickname) is some(chat)
+        and (old state).history(chat.partner).rated_well(chat.mirror(name))
+        and (other == name or other == chat.partner)
+    }
+  }
+
   match command {
     :find(interests) => lobby.find(edit state, name, interests, now)
     :say(message) => chats.say(edit state, name, message)

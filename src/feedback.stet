@@ -7,8 +7,10 @@ import ./lobby
 import ./nicknames { Nickname }
 import ./rejection { Rejection }
 import ./roster { Name }
-import ./state { earns_good_chats, State, Tie, trust_adds_up }
-import ./trust { Weight }
+import ./state {
+  keeps_complaints, keeps_record_rules, opens_case_if_due, State, Tie, trust_adds_up,
+}
+import ./trust { Record, Weight }
 
 fn partner_called(state: State, name: Name, nickname: Nickname) -> Name {
   state.history(name).chat_with(nickname)?.partner else fail Rejection.no_partner
@@ -27,10 +29,7 @@ pub fn block(edit state: State, name: Name, nickname: Nickname) {
 // A chat that both rate well earns each of them trust, unless one has blocked the other.
 pub fn rate(edit state: State, name: Name, nickname: Nickname, rating: Rating) {
   claim if (old state).has_safe_chats() { state.has_safe_chats() }
-  claim every other: Name { earns_good_chats(old state, state, other) }
-  claim every other: Name {
-    trust_adds_up((old state).record(other), state.record(other))
-  }
+  claim keeps_record_rules(old state, state)
 
   var past = state.history(name)
   chat = past.rate(nickname, rating)
@@ -59,16 +58,43 @@ fn earn_trust(edit state: State, name: Name, partner: Name) {
   state.records.put(name, record)
 }
 
+// Whether this would be the student's first complaint about the accused.
+pub spec fn is_first(state: State, name: Name, nickname: Nickname, accused: Name) -> Bool {
+  state.partner_called(name, nickname) == accused
+    and state.ties.row((name, accused))?.has_complained != true
+}
+
+// The complaint took 20 at most, and the tie is marked, so that there can't be another.
+pub spec fn was_filed(before: State, after: State, name: Name, accused: Name) -> Bool {
+  after.record(accused).has_complaint_from(name)
+    and after.record(accused).trust >= before.record(accused).trust - 20
+    and after.ties.row((name, accused))?.has_complained == true
+}
+
+// All that a student's complaint, or its discount, may do to a record.
+spec fn is_fair_edit(name: Name, was: Record, now: Record) -> Bool {
+  now.differs_only_by(name, was)
+    and now.good_chats == was.good_chats
+    and (now.status is :suspended) == (was.status is :suspended)
+    and keeps_complaints(was, now)
+    and trust_adds_up(was, now)
+}
+
 // A complaint also blocks the partner. Nobody can complain twice about the same person, and a
 // second try gets the same reply as the first, so that it doesn't link two nicknames.
 pub fn report(edit state: State, name: Name, nickname: Nickname, reason: Message?) {
   claim if (old state).has_safe_chats() { state.has_safe_chats() }
+  claim keeps_record_rules(old state, state)
   claim every other: Name {
-    state.record(other).good_chats == (old state).record(other).good_chats
+    is_fair_edit(name, (old state).record(other), state.record(other))
   }
 
   claim every other: Name {
-    trust_adds_up((old state).record(other), state.record(other))
+    if is_first(old state, name, nickname, other) {
+      succeeds and was_filed(old state, state, name, other)
+    } else {
+      state.record(other).is_no_worse_than((old state).record(other))
+    }
   }
 
   accused = partner_called(state, name, nickname)
@@ -84,8 +110,14 @@ pub fn report(edit state: State, name: Name, nickname: Nickname, reason: Message
 
   // Otherwise the first people that someone complains about would pay in full, however many follow.
   for earlier in accused_before {
+    invariant was_filed(old state, state, name, accused)
+    invariant opens_case_if_due(old state, state, accused)
     invariant every other: Name {
-      trust_adds_up((old state).record(other), state.record(other))
+      is_fair_edit(name, (old state).record(other), state.record(other))
+    }
+
+    invariant every other: Name {
+      other == accused or state.record(other).is_no_worse_than((old state).record(other))
     }
 
     discount_complaint(edit state, name, earlier, weight)
@@ -94,9 +126,11 @@ pub fn report(edit state: State, name: Name, nickname: Nickname, reason: Message
 
 fn file_complaint(edit state: State, name: Name, accused: Name, weight: Weight, reason: Message?) {
   claim if (old state).has_safe_chats() { state.has_safe_chats() }
-  claim state.records.differs_only_at(old state.records, accused)
-  claim state.record(accused).good_chats == (old state).record(accused).good_chats
-  claim trust_adds_up((old state).record(accused), state.record(accused))
+  claim state.records.differs_only_at(old state.records, accused) and state.has_ties_of(old state)
+  claim is_fair_edit(name, (old state).record(accused), state.record(accused))
+  claim state.record(accused).has_complaint_from(name)
+    and opens_case_if_due(old state, state, accused)
+  claim state.record(accused).trust == max((old state).record(accused).trust - weight, 0)
 
   var record = state.record(accused)
   had_case = record.status is not :active
@@ -109,9 +143,9 @@ fn file_complaint(edit state: State, name: Name, accused: Name, weight: Weight, 
 
 fn discount_complaint(edit state: State, name: Name, accused: Name, weight: Weight) {
   claim if (old state).has_safe_chats() { state.has_safe_chats() }
-  claim state.records.differs_only_at(old state.records, accused)
-  claim state.record(accused).good_chats == (old state).record(accused).good_chats
-  claim trust_adds_up((old state).record(accused), state.record(accused))
+  claim state.records.differs_only_at(old state.records, accused) and state.has_ties_of(old state)
+  claim is_fair_edit(name, (old state).record(accused), state.record(accused))
+  claim state.record(accused).is_no_worse_than((old state).record(accused))
 
   var record = state.record(accused)
   record.discount_complaint(name, weight)

@@ -7,22 +7,34 @@ inline fn all_records(before: State, after: State, rule: fn(Name) -> Bool) -> Bo
   after.records.all_changes(before.records, (name, _, _) => rule(name))
 }
 
+// The rules below, for a change that closes no case.
+pub spec fn keeps_record_rules(before: State, after: State) -> Bool {
+  every name: Name {
+    keeps_complaints(before.record(name), after.record(name))
+      and opens_case_if_due(before, after, name)
+      and earns_good_chats(before, after, name)
+      and trust_adds_up(before.record(name), after.record(name))
+  }
+}
+
 // ## Cases
 
-// A suspension follows a review. Neither is undone, and no complaint is dropped, until the case is
-// closed.
 fn keeps_case(before: State, after: State, name: Name) -> Bool {
-  (was, now) = (before.record(name), after.record(name))
+  keeps_complaints(before.record(name), after.record(name)) or closes_case(before, after, name)
+}
+
+// A suspension follows a review. Neither is undone, and no complaint is dropped.
+pub fn keeps_complaints(was: Record, now: Record) -> Bool {
   keeps_status = match was.status {
     :active => now.status is not :suspended
     :under_review => now.status is not :active
     :suspended => now.status is :suspended
   }
 
-  (keeps_status and now.has_complaints_of(was)) or closes_case(before, after, name)
+  keeps_status and now.has_complaints_of(was)
 }
 
-fn opens_case_if_due(before: State, after: State, name: Name) -> Bool {
+pub fn opens_case_if_due(before: State, after: State, name: Name) -> Bool {
   (was, now) = (before.record(name), after.record(name))
   if now.status is :active { return now.trust >= min(was.trust, 20) }
   was.status is not :active or opens_case(before, after, name)
@@ -47,7 +59,7 @@ fn keeps_tie(was: Tie?, now: Tie?) -> Bool {
 }
 
 // Good chats are what end a newcomer's protection.
-pub fn earns_good_chats(before: State, after: State, name: Name) -> Bool {
+fn earns_good_chats(before: State, after: State, name: Name) -> Bool {
   (was, now) = (before.record(name).good_chats, after.record(name).good_chats)
   now == was
     or (now - was == 1 and before.history(name).has_chat(chat => earns(before, after, name, chat)))

@@ -8,6 +8,7 @@ import ./events { Event }
 import ./history { Chat, History }
 import ./interests { Interest, Interests }
 import ./matching { Patience }
+import ./nicknames { Nickname }
 import ./pools
 import ./roster { Name }
 import ./trust { Record, Standing }
@@ -148,6 +149,8 @@ fn State.standing(self, name: Name) -> Standing {
 // A student has no row until something happens to their record.
 pub fn State.record(self, name: Name) -> Record { @records.get(name) else Record() }
 
+pub spec fn State.is_suspended(self, name: Name) -> Bool { @record(name).status is :suspended }
+
 pub fn State.tie(self, name: Name, partner: Name) -> Tie {
   @ties.get((name, partner)) else panic("a chat gives each side a tie")
 }
@@ -160,6 +163,11 @@ pub spec fn State.has_ties_of(self, before: State) -> Bool {
 }
 
 pub fn State.history(self, name: Name) -> History { @histories.get(name) else History() }
+
+// Whom a nickname stands for, in this student's own history.
+pub spec fn State.partner_called(self, name: Name, nickname: Nickname) -> Name? {
+  @history(name).chat_with(nickname)?.partner
+}
 
 pub fn State.open_case(edit self, name: Name) {
   @last_case += 1

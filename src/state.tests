@@ -1,5 +1,4 @@
 // These tests break each rule in `State.rules` on purpose, which the commands never do.
-import ./nicknames { Nickname }
 
 // Returns the name of the rule that the edit breaks, or "" if there's none.
 fn broken_rule(set_up: fn(edit State), make_edit: fn(edit State)) -> Text {

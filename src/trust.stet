@@ -94,6 +94,21 @@ pub fn Record.discount_complaint(edit self, complainer: Name, weight: Weight) {
 // The oldest comes first. They don't say who made them.
 pub fn Record.complaint_list(self) -> List<Complaint> { @complaints.values() }
 
+pub spec fn Record.has_complaint_from(self, complainer: Name) -> Bool {
+  @complaints.has(complainer)
+}
+
+// No complaint has been added, edited or dropped, except perhaps this person's.
+pub spec fn Record.differs_only_by(self, complainer: Name, was: Record) -> Bool {
+  every other: Name {
+    other == complainer or @complaints.get(other) == was.complaints.get(other)
+  }
+}
+
+pub spec fn Record.is_no_worse_than(self, was: Record) -> Bool {
+  @trust >= was.trust and @status == was.status and @complaints.size == was.complaints.size
+}
+
 pub fn Record.complaint_count(self) -> Size { @complaints.size }
 
 // What the complaints that still stand have taken.
