@@ -8,9 +8,23 @@ import tasks
 import server/listener
 import server/saved_state
 import ./chores
+import ./commands
+import ./moderation
 import ./roster { Roster }
+import ./session
 import ./state { database }
 import ./talk
+import ./trust
+
+// Only a moderator's command suspends or clears anyone, and only a student's earns trust or files a
+// complaint. talk.stet claims that each comes from someone who signed in with that role.
+claim before trust.Record.suspend(_) inside moderation.run { true }
+claim before trust.Record.clear(_) inside moderation.run { true }
+claim before trust.Record.add_complaint(_, _, _, _) inside commands.run { true }
+claim before trust.Record.add_good_chat(_) inside commands.run { true }
+claim before moderation.run(_, _) inside talk.serve { true }
+claim before commands.run(_, _, _, _) inside session.Session.run { true }
+claim before session.Session.run(_, _) inside talk.serve { true }
 
 data Options is cli.Cli {
   listen: net.Address,  // where callers connect

@@ -40,6 +40,12 @@ pub fn opens_case_if_due(before: State, after: State, name: Name) -> Bool {
   was.status is not :active or opens_case(before, after, name)
 }
 
+// Without their case, a suspended student could never be cleared.
+fn keeps_open(after: State, was: Name?, now: Name?) -> Bool {
+  accused = was else return true
+  now is none and after.record(accused).status is :active
+}
+
 fn opens_case(before: State, after: State, name: Name) -> Bool {
   after.last_case > before.last_case and after.cases.get(after.last_case) == name
 }

@@ -12,9 +12,11 @@ import ./state { database, Presence, SessionId, State }
 pub data Replaced {}
 
 // However its connection ends, even in a panic, a Session is dropped, and that runs the cleanup.
-pub unique type Session { name: Name, id: SessionId } cleanup close(name, id)
+pub unique type Session { pub readonly name: Name, id: SessionId } cleanup close(name, id)
 
 pub fn Session.open(name: Name) -> Session {
+  claim if succeeds { result.name == name }
+
   // This is built first, so that it's cleaned up even if the task is stopped during the change.
   opened = Session { name, id: tasks.current_unit() }
   database.change(rules.no_caller(), (state, _) => {
@@ -48,6 +50,10 @@ pub fn abandoned(state: State) -> List<(Name, SessionId)> {
 
 // Returns the events that came before the command and then its reply, once its edits are on disk.
 pub fn Session.run(self, command: Command) -> Text {
+  // It's carried out as it was sent, under this student's own name, before there's any reply.
+  claim before commands.run(_, sender, given, _) { sender == @name and given == command }
+  claim if succeeds { commands.run returned _ }
+
   now = Clock.monotonic()
   database.change(rules.no_caller(), (state, tx) => {
     if command is :block(_) | :report(_, _) { tx.allow_when_full() }

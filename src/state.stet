@@ -81,6 +81,10 @@ pub State is saved_state.Stored {
     kept_review = tx.keeps_rule("the lowest trust goes to a moderator", cases_open)
     proved require kept_review
 
+    cases_stay = after.cases.all_changes(before.cases, (_, was, now) => keeps_open(after, was, now))
+    kept_open = tx.keeps_rule("a case stays open until its record is cleared", cases_stay)
+    proved require kept_open
+
     ties_stay = after.ties.all_changes(before.ties, (_, was, now) => keeps_tie(was, now))
     kept_ties = tx.keeps_rule("what has passed between two people is never forgotten", ties_stay)
     proved require kept_ties

@@ -83,6 +83,12 @@ test "a record that has a complaint can't be removed, or replaced by a fresh one
   )
 }
 
+test "a case can't be dropped, or given to someone else, while its record isn't cleared" {
+  expect "a case stays open until its record is cleared" == broken_rule(suspend_ann, state => {
+    if each(true, false) { state.cases.remove(1) } else { state.cases.put(1, "bob") }
+  })
+}
+
 test "a suspension is lifted only by closing that student's own case" {
   (closed, expected) = each((1, ""), (2, cases_last), (3, cases_last))
   expect expected == broken_rule(

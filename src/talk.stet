@@ -27,6 +27,8 @@ pub const options: listener.Options = listener.Options {
 }
 
 pub fn handle_connection(edit connection: listener.Connection, members: Roster) {
+  claim before serve(_, member) { Roster.identify returned :valid(member) }
+
   connection.mark_idle()
   token = protocol.parse_hello(connection.read_line(max_line_size))
     else return connection.send("BYE hello_expected\n")
@@ -51,6 +53,9 @@ pub fn handle_connection(edit connection: listener.Connection, members: Roster) 
 }
 
 fn serve(edit connection: listener.Connection, member: Member) {
+  claim before Session.run(caller, _) { member == :student(caller.name) }
+  claim before moderation.run(_, _) { member is :moderator(_) }
+
   match member {
     :student(name) => serve_student(edit connection, Session.open(name))
     :moderator(name) => serve_moderator(edit connection, name)
