@@ -2,7 +2,7 @@
 import ./events { Message }
 import ./history { Chat }
 import ./interests { Interest }
-import ./nicknames
+import ./nicknames { Nickname }
 import ./rejection { Rejection }
 import ./roster { Name }
 import ./state { State, Tie }
@@ -13,6 +13,13 @@ const max_unsent_events = 64
 pub fn begin(edit state: State, a: Name, b: Name, shared: [Interest]) {
   proved require state.may_meet(a, b)
   claim if (old state).has_safe_chats() { state.has_safe_chats() }
+
+  // A nickname that someone has on their list doesn't come to mean anyone else.
+  claim every name: Name, nickname: Nickname {
+    if (old state).partner_called(name, nickname) is some(was) {
+      (state.partner_called(name, nickname) else was) == was
+    }
+  }
 
   taken = state.history(a).nicknames() + state.history(b).nicknames()
   a_nickname = nicknames.fresh(taken)
@@ -26,8 +33,6 @@ pub fn begin(edit state: State, a: Name, b: Name, shared: [Interest]) {
 }
 
 fn introduce(edit state: State, name: Name, chat: Chat, shared: [Interest]) {
-  claim if (old state).has_safe_chats() { state.has_safe_chats() }
-
   var past = state.history(name)
   past.add(chat)
   state.histories.put(name, past)

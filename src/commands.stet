@@ -10,6 +10,21 @@ import ./state { keeps_record_rules, State }
 pub fn run(edit state: State, name: Name, command: Command, now: MonotonicTime) -> Text {
   claim keeps_record_rules(old state, state)
 
+  // BLOCK and REPORT are never refused for a listed partner. They block that person, and no other.
+  claim if command is :block(nickname) | :report(nickname, _) {
+    if (old state).partner_called(name, nickname) is some(other) {
+      succeeds and state.has_blocked(name, other)
+    }
+  }
+
+  claim every blocker: Name, other: Name {
+    if state.has_blocked(blocker, other) and not (old state).has_blocked(blocker, other) {
+      command is :block(nickname) | :report(nickname, _)
+        and blocker == name
+        and (old state).partner_called(name, nickname) == other
+    }
+  }
+
   // No student's command suspends anyone, or lifts a suspension.
   claim every other: Name { state.is_suspended(other) == (old state).is_suspended(other) }
 

@@ -2,7 +2,9 @@ import sim
 import tasks
 import server/saved_state
 import server/scenarios { close, set_disk_fault, wait }
+import ./commands
 import ./history { Chat, History }
+import ./protocol
 import ./scenes {
   are_kept_apart, complain, crash_and_sign_in, get_along, meet, pair, pairing, receive, send,
   sign_in, trust_of, with_server,
@@ -42,6 +44,26 @@ test "a nickname means nothing to anyone but the partner who saw it" {
       expect send("ann", "BLOCK {word}").starts_with("ERR no_partner ")
     }
   })
+}
+
+test "a block reaches a partner from 20 chats ago, and nobody in between" {
+  var state = State()
+  for n in 1..=21 {
+    chats.begin(edit state, "ann", "partner {n}", [])
+    chats.end(edit state, "ann")
+  }
+
+  named = each(1..=21)
+  nickname = state.history("partner {named}").nicknames()[1]
+  line = each("BLOCK {nickname}", "REPORT {nickname}", "REPORT {nickname} was rude")
+  reply = commands.run(edit state, "ann", protocol.parse_command(line), Clock.monotonic()) catch e {
+    e.line()
+  }
+
+  expect reply.starts_with(if named == 1 { "ERR no_partner " } else { "OK" })
+  for n in 1..=21 {
+    expect state.may_meet("ann", "partner {n}") == (n != named or named == 1)
+  }
 }
 
 test "a block that races with a second pairing leaves the two apart" {

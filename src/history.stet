@@ -28,6 +28,15 @@ pub History is store.Row
 pub fn History.new() -> History { History {} }
 
 pub fn History.add(edit self, chat: Chat) {
+  claim @chat_with(chat.partner_nickname) == chat
+
+  // An earlier chat may drop off the list, but its nickname never comes to mean another chat.
+  claim every nickname: Nickname {
+    if nickname != chat.partner_nickname and @chat_with(nickname) is some(found) {
+      (old self).chat_with(nickname) == found
+    }
+  }
+
   @meetings.insert(0, Meeting { chat })
   @meetings.truncate(max_meetings)
 }
@@ -49,6 +58,7 @@ pub fn History.rated_well(self, chat: Chat) -> Bool {
 // Returns the chat that was rated.
 pub fn History.rate(edit self, nickname: Nickname, rating: Rating) -> Chat {
   claim if succeeds { (old self).chat_with(nickname) == result }
+  claim every other: Nickname { @chat_with(other) == (old self).chat_with(other) }
   claim if succeeds and rating is :good { @rated_well(result) }
 
   edit meeting = @meetings.first_where(each => each.chat.partner_nickname == nickname)
@@ -68,5 +78,7 @@ pub fn History.partner_nicknames(self) -> List<Nickname> {
 
 // Returns both sides' nicknames. A new chat uses none of them, so each names just one chat here.
 pub fn History.nicknames(self) -> List<Nickname> {
+  claim every nickname: Nickname { @chat_with(nickname) is none or result.has(nickname) }
+
   @partner_nicknames() + @meetings.map(meeting => meeting.chat.nickname)
 }

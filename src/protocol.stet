@@ -65,3 +65,17 @@ fn split_word(text: Str) -> (Str, Str) {
   (word, rest) = text.trim().cut(' ')
   (word, (rest else "").trim())
 }
+
+spec fn is_word(text: Str) -> Bool {
+  text.size > 0 and every byte in text.bytes { '!' <= byte <= '~' }
+}
+
+pub proof fn block_is_understood(line: Str, nickname: Str) {
+  require is_word(nickname) and line.bytes == "BLOCK ".bytes + nickname.bytes
+  claim parse_command(line) == :block(Nickname(nickname))
+}
+
+pub proof fn report_is_understood(line: Str, nickname: Str) {
+  require is_word(nickname) and line.bytes == "REPORT ".bytes + nickname.bytes
+  claim parse_command(line) == :report(Nickname(nickname), none)
+}

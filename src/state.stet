@@ -118,12 +118,14 @@ fn State.is_safe(self, name: Name, partner: Name) -> Bool {
   not is_blocked and not exposes_newcomer and @record(name).status is not :suspended
 }
 
-// A chat stays safe for as long as it lasts. There are no chats at a start, so that holds then too.
+// A chat stays safe for as long as it lasts, and each side can name the other in a BLOCK. There are
+// no chats at a start, so that holds then too.
 pub spec fn State.has_safe_chats(self) -> Bool {
   every name: Name {
     if @chats.row(name) is some(chat) {
-      @chats.row(chat.partner) is some(mirror)
-        and mirror.partner == name
+      chat.partner != name
+        and @chats.row(chat.partner) == chat.mirror(name)
+        and @history(name).chat_with(chat.partner_nickname) == chat
         and @is_safe(name, chat.partner)
     }
   }

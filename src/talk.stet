@@ -66,6 +66,8 @@ fn serve(edit connection: listener.Connection, member: Member) {
 
 // Returns when the student quits.
 fn serve_student(edit connection: listener.Connection, caller: Session) {
+  claim before Session.run(_, command) { last protocol.parse_command returned command }
+
   connection.send("OK student\n")
   var allowance = Bucket.full(pace, Clock.monotonic())
   loop {
