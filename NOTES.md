@@ -25,7 +25,7 @@
 - Commands and interests ignore case. Interests are separated by spaces or commas, and may have 40 bytes each. A partner sees only the shared ones.
 - A nickname is never one that either partner has seen or used in their last 20 chats.
 - Nobody is told why a chat ended, or that they were blocked. They can see their own trust change.
-- A chat ends at once if a block, a complaint or a suspension means that the two couldn't be paired now.
+- A chat ends at once if one side blocks the other or is suspended, or if a complaint about one side means that the two couldn't be paired now. It doesn't end because one side's trust recovers, even if the other's is still under 20.
 - A chat can be rated while it's going on. A `bad` rating costs nobody any trust.
 - Two `good` ratings earn nothing if either has blocked the other by then, or if the chat has dropped out of the first rater's last 20.
 - A complaint's weight is rounded down, and never rises again. When it drops, the accused gets back no more trust than it really took.

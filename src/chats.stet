@@ -57,7 +57,7 @@ pub fn end(edit state: State, name: Name) {
   state.tell(chat.partner, :ended(chat.nickname))
 }
 
-// Call this after any change that could keep the caller from meeting their partner.
+// Call this after the caller has lost trust.
 pub fn end_if_forbidden(edit state: State, name: Name) {
   if state.chats.get(name) is some(chat) and not state.may_meet(name, chat.partner) {
     end(edit state, name)

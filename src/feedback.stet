@@ -22,8 +22,14 @@ pub fn block(edit state: State, name: Name, nickname: Nickname) {
     succeeds and state.has_blocked(name, chat.partner)
   }
 
-  state.add_block(name, partner_called(state, name, nickname))
-  chats.end_if_forbidden(edit state, name)
+  // A chat with anyone else goes on.
+  claim if (old state).chats.row(name)?.partner != (old state).partner_called(name, nickname) {
+    identical(state.chats, old state.chats)
+  }
+
+  blocked = partner_called(state, name, nickname)
+  state.add_block(name, blocked)
+  if state.chats.get(name)?.partner == blocked { chats.end(edit state, name) }
 }
 
 // A chat that both rate well earns each of them trust, unless one has blocked the other.

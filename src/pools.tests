@@ -1,8 +1,13 @@
 import server/scenarios { wait }
+import ./commands
+import ./feedback
+import ./roster { Name }
 import ./scenes {
   are_kept_apart, complain, get_along, meet, pair, pairing, receive, send, sign_in, trust_of,
   with_server,
 }
+import ./state { State }
+import ./trust { Record }
 
 with scenarios
 
@@ -89,4 +94,62 @@ test "a caller with the lowest trust meets only regulars who are below the thres
     expect trust_of("bob") == 35
     expect not are_kept_apart("ann", "bob")
   })
+}
+
+// ## Exact records
+// In a scene, each new complaint discounts earlier ones, so it's hard to hold two people's trust
+// still.
+
+fn set_record(edit state: State, name: Name, trust: Int, is_regular: Bool) {
+  var record = Record()
+  if is_regular {
+    for _ in 0..3 { record.add_good_chat() }
+  }
+
+  while record.trust > trust {
+    record.add_complaint("{record.trust}", min(record.trust - trust, 20), none)
+  }
+
+  state.records.put(name, record)
+}
+
+fn find_jazz(edit state: State, names: [Name]) {
+  for name in names {
+    _ = commands.run(edit state, name, :find(["jazz"]), Clock.monotonic())
+  }
+}
+
+test "the pools change at exactly 20 and 40" {
+  (anns, bobs, is_bob_regular, are_paired) = each(
+    (19, 19, true, true),
+    (19, 39, true, true),
+    (19, 39, false, false),
+    (19, 40, true, false),
+    (20, 40, true, true),
+    (39, 40, false, false),
+    (40, 40, false, true),
+  )
+
+  var state = State()
+  set_record(edit state, "ann", anns, true)
+  set_record(edit state, "bob", bobs, is_bob_regular)
+  find_jazz(edit state, each(["ann", "bob"], ["bob", "ann"]))
+  expect state.chats.has("ann") == are_paired
+}
+
+test "a chat outlasts one side's recovery, and then their block of somebody else" {
+  var state = State()
+  set_record(edit state, "ann", 15, true)
+  set_record(edit state, "bob", 35, true)
+  set_record(edit state, "cyd", 75, true)
+  find_jazz(edit state, ["bob", "cyd"])
+  earlier = state.chats.get("bob") else panic("they weren't paired")
+  _ = commands.run(edit state, "bob", :leave, Clock.monotonic())
+  find_jazz(edit state, ["ann", "bob"])
+
+  feedback.rate(edit state, "bob", earlier.partner_nickname, :good)
+  feedback.rate(edit state, "cyd", earlier.nickname, :good)
+  expect state.record("bob").trust == 40 and state.chats.has("bob")
+  feedback.block(edit state, "bob", earlier.partner_nickname)
+  expect state.chats.has("bob")
 }
