@@ -11,7 +11,7 @@ import ./state { State, Tie }
 const max_unsent_events = 64
 
 pub fn begin(edit state: State, a: Name, b: Name, shared: [Interest]) {
-  proved require state.may_meet(a, b)
+  proved require state.is_allowed_pair(a, b)
   claim if (old state).has_safe_chats() { state.has_safe_chats() }
 
   // A nickname that someone has on their list doesn't come to mean anyone else.

@@ -90,8 +90,11 @@ test "a caller with the lowest trust meets only regulars who are below the thres
     expect trust_of("ann") == 15
     expect are_kept_apart("ann", "bob")
 
-    for complainer in ["hal", "fay", "gus"] { complain(complainer, "bob") }
-    expect trust_of("bob") == 35
+    // These two haven't complained about Ann, so her complaints aren't discounted.
+    complain("hal", "bob")
+    bob = send("cyd", "RECENT").words().list().map(word => Text(word))[2]
+    expect send("cyd", "REPORT {bob}") == "OK"
+    expect trust_of("ann") == 15 and trust_of("bob") == 35
     expect not are_kept_apart("ann", "bob")
   })
 }

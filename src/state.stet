@@ -99,7 +99,11 @@ pub State is saved_state.Stored {
     proved require kept_trust
 
     pairings_are_safe = after.chats.all_changes(before.chats, (name, _, chat) => {
-      if chat is some(side) { after.is_safe(name, side.partner) } else { true }
+      partner = chat?.partner else return true
+
+      // A complaint's discounts may raise the partner's trust later in the change that pairs them.
+      has_gained = after.record(partner).trust > before.record(partner).trust
+      after.is_safe(name, partner) and (after.is_within_pool(name, partner) or has_gained)
     })
 
     tx.guard_rule("only those who may meet are paired", pairings_are_safe)
@@ -116,6 +120,16 @@ fn State.is_safe(self, name: Name, partner: Name) -> Bool {
   is_blocked = @blocks.has((name, partner)) or @blocks.has((partner, name))
   exposes_newcomer = @record(name).good_chats < 3 and @record(partner).trust < 40
   not is_blocked and not exposes_newcomer and @record(name).status is not :suspended
+}
+
+// Someone under 20 is paired only with others who are below the threshold.
+fn State.is_within_pool(self, name: Name, partner: Name) -> Bool {
+  @record(name).trust >= 20 or @record(partner).trust < 40
+}
+
+// All that README.md says about who can meet.
+pub spec fn State.is_allowed_pair(self, a: Name, b: Name) -> Bool {
+  a != b and @is_safe(a, b) and @is_safe(b, a) and @is_within_pool(a, b) and @is_within_pool(b, a)
 }
 
 // A chat stays safe for as long as it lasts, and each side can name the other in a BLOCK. There are
@@ -143,6 +157,8 @@ pub fn State.add_block(edit self, name: Name, other: Name) { @blocks.put((name, 
 
 // No wait changes this answer.
 pub fn State.may_meet(self, a: Name, b: Name) -> Bool {
+  claim result == @is_allowed_pair(a, b)
+
   a != b and not @is_blocked_either_way(a, b) and pools.allow(@standing(a), @standing(b))
 }
 

@@ -53,6 +53,24 @@ test "a chat can't begin with someone who is suspended, even if their trust has 
   expect not is_allowed(state => state.records.put("ann", record), pair_ann_and_bob)
 }
 
+fn settle_in(edit state: State, name: Name, weights: [trust.Weight]) {
+  lower_trust(edit state, name, weights)
+  for _ in 0..3 {
+    edit_record(edit state, name, record => record.add_good_chat())
+  }
+}
+
+test "a chat can't begin between someone under 20 and someone at the threshold" {
+  (lowest, other) = each(("ann", "bob"), ("bob", "ann"))
+  (third, second) = (each(15, 16), each(15, 16))
+  is_within_pool = is_allowed(state => {
+    settle_in(edit state, lowest, [20, 20, third])  // 20 or 19
+    settle_in(edit state, other, [20, second])      // 40 or 39
+  }, pair_ann_and_bob)
+
+  expect is_within_pool == (third == 15 or second == 16)
+}
+
 // ## Cases
 
 const cases_last = "complaints and suspensions last until they're cleared"
