@@ -9,6 +9,7 @@ import ./state { keeps_record_rules, State }
 // Returns the reply.
 pub fn run(edit state: State, name: Name, command: Command, now: MonotonicTime) -> Text {
   claim keeps_record_rules(old state, state)
+  claim if (old state).has_no_match_waiting() { state.has_no_match_waiting() }
 
   // BLOCK and REPORT are never refused for a listed partner. They block that person, and no other.
   claim if command is :block(nickname) | :report(nickname, _) {

@@ -35,6 +35,7 @@ pub fn block(edit state: State, name: Name, nickname: Nickname) {
 // A chat that both rate well earns each of them trust, unless one has blocked the other.
 pub fn rate(edit state: State, name: Name, nickname: Nickname, rating: Rating) {
   claim if (old state).has_safe_chats() { state.has_safe_chats() }
+  claim if (old state).has_no_match_waiting() { state.has_no_match_waiting() }
   claim keeps_record_rules(old state, state)
 
   var past = state.history(name)
@@ -90,6 +91,7 @@ spec fn is_fair_edit(name: Name, was: Record, now: Record) -> Bool {
 // second try gets the same reply as the first, so that it doesn't link two nicknames.
 pub fn report(edit state: State, name: Name, nickname: Nickname, reason: Message?) {
   claim if (old state).has_safe_chats() { state.has_safe_chats() }
+  claim if (old state).has_no_match_waiting() { state.has_no_match_waiting() }
   claim keeps_record_rules(old state, state)
   claim every other: Name {
     is_fair_edit(name, (old state).record(other), state.record(other))
@@ -132,6 +134,7 @@ pub fn report(edit state: State, name: Name, nickname: Nickname, reason: Message
 
 fn file_complaint(edit state: State, name: Name, accused: Name, weight: Weight, reason: Message?) {
   claim if (old state).has_safe_chats() { state.has_safe_chats() }
+  claim if (old state).has_no_match_waiting() { state.has_no_match_waiting() }
   claim state.records.differs_only_at(old state.records, accused) and state.has_ties_of(old state)
   claim is_fair_edit(name, (old state).record(accused), state.record(accused))
   claim state.record(accused).has_complaint_from(name)
@@ -149,6 +152,7 @@ fn file_complaint(edit state: State, name: Name, accused: Name, weight: Weight, 
 
 fn discount_complaint(edit state: State, name: Name, accused: Name, weight: Weight) {
   claim if (old state).has_safe_chats() { state.has_safe_chats() }
+  claim if (old state).has_no_match_waiting() { state.has_no_match_waiting() }
   claim state.records.differs_only_at(old state.records, accused) and state.has_ties_of(old state)
   claim is_fair_edit(name, (old state).record(accused), state.record(accused))
   claim state.record(accused).is_no_worse_than((old state).record(accused))

@@ -9,6 +9,8 @@ import ./state { Profile, State, Waiter }
 
 // Pairs the caller at once if anyone suits, and otherwise leaves them waiting.
 pub fn find(edit state: State, name: Name, listed: Interests, now: MonotonicTime) {
+  claim if (old state).has_no_match_waiting() { state.has_no_match_waiting() }
+
   if state.record(name).status is :suspended { fail Rejection.suspended }
   if state.chats.has(name) or state.waiting.has(name) { fail Rejection.busy }
   state.profiles.put(name, Profile { interests: listed })
@@ -33,6 +35,8 @@ pub fn overdue(state: State, now: MonotonicTime) -> List<Name> {
 }
 
 pub fn widen_search(edit state: State, name: Name, now: MonotonicTime) {
+  claim if (old state).has_no_match_waiting() { state.has_no_match_waiting() }
+
   _ = state.waiting.update(name, waiter => {
     waiter.patience = matching.patience_after(now - waiter.since)
   })
@@ -44,6 +48,21 @@ pub fn widen_search(edit state: State, name: Name, now: MonotonicTime) {
 pub fn search(edit state: State, name: Name) {
   claim if (old state).has_safe_chats() { state.has_safe_chats() }
   claim state.has_ties_of(old state)
+
+  // The caller is paired if there's a match for them, and nobody is paired with anyone else.
+  claim every other: Name {
+    if (old state).are_a_match(name, other) { state.chats.has(name) }
+  }
+
+  claim every other: Name {
+    if (old state).waiting.has(other) and not state.waiting.has(other) {
+      state.chats.row(other) is some(chat) and (old state).are_a_match(other, chat.partner)
+    }
+  }
+
+  claim every a: Name, b: Name {
+    if state.are_a_match(a, b) { a != name and b != name and (old state).are_a_match(a, b) }
+  }
 
   // Nobody joins the queue, and only those who leave it get a new chat in their history.
   claim every other: Name {
@@ -63,6 +82,12 @@ pub fn search(edit state: State, name: Name) {
 
 fn candidates(state: State, name: Name, caller: Waiter) -> List<Candidate> {
   claim every candidate in result { state.may_meet(name, candidate.name) }
+  claim every candidate in result { describes(state, name, caller, candidate) }
+  claim every other: Name {
+    if state.waiting.has(other) and state.may_meet(name, other) {
+      any candidate in result { candidate.name == other }
+    }
+  }
 
   weights = Map.of(caller.interests, it => (it, interests.weight(state.students_listing(it))))
   var found = List<Candidate>()
@@ -81,4 +106,14 @@ fn candidates(state: State, name: Name, caller: Waiter) -> List<Candidate> {
   }
 
   found
+}
+
+spec fn describes(state: State, name: Name, caller: Waiter, candidate: Candidate) -> Bool {
+  state.waiting.row(candidate.name) is some(waiter)
+    and candidate.since == waiter.since
+    and candidate.patience == waiter.patience
+    and candidate.is_recent
+      == (caller.recent_partners.has(candidate.name) or waiter.recent_partners.has(name))
+    and candidate.shares_interest
+      == waiter.interests.any(interest => caller.interests.has(interest))
 }

@@ -52,6 +52,7 @@ fn describe(complaint: Complaint) -> Text {
 // The case stays on the list, so that a moderator can lift the suspension.
 fn suspend(edit state: State, number: CaseNumber) {
   claim if (old state).has_safe_chats() { state.has_safe_chats() }
+  claim if (old state).has_no_match_waiting() { state.has_no_match_waiting() }
 
   name = accused(state, number)
   var record = state.record(name)
@@ -64,6 +65,7 @@ fn suspend(edit state: State, number: CaseNumber) {
 
 fn clear(edit state: State, number: CaseNumber) {
   claim if (old state).has_safe_chats() { state.has_safe_chats() }
+  claim if (old state).has_no_match_waiting() { state.has_no_match_waiting() }
 
   name = accused(state, number)
   var record = state.record(name)

@@ -1,5 +1,5 @@
 // The relay's tables, and the rules that every change to them has to follow.
-part record_rules
+part queue_rules, record_rules
 
 import tasks
 import server/saved_state
@@ -110,6 +110,7 @@ pub State is saved_state.Stored {
 
     if not tx.skips_proof {
       proved require if before.has_safe_chats() { after.has_safe_chats() }
+      proved require if before.has_no_match_waiting() { after.has_no_match_waiting() }
     }
   }
 }

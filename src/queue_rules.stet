@@ -1,0 +1,21 @@
+// Who should be paired, in README.md's words. Only claims use these.
+part of state
+
+// Both are waiting, they may meet, and each has waited long enough to settle for the other.
+pub spec fn State.are_a_match(self, a: Name, b: Name) -> Bool {
+  @waiting.row(a) is some(one)
+    and @waiting.row(b) is some(two)
+    and @is_allowed_pair(a, b)
+    and have_waited_enough(one, two, one.recent_partners.has(b) or two.recent_partners.has(a))
+}
+
+spec fn have_waited_enough(one: Waiter, two: Waiter, are_recent: Bool) -> Bool {
+  if are_recent { return one.patience is :anyone and two.patience is :anyone }
+  one.interests.any(interest => two.interests.has(interest))
+    or (one.patience is not :shared_interest and two.patience is not :shared_interest)
+}
+
+// Nobody is left waiting beside a match. The queue is empty at a start, so that holds then too.
+pub spec fn State.has_no_match_waiting(self) -> Bool {
+  every a: Name, b: Name { not @are_a_match(a, b) }
+}
