@@ -11,6 +11,19 @@ pub fn run(edit state: State, name: Name, command: Command, now: MonotonicTime) 
   claim keeps_record_rules(old state, state)
   claim if (old state).has_no_match_waiting() { state.has_no_match_waiting() }
 
+  // FIND is refused only if the student is suspended or busy, and only LEAVE gives up a place.
+  claim if command is :find(_)
+      and not (old state).is_suspended(name)
+      and not (old state).is_busy(name) {
+    succeeds and state.is_busy(name)
+  }
+
+  claim every other: Name {
+    if (old state).waiting.has(other) {
+      state.is_busy(other) or (other == name and command is :leave)
+    }
+  }
+
   // BLOCK and REPORT are never refused for a listed partner. They block that person, and no other.
   claim if command is :block(nickname) | :report(nickname, _) {
     if (old state).partner_called(name, nickname) is some(other) {

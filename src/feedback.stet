@@ -36,7 +36,12 @@ pub fn block(edit state: State, name: Name, nickname: Nickname) {
 pub fn rate(edit state: State, name: Name, nickname: Nickname, rating: Rating) {
   claim if (old state).has_safe_chats() { state.has_safe_chats() }
   claim if (old state).has_no_match_waiting() { state.has_no_match_waiting() }
+  claim state.drops_nobody_from(old state)
   claim keeps_record_rules(old state, state)
+  claim every other: Name {
+    (was, now) = ((old state).record(other), state.record(other))
+    now.is_no_worse_than(was) and now.differs_only_by(name, was)
+  }
 
   var past = state.history(name)
   chat = past.rate(nickname, rating)
@@ -92,6 +97,7 @@ spec fn is_fair_edit(name: Name, was: Record, now: Record) -> Bool {
 pub fn report(edit state: State, name: Name, nickname: Nickname, reason: Message?) {
   claim if (old state).has_safe_chats() { state.has_safe_chats() }
   claim if (old state).has_no_match_waiting() { state.has_no_match_waiting() }
+  claim state.drops_nobody_from(old state)
   claim keeps_record_rules(old state, state)
   claim every other: Name {
     is_fair_edit(name, (old state).record(other), state.record(other))
@@ -119,7 +125,7 @@ pub fn report(edit state: State, name: Name, nickname: Nickname, reason: Message
   // Otherwise the first people that someone complains about would pay in full, however many follow.
   for earlier in accused_before {
     invariant was_filed(old state, state, name, accused)
-    invariant opens_case_if_due(old state, state, accused)
+    invariant opens_case_if_due(old state, state, accused) and state.drops_nobody_from(old state)
     invariant every other: Name {
       is_fair_edit(name, (old state).record(other), state.record(other))
     }
@@ -135,6 +141,7 @@ pub fn report(edit state: State, name: Name, nickname: Nickname, reason: Message
 fn file_complaint(edit state: State, name: Name, accused: Name, weight: Weight, reason: Message?) {
   claim if (old state).has_safe_chats() { state.has_safe_chats() }
   claim if (old state).has_no_match_waiting() { state.has_no_match_waiting() }
+  claim state.drops_nobody_from(old state)
   claim state.records.differs_only_at(old state.records, accused) and state.has_ties_of(old state)
   claim is_fair_edit(name, (old state).record(accused), state.record(accused))
   claim state.record(accused).has_complaint_from(name)
@@ -153,6 +160,7 @@ fn file_complaint(edit state: State, name: Name, accused: Name, weight: Weight, 
 fn discount_complaint(edit state: State, name: Name, accused: Name, weight: Weight) {
   claim if (old state).has_safe_chats() { state.has_safe_chats() }
   claim if (old state).has_no_match_waiting() { state.has_no_match_waiting() }
+  claim every other: Name { state.is_busy(other) == (old state).is_busy(other) }
   claim state.records.differs_only_at(old state.records, accused) and state.has_ties_of(old state)
   claim is_fair_edit(name, (old state).record(accused), state.record(accused))
   claim state.record(accused).is_no_worse_than((old state).record(accused))

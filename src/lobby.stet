@@ -10,6 +10,15 @@ import ./state { Profile, State, Waiter }
 // Pairs the caller at once if anyone suits, and otherwise leaves them waiting.
 pub fn find(edit state: State, name: Name, listed: Interests, now: MonotonicTime) {
   claim if (old state).has_no_match_waiting() { state.has_no_match_waiting() }
+  claim fails == ((old state).is_suspended(name) or (old state).is_busy(name))
+  claim if succeeds { state.is_busy(name) }
+  claim state.drops_nobody_from(old state) and identical(state.records, old state.records)
+  claim if succeeds and state.waiting.row(name) is some(waiter) {
+    waiter.interests == listed
+      and waiter.since == now
+      and waiter.patience is :shared_interest
+      and waiter.recent_partners == (old state).history(name).recent_partners()
+  }
 
   if state.record(name).status is :suspended { fail Rejection.suspended }
   if state.chats.has(name) or state.waiting.has(name) { fail Rejection.busy }
@@ -27,15 +36,31 @@ pub fn leave(edit state: State, name: Name) {
 
 // Returns the callers who are due to settle for less, starting with the one who has waited longest.
 pub fn overdue(state: State, now: MonotonicTime) -> List<Name> {
-  state.waiting.all()
-    .to_list()
-    .filter(((_, waiter)) => waiter.patience != matching.patience_after(now - waiter.since))
-    .sorted_by(((_, waiter)) => waiter.since)
-    .map(((name, _)) => name)
+  claim every name: Name {
+    if state.waiting.row(name) is some(waiter) { waiter.is_up_to_date(now) or result.has(name) }
+  }
+
+  waiters = state.waiting.all().to_list()
+  due = waiters.filter(
+    ((_, waiter)) => waiter.patience != matching.patience_after(now - waiter.since)
+  )
+  prove every name: Name {
+    if state.waiting.row(name) is some(waiter) { waiters.has((name, waiter)) }
+  }
+
+  prove every name: Name {
+    if state.waiting.row(name) is some(waiter) {
+      waiter.is_up_to_date(now) or due.has((name, waiter))
+    }
+  }
+
+  due.sorted_by(((_, waiter)) => waiter.since).map(((name, _)) => name)
 }
 
 pub fn widen_search(edit state: State, name: Name, now: MonotonicTime) {
   claim if (old state).has_no_match_waiting() { state.has_no_match_waiting() }
+  claim state.drops_nobody_from(old state)
+  claim if state.waiting.row(name) is some(waiter) { waiter.is_up_to_date(now) }
 
   _ = state.waiting.update(name, waiter => {
     waiter.patience = matching.patience_after(now - waiter.since)
@@ -49,27 +74,23 @@ pub fn search(edit state: State, name: Name) {
   claim if (old state).has_safe_chats() { state.has_safe_chats() }
   claim state.has_ties_of(old state)
 
-  // The caller is paired if there's a match for them, and nobody is paired with anyone else.
+  // The caller is paired if there's a match for them.
   claim every other: Name {
     if (old state).are_a_match(name, other) { state.chats.has(name) }
-  }
-
-  claim every other: Name {
-    if (old state).waiting.has(other) and not state.waiting.has(other) {
-      state.chats.row(other) is some(chat) and (old state).are_a_match(other, chat.partner)
-    }
   }
 
   claim every a: Name, b: Name {
     if state.are_a_match(a, b) { a != name and b != name and (old state).are_a_match(a, b) }
   }
 
-  // Nobody joins the queue, and only those who leave it get a new chat in their history.
+  // Whoever leaves the queue is paired with a match, and nothing changes for anyone else.
   claim every other: Name {
-    if state.waiting.has(other) == (old state).waiting.has(other) {
-      identical(state.history(other), (old state).history(other))
+    if (old state).waiting.has(other) and not state.waiting.has(other) {
+      state.chats.row(other) is some(chat) and (old state).are_a_match(other, chat.partner)
     } else {
-      not state.waiting.has(other)
+      identical(state.history(other), (old state).history(other))
+        and state.waiting.row(other) == (old state).waiting.row(other)
+        and state.chats.row(other) == (old state).chats.row(other)
     }
   }
 

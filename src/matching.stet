@@ -46,10 +46,12 @@ pub fn choose(patience: Patience, candidates: [Candidate]) -> Candidate? {
   claim if result is some(chosen) { candidates.has(chosen) and suits(patience, chosen) }
 
   // Nobody gets a recent partner if a stranger suits, or else one who shares less than another.
+  // A tie goes to whoever has waited longest.
   claim every other in candidates {
     if result is some(chosen) and suits(patience, other) {
       if chosen.is_recent == other.is_recent {
-        chosen.affinity >= other.affinity
+        chosen.affinity > other.affinity
+          or (chosen.affinity == other.affinity and chosen.since <= other.since)
       } else {
         other.is_recent
       }

@@ -19,3 +19,20 @@ spec fn have_waited_enough(one: Waiter, two: Waiter, are_recent: Bool) -> Bool {
 pub spec fn State.has_no_match_waiting(self) -> Bool {
   every a: Name, b: Name { not @are_a_match(a, b) }
 }
+
+pub spec fn Waiter.is_up_to_date(self, now: MonotonicTime) -> Bool {
+  match @patience {
+    :shared_interest => now - @since < 15s
+    :any_stranger => 15s <= now - @since < 60s
+    :anyone => now - @since >= 60s
+  }
+}
+
+pub spec fn State.is_busy(self, name: Name) -> Bool { @waiting.has(name) or @chats.has(name) }
+
+// Everyone who was waiting still is, or has been paired.
+pub spec fn State.drops_nobody_from(self, before: State) -> Bool {
+  every name: Name {
+    if before.waiting.has(name) { @is_busy(name) }
+  }
+}
