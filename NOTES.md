@@ -4,6 +4,7 @@
 - **What is one person?** SPEC.md doesn't say how callers are known, but blocks and complaints mean nothing if a pest can come back as somebody else. Here a person is a name in a roster that the association keeps. The rules below hold only if it lists each student once.
 - **Who suspends?** SPEC.md says that low trust "sends the case to a moderator". Here only a moderator suspends, and the caller goes on chatting, in a narrow pool, until then.
 - **Who is a newcomer?** Here it's anyone who hasn't yet had well-rated chats with three different people. A newcomer who falls below the threshold is still protected as one.
+- **May a block link two nicknames?** If I block an earlier partner while I'm chatting with them again, that chat ends, which tells me that both nicknames were one person. Here rule 1 comes first. It doesn't tell me who they are.
 - SPEC.md gives no numbers. The ones in README.md are guesses, and haven't been tried on real callers.
 
 ## Rules that must always hold
@@ -22,7 +23,7 @@
 - After a burst of 50 commands, a student's are slowed to five a second. None is dropped.
 - `SAY` is refused while the partner has 64 events that the relay couldn't yet send them.
 - Messages, reasons and interests can't have control characters. Spaces around a message are dropped.
-- Commands and interests ignore case. Interests are separated by spaces or commas, and may have 40 bytes each. A partner sees only the shared ones.
+- Commands and interests ignore case. Interests are separated by spaces or commas, and may have 40 bytes each. A partner sees only the shared ones, sorted.
 - A nickname is never one that either partner has seen or used in their last 20 chats.
 - Nobody is told why a chat ended, or that they were blocked. They can see their own trust change.
 - A chat ends at once if one side blocks the other or is suspended, or if a complaint about one side means that the two couldn't be paired now. It doesn't end because one side's trust recovers, even if the other's is still under 20.

@@ -35,6 +35,17 @@ test "blocking an earlier partner doesn't end a chat with someone else" {
   })
 }
 
+test "blocking an earlier partner ends a second chat with them" {
+  with_server(() => {
+    sign_in(["ann", "bob"])
+    (_, bob) = meet("ann", "bob")
+    for name in ["ann", "bob"] { expect send(name, "FIND jazz") == "OK" }
+    wait(62s)
+    again = pairing(receive("ann")) else panic("they weren't paired")
+    expect send("ann", "{each("BLOCK", "REPORT")} {bob}") == "OK\n* ENDED {again.partner}"
+  })
+}
+
 test "a nickname means nothing to anyone but the partner who saw it" {
   with_server(() => {
     sign_in(["ann", "bob", "cyd"])

@@ -97,7 +97,9 @@ pub fn search(edit state: State, name: Name) {
   caller = state.waiting.get(name) else return
   chosen = matching.choose(caller.patience, candidates(state, name, caller)) else return
   partner = state.waiting.get(chosen.name) else panic("a candidate is waiting")
-  shared = caller.interests.filter(interest => partner.interests.has(interest))
+
+  // They're sorted, since the order that someone always lists them in could identify them.
+  shared = caller.interests.filter(interest => partner.interests.has(interest)).sorted()
   chats.begin(edit state, name, chosen.name, shared)
 }
 

@@ -1,0 +1,157 @@
+// Each test runs the real server in two worlds that differ in a secret, and expects an outsider to
+// be sent the same lines in both.
+import server/scenarios { close, wait }
+import ./scenes { complain, get_along, meet, pairing, send, sign_in, token, with_server }
+
+with scenarios
+
+// All that one connection is sent.
+data Transcript { connection: Text, lines: Text = "" }
+
+fn Transcript.send(edit self, line: Str) -> Text {
+  reply = send(@connection, line)
+  @lines.add("{reply}\n")
+  reply
+}
+
+// Nicknames are random, so they're numbered in the order that they first appear.
+fn Transcript.numbered(self) -> Text {
+  words = @lines.replace("you=", "").words().list()
+  var nicknames = List<Text>(), text = copy @lines
+  for word in words {
+    if word.count("-") == 2 { nicknames.push_unique(word) }
+  }
+
+  for i, nickname in nicknames { text = text.replace(nickname, "nickname{i}") }
+  text
+}
+
+fn heard_by(name: Str, scene: fn(edit Transcript)) -> Text {
+  var transcript = Transcript { connection: name }
+  with_server(() => {
+    _ = transcript.send("HELLO {token(name)}")
+    scene(edit transcript)
+  })
+
+  transcript.numbered()
+}
+
+// Has the partner chat with Ann. Returns her nickname and theirs.
+fn chat_with(edit ann: Transcript, partner: Str, interests: Str = "jazz moss") -> (Text, Text) {
+  _ = ann.send("FIND jazz moss chess")
+  _ = send(partner, "FIND {interests}")
+  wait(65s)
+  found = pairing(ann.send("SAY hello")) else panic("they weren't paired")
+  expect send(partner, "SAY hi").ends_with("OK")
+  (found.you, found.partner)
+}
+
+// Ann tries every command on a partner, each twice, and then meets someone else.
+fn probe(edit ann: Transcript, nickname: Str, rating: Str) {
+  lines = ["SAY hi", "RATE {nickname} {rating}", "BLOCK {nickname}", "REPORT {nickname}", "LEAVE"]
+  for line in lines { _ = ann.send("{line}\nSTATUS\n{line}\nRECENT") }
+  sign_in(["gus"])
+  _ = chat_with(edit ann, "gus")
+  _ = ann.send("STATUS")
+}
+
+// ## What a partner did
+
+// Bob ends the chat with these lines, in which ANN stands for her nickname.
+fn after_bob_sends(lines: Str, anns_rating: Str) -> Text {
+  heard_by("ann", ann => {
+    sign_in(["bob"])
+    (you, bob) = chat_with(edit ann, "bob")
+    if lines == "" { close("bob") } else { _ = send("bob", lines.replace("ANN", you)) }
+    wait(1s)
+    probe(edit ann, bob, anns_rating)
+  })
+}
+
+test "Ann can't tell whether Bob left, hung up, blocked her or rated her badly" {
+  rating = each("good", "bad")
+  secret = each(
+    "",
+    "QUIT",
+    "BLOCK ANN",
+    "LEAVE\nBLOCK ANN",
+    "RATE ANN bad\nLEAVE",
+    "RATE ANN bad\nBLOCK ANN",
+    "RATE ANN good\nBLOCK ANN",
+  )
+  expect after_bob_sends(secret, rating) == after_bob_sends("LEAVE", rating)
+}
+
+test "Ann learns of a good rating only from her own trust, once she has given one too" {
+  liked = "RATE ANN good\nLEAVE"
+  expect after_bob_sends(liked, "bad") == after_bob_sends("LEAVE", "bad")
+  expect after_bob_sends(liked, "good") != after_bob_sends("LEAVE", "good")
+}
+
+test "Ann isn't told the reason for a complaint" {
+  expect after_bob_sends("REPORT ANN was rude", "good") == after_bob_sends("REPORT ANN", "good")
+}
+
+// ## Who a partner is
+
+type Secret = nothing | name | other_interests | order_of_interests | regular | complained_about
+
+fn after_meeting(secret: Secret) -> Text {
+  heard_by("ann", ann => {
+    sign_in(["bob", "cyd", "dee", "eve", "hal"])
+    match secret {
+      :regular => for other in ["cyd", "dee", "eve"] { get_along("bob", other) }
+      :complained_about => complain("cyd", "bob")
+      else => {}
+    }
+
+    interests = match secret {
+      :other_interests => "jazz moss rowing"
+      :order_of_interests => "moss jazz"
+      else => "jazz moss"
+    }
+
+    (_, partner) = chat_with(edit ann, if secret is :name { "hal" } else { "bob" }, interests)
+    probe(edit ann, partner, "good")
+  })
+}
+
+test "Ann can't tell who her partner is, what their record is or what else they listed" {
+  expect after_meeting(each(Secret.all[1..])) == after_meeting(:nothing)
+}
+
+fn after_two_chats(second_partner: Str, verb: Str) -> Text {
+  heard_by("ann", ann => {
+    sign_in(["bob", "cyd"])
+    var nicknames = List<Text>()
+    for partner in ["bob", second_partner] {
+      nicknames.push(chat_with(edit ann, partner).1)
+      _ = ann.send("LEAVE")
+    }
+
+    _ = ann.send("{verb} {nicknames[0]}")
+    probe(edit ann, nicknames[1], "good")
+  })
+}
+
+test "Ann can't tell whether two chats that have ended were with the same person" {
+  verb = each("BLOCK", "REPORT")
+  expect after_two_chats("bob", verb) == after_two_chats("cyd", verb)
+}
+
+fn case_against(accused: Str, complainers: [Str]) -> Text {
+  heard_by("mod", moderator => {
+    sign_in([accused])
+    sign_in(complainers)
+    nicknames = complainers.map(name => meet(name, accused).1)
+    for i, name in complainers {
+      expect send(name, "REPORT {nicknames[i]} reason {i}") == "OK"
+    }
+
+    expect moderator.send("CASES\nCASE 1\nSUSPEND 1\nCASES\nCLEAR 1").contains("complaints=3")
+  })
+}
+
+test "a moderator can't tell whom a case is about, or who complained" {
+  expect case_against("ann", ["bob", "cyd", "dee"]) == case_against("hal", ["gus", "fay", "ann"])
+}
