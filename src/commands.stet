@@ -73,11 +73,18 @@ pub fn run(edit state: State, name: Name, command: Command, now: MonotonicTime) 
     :rate(partner, rating) => feedback.rate(edit state, name, partner, rating)
     :block(partner) => feedback.block(edit state, name, partner)
     :report(partner, reason) => feedback.report(edit state, name, partner, reason)
-    :recent => return "OK{recent(state, name)}\n"
-    :status => return "OK {status(state, name)}\n"
+    :recent | :status => {}
   }
 
-  "OK\n"
+  reply(state, name, command)
+}
+
+pub fn reply(state: State, name: Name, command: Command) -> Text {
+  match command {
+    :recent => "OK{recent(state, name)}\n"
+    :status => "OK {status(state, name)}\n"
+    else => "OK\n"
+  }
 }
 
 fn recent(state: State, name: Name) -> Text {

@@ -45,6 +45,12 @@ pub fn History.chat_with(self, nickname: Nickname) -> Chat? {
   @meetings.first_where(meeting => meeting.chat.partner_nickname == nickname)?.chat
 }
 
+// Returns none if the nickname isn't listed.
+pub spec fn History.is_rated(self, nickname: Nickname) -> Bool? {
+  meeting = try @meetings.first_where(each => each.chat.partner_nickname == nickname)
+  meeting.rating is not none
+}
+
 pub fn History.has_chat(self, is_wanted: fn(Chat) -> Bool) -> Bool {
   @meetings.any(meeting => is_wanted(meeting.chat))
 }

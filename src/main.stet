@@ -10,6 +10,7 @@ import server/saved_state
 import ./chores
 import ./commands
 import ./moderation
+import ./privacy
 import ./roster { Roster }
 import ./session
 import ./state { database }
