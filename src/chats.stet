@@ -14,6 +14,13 @@ pub fn begin(edit state: State, a: Name, b: Name, shared: [Interest]) {
   proved require state.is_allowed_pair(a, b)
   claim if (old state).has_safe_chats() { state.has_safe_chats() }
 
+  // Each side is told two nicknames that were drawn at random, by a function that's given no name.
+  claim before State.tell(_, _, event) {
+    event is :paired(partner, you, _)
+      and nicknames.fresh returned partner
+      and nicknames.fresh returned you
+  }
+
   // A nickname that someone has on their list doesn't come to mean anyone else.
   claim every name: Name, nickname: Nickname {
     if (old state).partner_called(name, nickname) is some(was) {

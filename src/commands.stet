@@ -9,6 +9,7 @@ import ./state { keeps_record_rules, State }
 // Returns the reply.
 pub fn run(edit state: State, name: Name, command: Command, now: MonotonicTime) -> Text {
   claim keeps_record_rules(old state, state)
+  claim if (old state).has_safe_chats() { state.has_safe_chats() }
   claim if (old state).has_no_match_waiting() { state.has_no_match_waiting() }
 
   // FIND is refused only if the student is suspended or busy, and only LEAVE gives up a place.
@@ -38,6 +39,9 @@ pub fn run(edit state: State, name: Name, command: Command, now: MonotonicTime) 
         and (old state).partner_called(name, nickname) == other
     }
   }
+
+  // Only SAY passes words on, and privacy.stet says to whom.
+  claim before State.tell(_, _, event) { command is :say(_) or event is not :said(_, _) }
 
   // No student's command suspends anyone, or lifts a suspension.
   claim every other: Name { state.is_suspended(other) == (old state).is_suspended(other) }

@@ -1,11 +1,15 @@
 // Proves that what a student is sent doesn't depend on what's hidden from them. Nothing calls this
 // code.
 import ./commands
+import ./events { Message }
+import ./history { Rating }
 import ./nicknames { Nickname }
 import ./protocol { Command }
 import ./rejection { Rejection }
 import ./roster { Name }
 import ./state { State }
+
+// ## Replies
 
 type Outcome = replied(Text) | refused(Rejection)
 
@@ -59,4 +63,62 @@ pub fn no_reply_depends_on_a_secret(
   claim if look_alike(old one, old two, name) { result }
 
   outcome_of(edit one, name, command, now) == outcome_of(edit two, name, command, now)
+}
+
+// ## Events
+
+// It goes to the partner alone, under the sender's nickname, and into no table that's saved.
+pub fn send_message(edit state: State, name: Name, message: Message, now: MonotonicTime) {
+  claim state.differs_only_in_events(old state)
+  claim every hearer: Name {
+    earlier = (old state).events_for(hearer)
+    if succeeds
+        and state.chats.row(name) is some(chat)
+        and hearer == chat.partner
+        and state.online.has(hearer) {
+      state.events_for(hearer) == earlier + [:said(chat.nickname, message)]
+    } else {
+      state.events_for(hearer) == earlier
+    }
+  }
+
+  _ = commands.run(edit state, name, :say(message), now)
+}
+
+// Blocking the current partner sends everyone just what leaving would. Blocking an earlier one
+// sends nobody anything.
+pub fn a_block_looks_like_leaving(
+  edit state: State,
+  name: Name,
+  nickname: Nickname,
+  now: MonotonicTime,
+) -> ProofOnly<Bool> {
+  claim if (old state).partner_called(name, nickname) is not none { succeeds and result }
+
+  var otherwise = copy state
+  if state.chats.get(name)?.partner == state.history(name).chat_with(nickname)?.partner {
+    // allow(lost-edit): this copy is only compared.
+    _ = commands.run(edit otherwise, name, :leave, now)
+  }
+
+  _ = commands.run(edit state, name, :block(nickname), now)
+  proof_only(every hearer: Name { state.events_for(hearer) == otherwise.events_for(hearer) })
+}
+
+// Unless both like the chat and neither has blocked the other, a rating changes nothing but the
+// rater's own list. So a bad rating, no rating and a block look the same from the other side.
+pub fn send_rating(
+  edit state: State,
+  name: Name,
+  nickname: Nickname,
+  rating: Rating,
+  now: MonotonicTime,
+) {
+  claim state.differs_only_in_history_of(name, old state)
+    or (rating is :good
+      and (old state).history(name).chat_with(nickname) is some(chat)
+      and (old state).history(chat.partner).rated_well(chat.mirror(name))
+      and not (old state).is_blocked_either_way(name, chat.partner))
+
+  _ = commands.run(edit state, name, :rate(nickname, rating), now)
 }

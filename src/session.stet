@@ -69,6 +69,8 @@ pub fn Session.take_events(self) -> Text {
 }
 
 fn Session.take_events_from(self, edit state: State) -> Text {
+  claim before State.take_events(_, owner) { owner == @name }
+
   if not state.is_current(@name, @id) { fail Replaced {} }
   state.take_events(@name).map(event => event.line()).join("")
 }

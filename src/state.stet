@@ -212,11 +212,24 @@ pub fn State.tell(edit self, name: Name, event: Event) {
   _ = @online.update(name, presence => presence.unsent.push(event))
 }
 
+pub spec fn State.events_for(self, name: Name) -> [Event] { @online.row(name)?.unsent else [] }
+
+pub spec fn State.differs_only_in_events(self, before: State) -> Bool {
+  identical(self, State { ..before, online: @online })
+}
+
+pub spec fn State.differs_only_in_history_of(self, name: Name, before: State) -> Bool {
+  identical(self, State { ..before, histories: @histories })
+    and @histories.differs_only_at(before.histories, name)
+}
+
 pub fn State.unsent_count(self, name: Name) -> Size {
   @online.read(name, presence => presence.unsent.size) else 0
 }
 
 pub fn State.take_events(edit self, name: Name) -> List<Event> {
+  claim result == (old self).events_for(name) and @events_for(name).is_empty()
+
   var taken = List<Event>()
   _ = @online.update(name, presence => swap(edit taken, edit presence.unsent))
   taken
