@@ -9,6 +9,18 @@ import ./trust { Complaint }
 
 // Returns the reply.
 pub fn run(edit state: State, command: ModeratorCommand) -> Text {
+  // A decision takes effect for the caller in that case, and changes nobody else's record.
+  claim every name: Name {
+    (was, now) = ((old state).record(name), state.record(name))
+    match command {
+      :suspend(number) if (old state).cases.row(number) == name =>
+        succeeds and now.status is :suspended
+      :clear(number) if (old state).cases.row(number) == name =>
+        succeeds and now.status is :active and now.trust == max(was.trust, 60)
+      else => identical(now, was)
+    }
+  }
+
   match command {
     :cases => return listing(state.cases.all().keys().map(number => summary(state, number)))
     :case(number) =>

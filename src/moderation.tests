@@ -95,6 +95,19 @@ test "if two moderators suspend and clear at once, the student ends up cleared" 
   })
 }
 
+test "three complaints that arrive at once open one case" {
+  with_server(() => {
+    complain_about_ann(0)
+    names: List<Text> = ["bob", "cyd", "dee"]
+    nicknames = names.map(name => Text(send(name, "RECENT").trim_prefix("OK ")))
+    replies =
+      simulate(only: [], () => tasks.map_index(3, i => send(names[i], "REPORT {nicknames[i]}")))
+    expect replies.all(reply => reply == "OK")
+    expect send("mod", "CASES\nCASE 1")
+      == "* CASE 1\nOK 1\n1 under_review trust=0 complaints=3\nOK 3\nweight=20\nweight=20\nweight=20"
+  })
+}
+
 test "whatever fails, a confirmed suspension is kept" {
   with_server(() => {
     complain_about_ann(3)
