@@ -18,6 +18,8 @@ fn partner_called(state: State, name: Name, nickname: Nickname) -> Name {
 
 // The partner isn't told, apart from seeing the chat end.
 pub fn block(edit state: State, name: Name, nickname: Nickname) {
+  claim if (old state).has_safe_chats() { state.has_safe_chats() }
+  claim if (old state).has_no_match_waiting() { state.has_no_match_waiting() }
   claim if (old state).history(name).chat_with(nickname) is some(chat) {
     succeeds and state.has_blocked(name, chat.partner)
   }

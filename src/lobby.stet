@@ -9,6 +9,7 @@ import ./state { Profile, State, Waiter }
 
 // Pairs the caller at once if anyone suits, and otherwise leaves them waiting.
 pub fn find(edit state: State, name: Name, listed: Interests, now: MonotonicTime) {
+  claim if (old state).has_safe_chats() { state.has_safe_chats() }
   claim if (old state).has_no_match_waiting() { state.has_no_match_waiting() }
   claim fails == ((old state).is_suspended(name) or (old state).is_busy(name))
   claim if succeeds { state.is_busy(name) }
@@ -30,6 +31,9 @@ pub fn find(edit state: State, name: Name, listed: Interests, now: MonotonicTime
 
 // Takes the caller out of the queue, or out of their chat. They may be in neither.
 pub fn leave(edit state: State, name: Name) {
+  claim if (old state).has_safe_chats() { state.has_safe_chats() }
+  claim if (old state).has_no_match_waiting() { state.has_no_match_waiting() }
+
   state.waiting.remove(name)
   chats.end(edit state, name)
 }
@@ -58,6 +62,7 @@ pub fn overdue(state: State, now: MonotonicTime) -> List<Name> {
 }
 
 pub fn widen_search(edit state: State, name: Name, now: MonotonicTime) {
+  claim if (old state).has_safe_chats() { state.has_safe_chats() }
   claim if (old state).has_no_match_waiting() { state.has_no_match_waiting() }
   claim state.drops_nobody_from(old state)
   claim if state.waiting.row(name) is some(waiter) { waiter.is_up_to_date(now) }
