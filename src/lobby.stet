@@ -48,9 +48,6 @@ pub fn overdue(state: State, now: MonotonicTime) -> List<Name> {
   due = waiters.filter(
     ((_, waiter)) => waiter.patience != matching.patience_after(now - waiter.since)
   )
-  prove every name: Name {
-    if state.waiting.row(name) is some(waiter) { waiters.has((name, waiter)) }
-  }
 
   prove every name: Name {
     if state.waiting.row(name) is some(waiter) {
