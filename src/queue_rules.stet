@@ -15,7 +15,7 @@ spec fn have_waited_enough(one: Waiter, two: Waiter, are_recent: Bool) -> Bool {
     or (one.patience is not :shared_interest and two.patience is not :shared_interest)
 }
 
-// Nobody is left waiting beside a match. The queue is empty at a start, so that holds then too.
+// Nobody is left waiting beside a match.
 pub spec fn State.has_no_match_waiting(self) -> Bool {
   every a: Name, b: Name { not @are_a_match(a, b) }
 }

@@ -133,8 +133,7 @@ pub spec fn State.is_allowed_pair(self, a: Name, b: Name) -> Bool {
   a != b and @is_safe(a, b) and @is_safe(b, a) and @is_within_pool(a, b) and @is_within_pool(b, a)
 }
 
-// A chat stays safe for as long as it lasts, and each side can name the other in a BLOCK. There are
-// no chats at a start, so that holds then too.
+// A chat stays safe for as long as it lasts, and each side can name the other in a BLOCK.
 pub spec fn State.has_safe_chats(self) -> Bool {
   every name: Name {
     if @chats.row(name) is some(chat) {
@@ -144,6 +143,12 @@ pub spec fn State.has_safe_chats(self) -> Bool {
         and @is_safe(name, chat.partner)
     }
   }
+}
+
+// Chats and the queue aren't saved, so this is how each run of the relay begins.
+pub proof fn every_start_is_sound(state: State) {
+  require every name: Name { not state.is_busy(name) }
+  claim state.has_safe_chats() and state.has_no_match_waiting()
 }
 
 // ## Who may meet
