@@ -13,7 +13,7 @@ import ./moderation
 import ./privacy
 import ./roster { Roster }
 import ./session
-import ./state { database }
+import ./state { database, State }
 import ./talk
 import ./trust
 
@@ -21,6 +21,7 @@ import ./trust
 // complaint. talk.stet claims that each comes from someone who signed in with that role.
 claim before trust.Record.suspend(_) inside moderation.run { true }
 claim before trust.Record.clear(_) inside moderation.run { true }
+claim before State.close_case(_, _) inside moderation.run { true }
 claim before trust.Record.add_complaint(_, _, _, _) inside commands.run { true }
 claim before trust.Record.add_good_chat(_) inside commands.run { true }
 claim before moderation.run(_, _) inside talk.serve { true }

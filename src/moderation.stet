@@ -83,6 +83,6 @@ fn clear(edit state: State, number: CaseNumber) {
   var record = state.record(name)
   record.clear()
   state.records.put(name, record)
-  state.cases.remove(number)
+  state.close_case(number)
   lobby.search(edit state, name)
 }

@@ -49,7 +49,7 @@ pub type State {
   pub histories: store.Table<Name, History> = store.Table(),
   pub ties: store.Table<(Name, Name), Tie> = store.Table(),
   blocks: store.Table<(Name, Name), Block> = store.Table(),  // by who blocked whom
-  pub cases: store.Table<CaseNumber, Name> = store.Table(),
+  pub readonly cases: store.Table<CaseNumber, Name> = store.Table(),
   pub readonly last_case: CaseNumber = 0,
   pub profiles: store.Table<Name, Profile, store.InMemory, ProfileIndexes> = store.Table(),
 
@@ -201,6 +201,8 @@ pub fn State.open_case(edit self, name: Name) {
   @last_case += 1
   @cases.insert(@last_case, name)
 }
+
+pub fn State.close_case(edit self, number: CaseNumber) { @cases.remove(number) }
 
 pub fn State.students_listing(self, interest: Interest) -> Int {
   @profiles.count_by(it => it.interest, interest)
