@@ -14,6 +14,9 @@
 4. My partner never learns who I am, and what I say goes to my partner alone.
 5. Once the relay has confirmed a block, a complaint or a suspension, no crash undoes it.
 6. While I'm suspended, I'm paired with nobody.
+7. I stop being a newcomer only through chats that I and three different partners rated well.
+8. Only a moderator can dismiss a complaint or lift a suspension.
+9. If someone is waiting whom I may meet, and we suit each other, I'm not left waiting.
 
 ## Other rules
 - Callers are anonymous to each other and to moderators, but not to whoever can read the data folder. It holds who has met, blocked and complained about whom, the reasons that they gave, and each student's latest interests. Nothing in it expires, apart from the list of recent chats.

@@ -74,18 +74,48 @@ A complaint takes away 20, times the share of the complainer's partners that the
 | Under 20 | Only regulars who are below the threshold too. The case goes to a moderator |
 
 ## What's proved
-These take the library's store on trust.
-- Two people are never in a chat together if either has blocked the other, and a block is never removed. Finding the person behind a nickname is only tested.
+The proofs take the library's store on trust, and say nothing of a command that panics, which changes nothing. They begin once the roster has said who a caller is, and that step is only tested.
+
+**Blocks**
+- Two people are never in a chat together if either has blocked the other, and a block is never removed.
+- `BLOCK` or `REPORT` with a listed nickname blocks that person and nobody else, unless the store refuses the change. A caller's partner is always on their list, and a new chat never gives a listed nickname to someone else.
+- The lines `BLOCK nickname` and `REPORT nickname` are read as those commands. Other spellings, a report's reason and the other commands' lines are only tested.
+
+**Complaints and suspensions**
+- A record can't be under review or suspended without complaints under three different names, and a student's command files or discounts a complaint only under their own name.
+- Of a student's commands, only their first `REPORT` of someone lowers that person's trust, and by 20 at most. One complaint alone can't take anyone below the threshold.
+- Only a moderator's command suspends or clears anyone, and it changes no record but the one in that case.
+- No change drops a complaint or lifts a suspension without closing that person's case, which only a moderator's command does. Trust that falls under 20 opens a case unless there is one, and it stays open until the record is cleared.
+- The formula for a complaint's weight gives 20 to a caller in good standing who has never complained, and at most 20/n once they've complained about all n of their partners. Counting their partners, and that their earlier complaints drop to the new weight, is only tested.
+
+**Newcomers and trust**
 - A newcomer is never in a chat with a caller below the threshold, and a suspended caller is in no chat at all.
-- A record can't be under review or suspended without complaints under three different names, and adding a complaint never suspends it. One complaint alone can't take it below the threshold. That each complaint is filed under its sender's name, and that only moderators can suspend, is only tested.
-- The formula for a complaint's weight gives 20 to a caller in good standing who has never complained, and at most 20/n once they've complained about all n of their partners. Counting their partners, and discounting their earlier complaints, is only tested.
-- Of the candidates whom the waits allow, the choice is a stranger if there is one, and has the highest score among those. Finding the candidates, their scores and what the waits allow is only tested.
+- A good chat takes a `good` rating from both sides of that chat, with no block between them, and counts once for each partner. That every such chat does count is only tested.
+- Trust rises by no more than 5 for a good chat, or what a complaint took, unless a case is cleared.
 
-Each new pairing is also checked against the first two as it's made.
+**Matching**
+- Call two waiting callers a match if neither has blocked the other or is suspended, the table of pools allows them, and their waits do. A search pairs only a match, and no change leaves a match waiting.
+- A `FIND` with valid interests is turned down only for a caller who is suspended, waiting or chatting. No student's command takes anyone else out of the queue without pairing them.
+- A wait counts once the relay has noticed it. It's proved to find everyone who has passed 15 or 60 seconds, and to widen each one's search by those numbers. That it does so every second, and which partners are recent, is only tested.
+- Of the candidates whom the waits allow, the choice is a stranger if there is one, then has the highest score, and then has waited longest. The scores, and that a search goes by this choice, are only tested.
 
-The rest is only tested. That includes earning trust, the pool under 20, that no client is sent a name from the roster, that messages reach only the partner and are never saved, and that confirmed blocks, complaints and suspensions survive crashes and failing disks. Random nights are compared with a plain model, and test/busy_night.stet runs 2,000 callers against the built server.
+**Privacy**
+- The reply to a student's command, even a refusal, depends only on the command and these: their own trust, whether they're a newcomer, suspended, waiting or chatting, the nicknames on their list, which of those they've rated, and whether their partner has fallen behind. That leaves out the store's own refusals.
+- `SAY` queues the message for the partner alone, under the sender's nickname, and in no table that's saved. No other command of a student's passes a message on.
+- `BLOCK` queues the same events as `LEAVE` if it names the current partner, and otherwise none. A rating changes nothing but the rater's own list, unless both rated the chat `good` and neither has blocked the other.
+- These stop at the queue of events. They don't cover timing, or whom a caller is paired with and when, which has to depend on blocks and trust.
+
+**Checked at run time.** The store also checks each change against its rules for blocks, records and cases, and each new pairing against the blocks and the pools. It saves nothing if one is broken.
+
+**Only tested.** That's the rest, which includes:
+- That confirmed blocks, complaints and suspensions survive crashes and failing disks.
+- That all the lines that a student is sent are the same whoever their partner is, and whether that partner left, blocked them or rated them badly. The same goes for a moderator, whoever a case is about. src/privacy.tests runs the server in two worlds, and compares them.
+- That no client is sent a name from the roster, and no message is logged.
+
+Random nights are compared with a plain model, and test/busy_night.stet runs 2,000 callers against the built server.
 
 ## How it's built
 - **main**, **talk**, **session** and **chores** deal with connections and time, and **roster** with signing in.
 - **protocol** parses commands, and **commands**, **lobby**, **chats**, **feedback** and **moderation** carry each one out as a single change to the tables in **state**.
 - **trust**, **pools**, **matching**, **interests** and **history** have the rules, as plain functions.
+- **record_rules** says how a record may change, and **queue_rules** who should be paired. Both are parts of **state**, written apart from the code that they judge. **privacy** has the proofs about what's sent.
