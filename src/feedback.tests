@@ -273,6 +273,23 @@ test "saving complaints up, and sending them all at once, doesn't add to their w
   })
 }
 
+test "discounting some complaints doesn't cancel others that came when there was no trust left" {
+  with_server(() => {
+    serial: List<Text> = ["bob", "cyd", "dee"]
+    fair: List<Text> = ["eve", "fay"]
+    sign_in(["ann", "bob", "cyd", "dee", "eve", "fay", "gus", "hal"])
+    about_ann = (serial + fair).map(name => (name, meet(name, "ann").1))
+    about_others =
+      serial.flat_map(name => (fair + ["gus"]).map(other => (name, meet(name, other).1)))
+    for (name, nickname) in about_ann + about_others {
+      expect send(name, "REPORT {nickname}") == "OK"
+    }
+
+    expect are_kept_apart("ann", "hal")
+    expect trust_of("ann") == 60 - 3 * 5 - 2 * 20
+  })
+}
+
 test "someone who seldom complains keeps most of their weight" {
   with_server(() => {
     sign_in(["ann", "bob", "cyd", "dee", "eve", "fay"])
