@@ -93,7 +93,7 @@ fn accounts_for_trust(before: State, after: State, name: Name) -> Bool {
 }
 
 // A good chat adds 5 at most, a new complaint takes 20 at most, and a discount gives back no more
-// than was taken.
+// than was taken. It gives back only what's beyond the weight of all the complaints that stand.
 pub fn trust_adds_up(was: Record, now: Record) -> Bool {
   good_chats = now.good_chats - was.good_chats
   complaints = now.complaint_count() - was.complaint_count()
@@ -101,4 +101,5 @@ pub fn trust_adds_up(was: Record, now: Record) -> Bool {
     and complaints >= 0
     and now.trust >= was.trust - 20 * complaints
     and now.trust + now.trust_lost() <= was.trust + was.trust_lost() + 5 * good_chats
+    and now.trust_lost() >= min(was.trust_lost(), now.total_weight())
 }

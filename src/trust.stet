@@ -114,6 +114,9 @@ pub fn Record.complaint_count(self) -> Size { @complaints.size }
 // What the complaints that still stand have taken.
 pub fn Record.trust_lost(self) -> Int { @complaints.values().sum(complaint => complaint.cost) }
 
+// What they'd have taken if trust didn't stop at 0.
+pub fn Record.total_weight(self) -> Int { @complaints.values().sum(complaint => complaint.weight) }
+
 pub fn Record.has_complaints_of(self, earlier: Record) -> Bool {
   earlier.complaints.all((complainer, _) => @complaints.has(complainer))
 }
