@@ -32,7 +32,7 @@
 - A chat ends at once if one side blocks the other or is suspended, or if a complaint about one side means that the two couldn't be paired now. It doesn't end because one side's trust recovers, even if the other's is still under 20.
 - A chat can be rated while it's going on. A `bad` rating costs nobody any trust.
 - Two `good` ratings earn nothing if either has blocked the other by then, or if the chat has dropped out of the first rater's last 20.
-- A complaint's weight is rounded down, and never rises again. When it drops, the accused gets back no more trust than it really took.
+- A complaint's weight is rounded down, and never rises again. When it drops, the accused gets back only what all their complaints have taken beyond what they now weigh. So one that came when there was no trust left still counts.
 - A second complaint about the same person gets `OK` and changes nothing, even after their case was cleared.
 - A case stays open until a moderator clears it, even if trust recovers. Clearing it removes no block.
 - A newcomer whose trust is under 20 has nobody that they can meet, so they wait until a moderator clears them or their trust recovers.

@@ -65,7 +65,7 @@ Given a choice, a caller gets a stranger before a recent partner, then the highe
 ## Trust
 Trust runs from 0 to 100, and starts at 60. A chat that both rate `good` adds 5, once for each pair of people. A caller is a newcomer until they've had three of those, and then a regular.
 
-A complaint takes away 20, times the share of the complainer's partners that they haven't already complained about. That's halved if they're below the threshold or suspended themselves. Their earlier complaints then drop to that weight too, and the difference is given back. So someone who complains about all five of their partners takes just 4 from each. One person's complaint about another only ever counts once.
+A complaint takes away 20, times the share of the complainer's partners that they haven't already complained about. That's halved if they're below the threshold or suspended themselves. Their earlier complaints then drop to that weight too, and the difference is given back, unless it's owed to complaints that came when there was no trust left. So someone who complains about all five of their partners takes just 4 from each. One person's complaint about another only ever counts once.
 
 | Trust | Whom the caller can meet |
 |-|-|
@@ -91,7 +91,7 @@ The proofs take the library's store on trust, and say nothing of a command that 
 **Newcomers and trust**
 - A newcomer is never in a chat with a caller below the threshold, and a suspended caller is in no chat at all.
 - A good chat takes a `good` rating from both sides of that chat, with no block between them, and counts once for each partner. That every such chat does count is only tested.
-- Trust rises by no more than 5 for a good chat, or what a complaint took, unless a case is cleared.
+- Unless a case is cleared, trust rises by no more than 5 for a good chat, and what complaints have taken beyond the total weight of those that stand.
 
 **Matching**
 - Call two waiting callers a match if neither has blocked the other or is suspended, the table of pools allows them, and their waits do. A search pairs only a match, and no change leaves a match waiting.

@@ -18,7 +18,8 @@ data Person {
   trust: Int = 60,
   friends: Set<Int> = Set(),
   accused: Set<Int> = Set(),
-  lost_to: Map<Int, Int> = Map(),  // the trust that each standing complaint has taken
+  weights: Map<Int, Int> = Map(),  // of the standing complaints, by who made them
+  unpaid: Int = 0,                 // the part of those that there was no trust left for
   blocked: Set<Int> = Set(),
   chats: List<Int> = [],  // positions in the model's list of chats, with the newest first
   interests: Set<Text> = Set(),
@@ -135,7 +136,8 @@ fn Model.report(edit self, who: Int, chat: Int) {
   if not @all[who].accused.add(other) { return }
   full_weight = if @all[who].trust < 40 or @all[who].is_suspended { 10 } else { 20 }
   weight = full_weight * spared / met
-  @all[other].lost_to[who] = min(weight, @all[other].trust)
+  @all[other].weights[who] = weight
+  @all[other].unpaid += max(weight - @all[other].trust, 0)
   @all[other].trust = max(@all[other].trust - weight, 0)
   if @all[other].trust < 20 and @all[other].case is none {
     @last_case += 1
@@ -145,10 +147,12 @@ fn Model.report(edit self, who: Int, chat: Int) {
   @part_if_barred(other)
   @look_for_partner(other)
   for earlier in @all[who].accused.keys().sorted_by(each => name_of(each)) {
-    lost = @all[earlier].lost_to.get(who) else continue
-    if lost <= weight { continue }
-    @all[earlier].lost_to[who] = weight
-    @all[earlier].trust = min(@all[earlier].trust + lost - weight, 100)
+    discount = (@all[earlier].weights.get(who) else continue) - weight
+    if discount <= 0 { continue }
+    @all[earlier].weights[who] = weight
+    forgiven = min(discount, @all[earlier].unpaid)
+    @all[earlier].unpaid -= forgiven
+    @all[earlier].trust = min(@all[earlier].trust + discount - forgiven, 100)
     @look_for_partner(earlier)
   }
 }
@@ -158,7 +162,8 @@ fn Model.decide(edit self, case: Int, suspends: Bool) {
   @all[who].is_suspended = suspends
   if suspends { return @leave(who) }
   @all[who].case = none
-  @all[who].lost_to.clear()
+  @all[who].weights.clear()
+  @all[who].unpaid = 0
   @all[who].trust = max(@all[who].trust, 60)
   @look_for_partner(who)
 }

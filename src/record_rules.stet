@@ -100,6 +100,6 @@ pub fn trust_adds_up(was: Record, now: Record) -> Bool {
   good_chats >= 0
     and complaints >= 0
     and now.trust >= was.trust - 20 * complaints
-    and now.trust + now.trust_lost() <= was.trust + was.trust_lost() + 5 * good_chats
-    and now.trust_lost() >= min(was.trust_lost(), now.total_weight())
+    and now.trust + now.trust_lost <= was.trust + was.trust_lost + 5 * good_chats
+    and now.trust_lost >= min(was.trust_lost, now.total_weight())
 }

@@ -23,14 +23,16 @@ pub data Standing { level: Level, is_newcomer: Bool }
 // How much trust a complaint takes away.
 pub type Weight = Int where 0 <= it <= max_weight
 
-// `cost` is the trust that it really took, which is less than its weight if there wasn't that much.
-pub data Complaint { weight: Weight, cost: Weight, reason: Message? }
+pub data Complaint { weight: Weight, reason: Message? }
 
 pub type Record {
   pub readonly trust: Trust = starting_trust,
   pub readonly good_chats: Size = 0,  // Each was with a different partner.
   pub readonly status: Status = :active,
   complaints: Map<Name, Complaint> = Map(),  // by who made them
+
+  // What they've taken between them, which is less than they weigh if there wasn't that much.
+  pub readonly trust_lost: Size = 0,
 }
   // Nobody loses more than `max_weight` to any one person. Saved rows are tested against this as
   // they're read, so changing either number may need a migration.
@@ -42,7 +44,39 @@ pub type Record {
   // Complaints alone suspend nobody.
   claim every method except [suspend] { @status is not :suspended or old @status is :suspended }
 
-pub Record is store.Row
+pub Record is store.Row {
+  version = 2
+
+  fn upgrade(take old: RecordV1) -> Record {
+    var complaints = Map<Name, Complaint>()
+    for complainer, each in old.complaints {
+      complaints[complainer] = Complaint { weight: each.weight, reason: each.reason }
+    }
+
+    trust_lost = old.complaints.values().sum(each => each.cost)
+    Record {
+      trust: old.trust,
+      good_chats: old.good_chats,
+      status: old.status,
+      complaints,
+      trust_lost,
+    }
+  }
+}
+
+// In version 1, each complaint had the trust that it took.
+data ComplaintV1 { weight: Weight, cost: Weight, reason: Message? }
+
+type RecordV1 {
+  trust: Trust = starting_trust,
+  good_chats: Size = 0,
+  status: Status = :active,
+  complaints: Map<Name, ComplaintV1> = Map(),
+}
+  claim @trust >= starting_trust - max_weight * @complaints.size
+  claim @status is :active or @complaints.size >= 3
+
+pub RecordV1 is store.Row
 
 pub fn Record.new() -> Record { Record {} }
 
@@ -59,7 +93,6 @@ pub fn Record.standing(self) -> Standing {
 
 pub fn Record.add_good_chat(edit self) {
   claim @good_chats == old @good_chats + 1 and @trust == min(old @trust + 5, 100)
-  claim @trust_lost() == (old self).trust_lost()
 
   @good_chats += 1
   @trust = min(@trust + trust_per_good_chat, max_trust)
@@ -69,25 +102,28 @@ pub fn Record.add_complaint(edit self, complainer: Name, weight: Weight, reason:
   require not @complaints.has(complainer)
   claim @trust == max(old @trust - weight, 0)
   claim if @trust < 20 { @status is not :active }
-  claim @trust + @trust_lost() == (old self).trust + (old self).trust_lost()
+  claim @trust + @trust_lost == old @trust + old @trust_lost
 
   cost = min(weight, @trust)
-  @complaints[complainer] = Complaint { weight, cost, reason }
+  @complaints[complainer] = Complaint { weight, reason }
   @trust -= cost
+  @trust_lost += cost
   if @level() is :lowest { @status = :under_review }
 }
 
-// Lowers a complaint's weight to `weight` at most, and gives back what it took beyond that.
+// Lowers a complaint's weight to `weight` at most, and gives back what the complaints have taken
+// beyond what they now weigh.
 pub fn Record.discount_complaint(edit self, complainer: Name, weight: Weight) {
   claim @trust >= old @trust and @status == old @status
-  claim @trust + @trust_lost() <= (old self).trust + (old self).trust_lost()
+  claim @trust + @trust_lost <= old @trust + old @trust_lost
+  claim @total_weight() <= (old self).total_weight()
   claim @complaint_count() == (old self).complaint_count()
 
   var complaint = @complaints.get(complainer) else return  // A moderator has dismissed it.
-  refund = max(complaint.cost - weight, 0)
-  complaint.cost -= refund
   complaint.weight = min(complaint.weight, weight)
   @complaints[complainer] = complaint
+  refund = max(@trust_lost - @total_weight(), 0)
+  @trust_lost -= refund
   @trust = min(@trust + refund, max_trust)
 }
 
@@ -106,15 +142,14 @@ pub spec fn Record.differs_only_by(self, complainer: Name, was: Record) -> Bool 
 }
 
 pub spec fn Record.is_no_worse_than(self, was: Record) -> Bool {
-  @trust >= was.trust and @status == was.status and @complaints.size == was.complaints.size
+  @trust >= was.trust
+    and @status == was.status
+    and @complaints.size == was.complaints.size
+    and @total_weight() <= was.total_weight()
 }
 
 pub fn Record.complaint_count(self) -> Size { @complaints.size }
 
-// What the complaints that still stand have taken.
-pub fn Record.trust_lost(self) -> Int { @complaints.values().sum(complaint => complaint.cost) }
-
-// What they'd have taken if trust didn't stop at 0.
 pub fn Record.total_weight(self) -> Int { @complaints.values().sum(complaint => complaint.weight) }
 
 pub fn Record.has_complaints_of(self, earlier: Record) -> Bool {
@@ -132,6 +167,7 @@ pub fn Record.clear(edit self) {
   @status = :active
   @trust = max(@trust, starting_trust)
   @complaints.clear()
+  @trust_lost = 0
 }
 
 // Weighs a complaint from someone who has met `partners` people, including the accused, and has

@@ -19,3 +19,18 @@ test "trust is what was earned less the weights that a moderator sees, in whatev
     expect record.trust == max(earned - record.complaint_list().sum(each => each.weight), 0)
   }
 }
+
+test "a record that version 1 saved keeps its complaints in order, and what they took" {
+  complaints = Map.of_pairs<Name, ComplaintV1>([
+    ("d", ComplaintV1 { weight: 20, cost: 20, reason: "was rude" }),
+    ("c", ComplaintV1 { weight: 20, cost: 20, reason: none }),
+    ("b", ComplaintV1 { weight: 15, cost: 15, reason: none }),
+    ("a", ComplaintV1 { weight: 16, cost: 5, reason: none }),
+  ])
+
+  record = Record.upgrade(RecordV1 { trust: 5, good_chats: 1, status: :suspended, complaints })
+  expect (record.trust, record.good_chats, record.trust_lost) == (5, 1, 60)
+  expect record.status is :suspended and record.complaints.keys() == ["d", "c", "b", "a"]
+  expect record.complaint_list().map(each => each.weight) == [20, 20, 15, 16]
+  expect record.complaint_list()[0].reason == "was rude"
+}
