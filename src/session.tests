@@ -27,6 +27,15 @@ test "of three connections that sign in at once as one student, one stays" {
   })
 }
 
+test "signing in again doesn't give a student another burst" {
+  with_server(() => {
+    burst = "STATUS\n".repeat(50).trim_end()
+    sign_in(["ann"])
+    expect send("ann", burst).count("OK idle") == 50
+    expect send("laptop", "HELLO {token("ann")}\n{burst}").count("OK idle") <= 5
+  })
+}
+
 test "a student who sends nothing for two hours is disconnected" {
   with_server(() => {
     sign_in(["ann"])
