@@ -1,5 +1,5 @@
 import tasks
-import server/scenarios { wait, write_bytes }
+import server/scenarios { checkpoint, wait, write_bytes, write_bytes_until }
 import ./scenes { send, sign_in, token, with_server }
 
 with scenarios
@@ -33,6 +33,39 @@ test "signing in again doesn't give a student another burst" {
     sign_in(["ann"])
     expect send("ann", burst).count("OK idle") == 50
     expect send("laptop", "HELLO {token("ann")}\n{burst}").count("OK idle") <= 5
+  })
+}
+
+type Ending = quits | hangs_up | is_replaced
+data Visit { commands: Int where 1 <= it <= 60, ending: Ending }
+type Visits = List<Visit> where it.size <= 5
+
+test "a student gets 50 commands and then five a second, however they're spread over connections" (
+  visits: Visits,
+) {
+  with_server(() => {
+    start = checkpoint().at
+    var total = 0
+    for i, visit in visits {
+      lines = "HELLO {token("ann")}\n" + "STATUS\n".repeat(visit.commands)
+      replies = write_bytes_until("device-{i}", lines, 20s, reply => {
+        reply.bytes().utf8_lossy().count("OK idle") == visit.commands
+      })
+
+      expect replies.bytes().utf8_lossy().count("OK idle") == visit.commands
+      total += visit.commands
+      due_ms = max(total - 50, 0) * 200
+      expect due_ms <= checkpoint().at - start <= due_ms + 500 * (i + 1)
+      match visit.ending {
+        :quits => expect send("device-{i}", "QUIT") == "BYE quit"
+        :hangs_up => scenarios.close("device-{i}")
+        :is_replaced => {}
+      }
+    }
+
+    // Nobody else pays for it.
+    sign_in(["bob"])
+    expect send("bob", "STATUS\n".repeat(50).trim_end()).count("OK idle") == 50
   })
 }
 
