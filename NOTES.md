@@ -23,7 +23,7 @@
 - A moderator can't chat, and the relay won't start if a name has both roles. Their decisions are logged under their name, and the caller's isn't logged.
 - Signing in as a student ends that student's earlier connection, and its chat. A restart ends every chat.
 - A client has a minute to send `HELLO`, and is disconnected after two hours of silence.
-- After a burst of 50 commands, a student's are slowed to five a second. None is dropped.
+- After a burst of 50 commands, a student's are slowed to five a second, even if they sign in again. None is dropped.
 - `SAY` is refused while the partner has 64 events that the relay couldn't yet send them.
 - Messages, reasons and interests can't have control characters. Spaces around a message are dropped.
 - Commands and interests ignore case. Interests are separated by spaces or commas, and may have 40 bytes each. A partner sees only the shared ones, sorted.

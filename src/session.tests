@@ -36,6 +36,19 @@ test "signing in again doesn't give a student another burst" {
   })
 }
 
+test "a connection that's replaced while it waits for a turn leaves that turn to the new one" {
+  with_server(() => {
+    flood = "HELLO {token("ann")}\n" + "STATUS\n".repeat(60)
+    expect send("ann", flood).count("OK idle") == 50
+    expect send("laptop", "HELLO {token("ann")}") == "OK student"
+    expect write_bytes("ann", "", 1s).bytes() == "BYE replaced\n"
+
+    asked = checkpoint().at
+    expect send("laptop", "STATUS").starts_with("OK idle ")
+    expect checkpoint().at - asked < 200  // That would be another turn.
+  })
+}
+
 type Ending = quits | hangs_up | is_replaced
 data Visit { commands: Int where 1 <= it <= 60, ending: Ending }
 type Visits = List<Visit> where it.size <= 5

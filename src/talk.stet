@@ -1,9 +1,9 @@
 // Handles one connection: it signs the caller in, and then answers each line.
 import error
 import net
-import rate_limit { Bucket, BucketLimit }
 import tasks
 import server/listener
+import server/rate
 import server/rules
 import server/saved_state
 import ./moderation
@@ -16,8 +16,9 @@ import ./state { CaseNumber, database }
 const max_line_size = 2_048
 const signed_in_idle_timeout = 2h
 
-// Far faster than anyone types, but too slow to bury a partner or keep the disk busy.
-const pace = BucketLimit { n: 5, per: 1s, burst: 50 }
+// Far faster than anyone types, but too slow to bury a partner or keep the disk busy. It's counted
+// for each student, whichever connection they use.
+const pace = rate.Rate { name: "commands", n: 5, per: 1s, burst: 50 }
 
 pub const options: listener.Options = listener.Options {
   files_per_connection: 0,
@@ -69,12 +70,11 @@ fn serve_student(edit connection: listener.Connection, caller: Session) {
   claim before Session.run(_, command) { last protocol.parse_command returned command }
 
   connection.send("OK student\n")
-  var allowance = Bucket.full(pace, Clock.monotonic())
   loop {
     connection.send(caller.take_events())
     line = next_line(edit connection, caller.watch()) else continue
     if protocol.is_quit(line) { return }
-    wait_for_turn(edit connection, edit allowance)
+    wait_for_turn(edit connection, caller)
     reply = caller.run(protocol.parse_command(line)) catch e {
       match e {
         Rejection(reason) => reason.line()
@@ -88,10 +88,14 @@ fn serve_student(edit connection: listener.Connection, caller: Session) {
 }
 
 // A caller who goes too fast is slowed down and not refused, so that a BLOCK is never lost.
-fn wait_for_turn(edit connection: listener.Connection, edit allowance: Bucket) {
-  while allowance.try_take(pace, Clock.monotonic()) is :wait(delay) {
+fn wait_for_turn(edit connection: listener.Connection, caller: Session) {
+  while not rate.spend(pace, caller.name, 1) {
     connection.flush()
+    delay = Duration.from_ms(rate.remaining(pace, caller.name).wait_ms)
     if tasks.sleep(delay) is not :woke { fail listener.EndReason.draining }
+
+    // This fails if the session has been replaced, so that it doesn't take the new one's turn.
+    connection.send(caller.take_events())
   }
 }
 
