@@ -19,6 +19,9 @@ test "any line is parsed or rejected, and no text that's passed on has a control
 expect parse_command("  report misty-owl-101  said   this ")
   == :report(Nickname("misty-owl-101"), "said   this")
 
+expect parse_command("REPORT misty-owl-101\tnever threatened me, but was rude")
+  == :report(Nickname("misty-owl-101"), "never threatened me, but was rude")
+
 expect parse_command("RATE misty-owl-101 GOOD") == :rate(Nickname("misty-owl-101"), :good)
 expect parse_command("RATE misty-owl-101 so-so") fails :unknown
 expect parse_command("LEAVE now") fails :unknown
