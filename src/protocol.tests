@@ -16,6 +16,24 @@ test "any line is parsed or rejected, and no text that's passed on has a control
   expect passed_on.bytes.all(byte => byte >= ' ' and byte != 127)
 }
 
+table Blank       | text: Str {
+  space           | " "
+  tab             | "\t"
+  carriage_return | "\r"
+  form_feed       | "\u{c}"
+}
+
+type Gap = List<Blank> where not it.is_empty()
+
+test "a complaint's reason is all that follows the nickname, whatever blanks come between" (
+  gap: Gap,
+  reason: Message,
+) {
+  if reason.is_blank() { return }
+  line = "REPORT misty-owl-101{gap.map(blank => blank.text).join("")}{reason}"
+  expect parse_command(line) == :report(Nickname("misty-owl-101"), Message.of(reason.trim()))
+}
+
 expect parse_command("  report misty-owl-101  said   this ")
   == :report(Nickname("misty-owl-101"), "said   this")
 
