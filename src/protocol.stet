@@ -35,7 +35,8 @@ pub fn parse_command(line: [u8]) -> Command {
     ("RATE", [partner, rating]) => :rate(Nickname(partner), parse_rating(rating))
     ("BLOCK", [partner]) => :block(Nickname(partner))
     ("REPORT", [partner]) => :report(Nickname(partner), none)
-    ("REPORT", [partner, ..]) => :report(Nickname(partner), parse_message(split_word(rest).1))
+    ("REPORT", [partner, ..]) =>
+      :report(Nickname(partner), parse_message(rest.trim_prefix(partner).trim()))
     ("RECENT", []) => :recent
     ("STATUS", []) => :status
     else => fail Rejection.unknown
