@@ -1,7 +1,7 @@
 import sim
 import tasks
 import server/saved_state
-import server/scenarios { close, set_disk_fault, wait }
+import server/scenarios { close, count_writes_containing, set_disk_fault, wait }
 import ./commands
 import ./history { Chat, History }
 import ./protocol
@@ -297,6 +297,20 @@ test "someone who seldom complains keeps most of their weight" {
     for other in ["cyd", "dee", "eve"] { _ = meet("ann", other) }
     complain("ann", "fay")
     expect trust_of("fay") == 60 - 16
+  })
+}
+
+test "a complaint that discounts no earlier one doesn't save them all again" {
+  with_server(() => {
+    sign_in(["ann", "bob", "cyd", "dee", "eve", "fay"])
+    for other in ["bob", "cyd"] { complain("ann", other) }
+    (_, dee) = meet("ann", "dee")
+    for other in ["eve", "fay"] { _ = meet("ann", other) }
+
+    writes = count_writes_containing("was rude")
+    expect send("ann", "REPORT {dee}") == "OK"
+    expect trust_of("bob") == 50 and trust_of("dee") == 48
+    expect count_writes_containing("was rude") == writes
   })
 }
 
