@@ -314,6 +314,26 @@ test "a complaint that discounts no earlier one doesn't save them all again" {
   })
 }
 
+// Ann meets each of the others in turn. After each chat, she may complain about anyone she has met.
+test "a student's commands save a record only if they change it" (accusations: [u8?; 7]) {
+  with_server(() => {
+    others = ["bob", "cyd", "dee", "eve", "fay", "gus", "hal"]
+    sign_in(["ann"])
+    sign_in(others)
+    var nicknames = List<Text>(), trusts = [60; 7], changes = [0; 7]
+    for step, accusation in accusations {
+      nicknames.push(meet("ann", others[step]).1)
+      accused = Int(accusation else continue) % nicknames.size
+      expect send("ann", "REPORT {nicknames[accused]} about-{others[accused]}") == "OK"
+      for i, other in others {
+        trust = trust_of(other)
+        if replace(edit trusts[i], trust) != trust { changes[i] += 1 }
+        expect count_writes_containing("about-{other}") == changes[i]
+      }
+    }
+  })
+}
+
 test "a complaint from someone below the threshold counts half" {
   with_server(() => {
     sign_in(["ann", "bob", "cyd"])
