@@ -167,6 +167,9 @@ fn discount_complaint(edit state: State, name: Name, accused: Name, weight: Weig
   claim is_fair_edit(name, (old state).record(accused), state.record(accused))
   claim state.record(accused).is_no_worse_than((old state).record(accused))
 
+  // The store writes a row that's put back even if it's the same, and most of these would be.
+  if state.records.read(accused, record => record.weight_from(name) > weight) != true { return }
+
   var record = state.record(accused)
   record.discount_complaint(name, weight)
   state.records.put(accused, record)

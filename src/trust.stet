@@ -150,6 +150,11 @@ pub spec fn Record.is_no_worse_than(self, was: Record) -> Bool {
 
 pub fn Record.complaint_count(self) -> Size { @complaints.size }
 
+// Returns 0 if they have no complaint that stands.
+pub fn Record.weight_from(self, complainer: Name) -> Weight {
+  @complaints.get(complainer)?.weight else 0
+}
+
 pub fn Record.total_weight(self) -> Int { @complaints.values().sum(complaint => complaint.weight) }
 
 pub fn Record.has_complaints_of(self, earlier: Record) -> Bool {
