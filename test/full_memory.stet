@@ -1,0 +1,93 @@
+// Fills the built server's memory, which a scene can't do. Nobody can start a chat then, but
+// everybody can still sign in, and get away from a partner.
+import exec
+import io
+import net
+import settings
+import server/listener
+
+const roster_size = 20_000
+
+unique type Caller { socket: net.Conn, connection: listener.Connection }
+
+fn token(caller: Int) -> Text { "a-long-token-of-{caller}" }
+
+fn start_server(port: net.Port) -> exec.Child {
+  program = Env.get("PROGRAM") else panic("PROGRAM isn't set")
+  command = exec.any_program(program, ["--listen", "127.0.0.1:{port}", "--roster", "roster"])
+  memory = exec.EnvVar { name: "STET_MEMORY", value: "32M" }
+  :started(server) = exec.start(command, exec.Start { output: :pipe, settings: [memory] })
+    else panic("the server didn't start")
+  if Exec.stream(server, :output)?.next() is none { panic("the server didn't start") }
+  server
+}
+
+// Returns the reply, and skips any events that come before it.
+fn Caller.ask(edit self, line: Str) -> Text {
+  @connection.send("{line}\n")
+  loop {
+    reply = @connection.read_line(2_048).utf8_lossy()
+    if not reply.starts_with("* ") { return reply }
+  }
+}
+
+// Returns the rest of the reply, which has to begin with `prefix`.
+fn Caller.demand(edit self, line: Str, prefix: Str) -> Text {
+  reply = @ask(line)
+  reply.strip_prefix(prefix) else panic("expected {prefix} for {line}, but got {reply}")
+}
+
+fn sign_in(port: net.Port, number: Int) -> Caller {
+  socket = net.connect("127.0.0.1", port)
+  connection = listener.wrap_outgoing(socket.id(), 120s)
+  var caller = Caller { socket, connection }
+  _ = caller.demand("HELLO {token(number)}", "OK student")
+  caller
+}
+
+// Has pairs of callers complain about each other at length, until some can't start a chat. Those
+// are returned, still connected.
+fn fill_memory(port: net.Port, first: Int) -> List<Caller> {
+  var refused = List<Caller>()
+  for number in first..roster_size by 2 {
+    var pair = List.filled_by(2, i => sign_in(port, number + i))
+    listed = List.filled_by(5, i => "{number}-{i}-".pad_end(40, 'x')).join(" ")
+    replies = List.filled_by(2, i => pair[i].ask("FIND {listed}"))
+    if replies.any(reply => reply.starts_with("ERR unavailable ")) {
+      for edit caller in pair { _ = caller.demand("LEAVE", "OK") }
+      refused.append(pair)
+      if refused.size == 60 { return refused }
+      continue
+    }
+
+    for edit caller in pair {
+      nickname = caller.demand("RECENT", "OK ")
+      _ = caller.ask("REPORT {nickname} {"x".repeat(1_000)}")
+    }
+  }
+
+  panic("the memory never filled up")
+}
+
+fn main() {
+  port = settings.port("PORT") else panic("PORT isn't set")
+  io.save("roster", List.filled_by(roster_size, i => "s{i} 0 {token(i)}\n").join(""))
+  server = start_server(port)
+
+  var chatting = List.filled_by(6, number => sign_in(port, number))
+  for number in 0..6 { _ = chatting[number].demand("FIND topic-{number / 2}", "OK") }
+  nicknames = List.filled_by(6, number => chatting[number].demand("RECENT", "OK "))
+  _ = chatting[0].demand("QUIT", "BYE quit")
+  var refused = fill_memory(port, 6)
+
+  var returning = sign_in(port, 0)
+  _ = returning.demand("RECENT", "OK {nicknames[0]}")
+  _ = returning.demand("REPORT {nicknames[0]} was rude", "OK")
+  _ = chatting[2].demand("BLOCK {nicknames[2]}", "OK")
+  _ = chatting[4].demand("LEAVE", "OK")
+  _ = chatting[1].demand("STATUS", "OK idle trust=40 ")
+  for partner in [3, 5] { _ = chatting[partner].demand("STATUS", "OK idle trust=60 ") }
+
+  for edit caller in refused { _ = caller.demand("QUIT", "BYE quit") }
+  if exec.stop(server, :term, 10s) is not :exited(0) { panic("the server didn't stop cleanly") }
+}
