@@ -19,7 +19,8 @@ pub fn Session.open(name: Name) -> Session {
 
   // This is built first, so that it's cleaned up even if the task is stopped during the change.
   opened = Session { name, id: tasks.current_unit() }
-  database.change(rules.no_caller(), (state, _) => {
+  database.change(rules.no_caller(), (state, tx) => {
+    tx.allow_when_full()  // A student has to sign in before they can block anyone.
     lobby.leave(edit state, name)
     state.online.put(name, Presence { session: opened.id })
   })

@@ -56,7 +56,9 @@ fn fill_memory(port: net.Port, first: Int) -> List<Caller> {
     if replies.any(reply => reply.starts_with("ERR unavailable ")) {
       for edit caller in pair { _ = caller.demand("LEAVE", "OK") }
       refused.append(pair)
-      if refused.size == 60 { return refused }
+
+      // Many more would fill the store's reserve, and then it refuses whatever adds anything.
+      if refused.size == 16 { return refused }
       continue
     }
 
