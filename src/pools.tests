@@ -1,4 +1,6 @@
+import server/saved_state
 import server/scenarios { wait }
+import ./chats
 import ./commands
 import ./feedback
 import ./roster { Name }
@@ -138,6 +140,28 @@ test "the pools change at exactly 20 and 40" {
   set_record(edit state, "bob", bobs, is_bob_regular)
   find_jazz(edit state, each(["ann", "bob"], ["bob", "ann"]))
   expect state.chats.has("ann") == are_paired
+}
+
+// A complaint lowers Bob's trust and looks for a partner for him, and only then raises Cyd's.
+test "a complaint isn't refused because it pairs two whose trust it changes" {
+  (bobs, cyds) = (each(19, 20, 29, 30, 39, 40, 49), each(9, 10, 19, 20, 30, 39, 40))
+  var state = State()
+  for other in ["bob", "cyd"] {
+    chats.begin(edit state, "ann", other, [])
+    chats.end(edit state, "ann")
+  }
+
+  [cyd, bob] = state.history("ann").partner_nicknames() else panic("she had two chats")
+  set_record(edit state, "bob", bobs, true)
+  set_record(edit state, "cyd", cyds + 20, true)
+  feedback.report(edit state, "ann", cyd, none)
+  find_jazz(edit state, ["bob", "cyd"])
+
+  var after = copy state, tx = saved_state.fake_tx("", Moment.epoch())
+  feedback.report(edit after, "ann", bob, none)
+  saved_state.run_rules(state, after, edit tx)
+  expect tx.broken_rule is none
+  expect after.record("bob").trust == bobs - 10 and after.record("cyd").trust == cyds + 10
 }
 
 test "a chat outlasts one side's recovery, and then their block of somebody else" {

@@ -100,10 +100,7 @@ pub State is saved_state.Stored {
 
     pairings_are_safe = after.chats.all_changes(before.chats, (name, _, chat) => {
       partner = chat?.partner else return true
-
-      // A complaint's discounts may raise the partner's trust later in the change that pairs them.
-      has_gained = after.record(partner).trust > before.record(partner).trust
-      after.is_safe(name, partner) and (after.is_within_pool(name, partner) or has_gained)
+      after.is_safe(name, partner) and after.is_within_pool(name, partner)
     })
 
     tx.guard_rule("only those who may meet are paired", pairings_are_safe)

@@ -71,6 +71,19 @@ test "a chat can't begin between someone under 20 and someone at the threshold" 
   expect is_within_pool == (third == 15 or second == 16)
 }
 
+test "nor can it with someone who reaches the threshold in the same change" {
+  expect "only those who may meet are paired" == broken_rule(
+    state => {
+      settle_in(edit state, "ann", [20, 20, 16])  // 19
+      settle_in(edit state, "bob", [20, 16])      // 39
+    },
+    state => {
+      pair_ann_and_bob(edit state)
+      edit_record(edit state, "bob", record => record.discount_complaint("1", 15))
+    },
+  )
+}
+
 // ## Cases
 
 const cases_last = "complaints and suspensions last until they're cleared"
