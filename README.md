@@ -86,7 +86,7 @@ The proofs take the library's store on trust, and say nothing of a command that 
 - Of a student's commands, only their first `REPORT` of someone lowers that person's trust, and by 20 at most. One complaint alone can't take anyone below the threshold.
 - Only a moderator's command suspends or clears anyone, and it changes no record but the one in that case.
 - No change drops a complaint or lifts a suspension without closing that person's case, which only a moderator's command does. Trust that falls under 20 opens a case unless there is one, and it stays open until the record is cleared.
-- The formula for a complaint's weight gives 20 to a caller in good standing who has never complained, and at most 20/n once they've complained about all n of their partners. Counting their partners, and that their earlier complaints drop to the new weight, is only tested.
+- The formula for a complaint's weight gives 20 to a caller in good standing who has never complained, and at most 20/n once they've complained about all n of their partners. A complaint is filed at that weight, and a discount lowers an earlier one to it. Counting their partners, and finding every earlier complaint, is only tested.
 
 **Newcomers and trust**
 - A newcomer is never in a chat with a caller below the threshold, and a suspended caller is in no chat at all.
@@ -95,7 +95,7 @@ The proofs take the library's store on trust, and say nothing of a command that 
 
 **Matching**
 - Call two waiting callers a match if neither has blocked the other or is suspended, the table of pools allows them, and their waits do. A search pairs only a match, and no change leaves a match waiting.
-- A `FIND` with valid interests is turned down only for a caller who is suspended, waiting or chatting. No student's command takes anyone else out of the queue without pairing them.
+- A `FIND` with valid interests is turned down only for a caller who is suspended, waiting or chatting. `LEAVE` always takes a caller out of their chat or the queue, and no student's command takes anyone else out of the queue without pairing them.
 - A wait counts once the relay has noticed it. It's proved to find everyone who has passed 15 or 60 seconds, and to widen each one's search by those numbers. That it does so every second, and which partners are recent, is only tested.
 - Of the candidates whom the waits allow, the choice is a stranger if there is one, then has the highest score, and then has waited longest. The scores, and that a search goes by this choice, are only tested.
 

@@ -19,6 +19,7 @@ pub fn run(edit state: State, name: Name, command: Command, now: MonotonicTime) 
     succeeds and state.is_busy(name)
   }
 
+  claim if command is :leave { succeeds and not state.is_busy(name) }
   claim every other: Name {
     if (old state).waiting.has(other) {
       state.is_busy(other) or (other == name and command is :leave)

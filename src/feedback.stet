@@ -113,6 +113,10 @@ pub fn report(edit state: State, name: Name, nickname: Nickname, reason: Message
     }
   }
 
+  // The new complaint is filed at the formula's weight, and no earlier one is lowered to any other.
+  claim before Record.add_complaint(_, _, weight, _) { trust.complaint_weight returned weight }
+  claim before Record.discount_complaint(_, _, weight) { trust.complaint_weight returned weight }
+
   accused = partner_called(state, name, nickname)
   block(edit state, name, nickname)
   tie = state.tie(name, accused)
@@ -166,6 +170,8 @@ fn discount_complaint(edit state: State, name: Name, accused: Name, weight: Weig
   claim state.records.differs_only_at(old state.records, accused) and state.has_ties_of(old state)
   claim is_fair_edit(name, (old state).record(accused), state.record(accused))
   claim state.record(accused).is_no_worse_than((old state).record(accused))
+  claim state.record(accused).weight_from(name)
+    == min((old state).record(accused).weight_from(name), weight)
 
   // The store writes a row that's put back even if it's the same, and most of these would be.
   if state.records.read(accused, record => record.weight_from(name) > weight) != true { return }

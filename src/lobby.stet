@@ -33,6 +33,7 @@ pub fn find(edit state: State, name: Name, listed: Interests, now: MonotonicTime
 pub fn leave(edit state: State, name: Name) {
   claim if (old state).has_safe_chats() { state.has_safe_chats() }
   claim if (old state).has_no_match_waiting() { state.has_no_match_waiting() }
+  claim not state.is_busy(name)
 
   state.waiting.remove(name)
   chats.end(edit state, name)

@@ -97,9 +97,10 @@ fn accounts_for_trust(before: State, after: State, name: Name) -> Bool {
 pub fn trust_adds_up(was: Record, now: Record) -> Bool {
   good_chats = now.good_chats - was.good_chats
   complaints = now.complaint_count() - was.complaint_count()
+  standing_weight = now.complaint_list().sum(complaint => complaint.weight)
   good_chats >= 0
     and complaints >= 0
     and now.trust >= was.trust - 20 * complaints
     and now.trust + now.trust_lost <= was.trust + was.trust_lost + 5 * good_chats
-    and now.trust_lost >= min(was.trust_lost, now.total_weight())
+    and now.trust_lost >= min(was.trust_lost, standing_weight)
 }

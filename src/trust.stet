@@ -101,6 +101,7 @@ pub fn Record.add_good_chat(edit self) {
 pub fn Record.add_complaint(edit self, complainer: Name, weight: Weight, reason: Message?) {
   require not @complaints.has(complainer)
   claim @trust == max(old @trust - weight, 0)
+  claim @weight_from(complainer) == weight
   claim if @trust < 20 { @status is not :active }
   claim @trust + @trust_lost == old @trust + old @trust_lost
 
@@ -116,6 +117,9 @@ pub fn Record.add_complaint(edit self, complainer: Name, weight: Weight, reason:
 pub fn Record.discount_complaint(edit self, complainer: Name, weight: Weight) {
   claim @trust >= old @trust and @status == old @status
   claim @trust + @trust_lost <= old @trust + old @trust_lost
+  claim @weight_from(complainer) == min((old self).weight_from(complainer), weight)
+  claim @trust == min(old @trust + max(old @trust_lost - @total_weight(), 0), 100)
+    or not @has_complaint_from(complainer)
   claim @total_weight() <= (old self).total_weight()
   claim @complaint_count() == (old self).complaint_count()
 
