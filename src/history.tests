@@ -1,3 +1,4 @@
+import tasks
 import server/scenarios { wait }
 import ./scenes { crash_and_sign_in, meet, pairing, receive, send, sign_in, with_server }
 
@@ -54,6 +55,18 @@ test "RECENT lists partners' nicknames, newest first, even after a power failure
     (_, cyd) = meet("ann", "cyd")
     crash_and_sign_in(["ann"])
     expect send("ann", "RECENT") == "OK {cyd} {bob}"
+  })
+}
+
+test "whatever fails, a caller who was told of a partner can still block them" {
+  with_server(() => {
+    names: List<Text> = ["ann", "bob"]
+    for name in names { sign_in([name]) }
+    heard = simulate(() => tasks.map(names, name => send(name, "FIND jazz") + "\n" + receive(name)))
+    crash_and_sign_in(["ann", "bob"])
+    for i, name in names {
+      if pairing(heard[i]) is some(found) { expect send(name, "BLOCK {found.partner}") == "OK" }
+    }
   })
 }
 

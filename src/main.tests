@@ -39,6 +39,23 @@ test "the server doesn't start if a name has two roles, or an unknown one" {
   })
 }
 
+test "a roster can hold a token's hash, and the hash itself signs nobody in" {
+  hash = "sha256:cd4e5581f327e7e2b8aacd77e8504267eda837a405ac8c513960dc4e3737b5b1"
+  scenarios.run(main, settings: scenes.settings, files: [("roster", "ann 0 {hash}\n")], () => {
+    expect send("thief", "HELLO {hash}") == "BYE bad_token"
+    expect send("ann", "HELLO {token("ann")}") == "OK student"
+  })
+}
+
+test "the server doesn't start if two people have the same token" {
+  lines = "ann 0 {token("a")}\nbob {each(0, 1)} {token("a")}\n"
+  scenarios.run(main, autostart: false, files: [("roster", lines)], () => {
+    outcome = run_command("--listen 127.0.0.1:8090 --roster roster")
+    expect outcome.exit_code == 2
+    expect outcome.stderr.contains("line 2") and not outcome.stderr.contains(token("a"))
+  })
+}
+
 test "a shutdown doesn't wait for an idle caller" {
   with_server(() => {
     sign_in(["ann"])
