@@ -1,10 +1,14 @@
 # Notes
 
 ## Open questions
+- **Should a complaint in revenge count?** Here it counts in full, and the accused can see from `STATUS` that their trust has just dropped. So a newcomer who reports her first two partners, and is reported back by both, ends at 20 while they end at 50. It could count less, or trust could be hidden, but then a pest would gain by complaining first.
 - **What is one person?** SPEC.md doesn't say how callers are known, but blocks and complaints mean nothing if a pest can come back as somebody else. Here a person is a name in a roster that the association keeps. The rules below hold only if it lists each student once.
 - **Who suspends?** SPEC.md says that low trust "sends the case to a moderator". Here only a moderator suspends, and the caller goes on chatting, in a narrow pool, until then.
 - **Who is a newcomer?** Here it's anyone who hasn't yet had well-rated chats with three different people. A newcomer who falls below the threshold is still protected as one.
 - **May a block link two nicknames?** If I block an earlier partner while I'm chatting with them again, that chat ends, which tells me that both nicknames were one person. Here rule 1 comes first. It doesn't tell me who they are.
+- **May a student become a moderator?** If the roster changes their role, they can decide any case, even their own or one in which they complained. The relay could refuse them those, but not if they're listed under a new name.
+- **Should a chat end when one side's trust recovers?** If one is under 20 and the other gets back to 40, they couldn't be paired now. Here they go on, since a pool only says who is paired.
+- **Should a `REPORT` block even if its reason is refused?** Here a reason that's too long, or has a control character, gets `ERR` and changes nothing, so the caller has to send it again.
 - SPEC.md gives no numbers. The ones in README.md are guesses, and haven't been tried on real callers.
 
 ## Rules that must always hold
@@ -15,7 +19,7 @@
 5. Once the relay has confirmed a block, a complaint or a suspension, no crash undoes it.
 6. While I'm suspended, I'm paired with nobody.
 7. I stop being a newcomer only through chats that I and three different partners rated well.
-8. Only a moderator can dismiss a complaint or lift a suspension.
+8. Only a moderator can dismiss a complaint or lift a suspension. Discounting someone else's complaint never cancels mine.
 9. If someone is waiting whom I may meet, and we suit each other, I'm not left waiting.
 
 ## Other rules
@@ -26,11 +30,11 @@
 - A client has a minute to send `HELLO`, and is disconnected after two hours of silence.
 - After a burst of 50 commands, a student's are slowed to five a second, even if they sign in again. None is dropped.
 - `SAY` is refused while the partner has 64 events that the relay couldn't yet send them.
-- Messages, reasons and interests can't have control characters. Spaces around a message are dropped.
-- Commands and interests ignore case. Interests are separated by spaces or commas, and may have 40 bytes each. A partner sees only the shared ones, sorted.
+- Messages, reasons and interests can't have control characters, or marks that change the direction of text. Spaces around a message are dropped.
+- Commands and interests ignore case, but nicknames don't. Interests are separated by ASCII spaces or commas, and may have 40 bytes each. A partner sees only the shared ones, sorted.
 - A nickname is never one that either partner has seen or used in their last 20 chats.
 - Nobody is told why a chat ended, or that they were blocked. They can see their own trust change.
-- A chat ends at once if one side blocks the other or is suspended, or if a complaint about one side means that the two couldn't be paired now. It doesn't end because one side's trust recovers, even if the other's is still under 20.
+- A chat ends at once if one side blocks the other or is suspended, or if a complaint about one side means that the two couldn't be paired now.
 - A chat can be rated while it's going on. A `bad` rating costs nobody any trust.
 - Two `good` ratings earn nothing if either has blocked the other by then, or if the chat has dropped out of the first rater's last 20.
 - A complaint's weight is rounded down, and never rises again. When it drops, the accused gets back only what all their complaints have taken beyond what they now weigh. So one that came when there was no trust left still counts.

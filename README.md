@@ -60,7 +60,7 @@ The relay's last line is `BYE` and one of `quit`, `hello_expected`, `bad_token`,
 ## Matching
 Two callers are paired at once if they share an interest and aren't recent partners. When both have waited 15 seconds, they needn't share one. When both have waited a minute, they may be recent partners, which means that one is in the other's last five chats.
 
-Given a choice, a caller gets a stranger before a recent partner, then the highest score, and then whoever has waited longest. Each shared interest scores 1/n, where n students listed it in their latest `FIND`.
+Given a choice, a caller gets a stranger before a recent partner, then the highest score, and then whoever has waited longest. Each shared interest scores 1/n, where n students listed it in their latest `FIND`. That's rounded down to nine decimal places, which can break a tie.
 
 ## Trust
 Trust runs from 0 to 100, and starts at 60. A chat that both rate `good` adds 5, once for each pair of people. A caller is a newcomer until they've had three of those, and then a regular.
@@ -95,7 +95,7 @@ The proofs take the library's store on trust, and say nothing of a command that 
 
 **Matching**
 - Call two waiting callers a match if neither has blocked the other or is suspended, the table of pools allows them, and their waits do. A search pairs only a match, and no change leaves a match waiting.
-- A `FIND` with valid interests is turned down only for a caller who is suspended, waiting or chatting. `LEAVE` always takes a caller out of their chat or the queue, and no student's command takes anyone else out of the queue without pairing them.
+- A `FIND` with valid interests is turned down only for a caller who is suspended, waiting or chatting, or if the store refuses the change. `LEAVE` always takes a caller out of their chat or the queue, and no student's command takes anyone else out of the queue without pairing them.
 - A wait counts once the relay has noticed it. It's proved to find everyone who has passed 15 or 60 seconds, and to widen each one's search by those numbers. That it does so every second, and which partners are recent, is only tested.
 - Of the candidates whom the waits allow, the choice is a stranger if there is one, then has the highest score, and then has waited longest. The scores, and that a search goes by this choice, are only tested.
 
@@ -111,8 +111,9 @@ The proofs take the library's store on trust, and say nothing of a command that 
 - That confirmed blocks, complaints and suspensions survive crashes and failing disks.
 - That all the lines that a student is sent are the same whoever their partner is, and whether that partner left, blocked them or rated them badly. The same goes for a moderator, whoever a case is about. src/privacy.tests runs the server in two worlds, and compares them.
 - That no client is sent a name from the roster, and no message is logged.
+- That a student who floods the relay is slowed down, however many connections they use.
 
-Random nights are compared with a plain model, and test/busy_night.stet runs 2,000 callers against the built server.
+Random nights are compared with a plain model. test/busy_night.stet runs 2,000 callers against the built server, and test/full_memory.stet fills its memory.
 
 ## How it's built
 - **main**, **talk**, **session** and **chores** deal with connections and time, and **roster** with signing in.

@@ -1,4 +1,4 @@
-// What the relay tells a student without being asked. No event has room for a name from the roster.
+// What the relay tells a student without being asked.
 import ./interests { Interest }
 import ./nicknames { Nickname }
 

@@ -19,7 +19,7 @@ pub fn Roster.load(file: Path) -> Roster {
   moderators = Set.of(tokens.names_with(moderator_role))
   students = Set.of(tokens.names_with(student_role))
 
-  // With one role each, no moderator can decide a case of their own.
+  // With one role each, nobody chats and decides cases at the same time.
   if tokens.names().any(name => students.has(name) == moderators.has(name)) {
     fail config.exit_error(2, "each name in the roster needs one role, which is 0 or 1")
   }
