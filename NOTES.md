@@ -2,14 +2,8 @@
 
 ## Open questions
 - **Should a complaint in revenge count?** Here it counts in full, and the accused can see from `STATUS` that their trust has just dropped. So a newcomer who reports her first two partners, and is reported back by both, ends at 20 while they end at 50. It could count less, or trust could be hidden, but then a pest would gain by complaining first.
-- **What is one person?** SPEC.md doesn't say how callers are known, but blocks and complaints mean nothing if a pest can come back as somebody else. Here a person is a name in a roster that the association keeps. The rules below hold only if it lists each student once.
-- **Who suspends?** SPEC.md says that low trust "sends the case to a moderator". Here only a moderator suspends, and the caller goes on chatting, in a narrow pool, until then.
-- **Who is a newcomer?** Here it's anyone who hasn't yet had well-rated chats with three different people. A newcomer who falls below the threshold is still protected as one.
-- **May a block link two nicknames?** If I block an earlier partner while I'm chatting with them again, that chat ends, which tells me that both nicknames were one person. Here rule 1 comes first. It doesn't tell me who they are.
 - **May a student become a moderator?** If the roster changes their role, they can decide any case, even their own or one in which they complained. The relay could refuse them those, but not if they're listed under a new name.
-- **Should a chat end when one side's trust recovers?** If one is under 20 and the other gets back to 40, they couldn't be paired now. Here they go on, since a pool only says who is paired.
 - **Should a `REPORT` block even if its reason is refused?** Here a reason that's too long, or has a control character, gets `ERR` and changes nothing, so the caller has to send it again.
-- SPEC.md gives no numbers. The ones in README.md are guesses, and haven't been tried on real callers.
 
 ## Rules that must always hold
 1. Once either of us has blocked the other, we're never paired again.
@@ -23,6 +17,10 @@
 9. If someone is waiting whom I may meet, and we suit each other, I'm not left waiting.
 
 ## Other rules
+- A person is a name in the roster. The rules above hold only if it lists each student once.
+- Only a moderator suspends. Until then, a caller whose case is open goes on chatting, in a narrow pool.
+- A newcomer has had good chats with fewer than three people. One who falls below the threshold is still protected as a newcomer.
+- The numbers in README.md stand, and so does the rounding of scores.
 - Callers are anonymous to each other and to moderators, but not to whoever can read the data folder. It holds who has met, blocked and complained about whom, the reasons that they gave, and each student's latest interests. Nothing in it expires, apart from the list of recent chats.
 - A moderator can't chat, and the relay won't start if a name has both roles. Their decisions are logged under their name, and the caller's isn't logged.
 - Signing in as a student ends that student's earlier connection, and its chat. A restart ends every chat.
@@ -33,8 +31,11 @@
 - Messages, reasons and interests can't have control characters, or marks that change the direction of text. Spaces around a message are dropped.
 - Commands and interests ignore case, but nicknames don't. Interests are separated by ASCII spaces or commas, and may have 40 bytes each. A partner sees only the shared ones, sorted.
 - A nickname is never one that either partner has seen or used in their last 20 chats.
-- Nobody is told why a chat ended, or that they were blocked. They can see their own trust change.
+- Nobody is told why a chat ended, or that they were blocked. Callers see their own trust, and so can tell when it drops.
+- Replies needn't take equal time.
+- A block comes first, even if it links two nicknames. If I block an earlier partner while I'm chatting with them again, that chat ends, which tells me that both were one person.
 - A chat ends at once if one side blocks the other or is suspended, or if a complaint about one side means that the two couldn't be paired now.
+- A chat goes on when one side's trust recovers, even if the two couldn't be paired now.
 - A chat can be rated while it's going on. A `bad` rating costs nobody any trust.
 - Two `good` ratings earn nothing if either has blocked the other by then, or if the chat has dropped out of the first rater's last 20.
 - A complaint's weight is rounded down, and never rises again. When it drops, the accused gets back only what all their complaints have taken beyond what they now weigh. So one that came when there was no trust left still counts.
