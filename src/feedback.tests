@@ -356,3 +356,112 @@ test "whatever fails, a complaint and its block are kept once confirmed" {
     if was_saved { expect are_kept_apart("ann", "bob") }
   })
 }
+
+// ## Complaints back
+
+// Has two callers chat and part. The first complains, and then the second.
+fn trade_complaints(first: Str, second: Str) {
+  (first_nickname, second_nickname) = meet(first, second)
+  expect send(first, "REPORT {second_nickname}") == "OK"
+  expect send(second, "REPORT {first_nickname}") == "OK"
+}
+
+test "a complaint back counts half, unless the first one weighs under 10" {
+  with_server(() => {
+    sign_in(["ann", "bob", "cyd", "dee"])
+    trade_complaints("ann", "bob")
+    expect trust_of("ann") == 50 and trust_of("bob") == 40
+    expect are_kept_apart("ann", "bob")
+    trade_complaints("ann", "cyd")
+    expect trust_of("ann") == 40 and trust_of("bob") == 50 and trust_of("cyd") == 50
+
+    trade_complaints("ann", "dee")
+    for other in ["bob", "cyd", "dee"] { expect trust_of(other) == 54 }
+    expect trust_of("ann") == 20
+  })
+}
+
+test "a complaint back lowers its sender's earlier ones only as far as any other would" {
+  with_server(() => {
+    sign_in(["ann", "bob", "cyd", "dee", "eve"])
+    (_, cyd) = meet("bob", "cyd")
+    for other in ["dee", "eve"] { _ = meet("bob", other) }
+    (bob, ann) = meet("bob", "ann")
+    expect send("bob", "REPORT {cyd}") == "OK" and trust_of("cyd") == 40
+    expect send("ann", "REPORT {bob}") == "OK" and trust_of("bob") == 40
+    expect send("bob", "REPORT {ann}") == "OK"
+    expect trust_of("ann") == 53 and trust_of("cyd") == 45 and trust_of("bob") == 40
+  })
+}
+
+test "a complaint back from below the threshold is halved twice, and stays so after a restart" {
+  with_server(() => {
+    sign_in(["ann", "bob", "cyd"])
+    (bob_to_ann, ann) = meet("bob", "ann")
+    complain("cyd", "bob")
+    expect send("ann", "REPORT {bob_to_ann}") == "OK" and trust_of("bob") == 20
+    expect send("bob", "REPORT {ann}") == "OK" and trust_of("ann") == 55
+    crash_and_sign_in(["ann"])
+    expect trust_of("ann") == 55
+  })
+}
+
+test "a complaint that a moderator has dismissed halves nothing" {
+  with_server(() => {
+    complainers = ["ann", "cyd", "dee"]
+    sign_in(["ann", "bob", "cyd", "dee", "mod"])
+    nicknames = complainers.map(name => meet("bob", name))
+    for i, name in complainers { expect send(name, "REPORT {nicknames[i].0}") == "OK" }
+    expect send("mod", "CLEAR 1") == "* CASE 1\nOK"
+    expect send("bob", "REPORT {nicknames[0].1}") == "OK" and trust_of("ann") == 40
+  })
+}
+
+test "a complaint that has been discounted to under 10 halves nothing" {
+  with_server(() => {
+    sign_in(["ann", "bob", "cyd", "dee"])
+    (ann, bob) = meet("ann", "bob")
+    expect send("ann", "REPORT {bob}") == "OK"
+    for other in ["cyd", "dee"] { complain("ann", other) }
+    expect send("bob", "REPORT {ann}") == "OK" and trust_of("ann") == 40
+  })
+}
+
+test "later discounts lower a complaint back, and never raise it" {
+  with_server(() => {
+    sign_in(["ann", "bob", "cyd", "dee", "eve"])
+    trade_complaints("ann", "bob")
+    nicknames = ["cyd", "dee", "eve"].map(other => meet("bob", other).1)
+    for i, nickname in nicknames {
+      expect send("bob", "REPORT {nickname}") == "OK"  // These weigh 15, 10 and 5.
+      expect trust_of("ann") == [50, 50, 55][i]
+    }
+  })
+}
+
+test "a complaint back counts towards a case" {
+  with_server(() => {
+    sign_in(["ann", "bob", "cyd", "dee", "mod"])
+    (ann_to_bob, bob) = meet("ann", "bob")
+    (ann_to_cyd, _) = meet("ann", "cyd")
+    expect send("ann", "REPORT {bob}") == "OK"
+    complain("dee", "ann")
+    expect send("cyd", "REPORT {ann_to_cyd}") == "OK"
+    expect send("bob", "REPORT {ann_to_bob}") == "OK"
+    expect send("mod", "CASES\nCASE 1")
+      == "* CASE 1\nOK 1\n1 under_review trust=10 complaints=3\n"
+        + "OK 3\nweight=20 was rude\nweight=20\nweight=10"
+  })
+}
+
+test "of two who complain about each other at once, just one is halved" {
+  with_server(() => {
+    sign_in(["ann", "bob"])
+    (ann, bob) = meet("ann", "bob")
+    simulate(only: [], () => {
+      _ = tasks.all(() => send("ann", "REPORT {bob}"), () => send("bob", "REPORT {ann}"))
+    })
+
+    expect [trust_of("ann"), trust_of("bob")].sorted() == [40, 50]
+  })
+}
