@@ -61,6 +61,15 @@ pub fn run(edit state: State, name: Name, command: Command, now: MonotonicTime) 
     }
   }
 
+  // Someone whose complaint against this student weighs 10 or more loses 10 at most to them.
+  claim every other: Name {
+    if feedback.is_complaint_back(old state, name, other) {
+      state.record(other).trust >= (old state).record(other).trust - 10
+        and (state.record(other).weight_from(name) <= 10
+          or (old state).record(other).has_complaint_from(name))
+    }
+  }
+
   // Only a good rating earns a good chat, and only for the two who were in it.
   claim every other: Name {
     if state.record(other).good_chats != (old state).record(other).good_chats {

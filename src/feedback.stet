@@ -78,6 +78,11 @@ pub spec fn is_first(state: State, name: Name, nickname: Nickname, accused: Name
     and state.ties.row((name, accused))?.has_complained != true
 }
 
+// Whether a complaint by this student would answer one of the accused's that weighs 10 or more.
+pub spec fn is_complaint_back(state: State, name: Name, accused: Name) -> Bool {
+  state.record(name).weight_from(accused) >= 10
+}
+
 // The complaint took 20 at most, and the tie is marked, so that there can't be another.
 pub spec fn was_filed(before: State, after: State, name: Name, accused: Name) -> Bool {
   after.record(accused).has_complaint_from(name)

@@ -37,6 +37,7 @@ data Model {
   chats: List<ModelChat> = [],
   now: Int = 0,
   last_case: Int = 0,
+  complaints_back: Int = 0,
 }
 
 fn Model.partner_in(self, who: Int, chat: Int) -> Int { @chats[chat].a + @chats[chat].b - who }
@@ -136,9 +137,12 @@ fn Model.report(edit self, who: Int, chat: Int) {
   if not @all[who].accused.add(other) { return }
   full_weight = if @all[who].trust < 40 or @all[who].is_suspended { 10 } else { 20 }
   weight = full_weight * spared / met
-  @all[other].weights[who] = weight
-  @all[other].unpaid += max(weight - @all[other].trust, 0)
-  @all[other].trust = max(@all[other].trust - weight, 0)
+  is_back = @all[who].weights.get(other) is some(first) and first >= 10
+  if is_back { @complaints_back += 1 }
+  filed = if is_back { weight / 2 } else { weight }
+  @all[other].weights[who] = filed
+  @all[other].unpaid += max(filed - @all[other].trust, 0)
+  @all[other].trust = max(@all[other].trust - filed, 0)
   if @all[other].trust < 20 and @all[other].case is none {
     @last_case += 1
     @all[other].case = @last_case
@@ -298,6 +302,6 @@ test "the relay agrees with the model, and never gives away a name" {
   expect not relay.output.contains("student#")
 
   // The night was busy enough to test something.
-  expect model.chats.size > 50 and model.last_case > 0
+  expect model.chats.size > 50 and model.last_case > 0 and model.complaints_back > 0
   expect model.all.any(person => person.friends.size >= 3)
 }

@@ -92,6 +92,24 @@ test "Ann isn't told the reason for a complaint" {
   expect after_bob_sends("REPORT ANN was rude", "good") == after_bob_sends("REPORT ANN", "good")
 }
 
+// Ann chats with Bob and with Cyd, and one of them reports her. She then reports Bob.
+fn after_a_report_by(complainer: Str) -> Text {
+  heard_by("ann", ann => {
+    sign_in(["bob", "cyd"])
+    (ann_to_bob, bob) = chat_with(edit ann, "bob")
+    _ = ann.send("LEAVE")
+    (ann_to_cyd, _) = chat_with(edit ann, "cyd")
+    _ = ann.send("LEAVE")
+    _ = send(complainer, "REPORT {if complainer == "bob" { ann_to_bob } else { ann_to_cyd }}")
+    probe(edit ann, bob, "bad")
+    expect send("bob", "STATUS").contains(if complainer == "bob" { "=50 " } else { "=40 " })
+  })
+}
+
+test "Ann can't tell whether her complaint was halved as a complaint back" {
+  expect after_a_report_by("bob") == after_a_report_by("cyd")
+}
+
 // ## Who a partner is
 
 type Secret = nothing | name | other_interests | order_of_interests | regular | complained_about
