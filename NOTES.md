@@ -1,7 +1,6 @@
 # Notes
 
 ## Open questions
-- **Should a complaint in revenge count?** Here it counts in full, and the accused can see from `STATUS` that their trust has just dropped. So a newcomer who reports her first two partners, and is reported back by both, ends at 20 while they end at 50. It could count less, or trust could be hidden, but then a pest would gain by complaining first.
 - **May a student become a moderator?** If the roster changes their role, they can decide any case, even their own or one in which they complained. The relay could refuse them those, but not if they're listed under a new name.
 - **Should a `REPORT` block even if its reason is refused?** Here a reason that's too long, or has a control character, gets `ERR` and changes nothing, so the caller has to send it again.
 
@@ -15,6 +14,7 @@
 7. I stop being a newcomer only through chats that I and three different partners rated well.
 8. Only a moderator can dismiss a complaint or lift a suspension. Discounting someone else's complaint never cancels mine.
 9. If someone is waiting whom I may meet, and we suit each other, I'm not left waiting.
+10. A complaint back takes 10 from me at most.
 
 ## Other rules
 - A person is a name in the roster. The rules above hold only if it lists each student once.
@@ -39,6 +39,7 @@
 - A chat can be rated while it's going on. A `bad` rating costs nobody any trust.
 - Two `good` ratings earn nothing if either has blocked the other by then, or if the chat has dropped out of the first rater's last 20.
 - A complaint's weight is rounded down, and never rises again. When it drops, the accused gets back only what all their complaints have taken beyond what they now weigh. So one that came when there was no trust left still counts.
+- A complaint back blocks, counts towards a case and is discounted like any other. Nothing that its sender is told shows that it was halved. It stays halved if the first complaint is later discounted or dismissed.
 - A second complaint about the same person gets `OK` and changes nothing, even after their case was cleared.
 - A case stays open until a moderator clears it, even if trust recovers. Clearing it removes no block.
 - A newcomer whose trust is under 20 has nobody that they can meet, so they wait until a moderator clears them or their trust recovers.

@@ -67,6 +67,8 @@ Trust runs from 0 to 100, and starts at 60. A chat that both rate `good` adds 5,
 
 A complaint takes away 20, times the share of the complainer's partners that they haven't already complained about. That's halved if they're below the threshold or suspended themselves. Their earlier complaints then drop to that weight too, and the difference is given back, unless it's owed to complaints that came when there was no trust left. So someone who complains about all five of their partners takes just 4 from each. One person's complaint about another only ever counts once.
 
+If the accused has a standing complaint against the complainer that then weighs 10 or more, the new one is a *complaint back*, and is halved once more, rounded down. That doesn't change the first complaint, and the complainer's earlier ones drop only to the weight from before this halving. The relay can't know who is telling the truth, so an honest caller who reports second is halved too.
+
 | Trust | Whom the caller can meet |
 |-|-|
 | 40 (the threshold) or more | Anyone whose own row allows it |
@@ -83,10 +85,10 @@ The proofs take the library's store on trust, and say nothing of a command that 
 
 **Complaints and suspensions**
 - A record can't be under review or suspended without complaints under three different names, and a student's command files or discounts a complaint only under their own name.
-- Of a student's commands, only their first `REPORT` of someone lowers that person's trust, and by 20 at most. One complaint alone can't take anyone below the threshold.
+- Of a student's commands, only their first `REPORT` of someone lowers that person's trust, and by 20 at most, or 10 if it's a complaint back. No later command of a student's adds to a complaint's weight. One complaint alone can't take anyone below the threshold.
 - Only a moderator's command suspends or clears anyone, and it changes no record but the one in that case.
 - No change drops a complaint or lifts a suspension without closing that person's case, which only a moderator's command does. Trust that falls under 20 opens a case unless there is one, and it stays open until the record is cleared.
-- The formula for a complaint's weight gives 20 to a caller in good standing who has never complained, and at most 20/n once they've complained about all n of their partners. A complaint is filed at that weight, and a discount lowers an earlier one to it. Counting their partners, and finding every earlier complaint, is only tested.
+- The formula for a complaint's weight gives 20 to a caller in good standing who has never complained, and at most 20/n once they've complained about all n of their partners. A complaint is filed at that weight, or half of it if it's a complaint back, and either way a discount lowers an earlier one to that weight. Counting their partners, and finding every earlier complaint, is only tested.
 
 **Newcomers and trust**
 - A newcomer is never in a chat with a caller below the threshold, and a suspended caller is in no chat at all.

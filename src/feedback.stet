@@ -83,10 +83,13 @@ pub spec fn is_complaint_back(state: State, name: Name, accused: Name) -> Bool {
   state.record(name).weight_from(accused) >= 10
 }
 
-// The complaint took 20 at most, and the tie is marked, so that there can't be another.
+// The complaint took 20 at most, or 10 if it's a complaint back. The tie is marked, so that there
+// can't be another.
 pub spec fn was_filed(before: State, after: State, name: Name, accused: Name) -> Bool {
+  most = if is_complaint_back(before, name, accused) { 10 } else { 20 }
   after.record(accused).has_complaint_from(name)
-    and after.record(accused).trust >= before.record(accused).trust - 20
+    and after.record(accused).weight_from(name) <= most
+    and after.record(accused).trust >= before.record(accused).trust - most
     and after.ties.row((name, accused))?.has_complained == true
 }
 
@@ -118,8 +121,15 @@ pub fn report(edit state: State, name: Name, nickname: Nickname, reason: Message
     }
   }
 
-  // The new complaint is filed at the formula's weight, and no earlier one is lowered to any other.
-  claim before Record.add_complaint(_, _, weight, _) { trust.complaint_weight returned weight }
+  // The new complaint is filed at the formula's weight, or half of it if it's a complaint back.
+  claim before Record.add_complaint(_, _, filed, _) {
+    (old state).partner_called(name, nickname) is some(other)
+      and any trust.complaint_weight(_, _, _) returned weight {
+        filed == if is_complaint_back(old state, name, other) { weight / 2 } else { weight }
+      }
+  }
+
+  // Either way, earlier ones are lowered to the formula's weight, and no other.
   claim before Record.discount_complaint(_, _, weight) { trust.complaint_weight returned weight }
 
   accused = partner_called(state, name, nickname)
@@ -129,9 +139,11 @@ pub fn report(edit state: State, name: Name, nickname: Nickname, reason: Message
 
   ties = state.ties.all().under(name).to_list()
   accused_before = ties.filter(((_, each)) => each.has_complained).map(((key, _)) => key.1)
-  weight = trust.complaint_weight(state.record(name), ties.size, accused_before.size)
+  complainer = state.record(name)
+  weight = trust.complaint_weight(complainer, ties.size, accused_before.size)
   state.ties.put((name, accused), Tie { ..tie, has_complained: true })
-  file_complaint(edit state, name, accused, weight, reason)
+  filed = trust.weight_against(accused, complainer, weight)
+  file_complaint(edit state, name, accused, filed, reason)
 
   // Otherwise the first people that someone complains about would pay in full, however many follow.
   for earlier in accused_before {
@@ -158,6 +170,7 @@ fn file_complaint(edit state: State, name: Name, accused: Name, weight: Weight, 
   claim state.record(accused).has_complaint_from(name)
     and opens_case_if_due(old state, state, accused)
   claim state.record(accused).trust == max((old state).record(accused).trust - weight, 0)
+  claim state.record(accused).weight_from(name) == weight
 
   var record = state.record(accused)
   had_case = record.status is not :active

@@ -336,12 +336,11 @@ test "a student's commands save a record only if they change it" (accusations: [
 
 test "a complaint from someone below the threshold counts half" {
   with_server(() => {
-    sign_in(["ann", "bob", "cyd"])
-    complain("bob", "ann")
-    (ann, cyd) = meet("ann", "cyd")
-    expect send("cyd", "REPORT {ann}") == "OK"
-    expect send("ann", "REPORT {cyd}") == "OK"
-    expect trust_of("ann") == 20 and trust_of("cyd") == 50
+    sign_in(["ann", "bob", "cyd", "dee"])
+    (_, dee) = meet("ann", "dee")
+    for complainer in ["bob", "cyd"] { complain(complainer, "ann") }
+    expect send("ann", "REPORT {dee}") == "OK"
+    expect trust_of("ann") == 20 and trust_of("dee") == 50
   })
 }
 

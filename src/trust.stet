@@ -8,6 +8,7 @@ const threshold = 40
 const lowest_below = 20
 const max_trust = 100
 const max_weight = 20
+const min_weight_to_halve_answer = 10
 const trust_per_good_chat = 5
 const good_chats_to_settle_in = 3
 
@@ -150,6 +151,7 @@ pub spec fn Record.is_no_worse_than(self, was: Record) -> Bool {
     and @status == was.status
     and @complaints.size == was.complaints.size
     and @total_weight() <= was.total_weight()
+    and every complainer: Name { @weight_from(complainer) <= was.weight_from(complainer) }
 }
 
 pub fn Record.complaint_count(self) -> Size { @complaints.size }
@@ -194,6 +196,11 @@ pub fn complaint_weight(complainer: Record, partners: Size, accused_before: Size
 
   weight = max_weight * (partners - accused_before) / partners
   if complainer.level() is :trusted { weight } else { weight / 2 }
+}
+
+// Halves a complaint back, so that answering a complaint with another doesn't pay.
+pub fn weight_against(accused: Name, complainer: Record, weight: Weight) -> Weight {
+  if complainer.weight_from(accused) >= min_weight_to_halve_answer { weight / 2 } else { weight }
 }
 
 pub proof fn complaining_more_never_adds_weight(
