@@ -235,6 +235,16 @@ test "a complaint costs trust, ends the chat and blocks the partner" {
   })
 }
 
+test "a complaint blocks a partner whose longest message is pasted into it" {
+  with_server(() => {
+    sign_in(["ann", "bob"])
+    (ann, bob) = pair("ann", "bob")
+    expect send("ann", "REPORT {bob} he said: {"x".repeat(1_000)}") == "OK\n* ENDED {bob}"
+    expect send("bob", "SAY again").starts_with("* ENDED {ann}\nERR no_chat ")
+    expect are_kept_apart("ann", "bob")
+  })
+}
+
 test "one person's complaint counts once, even if they met twice" {
   with_server(() => {
     sign_in(["ann", "bob"])

@@ -1,7 +1,8 @@
 import tasks
 import server/scenarios { wait }
 import ./scenes {
-  are_kept_apart, crash_and_sign_in, meet, pairing, receive, send, sign_in, trust_of, with_server,
+  are_kept_apart, crash_and_sign_in, meet, pair, pairing, receive, send, sign_in, trust_of,
+  with_server,
 }
 
 with scenarios
@@ -37,6 +38,25 @@ test "a moderator is told of a case at once and at each sign-in, and sees no nam
     expect send("laptop", "CASE 1")
       == "OK 3\nweight=20 reason  0\nweight=20 reason  1\nweight=20 reason  2"
     expect send("ann", "FIND jazz") == "OK"
+  })
+}
+
+// Three students report Ann, each with a reason that couldn't be a message.
+fn report_ann_untidily() {
+  sign_in(["ann", "bob", "cyd", "dee", "mod"])
+  [to_bob, to_cyd] = ["bob", "cyd"].map(name => meet(name, "ann").1) else panic("two met her")
+  (dee, to_dee) = pair("dee", "ann")
+  expect send("dee", "REPORT {to_dee} {"x".repeat(999)}é") == "OK\n* ENDED {to_dee}"
+  expect receive("ann") == "* ENDED {dee}"
+  expect send("bob", "REPORT {to_bob} said:\tboo") == "OK"
+  expect send("cyd", concat(["REPORT {to_cyd} caf", [0xe9, '!']])) == "OK"
+}
+
+test "a reason that's too long, or has a tab or a stray byte, reaches the moderator tidied" {
+  with_server(() => {
+    report_ann_untidily()
+    expect send("mod", "CASE 1")
+      == "* CASE 1\nOK 3\nweight=20 {"x".repeat(999)}\nweight=20 said: boo\nweight=20 caf !"
   })
 }
 

@@ -15,8 +15,8 @@ pub fn with_server(scene: fn()) {
 }
 
 // Sends a line, and returns what arrives within a second, without its last line break.
-pub fn send(connection: Str, line: Str) -> Text {
-  write_bytes(connection, "{line}\n", 1s).bytes().utf8_lossy().trim_end()
+pub fn send(connection: Str, line: [u8]) -> Text {
+  write_bytes(connection, concat([line, "\n"]), 1s).bytes().utf8_lossy().trim_end()
 }
 
 pub fn sign_in(names: [Str]) {
