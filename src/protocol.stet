@@ -80,3 +80,9 @@ pub proof fn report_is_understood(line: Str, nickname: Str) {
   require is_word(nickname) and line.bytes == "REPORT ".bytes + nickname.bytes
   claim parse_command(line) == :report(Nickname(nickname), none)
 }
+
+// No bytes that follow the nickname can get a complaint refused, or point it at someone else.
+pub proof fn any_reason_is_understood(line: [u8], nickname: Str, reason: [u8]) {
+  require is_word(nickname) and line == "REPORT ".bytes + nickname.bytes + [' '] + reason
+  claim parse_command(line) is :report(named, _) and named == Nickname(nickname)
+}

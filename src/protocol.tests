@@ -34,6 +34,41 @@ test "a complaint's reason is all that follows the nickname, whatever blanks com
   expect parse_command(line) == :report(Nickname("misty-owl-101"), Message.of(reason.trim()))
 }
 
+// None begins partway through a character, so two invalid pieces never make a valid one.
+table Piece        | sent: List<u8>           | shown: Str {
+  letter           | ['a']                    | "a"
+  space            | [' ']                    | " "
+  accent           | [0xc3, 0xa9]             | "é"
+  emoji            | [0xf0, 0x9f, 0x98, 0x80] | "\u{1f600}"
+  no_break_space   | [0xc2, 0xa0]             | "\u{a0}"
+  replacement_mark | [0xef, 0xbf, 0xbd]       | "\u{fffd}"
+  null             | [0]                      | " "
+  tab              | ['\t']                   | " "
+  escape           | [0x1b]                   | " "
+  next_line        | [0xc2, 0x85]             | " "
+  right_to_left    | [0xe2, 0x80, 0xae]       | " "
+  latin_1          | [0xe9]                   | " "
+  cut_off          | [0xe2, 0x82]             | "  "
+  overlong         | [0xc0, 0xaf]             | "  "
+  surrogate        | [0xed, 0xa0, 0x80]       | "   "
+}
+
+test "a complaint's reason is tidied, and cut to the whole characters in 1,000 bytes" (
+  start: List<Piece>,
+  end: List<Piece>,
+) {
+  middle = "x".repeat(each(0, 990, 997, 999, 1_000))
+  sent = concat([start.flat_map(piece => piece.sent), middle, end.flat_map(piece => piece.sent)])
+  shown = start.map(piece => piece.shown).join("") + middle + end.map(piece => piece.shown).join("")
+  var kept = Text(shown.trim_start())
+  while kept.size > 1_000 or kept.ends_with(" ") { _ = kept.pop() }
+
+  :report(nickname, reason) = parse_command(concat(["REPORT misty-owl-101 ", sent]))
+    else panic("it wasn't read as a complaint")
+  expect nickname == Nickname("misty-owl-101")
+  expect if kept.is_empty() { reason is none } else { reason == kept }
+}
+
 expect parse_command("  report misty-owl-101  said   this ")
   == :report(Nickname("misty-owl-101"), "said   this")
 
