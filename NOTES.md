@@ -2,7 +2,7 @@
 
 ## Open questions
 - **May a student become a moderator?** If the roster changes their role, they can decide any case, even their own or one in which they complained. The relay could refuse them those, but not if they're listed under a new name.
-- **Should a `REPORT` block even if its reason is refused?** Here a reason that's too long, or has a control character, gets `ERR` and changes nothing, so the caller has to send it again.
+- **Should a `REPORT` that's over the limit for a line still block?** Rule 11 says any reason, but a line still has 2,048 bytes at most. Here the limit comes first: the caller gets `BYE too_long`, which ends their chat, and has to sign in and send a shorter one.
 
 ## Rules that must always hold
 1. Once either of us has blocked the other, we're never paired again.
@@ -15,6 +15,7 @@
 8. Only a moderator can dismiss a complaint or lift a suspension. Discounting someone else's complaint never cancels mine.
 9. If someone is waiting whom I may meet, and we suit each other, I'm not left waiting.
 10. A complaint back takes 10 from me at most.
+11. Whatever I give as my reason, my report blocks.
 
 ## Other rules
 - A person is a name in the roster. The rules above hold only if it lists each student once.
@@ -28,7 +29,7 @@
 - A client has a minute to send `HELLO`, and is disconnected after two hours of silence.
 - After a burst of 50 commands, a student's are slowed to five a second, even if they sign in again. None is dropped.
 - `SAY` is refused while the partner has 64 events that the relay couldn't yet send them.
-- Messages, reasons and interests can't have control characters, or marks that change the direction of text. Spaces around a message are dropped.
+- Messages and interests can't have control characters, or marks that change the direction of text. Spaces around a message are dropped.
 - Commands and interests ignore case, but nicknames don't. Interests are separated by ASCII spaces or commas, and may have 40 bytes each. A partner sees only the shared ones, sorted.
 - A nickname is never one that either partner has seen or used in their last 20 chats.
 - Nobody is told why a chat ended, or that they were blocked. Callers see their own trust, and so can tell when it drops.

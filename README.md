@@ -43,6 +43,8 @@ Each side sends lines of UTF-8, and a client's may have 2,048 bytes. The first i
 | `STATUS` | Get a line such as `OK waiting trust=60 newcomer` |
 | `QUIT` | Hang up |
 
+A `REPORT` is never refused for its reason, so long as the line fits. Each character that a message can't have, and each byte that isn't UTF-8, becomes one space. The reason is then trimmed, cut to the whole characters in its first 1,000 bytes, and trimmed again. If nothing is left, the complaint has no reason.
+
 A student's events are `* PAIRED nickname you=nickname shared=a,b`, `* FROM nickname text`, `* ENDED nickname` and `* SUSPENDED`.
 
 | A moderator sends | To |
@@ -81,7 +83,7 @@ The proofs take the library's store on trust, and say nothing of a command that 
 **Blocks**
 - Two people are never in a chat together if either has blocked the other, and a block is never removed.
 - `BLOCK` or `REPORT` with a listed nickname blocks that person and nobody else, unless the store refuses the change. A caller's partner is always on their list, and a new chat never gives a listed nickname to someone else.
-- The lines `BLOCK nickname` and `REPORT nickname` are read as those commands. Other spellings, a report's reason and the other commands' lines are only tested.
+- The lines `BLOCK nickname` and `REPORT nickname` are read as those commands, and so is `REPORT nickname` with a space and any bytes after it. Other spellings, how a reason is tidied, and the other commands' lines are only tested.
 
 **Complaints and suspensions**
 - A record can't be under review or suspended without complaints under three different names, and a student's command files or discounts a complaint only under their own name.

@@ -27,6 +27,10 @@ pub fn parse_hello(line: [u8]) -> Text? {
 pub fn is_quit(line: [u8]) -> Bool { line.trim().equals_no_case_ascii("QUIT") }
 
 pub fn parse_command(line: [u8]) -> Command {
+  // This comes first, since a reason needn't be UTF-8.
+  (start, arguments) = line.trim().cut(' ')
+  if start.equals_no_case_ascii("REPORT") { return parse_report((arguments else []).trim()) }
+
   (verb, rest) = split_word(line.utf8() else fail Rejection.bad_text)
   match (verb.upper_ascii()[..], rest.words().list()[..]) {
     ("FIND", _) => :find(interests.parse(rest) else fail Rejection.bad_interests)
@@ -34,13 +38,16 @@ pub fn parse_command(line: [u8]) -> Command {
     ("LEAVE", []) => :leave
     ("RATE", [partner, rating]) => :rate(Nickname(partner), parse_rating(rating))
     ("BLOCK", [partner]) => :block(Nickname(partner))
-    ("REPORT", [partner]) => :report(Nickname(partner), none)
-    ("REPORT", [partner, ..]) =>
-      :report(Nickname(partner), parse_message(rest.trim_prefix(partner).trim()))
     ("RECENT", []) => :recent
     ("STATUS", []) => :status
     else => fail Rejection.unknown
   }
+}
+
+fn parse_report(arguments: [u8]) -> Command {
+  partner = arguments.words().first() else fail Rejection.unknown
+  nickname = Nickname(partner.utf8() else fail Rejection.bad_text)
+  :report(nickname, events.tidy_message(arguments[partner.size..]))
 }
 
 pub fn parse_moderator_command(line: [u8]) -> ModeratorCommand {

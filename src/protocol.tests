@@ -75,6 +75,9 @@ expect parse_command("  report misty-owl-101  said   this ")
 expect parse_command("REPORT misty-owl-101\tnever threatened me, but was rude")
   == :report(Nickname("misty-owl-101"), "never threatened me, but was rude")
 
+expect parse_command("REPORT ") fails :unknown
+expect parse_command(concat(["REPORT misty", [0xff], " rude"])) fails :bad_text
+expect parse_command(concat(["FIND caf", [0xe9]])) fails :bad_text
 expect parse_command("RATE misty-owl-101 GOOD") == :rate(Nickname("misty-owl-101"), :good)
 expect parse_command("RATE misty-owl-101 so-so") fails :unknown
 expect parse_command("LEAVE now") fails :unknown
