@@ -27,14 +27,16 @@ fn hear(edit connection: Connection, prefix: Str) -> Text {
   line.strip_prefix(prefix) else panic("expected {prefix}, but got {line}")
 }
 
-fn chat_and_complain(port: net.Port, caller: Int) {
+// Returns the chat's two nicknames, which are the same for both sides.
+fn chat_and_complain(port: net.Port, caller: Int) -> List<Text> {
   _ = tasks.sleep(2ms * caller)
   socket = net.connect("127.0.0.1", port)
   var connection = listener.wrap_outgoing(socket.id(), 120s)
   listed = List.filled_by(5, i => "{caller}-{i}-".pad_end(40, 'x')).join(" ")
   connection.send("HELLO {token(caller)}\nFIND {listed}\n")
   for prefix in ["OK student", "OK"] { _ = hear(edit connection, prefix) }
-  partner: Text = hear(edit connection, "* PAIRED ").cut(' ').0
+  paired = hear(edit connection, "* PAIRED ").replace("you=", "")
+  [partner, you, ..] = paired.words().list() else panic("a pairing has two nicknames")
 
   // The reply and the partner's message may come in either order.
   longest = "x".repeat(1_000)
@@ -45,13 +47,15 @@ fn chat_and_complain(port: net.Port, caller: Int) {
   connection.send("REPORT {partner} {longest}\n")
   ending = [hear(edit connection, ""), hear(edit connection, "")].sorted()
   if ending != ["* ENDED {partner}", "OK"] { panic("a complaint wasn't taken") }
+  [Text(partner), Text(you)].sorted()
 }
 
-fn check_trust(port: net.Port, caller: Int) {
+fn trust_of(port: net.Port, caller: Int) -> Text {
   socket = net.connect("127.0.0.1", port)
   var connection = listener.wrap_outgoing(socket.id(), 120s)
   connection.send("HELLO {token(caller)}\nSTATUS\n")
-  for prefix in ["OK student", "OK idle trust=40 "] { _ = hear(edit connection, prefix) }
+  _ = hear(edit connection, "OK student")
+  hear(edit connection, "OK idle trust=").cut(' ').0
 }
 
 fn main() {
@@ -59,10 +63,18 @@ fn main() {
   io.save("roster", List.filled_by(caller_count, i => "s{i} 0 {token(i)}\n").join(""))
 
   first = start_server(port)
-  tasks.each_index(caller_count, caller => chat_and_complain(port, caller))
+  chats = tasks.map_index(caller_count, caller => chat_and_complain(port, caller))
   _ = exec.stop(first, :kill, 10s)
 
   second = start_server(port)
-  tasks.each_index(caller_count, max_tasks: 50, caller => check_trust(port, caller))
+  trusts = tasks.map_index(caller_count, max_tasks: 50, caller => trust_of(port, caller))
+
+  // Whichever of a chat's two complaints came second was a complaint back.
+  var by_chat = Map<List<Text>, List<Text>>()
+  for caller, chat in chats { by_chat.get_or_insert(chat, []).push(trusts[caller]) }
+  for _, both in by_chat {
+    if both.sorted() != ["40", "50"] { panic("expected 40 and 50, but got {both}") }
+  }
+
   if exec.stop(second, :term, 10s) is not :exited(0) { panic("the server didn't stop cleanly") }
 }
