@@ -7,8 +7,15 @@ import settings
 import server/listener
 
 const roster_size = 20_000
+const reason_sizes = [0, 500, 1_000, 2_000]
+const early_callers = 6 + 2 * reason_sizes.size
 
 unique type Caller { socket: net.Conn, connection: listener.Connection }
+
+// The store takes only small changes while it's full, and long names leave less room for a reason.
+fn name(caller: Int) -> Text {
+  "s{caller}".pad_end(if caller < early_callers { 200 } else { 0 }, 'x')
+}
 
 fn token(caller: Int) -> Text { "a-long-token-of-{caller}" }
 
@@ -73,14 +80,15 @@ fn fill_memory(port: net.Port, first: Int) -> List<Caller> {
 
 fn main() {
   port = settings.port("PORT") else panic("PORT isn't set")
-  io.save("roster", List.filled_by(roster_size, i => "s{i} 0 {token(i)}\n").join(""))
+  io.save("roster", List.filled_by(roster_size, i => "{name(i)} 0 {token(i)}\n").join(""))
   server = start_server(port)
 
-  var chatting = List.filled_by(6, number => sign_in(port, number))
-  for number in 0..6 { _ = chatting[number].demand("FIND topic-{number / 2}", "OK") }
-  nicknames = List.filled_by(6, number => chatting[number].demand("RECENT", "OK "))
+  var chatting = List.filled_by(early_callers, number => sign_in(port, number))
+  for number in 0..early_callers { _ = chatting[number].demand("FIND topic-{number / 2}", "OK") }
+  nicknames = List.filled_by(early_callers, number => chatting[number].demand("RECENT", "OK "))
   _ = chatting[0].demand("QUIT", "BYE quit")
-  var refused = fill_memory(port, 6)
+  for number in 6..early_callers { _ = chatting[number].demand("LEAVE", "OK") }
+  var refused = fill_memory(port, early_callers)
 
   var returning = sign_in(port, 0)
   _ = returning.demand("RECENT", "OK {nicknames[0]}")
@@ -89,6 +97,12 @@ fn main() {
   _ = chatting[4].demand("LEAVE", "OK")
   _ = chatting[1].demand("STATUS", "OK idle trust=40 ")
   for partner in [3, 5] { _ = chatting[partner].demand("STATUS", "OK idle trust=60 ") }
+
+  for i, size in reason_sizes {
+    number = 6 + 2 * i
+    _ = chatting[number].demand("REPORT {nicknames[number]} {"x".repeat(size)}", "OK")
+    _ = chatting[number + 1].demand("STATUS", "OK idle trust=40 ")
+  }
 
   for edit caller in refused { _ = caller.demand("QUIT", "BYE quit") }
   if exec.stop(server, :term, 10s) is not :exited(0) { panic("the server didn't stop cleanly") }
