@@ -25,7 +25,8 @@
 - Callers are anonymous to each other and to moderators, but not to whoever can read the data folder. It holds who has met, blocked and complained about whom, the reasons that they gave, and each student's latest interests. Nothing in it expires, apart from the list of recent chats.
 - A moderator can't chat, and the relay won't start if a name has both roles. Their decisions are logged under their name, and the caller's isn't logged.
 - Signing in as a student ends that student's earlier connection, and its chat. A restart ends every chat.
-- Once memory is three quarters full, `FIND` and `SAY` are refused. Signing in, `LEAVE`, `BLOCK` and a `REPORT` with a short reason still work, until the store's small reserve is gone too.
+- Once memory is three quarters full, `FIND` and `SAY` are refused. Signing in, `LEAVE`, `BLOCK` and `REPORT` still work, until the store's small reserve is gone too.
+- If the memory or the disk has room for a complaint but not for its reason, it's saved without one. The caller gets `OK`, and the log says so.
 - A client has a minute to send `HELLO`, and is disconnected after two hours of silence.
 - After a burst of 50 commands, a student's are slowed to five a second, even if they sign in again. None is dropped.
 - `SAY` is refused while the partner has 64 events that the relay couldn't yet send them.

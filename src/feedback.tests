@@ -354,6 +354,21 @@ test "a complaint from someone below the threshold counts half" {
   })
 }
 
+test "a complaint that can't be saved even without its reason is refused, and can be sent again" {
+  with_server(() => {
+    sign_in(["ann", "bob"])
+    (_, bob) = pair("ann", "bob")
+    set_disk_fault(:full)
+    expect send("ann", "REPORT {bob} was rude").starts_with("ERR unavailable ")
+    expect send("bob", "STATUS") == "OK chatting trust=60 newcomer"
+
+    set_disk_fault(:ok)
+    expect send("ann", "REPORT {bob} was rude") == "OK\n* ENDED {bob}"
+    expect send("bob", "STATUS").ends_with("OK idle trust=40 newcomer")
+    expect scenarios.count_files_containing("was rude") == 1
+  })
+}
+
 test "whatever fails, a complaint and its block are kept once confirmed" {
   with_server(() => {
     sign_in(["ann", "bob"])

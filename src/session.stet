@@ -1,5 +1,6 @@
 // A student's presence on the relay. Each has one session at most, so nobody can be in two chats at
 // once, or be paired with themselves. A new session replaces the old, whose connection may be dead.
+import error
 import tasks
 import server/rules
 import server/saved_state
@@ -8,6 +9,8 @@ import ./lobby
 import ./protocol { Command }
 import ./roster { Name }
 import ./state { database, Presence, SessionId, State }
+
+const store_is_full = 507
 
 pub data Replaced {}
 
@@ -51,7 +54,27 @@ pub fn abandoned(state: State) -> List<(Name, SessionId)> {
 
 // Returns the events that came before the command and then its reply, once its edits are on disk.
 pub fn Session.run(self, command: Command) -> Text {
-  // It's carried out as it was sent, under this student's own name, before there's any reply.
+  // It's carried out as it was sent. Only if that fails may a complaint lose its reason.
+  claim before Session.carry_out(_, given) {
+    given == command
+      or (Session.carry_out failed
+        and command is :report(nickname, _)
+        and given == :report(nickname, none))
+  }
+
+  claim if succeeds { Session.carry_out returned _ }
+
+  @carry_out(command) catch error.Error(failure) {
+    // A full store still takes a small change, and the block matters more than the reason.
+    :report(nickname, some(_)) = command else fail failure
+    if failure.status != store_is_full or not failure.had_no_effect() { fail failure }
+    Log.line("trying a complaint again without its reason: {failure}")
+    @carry_out(:report(nickname, none))
+  }
+}
+
+fn Session.carry_out(self, command: Command) -> Text {
+  // It's carried out under this student's own name, before there's any reply.
   claim before commands.run(_, sender, given, _) { sender == @name and given == command }
   claim if succeeds { commands.run returned _ }
 
