@@ -1,7 +1,7 @@
 import tasks
 import server/scenarios { wait }
 import ./scenes {
-  are_kept_apart, crash_and_sign_in, meet, pair, pairing, receive, send, sign_in, trust_of,
+  are_kept_apart, crash_and_sign_in, meet, pair, pairing, promote, receive, send, sign_in, trust_of,
   with_server,
 }
 
@@ -137,5 +137,48 @@ test "whatever fails, a confirmed suspension is kept" {
     if reply.starts_with("OK") {
       expect send("ann", "FIND jazz").starts_with("ERR suspended ")
     }
+  })
+}
+
+// ## A moderator's own case
+
+test "a suspended student who is made a moderator can't see or decide her case" {
+  with_server(() => {
+    report_ann_untidily()
+    expect send("mod", "SUSPEND 1") == "* CASE 1\nOK"
+    promote(["ann"])
+    sign_in(["ann", "mod"])
+    expect send("ann", "CASES") == "OK 0"
+    for verb in ["CASE", "SUSPEND", "CLEAR"] {
+      reply = send("ann", "{verb} 1")
+      expect reply.starts_with("ERR no_case ") and reply == send("ann", "{verb} 2")
+    }
+
+    expect send("mod", "CASES") == "OK 1\n1 suspended trust=0 complaints=3"
+  })
+}
+
+test "a case is announced to a moderator who complained in it, but not to the one it's about" {
+  with_server(() => {
+    report_ann_untidily()
+    promote(["ann", "bob"])
+    expect send("bob", "HELLO {scenes.token("bob")}") == "OK moderator\n* CASE 1"
+    expect send("ann", "HELLO {scenes.token("ann")}") == "OK moderator"
+    expect send("bob", "CLEAR 1") == "OK"
+  })
+}
+
+test "a moderator isn't told when her own case opens, and is still told of the next" {
+  with_server(() => {
+    complain_about_ann(2)
+    sign_in(["eve", "fay", "gus", "hal"])
+    nicknames = ["fay", "gus", "hal"].map(name => meet(name, "eve").1)
+    promote(["ann"])
+    sign_in(["ann", "dee", "fay", "gus", "hal", "mod"])
+    expect send("dee", "REPORT {send("dee", "RECENT").trim_prefix("OK ")}") == "OK"
+    expect receive("mod") == "* CASE 1" and receive("ann") == ""
+
+    for i, name in ["fay", "gus", "hal"] { expect send(name, "REPORT {nicknames[i]}") == "OK" }
+    expect send("ann", "CASES") == "* CASE 2\nOK 1\n2 under_review trust=0 complaints=3"
   })
 }

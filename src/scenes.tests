@@ -1,6 +1,6 @@
 // Helpers for tests that run the real main on a simulated network, disk and clock. Each person has
 // a connection that goes by their name.
-import server/scenarios { close, power_loss, start, wait, write_bytes }
+import server/scenarios { close, power_loss, send_sigterm, start, wait, write_bytes, write_file }
 import ./main
 
 const students: List<Text> = ["ann", "bob", "cyd", "dee", "eve", "fay", "gus", "hal"]
@@ -9,9 +9,24 @@ pub const settings = ["--listen", "127.0.0.1:8090", "--roster", "roster"]
 
 pub fn token(name: Str) -> Text { "a-long-token-of-{name}" }
 
+fn roster(promoted: [Str]) -> Text {
+  lines = students.map(name => "{name} {if promoted.has(name) { 1 } else { 0 }} {token(name)}\n")
+  lines.join("") + "mod 1 {token("mod")}\n"
+}
+
 pub fn with_server(scene: fn()) {
-  lines = students.map(name => "{name} 0 {token(name)}\n").join("") + "mod 1 {token("mod")}\n"
-  scenarios.run(main.main, settings: settings, files: [("roster", lines)], scene)
+  scenarios.run(main.main, settings: settings, files: [("roster", roster([]))], scene)
+}
+
+// Makes moderators of these students, and restarts the server. Nobody is signed in afterwards.
+pub fn promote(names: [Str]) {
+  write_file("roster", roster(names))
+  send_sigterm()
+  start([])
+  for name in students + ["mod"] {
+    _ = receive(name)  // Only a connection that has been used can be closed.
+    close(name)
+  }
 }
 
 // Sends a line, and returns what arrives within a second, without its last line break.
