@@ -8,7 +8,18 @@ import ./state { CaseNumber, State }
 import ./trust { Complaint }
 
 // Returns the reply.
-pub fn run(edit state: State, command: ModeratorCommand) -> Text {
+pub fn run(edit state: State, moderator: Name, command: ModeratorCommand) -> Text {
+  // A moderator's own record is never read or changed, and their own case is like an unused number.
+  claim before State.record(_, name) { name != moderator }
+  claim identical(state.record(moderator), (old state).record(moderator))
+  claim if command is :case(number) | :suspend(number) | :clear(number) {
+    if ((old state).cases.row(number) else moderator) == moderator {
+      fails Rejection.no_case and identical(state, old state)
+    } else {
+      succeeds
+    }
+  }
+
   // A decision takes effect for the caller in that case, and changes nobody else's record.
   claim every name: Name {
     (was, now) = ((old state).record(name), state.record(name))
@@ -33,7 +44,9 @@ pub fn run(edit state: State, command: ModeratorCommand) -> Text {
 }
 
 // Returns an event for each case after `last_seen` that still needs a decision.
-pub fn announcements(state: State, last_seen: CaseNumber) -> Text {
+pub fn announcements(state: State, moderator: Name, last_seen: CaseNumber) -> Text {
+  claim before State.record(_, name) { name != moderator }
+
   state.cases.all()
     .after(last_seen)
     .to_list()

@@ -182,3 +182,44 @@ test "a moderator isn't told when her own case opens, and is still told of the n
     expect send("ann", "CASES") == "* CASE 2\nOK 1\n2 under_review trust=0 complaints=3"
   })
 }
+
+type Student = ann | bob | cyd | dee
+type Verb = cases | case | suspend | clear
+type Number = Int where 0 <= it <= 5
+
+fn with_cases_about(students: [Student]) -> State {
+  var state = State()
+  for student in students {
+    if state.records.has(student.name) { continue }
+    var record = trust.Record()
+    for complainer in ["x", "y", "z"] { record.add_complaint(complainer, 20, "about {student}") }
+    state.records.put(student.name, record)
+    state.open_case(student.name)
+  }
+
+  state
+}
+
+fn shown_to(moderator: Name, edit state: State, verb: Verb, number: Number) -> Text {
+  command =
+    protocol.parse_moderator_command(if verb is :cases { "CASES" } else { "{verb.name} {number}" })
+  reply = run(edit state, moderator, command) catch e { e.line() }
+  reply + announcements(state, moderator, number)
+}
+
+test "a moderator is shown what any other would be if the case about her had been closed" (
+  accused: List<Student>,
+  steps: List<(Verb, Number)>,
+) {
+  var real = with_cases_about(accused), without_hers = with_cases_about(accused)
+  for (number, name) in real.cases.all().to_list() {
+    if name == "ann" { without_hers.close_case(number) }
+  }
+
+  for (verb, number) in steps {
+    expect shown_to("ann", edit real, verb, number)
+      == shown_to("mod", edit without_hers, verb, number)
+  }
+
+  expect real.record("ann") == with_cases_about(accused).record("ann")
+}

@@ -55,7 +55,8 @@ pub fn handle_connection(edit connection: listener.Connection, members: Roster) 
 
 fn serve(edit connection: listener.Connection, member: Member) {
   claim before Session.run(caller, _) { member == :student(caller.name) }
-  claim before moderation.run(_, _) { member is :moderator(_) }
+  claim before moderation.run(_, name, _) { member == :moderator(name) }
+  claim before moderation.announcements(_, name, _) { member == :moderator(name) }
 
   match member {
     :student(name) => serve_student(edit connection, Session.open(name))
@@ -104,7 +105,7 @@ fn serve_moderator(edit connection: listener.Connection, name: Name) {
   connection.send("OK moderator\n")
   var last_seen = 0
   loop {
-    connection.send(announce_cases(edit last_seen))
+    connection.send(announce_cases(name, edit last_seen))
     news = database.watch(state => state.last_case > last_seen)
     line = next_line(edit connection, news) else continue
     if protocol.is_quit(line) { return }
@@ -119,9 +120,9 @@ fn serve_moderator(edit connection: listener.Connection, name: Name) {
   }
 }
 
-fn announce_cases(edit last_seen: CaseNumber) -> Text {
+fn announce_cases(name: Name, edit last_seen: CaseNumber) -> Text {
   saved = database.state()
-  moderation.announcements(saved, replace(edit last_seen, saved.last_case))
+  moderation.announcements(saved, name, replace(edit last_seen, saved.last_case))
 }
 
 fn moderate(name: Name, command: protocol.ModeratorCommand) -> Text {
@@ -133,7 +134,7 @@ fn moderate(name: Name, command: protocol.ModeratorCommand) -> Text {
       :cases | :case(_) => {}
     }
 
-    moderation.run(edit state, command)
+    moderation.run(edit state, name, command)
   })
 }
 
