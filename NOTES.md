@@ -1,7 +1,6 @@
 # Notes
 
 ## Open questions
-- **May a student become a moderator?** If the roster changes their role, they can decide any case, even their own or one in which they complained. The relay could refuse them those, but not if they're listed under a new name.
 - **Should a `REPORT` that's over the limit for a line still block?** Rule 11 says any reason, but a line still has 2,048 bytes at most. Here the limit comes first: the caller gets `BYE too_long`, which ends their chat, and has to sign in and send a shorter one.
 
 ## Rules that must always hold
@@ -16,6 +15,7 @@
 9. If someone is waiting whom I may meet, and we suit each other, I'm not left waiting.
 10. A complaint back takes 10 from me at most.
 11. Whatever I give as my reason, my report blocks.
+12. No moderator sees or decides their own case.
 
 ## Other rules
 - A person is a name in the roster. The rules above hold only if it lists each student once.
@@ -24,6 +24,7 @@
 - The numbers in README.md stand, and so does the rounding of scores.
 - Callers are anonymous to each other and to moderators, but not to whoever can read the data folder. It holds who has met, blocked and complained about whom, the reasons that they gave, and each student's latest interests. Nothing in it expires, apart from the list of recent chats.
 - A moderator can't chat, and the relay won't start if a name has both roles. Their decisions are logged under their name, and the caller's isn't logged.
+- A student whom the roster makes a moderator keeps their record and any case, and may decide a case in which they once complained. Under a new name, they'd be a different person.
 - Signing in as a student ends that student's earlier connection, and its chat. A restart ends every chat.
 - Once memory is three quarters full, `FIND` and `SAY` are refused. Signing in, `LEAVE`, `BLOCK` and `REPORT` still work, until the store's small reserve is gone too.
 - If the memory or the disk has room for a complaint but not for its reason, it's saved without one. The caller gets `OK`, and the log says so.

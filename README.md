@@ -55,7 +55,7 @@ A student's events are `* PAIRED nickname you=nickname shared=a,b`, `* FROM nick
 | `CLEAR number` | Dismiss the complaints, lift any suspension, and raise trust to at least 60 |
 | `QUIT` | Hang up |
 
-A moderator gets `* CASE number` when a case opens, and on signing in for each that needs a decision.
+A moderator gets `* CASE number` when a case opens, and on signing in for each that needs a decision. To a moderator, a case about their own name doesn't exist: it isn't listed, counted or announced, and its number gets `ERR no_case`.
 
 The relay's last line is `BYE` and one of `quit`, `hello_expected`, `bad_token`, `try_later`, `replaced`, `idle`, `too_long`, `full`, `shutdown` or `down`. After `down`, or no reply, the last command may or may not have been saved. It's safe to send again.
 
@@ -89,6 +89,7 @@ The proofs take the library's store on trust, and say nothing of a command that 
 - A record can't be under review or suspended without complaints under three different names, and a student's command files or discounts a complaint only under their own name.
 - Of a student's commands, only their first `REPORT` of someone lowers that person's trust, and by 20 at most, or 10 if it's a complaint back. No later command of a student's adds to a complaint's weight. One complaint alone can't take anyone below the threshold.
 - Only a moderator's command suspends or clears anyone, and it changes no record but the one in that case.
+- A moderator's command never changes the record under their own name. `CASE`, `SUSPEND` and `CLEAR` get `no_case` for their own case, as for an unused number, and for no other. That `CASES` and `* CASE` show them all the other cases, and not their own, is only tested.
 - No change drops a complaint or lifts a suspension without closing that person's case, which only a moderator's command does. Trust that falls under 20 opens a case unless there is one, and it stays open until the record is cleared.
 - The formula for a complaint's weight gives 20 to a caller in good standing who has never complained, and at most 20/n once they've complained about all n of their partners. A complaint is filed at that weight, or half of it if it's a complaint back, and either way a discount lowers an earlier one to that weight. Counting their partners, and finding every earlier complaint, is only tested.
 

@@ -205,7 +205,10 @@ fn Relay.send(edit self, who: Int, line: Str) -> Text {
 }
 
 fn Relay.moderate(edit self, line: Str) {
-  reply = moderation.run(edit @state, "mod", protocol.parse_moderator_command(line)) catch e { e.line() }
+  reply = moderation.run(edit @state, "mod", protocol.parse_moderator_command(line)) catch e {
+    e.line()
+  }
+
   @output.add(reply)
 }
 

@@ -1,5 +1,5 @@
 // What a moderator can see and do. They know a caller only by a case's number, and never see a
-// name or a message.
+// name or a message. To a moderator, a case about their own name doesn't exist.
 import ./lobby
 import ./protocol { ModeratorCommand }
 import ./rejection { Rejection }
@@ -20,24 +20,24 @@ pub fn run(edit state: State, moderator: Name, command: ModeratorCommand) -> Tex
     }
   }
 
-  // A decision takes effect for the caller in that case, and changes nobody else's record.
+  // Any other decision takes effect for the caller in that case, and changes nobody else's record.
   claim every name: Name {
     (was, now) = ((old state).record(name), state.record(name))
     match command {
-      :suspend(number) if (old state).cases.row(number) == name =>
+      :suspend(number) if name != moderator and (old state).cases.row(number) == name =>
         succeeds and now.status is :suspended
-      :clear(number) if (old state).cases.row(number) == name =>
+      :clear(number) if name != moderator and (old state).cases.row(number) == name =>
         succeeds and now.status is :active and now.trust == max(was.trust, 60)
       else => identical(now, was)
     }
   }
 
   match command {
-    :cases => return listing(state.cases.all().keys().map(number => summary(state, number)))
+    :cases => return listing(cases_after(state, moderator, 0).map(case => summary(state, case)))
     :case(number) =>
-      return listing(state.record(accused(state, number)).complaint_list().map(describe))
-    :suspend(number) => suspend(edit state, number)
-    :clear(number) => clear(edit state, number)
+      return listing(state.record(accused(state, moderator, number)).complaint_list().map(describe))
+    :suspend(number) => suspend(edit state, moderator, number)
+    :clear(number) => clear(edit state, moderator, number)
   }
 
   "OK\n"
@@ -47,22 +47,27 @@ pub fn run(edit state: State, moderator: Name, command: ModeratorCommand) -> Tex
 pub fn announcements(state: State, moderator: Name, last_seen: CaseNumber) -> Text {
   claim before State.record(_, name) { name != moderator }
 
-  state.cases.all()
-    .after(last_seen)
-    .to_list()
+  cases_after(state, moderator, last_seen)
     .filter(((_, name)) => state.record(name).status is :under_review)
     .map(((number, _)) => "* CASE {number}\n")
     .join("")
 }
 
-fn accused(state: State, number: CaseNumber) -> Name {
-  state.cases.get(number) else fail Rejection.no_case
+fn cases_after(state: State, moderator: Name, last_seen: CaseNumber) -> List<(CaseNumber, Name)> {
+  state.cases.all().after(last_seen).to_list().filter(((_, name)) => name != moderator)
+}
+
+fn accused(state: State, moderator: Name, number: CaseNumber) -> Name {
+  name = state.cases.get(number) else fail Rejection.no_case
+  if name == moderator { fail Rejection.no_case }
+  name
 }
 
 fn listing(lines: [Text]) -> Text { "OK {lines.size}\n" + lines.map(line => "{line}\n").join("") }
 
-fn summary(state: State, number: CaseNumber) -> Text {
-  record = state.record(accused(state, number))
+fn summary(state: State, case: (CaseNumber, Name)) -> Text {
+  (number, name) = case
+  record = state.record(name)
   "{number} {record.status.name} trust={record.trust} complaints={record.complaint_count()}"
 }
 
@@ -75,11 +80,11 @@ fn describe(complaint: Complaint) -> Text {
 }
 
 // The case stays on the list, so that a moderator can lift the suspension.
-fn suspend(edit state: State, number: CaseNumber) {
+fn suspend(edit state: State, moderator: Name, number: CaseNumber) {
   claim if (old state).has_safe_chats() { state.has_safe_chats() }
   claim if (old state).has_no_match_waiting() { state.has_no_match_waiting() }
 
-  name = accused(state, number)
+  name = accused(state, moderator, number)
   var record = state.record(name)
   if record.status is :suspended { return }
   lobby.leave(edit state, name)
@@ -88,11 +93,11 @@ fn suspend(edit state: State, number: CaseNumber) {
   state.tell(name, :suspended)
 }
 
-fn clear(edit state: State, number: CaseNumber) {
+fn clear(edit state: State, moderator: Name, number: CaseNumber) {
   claim if (old state).has_safe_chats() { state.has_safe_chats() }
   claim if (old state).has_no_match_waiting() { state.has_no_match_waiting() }
 
-  name = accused(state, number)
+  name = accused(state, moderator, number)
   var record = state.record(name)
   record.clear()
   state.records.put(name, record)
