@@ -245,6 +245,17 @@ test "a complaint blocks a partner whose longest message is pasted into it" {
   })
 }
 
+test "a complaint can fill a line with bytes that aren't text, but a longer line ends the call" {
+  with_server(() => {
+    sign_in(["ann", "bob"])
+    (ann, bob) = pair("ann", "bob")
+    start = "REPORT {bob} "
+    (size, reply, trust) = each((2_048, "OK\n* ENDED {bob}", 40), (2_049, "BYE too_long", 60))
+    expect send("ann", concat([start, List.filled(size - start.size, u8(0xff))])) == reply
+    expect receive("bob") == "* ENDED {ann}" and trust_of("bob") == trust
+  })
+}
+
 test "one person's complaint counts once, even if they met twice" {
   with_server(() => {
     sign_in(["ann", "bob"])
