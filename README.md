@@ -114,7 +114,8 @@ The proofs take the library's store on trust, and say nothing of a command that 
 
 **Only tested.** That's the rest, which includes:
 - That confirmed blocks, complaints and suspensions survive crashes and failing disks.
-- That all the lines that a student is sent are the same whoever their partner is, and whether that partner left, blocked them or rated them badly. The same goes for a moderator, whoever a case is about. src/privacy.tests runs the server in two worlds, and compares them.
+- That all the lines that a student is sent are the same whoever their partner is, and whether that partner left, blocked them or rated them badly, and whether their own complaint was halved. The same goes for a moderator, whoever a case is about. src/privacy.tests runs the server in two worlds, and compares them.
+- That a complaint still blocks if a full store has no room for its reason, which is then left out.
 - That no client is sent a name from the roster, and no message is logged.
 - That a student who floods the relay is slowed down, however many connections they use.
 
