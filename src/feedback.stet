@@ -105,6 +105,12 @@ spec fn is_fair_edit(name: Name, was: Record, now: Record) -> Bool {
 // A complaint also blocks the partner. Nobody can complain twice about the same person, and a
 // second try gets the same reply as the first, so that it doesn't link two nicknames.
 pub fn report(edit state: State, name: Name, nickname: Nickname, reason: Message?) {
+  claim if (old state).partner_called(name, nickname) is none {
+    fails Rejection.no_partner
+  } else {
+    succeeds
+  }
+
   claim if (old state).has_safe_chats() { state.has_safe_chats() }
   claim if (old state).has_no_match_waiting() { state.has_no_match_waiting() }
   claim state.drops_nobody_from(old state)
