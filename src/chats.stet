@@ -66,7 +66,7 @@ pub fn end(edit state: State, name: Name) {
 
 // Call this after the caller has lost trust.
 pub fn end_if_forbidden(edit state: State, name: Name) {
-  if state.chats.get(name) is some(chat) and not state.may_meet(name, chat.partner) {
+  if state.chats.get(name) is some(chat) and not state.may_go_on_chatting(name, chat.partner) {
     end(edit state, name)
   }
 }

@@ -31,10 +31,26 @@ pub fn block(edit state: State, name: Name, nickname: Nickname) {
 
   blocked = partner_called(state, name, nickname)
   state.add_block(name, blocked)
+  turn_away(edit state, name, blocked)
   if state.chats.get(name)?.partner == blocked { chats.end(edit state, name) }
 }
 
-// A chat that both rate well earns each of them trust, unless one has blocked the other.
+// Only the first time can give a mark. That narrows the partner's pool, so it calls for no search.
+fn turn_away(edit state: State, name: Name, partner: Name) {
+  tie = state.tie(name, partner)
+  if tie.has_turned_away { return }
+  ties = state.ties.all().under(name).values()
+  turned_away = ties.count(each => each.has_turned_away)
+  state.ties.put((name, partner), Tie { ..tie, has_turned_away: true })
+  if not trust.gives_mark(state.record(name), ties.size, turned_away) { return }
+
+  var record = state.record(partner)
+  record.add_mark()
+  state.records.put(partner, record)
+}
+
+// A chat that both rate well earns each of them trust, unless one has blocked the other. A bad
+// rating turns the partner away.
 pub fn rate(edit state: State, name: Name, nickname: Nickname, rating: Rating) {
   claim if (old state).has_safe_chats() { state.has_safe_chats() }
   claim if (old state).has_no_match_waiting() { state.has_no_match_waiting() }
@@ -49,6 +65,7 @@ pub fn rate(edit state: State, name: Name, nickname: Nickname, rating: Rating) {
   chat = past.rate(nickname, rating)
   both_liked_it = rating is :good and state.history(chat.partner).rated_well(chat.mirror(name))
   state.histories.put(name, past)
+  if rating is :bad { turn_away(edit state, name, chat.partner) }
   if both_liked_it and not state.is_blocked_either_way(name, chat.partner) {
     earn_trust(edit state, name, chat.partner)
     earn_trust(edit state, chat.partner, name)

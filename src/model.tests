@@ -21,6 +21,8 @@ data Person {
   weights: Map<Int, Int> = Map(),  // of the standing complaints, by who made them
   unpaid: Int = 0,                 // the part of those that there was no trust left for
   blocked: Set<Int> = Set(),
+  turned_away: Set<Int> = Set(),
+  marks: Int = 0,
   chats: List<Int> = [],  // positions in the model's list of chats, with the newest first
   interests: Set<Text> = Set(),
   partner: Int? = none,
@@ -52,6 +54,14 @@ fn Model.is_barred_from(self, who: Int, other: Int) -> Bool {
 
 fn Model.are_barred(self, a: Int, b: Int) -> Bool { @is_barred_from(a, b) or @is_barred_from(b, a) }
 
+fn Model.is_held_back_from(self, who: Int, other: Int) -> Bool {
+  @all[who].marks >= 3 and @all[other].friends.size < 3
+}
+
+fn Model.people_met(self, who: Int) -> Int {
+  Set.of(@all[who].chats.map(each => @partner_in(who, each))).size
+}
+
 fn Model.met_lately(self, who: Int, other: Int) -> Bool {
   @all[who].chats.first_items(5).any(chat => @partner_in(who, chat) == other)
 }
@@ -62,6 +72,7 @@ fn Model.look_for_partner(edit self, who: Int) {
   for other, person in @all {
     since = person.waiting_since else continue
     if other == who or @are_barred(who, other) { continue }
+    if @is_held_back_from(who, other) or @is_held_back_from(other, who) { continue }
     shared = person.interests.intersection(@all[who].interests).keys()
     is_recent = @met_lately(who, other) or @met_lately(other, who)
     wait_needed = if is_recent { 60_000 } else if shared.is_empty() { 15_000 } else { 0 }
@@ -109,10 +120,19 @@ fn Model.part_if_barred(edit self, who: Int) {
   if @all[who].partner is some(partner) and @are_barred(who, partner) { @leave(who) }
 }
 
+fn Model.turn_away(edit self, who: Int, other: Int) {
+  already = @all[who].turned_away.size
+  if not @all[who].turned_away.add(other) { return }
+  if @all[who].marks >= 3 or @all[who].trust < 40 or @all[who].is_suspended { return }
+  if already >= 3 and already > @people_met(who) - already { return }
+  @all[other].marks += 1
+}
+
 fn Model.rate(edit self, who: Int, chat: Int, is_good: Bool) {
   other = @partner_in(who, chat)
   if @chats[chat].liked_by.has(who) { return }
   @chats[chat].liked_by[who] = is_good
+  if not is_good { @turn_away(who, other) }
   if not is_good or @chats[chat].liked_by.get(other) != true { return }
   if not @all[other].chats.first_items(20).has(chat) { return }
   if @all[who].blocked.has(other) or @all[other].blocked.has(who) { return }
@@ -126,13 +146,14 @@ fn Model.rate(edit self, who: Int, chat: Int, is_good: Bool) {
 fn Model.block(edit self, who: Int, chat: Int) {
   other = @partner_in(who, chat)
   @all[who].blocked.add(other)
+  @turn_away(who, other)
   if @all[who].partner == other { @leave(who) }
 }
 
 fn Model.report(edit self, who: Int, chat: Int) {
   @block(who, chat)
   other = @partner_in(who, chat)
-  met = Set.of(@all[who].chats.map(each => @partner_in(who, each))).size
+  met = @people_met(who)
   spared = met - @all[who].accused.size
   if not @all[who].accused.add(other) { return }
   full_weight = if @all[who].trust < 40 or @all[who].is_suspended { 10 } else { 20 }
@@ -168,6 +189,7 @@ fn Model.decide(edit self, case: Int, suspends: Bool) {
   @all[who].case = none
   @all[who].weights.clear()
   @all[who].unpaid = 0
+  @all[who].marks = 0
   @all[who].trust = max(@all[who].trust, 60)
   @look_for_partner(who)
 }
@@ -294,11 +316,12 @@ test "the relay agrees with the model, and never gives away a name" {
     relay.state.online.put(name_of(who), Presence { session: tasks.current_unit() })
   }
 
-  for _ in 0..2_000 {
+  for _ in 0..3_000 {
     take_step(edit relay, edit model, edit rng)
     for who, person in model.all {
       expect relay.state.chats.get(name_of(who))?.partner == person.partner.map(name_of)
       expect commands.run(edit relay.state, name_of(who), :status, relay.now) == model.status(who)
+      expect relay.state.record(name_of(who)).marks == person.marks
     }
   }
 

@@ -56,12 +56,13 @@ fn closes_case(before: State, after: State, name: Name) -> Bool {
 
 // ## Trust
 
-// A tie is what stops a second good chat, or a second complaint, from counting.
+// A tie is what stops a second good chat, complaint or mark from counting.
 fn keeps_tie(was: Tie?, now: Tie?) -> Bool {
   earlier = was else return true
   later = now else return false
   (later.has_earned_trust or not earlier.has_earned_trust)
     and (later.has_complained or not earlier.has_complained)
+    and (later.has_turned_away or not earlier.has_turned_away)
 }
 
 // Good chats are what end a newcomer's protection.

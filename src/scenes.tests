@@ -3,7 +3,10 @@
 import server/scenarios { close, power_loss, send_sigterm, start, wait, write_bytes, write_file }
 import ./main
 
-const students: List<Text> = ["ann", "bob", "cyd", "dee", "eve", "fay", "gus", "hal"]
+const students: List<Text> = [
+  "ann", "bob", "cyd", "dee", "eve", "fay", "gus", "hal", "cal", "ivy", "kim", "lee", "pat", "rae",
+  "sam",
+]
 
 pub const settings = ["--listen", "127.0.0.1:8090", "--roster", "roster"]
 
@@ -89,6 +92,22 @@ pub fn get_along(a: Str, b: Str) {
   (a_nickname, b_nickname) = meet(a, b)
   expect send(a, "RATE {b_nickname} good") == "OK"
   expect send(b, "RATE {a_nickname} good") == "OK"
+}
+
+// Has each of the others chat with this caller and part, and returns what each knows them as.
+pub fn meet_each(name: Str, others: [Str]) -> List<Text> {
+  others.map(other => meet(name, other).0)
+}
+
+// Has each of the others chat with this caller, part, and block them.
+pub fn get_blocked_by(name: Str, others: [Str]) {
+  for other in others { expect send(other, "BLOCK {meet(name, other).0}") == "OK" }
+}
+
+// Signs Rae in and makes her a regular at trust 75, with three people who play no other part.
+pub fn settle_rae_in() {
+  sign_in(["rae", "kim", "lee", "sam"])
+  for other in ["kim", "lee", "sam"] { get_along("rae", other) }
 }
 
 pub fn trust_of(name: Str) -> Int {

@@ -26,7 +26,11 @@ pub ProfileIndexes is store.Indexes<Name, Profile> {
 data Block {}
 
 // What has passed between a student and someone they've met. Unlike a History, it's kept for good.
-pub data Tie { has_earned_trust: Bool = false, has_complained: Bool = false }
+pub data Tie {
+  has_earned_trust: Bool = false,
+  has_complained: Bool = false,
+  has_turned_away: Bool = false,
+}
 
 // Cases count from 1, and a number is never used again.
 pub type CaseNumber = Int
@@ -100,7 +104,7 @@ pub State is saved_state.Stored {
 
     pairings_are_safe = after.chats.all_changes(before.chats, (name, _, chat) => {
       partner = chat?.partner else return true
-      after.is_safe(name, partner) and after.is_within_pool(name, partner)
+      after.is_safe(name, partner) and after.is_safe_to_begin(name, partner)
     })
 
     tx.guard_rule("only those who may meet are paired", pairings_are_safe)
@@ -120,14 +124,20 @@ fn State.is_safe(self, name: Name, partner: Name) -> Bool {
   not is_blocked and not exposes_newcomer and @record(name).status is not :suspended
 }
 
-// Someone under 20 is paired only with others who are below the threshold.
-fn State.is_within_pool(self, name: Name, partner: Name) -> Bool {
-  @record(name).trust >= 20 or @record(partner).trust < 40
+// What has to be true as a chat begins, though it needn't stay so. Someone under 20 is paired only
+// with others who are below the threshold, and a newcomer with nobody who is held back.
+fn State.is_safe_to_begin(self, name: Name, partner: Name) -> Bool {
+  (own, theirs) = (@record(name), @record(partner))
+  (own.trust >= 20 or theirs.trust < 40) and (own.good_chats >= 3 or theirs.marks < 3)
 }
 
 // All that README.md says about who can meet.
 pub spec fn State.is_allowed_pair(self, a: Name, b: Name) -> Bool {
-  a != b and @is_safe(a, b) and @is_safe(b, a) and @is_within_pool(a, b) and @is_within_pool(b, a)
+  a != b
+    and @is_safe(a, b)
+    and @is_safe(b, a)
+    and @is_safe_to_begin(a, b)
+    and @is_safe_to_begin(b, a)
 }
 
 // A chat stays safe for as long as it lasts, and each side can name the other in a BLOCK.
@@ -163,6 +173,11 @@ pub fn State.may_meet(self, a: Name, b: Name) -> Bool {
   claim result == @is_allowed_pair(a, b)
 
   a != b and not @is_blocked_either_way(a, b) and pools.allow(@standing(a), @standing(b))
+}
+
+// If marks could end a chat, that would give away a block or a rating.
+pub fn State.may_go_on_chatting(self, a: Name, b: Name) -> Bool {
+  not @is_blocked_either_way(a, b) and pools.allow_apart_from_marks(@standing(a), @standing(b))
 }
 
 fn State.standing(self, name: Name) -> Standing {

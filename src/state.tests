@@ -84,6 +84,19 @@ test "nor can it with someone who reaches the threshold in the same change" {
   )
 }
 
+fn give_marks(edit state: State, name: Name, count: Size) {
+  for _ in 0..count { edit_record(edit state, name, record => record.add_mark()) }
+}
+
+test "a newcomer's chat can't begin with someone who is held back" {
+  (marked, other) = each(("ann", "bob"), ("bob", "ann"))
+  (marks, is_regular) = (each(2, 3), each(true, false))
+  expect (marks == 2 or is_regular) == is_allowed(state => {
+    give_marks(edit state, marked, marks)
+    if is_regular { settle_in(edit state, other, []) }
+  }, pair_ann_and_bob)
+}
+
 // ## Cases
 
 const cases_last = "complaints and suspensions last until they're cleared"
@@ -210,7 +223,11 @@ test "a record that has a good chat can't be replaced by a fresh one" {
 }
 
 test "a tie can't be removed or reset" {
-  marked = each(Tie { has_earned_trust: true }, Tie { has_complained: true })
+  marked = each(
+    Tie { has_earned_trust: true },
+    Tie { has_complained: true },
+    Tie { has_turned_away: true },
+  )
   key: (Name, Name) = ("ann", "bob")
   expect "what has passed between two people is never forgotten" == broken_rule(
     state => state.ties.put(key, marked),

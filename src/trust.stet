@@ -1,4 +1,4 @@
-// One student's record, and how trust is earned and lost.
+// One student's record, how trust is earned and lost, and how marks are given and taken off.
 import server/store
 import ./events { Message }
 import ./roster { Name }
@@ -11,6 +11,8 @@ const max_weight = 20
 const min_weight_to_halve_answer = 10
 const trust_per_good_chat = 5
 const good_chats_to_settle_in = 3
+const marks_to_hold_back = 3
+const turned_away_to_lose_say = 3
 
 pub type Trust = Int where 0 <= it <= max_trust
 
@@ -19,7 +21,7 @@ pub type Level = trusted | low | lowest | suspended
 pub type Status = active | under_review | suspended
 
 // All that matching needs to know of a Record.
-pub data Standing { level: Level, is_newcomer: Bool }
+pub data Standing { level: Level, is_newcomer: Bool, is_held_back: Bool }
 
 // How much trust a complaint takes away.
 pub type Weight = Int where 0 <= it <= max_weight
@@ -34,6 +36,7 @@ pub type Record {
 
   // What they've taken between them, which is less than they weigh if there wasn't that much.
   pub readonly trust_lost: Size = 0,
+  pub readonly marks: Size = 0,
 }
   // Nobody loses more than `max_weight` to any one person. Saved rows are tested against this as
   // they're read, so changing either number may need a migration.
@@ -83,13 +86,15 @@ pub fn Record.new() -> Record { Record {} }
 
 pub fn Record.is_newcomer(self) -> Bool { @good_chats < good_chats_to_settle_in }
 
+pub fn Record.is_held_back(self) -> Bool { @marks >= marks_to_hold_back }
+
 pub fn Record.level(self) -> Level {
   if @status is :suspended { return :suspended }
   if @trust >= threshold { :trusted } else if @trust >= lowest_below { :low } else { :lowest }
 }
 
 pub fn Record.standing(self) -> Standing {
-  Standing { level: @level(), is_newcomer: @is_newcomer() }
+  Standing { level: @level(), is_newcomer: @is_newcomer(), is_held_back: @is_held_back() }
 }
 
 pub fn Record.add_good_chat(edit self) {
@@ -98,6 +103,8 @@ pub fn Record.add_good_chat(edit self) {
   @good_chats += 1
   @trust = min(@trust + trust_per_good_chat, max_trust)
 }
+
+pub fn Record.add_mark(edit self) { @marks += 1 }
 
 pub fn Record.add_complaint(edit self, complainer: Name, weight: Weight, reason: Message?) {
   require not @complaints.has(complainer)
@@ -173,12 +180,13 @@ pub fn Record.suspend(edit self) {
   @status = :suspended
 }
 
-// Dismisses every complaint, and lifts a suspension.
+// Dismisses every complaint, takes off every mark, and lifts a suspension.
 pub fn Record.clear(edit self) {
   @status = :active
   @trust = max(@trust, starting_trust)
   @complaints.clear()
   @trust_lost = 0
+  @marks = 0
 }
 
 // Weighs a complaint from someone who has met `partners` people, including the accused, and has
@@ -201,6 +209,13 @@ pub fn complaint_weight(complainer: Record, partners: Size, accused_before: Size
 // Halves a complaint back, so that answering a complaint with another doesn't pay.
 pub fn weight_against(accused: Name, complainer: Record, weight: Weight) -> Weight {
   if complainer.weight_from(accused) >= min_weight_to_halve_answer { weight / 2 } else { weight }
+}
+
+// Whether it's a mark to be turned away by someone who has met `partners` people, and has already
+// turned away `turned_away` of them.
+pub fn gives_mark(giver: Record, partners: Size, turned_away: Size) -> Bool {
+  turns_most_away = turned_away >= turned_away_to_lose_say and 2 * turned_away > partners
+  giver.level() is :trusted and not giver.is_held_back() and not turns_most_away
 }
 
 pub proof fn complaining_more_never_adds_weight(

@@ -1,0 +1,152 @@
+// Turning a partner away, and what marks do. Pat is the pest, and Rae is the only regular.
+import tasks
+import server/scenarios { wait }
+import ./scenes {
+  are_kept_apart, complain, crash_and_sign_in, get_blocked_by, meet, meet_each, pair, pairing,
+  receive, send, settle_rae_in, sign_in, trust_of, with_server,
+}
+
+with scenarios
+
+// Ann turns Pat away twice, and Bob and Cal once each. Rae then chats with Dee and with Pat, and
+// this returns the nicknames in that last chat, hers first.
+fn hold_pat_back_until_rae_comes() -> (Text, Text) {
+  settle_rae_in()
+  sign_in(["ann", "bob", "cal", "dee", "pat"])
+  nicknames = meet_each("pat", ["ann", "bob"])
+  expect send("ann", "BLOCK {nicknames[0]}\nRATE {nicknames[0]} bad") == "OK\nOK"
+  expect send("bob", "RATE {nicknames[1]} bad") == "OK"
+  get_blocked_by("pat", ["cal"])
+  expect send("pat", "STATUS") == "OK idle trust=60 newcomer"
+
+  for name in ["dee", "pat"] { expect send(name, "FIND jazz") == "OK" }
+  dee = pairing(send("rae", "FIND jazz")) else panic("Rae wasn't paired")
+  expect pairing(receive("dee"))?.you == dee.partner
+  pat = pairing(send("rae", "LEAVE\nFIND jazz")) else panic("Rae wasn't paired again")
+  expect pairing(receive("pat"))?.you == pat.partner
+  (pat.you, pat.partner)
+}
+
+test "a caller whom three people have turned away meets regulars, but no newcomer" {
+  with_server(() => { _ = hold_pat_back_until_rae_comes() })
+}
+
+test "a caller who is held back meets no newcomer however long they wait, even after a crash" {
+  with_server(() => {
+    sign_in(["ann", "bob", "cal", "pat"])
+    get_blocked_by("pat", ["ann", "bob", "cal"])
+    crash_and_sign_in(["pat"])
+    sign_in(["dee"])
+    for name in each(["pat", "dee"], ["dee", "pat"]) { expect send(name, "FIND jazz") == "OK" }
+    wait(90m, jumps: 5)
+    expect receive("dee") == ""
+  })
+}
+
+test "one person gives one mark, under whatever nickname and even after a crash" {
+  with_server(() => {
+    sign_in(["ann", "bob", "fay", "pat"])
+    get_blocked_by("pat", ["bob"])
+    (first, _) = meet("pat", "ann")
+    expect not are_kept_apart("ann", "pat")
+    expect send("ann", "RATE {first} bad") == "OK"
+    crash_and_sign_in(["ann", "fay", "pat"])
+    second = Text(send("ann", "RECENT").words().list()[1])
+    expect send("ann", "RATE {second} bad\nBLOCK {second}\nREPORT {first}") == "OK\nOK\nOK"
+    _ = meet("pat", "fay")
+  })
+}
+
+test "marks end no chat, and a complaint ends one only for the trust that it takes" {
+  with_server(() => {
+    sign_in(["ann", "bob", "cal", "dee", "eve", "pat"])
+    nicknames = meet_each("pat", ["ann", "bob", "cal", "eve"])
+    (pat, _) = pair("pat", "dee")
+    for i, name in ["ann", "bob", "cal"] { expect send(name, "BLOCK {nicknames[i]}") == "OK" }
+    expect send("pat", "SAY hi") == "OK" and receive("dee") == "* FROM {pat} hi"
+
+    expect send("eve", "REPORT {nicknames[3]}") == "OK"
+    expect send("pat", "STATUS") == "OK chatting trust=40 newcomer" and receive("dee") == ""
+    expect send("ann", "REPORT {nicknames[0]}") == "OK"
+    expect receive("dee") == "* ENDED {pat}"
+    expect send("pat", "STATUS").ends_with("\nOK idle trust=20 newcomer")
+  })
+}
+
+// ## Who gives no mark
+
+// Gives Pat two marks, and has him chat with Gus. Returns what Gus knows him as.
+fn leave_third_mark_to_gus() -> Text {
+  sign_in(["ann", "bob", "cal", "dee", "eve", "fay", "gus", "hal", "ivy", "pat"])
+  get_blocked_by("pat", ["dee", "eve"])
+  meet("pat", "gus").0
+}
+
+test "someone who has turned away three people, and most of their partners, gives no mark" {
+  with_server(() => {
+    pat = leave_third_mark_to_gus()
+    nicknames = ["ann", "bob", "cal"].map(other => meet("gus", other).1)
+    spared = each(0..=2)
+    _ = meet_each("gus", ["hal", "ivy"][..spared])
+    for nickname in nicknames + [pat] { expect send("gus", "BLOCK {nickname}") == "OK" }
+    expect are_kept_apart("pat", "fay") == (spared == 2)
+    expect are_kept_apart("pat", "gus")
+  })
+}
+
+test "a third mark counts even from someone who turns everyone away, and later ones don't undo it" {
+  with_server(() => {
+    pat = leave_third_mark_to_gus()
+    for other in ["ann", "bob"] { get_blocked_by(other, ["gus"]) }
+    expect send("gus", "BLOCK {pat}") == "OK"
+    for other in ["cal", "hal"] { get_blocked_by(other, ["gus"]) }
+    expect are_kept_apart("pat", "fay")
+  })
+}
+
+test "someone who is held back gives no mark" {
+  with_server(() => {
+    pat = leave_third_mark_to_gus()
+    get_blocked_by("gus", ["ann", "bob", "cal"])
+    expect send("gus", "BLOCK {pat}") == "OK"
+    _ = meet("pat", "fay")
+  })
+}
+
+test "someone below the threshold gives no mark, and someone exactly at it does" {
+  with_server(() => {
+    pat = leave_third_mark_to_gus()
+    complaints = each(1, 2)
+    for complainer in ["ann", "bob"][..complaints] { complain(complainer, "gus") }
+    expect send("gus", "RATE {pat} bad") == "OK"
+    expect are_kept_apart("pat", "fay") == (complaints == 1)
+  })
+}
+
+// ## Races and failures
+
+test "a third mark that races with a FIND comes wholly before it or after it" {
+  with_server(() => {
+    pat = leave_third_mark_to_gus()
+    expect send("fay", "FIND jazz") == "OK"
+    simulate(only: [], () => {
+      _ = tasks.all(() => send("gus", "BLOCK {pat}"), () => send("pat", "FIND jazz"))
+    })
+
+    expect not send("fay", "STATUS").contains("* ENDED ")
+    expect send("pat", "LEAVE").lines().has("OK")
+    expect are_kept_apart("pat", "hal")
+  })
+}
+
+test "whatever fails, a confirmed rating's mark is kept" {
+  with_server(() => {
+    sign_in(["ann", "bob", "cal", "pat"])
+    get_blocked_by("pat", ["ann", "bob"])
+    (pat, _) = meet("pat", "cal")
+    reply = simulate(() => send("cal", "RATE {pat} bad"))
+    crash_and_sign_in(["pat"])
+    sign_in(["dee"])
+    if reply.starts_with("OK") { expect are_kept_apart("pat", "dee") }
+  })
+}
