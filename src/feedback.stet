@@ -49,8 +49,8 @@ fn turn_away(edit state: State, name: Name, partner: Name) {
   state.records.put(partner, record)
 }
 
-// A chat that both rate well earns each of them trust, unless one has blocked the other. A bad
-// rating turns the partner away.
+// A chat that both rate well earns each of them trust and takes off a mark, unless one has blocked
+// the other. A bad rating turns the partner away.
 pub fn rate(edit state: State, name: Name, nickname: Nickname, rating: Rating) {
   claim if (old state).has_safe_chats() { state.has_safe_chats() }
   claim if (old state).has_no_match_waiting() { state.has_no_match_waiting() }

@@ -2,8 +2,8 @@
 import tasks
 import server/scenarios { wait }
 import ./scenes {
-  are_kept_apart, complain, crash_and_sign_in, get_blocked_by, meet, meet_each, pair, pairing,
-  receive, send, settle_rae_in, sign_in, trust_of, with_server,
+  are_kept_apart, complain, crash_and_sign_in, get_along, get_blocked_by, meet, meet_each, pair,
+  pairing, receive, send, settle_rae_in, sign_in, trust_of, with_server,
 }
 
 with scenarios
@@ -120,6 +120,39 @@ test "someone below the threshold gives no mark, and someone exactly at it does"
     for complainer in ["ann", "bob"][..complaints] { complain(complainer, "gus") }
     expect send("gus", "RATE {pat} bad") == "OK"
     expect are_kept_apart("pat", "fay") == (complaints == 1)
+  })
+}
+
+// ## Good chats
+
+test "a good chat takes off a mark, and pairs a waiting caller with the newcomer kept from them" {
+  with_server(() => {
+    (rae, pat) = hold_pat_back_until_rae_comes()
+    expect send("rae", "LEAVE") == "OK\n* ENDED {pat}"
+    for name in ["dee", "pat"] { expect send(name, "FIND jazz").ends_with("OK") }
+    [first, second] = each([("rae", pat), ("pat", rae)], [("pat", rae), ("rae", pat)])
+    expect send(first.0, "RATE {first.1} good") == "OK" and receive("dee") == ""
+    expect send(second.0, "RATE {second.1} good").starts_with("OK")
+    expect pairing(receive("dee")) is not none
+    expect send("pat", "STATUS").ends_with("OK chatting trust=65 newcomer")
+  })
+}
+
+test "a second good chat with the same partner takes off no mark" {
+  with_server(() => {
+    settle_rae_in()
+    sign_in(["ann", "bob", "cal", "dee", "pat"])
+    get_along("pat", "rae")
+    get_blocked_by("pat", ["ann", "bob", "cal"])
+    for name in ["pat", "rae"] { expect send(name, "FIND jazz") == "OK" }
+    wait(62s)
+    for name in ["pat", "rae"] {
+      again = pairing(receive(name)) else panic("they weren't paired")
+      expect send(name, "RATE {again.partner} good") == "OK"
+    }
+
+    expect send("pat", "LEAVE").starts_with("OK")
+    expect are_kept_apart("pat", "dee")
   })
 }
 

@@ -137,7 +137,9 @@ fn Model.rate(edit self, who: Int, chat: Int, is_good: Bool) {
   if not @all[other].chats.first_items(20).has(chat) { return }
   if @all[who].blocked.has(other) or @all[other].blocked.has(who) { return }
   for (one, two) in [(who, other), (other, who)] {
-    if @all[one].friends.add(two) { @all[one].trust = min(@all[one].trust + 5, 100) }
+    if not @all[one].friends.add(two) { continue }
+    @all[one].trust = min(@all[one].trust + 5, 100)
+    if @all[one].marks > 0 { @all[one].marks -= 1 }
   }
 
   for one in [who, other] { @look_for_partner(one) }

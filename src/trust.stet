@@ -99,9 +99,11 @@ pub fn Record.standing(self) -> Standing {
 
 pub fn Record.add_good_chat(edit self) {
   claim @good_chats == old @good_chats + 1 and @trust == min(old @trust + 5, 100)
+  claim @marks == max(old @marks - 1, 0)
 
   @good_chats += 1
   @trust = min(@trust + trust_per_good_chat, max_trust)
+  @marks = max(@marks - 1, 0)
 }
 
 pub fn Record.add_mark(edit self) { @marks += 1 }

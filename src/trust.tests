@@ -34,3 +34,12 @@ test "a record that version 1 saved keeps its complaints in order, and what they
   expect record.complaint_list().map(each => each.weight) == [20, 20, 15, 16]
   expect record.complaint_list()[0].reason == "was rude"
 }
+
+test "a good chat takes off a mark even at trust 100, and is no credit against a later one" {
+  var record = Record()
+  for _ in 0..9 { record.add_good_chat() }
+  for _ in 0..3 { record.add_mark() }
+  expect record.trust == 100 and record.is_held_back()
+  record.add_good_chat()
+  expect record.marks == 2 and not record.is_held_back()
+}
