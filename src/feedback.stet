@@ -45,7 +45,9 @@ fn turn_away(edit state: State, name: Name, partner: Name) {
   if not trust.gives_mark(state.record(name), ties.size, turned_away) { return }
 
   var record = state.record(partner)
+  had_case = record.status is not :active
   record.add_mark()
+  if record.status is :under_review and not had_case { state.open_case(partner) }
   state.records.put(partner, record)
 }
 

@@ -484,7 +484,7 @@ test "a complaint back counts towards a case" {
     expect send("cyd", "REPORT {ann_to_cyd}") == "OK"
     expect send("bob", "REPORT {ann_to_bob}") == "OK"
     expect send("mod", "CASES\nCASE 1")
-      == "* CASE 1\nOK 1\n1 under_review trust=10 complaints=3\n"
+      == "* CASE 1\nOK 1\n1 under_review trust=10 complaints=3 marks=3 partners=3 good=0\n"
         + "OK 3\nweight=20 was rude\nweight=20\nweight=10"
   })
 }

@@ -5,6 +5,7 @@ import ./scenes {
   are_kept_apart, complain, crash_and_sign_in, get_along, get_blocked_by, meet, meet_each, pair,
   pairing, receive, send, settle_rae_in, sign_in, trust_of, with_server,
 }
+import ./trust
 
 with scenarios
 
@@ -156,7 +157,98 @@ test "a second good chat with the same partner takes off no mark" {
   })
 }
 
+// ## Cases
+
+const six: List<Text> = ["ann", "bob", "cal", "dee", "eve", "gus"]
+
+// Pat chats with six people, and the first `count` of them block him. Returns what each knows him
+// as.
+fn meet_six_and_get_blocked(count: Size) -> List<Text> {
+  sign_in(six + ["fay", "mod", "pat"])
+  nicknames = meet_each("pat", six)
+  for i in 0..count { expect send(six[i], "BLOCK {nicknames[i]}") == "OK" }
+  nicknames
+}
+
+test "a sixth mark opens a case, and once it's cleared the same people can't mark again" {
+  with_server(() => {
+    nicknames = meet_six_and_get_blocked(5)
+    expect receive("mod") == ""
+    expect send("gus", "BLOCK {nicknames[5]}") == "OK"
+    expect receive("mod") == "* CASE 1"
+    expect send("mod", "CASES")
+      == "OK 1\n1 under_review trust=60 complaints=0 marks=6 partners=6 good=0"
+    expect send("mod", "CASE 1") == "OK 0"
+
+    expect send("mod", "CLEAR 1") == "OK"
+    for i in 0..3 { expect send(six[i], "RATE {nicknames[i]} bad") == "OK" }
+    _ = meet("pat", "fay")
+  })
+}
+
+test "a case stays open when marks fall, and a second sixth mark opens no other" {
+  with_server(() => {
+    _ = meet_six_and_get_blocked(6)
+    settle_rae_in()
+    get_along("pat", "rae")
+    expect send("mod", "CASES")
+      == "* CASE 1\nOK 1\n1 under_review trust=65 complaints=0 marks=5 partners=7 good=1"
+    expect send("rae", "BLOCK {send("rae", "RECENT").words().list()[1]}") == "OK"
+    expect send("mod", "CASES")
+      == "OK 1\n1 under_review trust=65 complaints=0 marks=6 partners=7 good=1"
+  })
+}
+
+test "a complaint that gives the sixth mark and takes the last trust opens one case" {
+  with_server(() => {
+    nicknames = meet_six_and_get_blocked(3)
+    for i in 3..6 { expect send(six[i], "REPORT {nicknames[i]}") == "OK" }
+    expect send("mod", "CASES")
+      == "* CASE 1\nOK 1\n1 under_review trust=0 complaints=3 marks=6 partners=6 good=0"
+  })
+}
+
+test "a sixth mark doesn't turn a suspension back into a review" {
+  with_server(() => {
+    nicknames = meet_six_and_get_blocked(0)
+    for i in 0..3 { expect send(six[i], "REPORT {nicknames[i]}") == "OK" }
+    expect send("mod", "SUSPEND 1") == "* CASE 1\nOK"
+    for i in 3..6 { expect send(six[i], "BLOCK {nicknames[i]}") == "OK" }
+    expect send("mod", "CASES")
+      == "OK 1\n1 suspended trust=0 complaints=3 marks=6 partners=6 good=0"
+  })
+}
+
+test "someone who is suspended gives no mark, even with their trust and with two marks left" {
+  var record = trust.Record()
+  for _ in 0..6 { record.add_mark() }
+  for _ in 0..4 { record.add_good_chat() }
+  expect trust.gives_mark(record, 10, 0)
+  record.suspend()
+  expect not trust.gives_mark(record, 10, 0)
+}
+
+test "clearing a case pairs a waiting caller with the newcomer who was kept from them" {
+  with_server(() => {
+    _ = meet_six_and_get_blocked(6)
+    for name in ["fay", "pat"] { expect send(name, "FIND jazz") == "OK" }
+    expect send("mod", "CLEAR 1") == "* CASE 1\nOK"
+    expect pairing(receive("fay")) is not none
+  })
+}
+
 // ## Races and failures
+
+test "six blocks that arrive at once give six marks, and open one case" {
+  with_server(() => {
+    nicknames = meet_six_and_get_blocked(0)
+    replies =
+      simulate(only: [], () => tasks.map_index(6, i => send(six[i], "BLOCK {nicknames[i]}")))
+    expect replies.all(reply => reply == "OK")
+    expect send("mod", "CASES")
+      == "* CASE 1\nOK 1\n1 under_review trust=60 complaints=0 marks=6 partners=6 good=0"
+  })
+}
 
 test "a third mark that races with a FIND comes wholly before it or after it" {
   with_server(() => {

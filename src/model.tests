@@ -120,12 +120,19 @@ fn Model.part_if_barred(edit self, who: Int) {
   if @all[who].partner is some(partner) and @are_barred(who, partner) { @leave(who) }
 }
 
+fn Model.open_case(edit self, who: Int) {
+  if @all[who].case is not none { return }
+  @last_case += 1
+  @all[who].case = @last_case
+}
+
 fn Model.turn_away(edit self, who: Int, other: Int) {
   already = @all[who].turned_away.size
   if not @all[who].turned_away.add(other) { return }
   if @all[who].marks >= 3 or @all[who].trust < 40 or @all[who].is_suspended { return }
   if already >= 3 and already > @people_met(who) - already { return }
   @all[other].marks += 1
+  if @all[other].marks == 6 { @open_case(other) }
 }
 
 fn Model.rate(edit self, who: Int, chat: Int, is_good: Bool) {
@@ -166,11 +173,7 @@ fn Model.report(edit self, who: Int, chat: Int) {
   @all[other].weights[who] = filed
   @all[other].unpaid += max(filed - @all[other].trust, 0)
   @all[other].trust = max(@all[other].trust - filed, 0)
-  if @all[other].trust < 20 and @all[other].case is none {
-    @last_case += 1
-    @all[other].case = @last_case
-  }
-
+  if @all[other].trust < 20 { @open_case(other) }
   @part_if_barred(other)
   @look_for_partner(other)
   for earlier in @all[who].accused.keys().sorted_by(each => name_of(each)) {
@@ -206,6 +209,21 @@ fn Model.status(self, who: Int) -> Text {
   }
 
   "OK {activity} trust={person.trust} {if person.friends.size < 3 { "newcomer" } else { "regular" }}\n"
+}
+
+fn Model.cases(self) -> Text {
+  var lines = List<Text>()
+  for case in 1..=@last_case {
+    who = @all.find_where(person => person.case == case) else continue
+    person = @all[who]
+    status = if person.is_suspended { "suspended" } else { "under_review" }
+    lines.push(
+      "{case} {status} trust={person.trust} complaints={person.weights.size} marks={person.marks}"
+        + " partners={@people_met(who)} good={person.friends.size}\n"
+    )
+  }
+
+  "OK {lines.size}\n{lines.join("")}"
 }
 
 // ## The relay
@@ -320,6 +338,7 @@ test "the relay agrees with the model, and never gives away a name" {
 
   for _ in 0..3_000 {
     take_step(edit relay, edit model, edit rng)
+    expect moderation.run(edit relay.state, "mod", :cases) == model.cases()
     for who, person in model.all {
       expect relay.state.chats.get(name_of(who))?.partner == person.partner.map(name_of)
       expect commands.run(edit relay.state, name_of(who), :status, relay.now) == model.status(who)

@@ -69,6 +69,7 @@ fn summary(state: State, case: (CaseNumber, Name)) -> Text {
   (number, name) = case
   record = state.record(name)
   "{number} {record.status.name} trust={record.trust} complaints={record.complaint_count()}"
+    + " marks={record.marks} partners={state.ties.count_under(name)} good={record.good_chats}"
 }
 
 fn describe(complaint: Complaint) -> Text {

@@ -34,7 +34,8 @@ test "a moderator is told of a case at once and at each sign-in, and sees no nam
     expect receive("mod") == "* CASE 1"
     crash_and_sign_in(["ann"])
     expect send("laptop", "HELLO {scenes.token("mod")}") == "OK moderator\n* CASE 1"
-    expect send("laptop", "CASES") == "OK 1\n1 under_review trust=0 complaints=3"
+    expect send("laptop", "CASES")
+      == "OK 1\n1 under_review trust=0 complaints=3 marks=3 partners=3 good=0"
     expect send("laptop", "CASE 1")
       == "OK 3\nweight=20 reason  0\nweight=20 reason  1\nweight=20 reason  2"
     expect send("ann", "FIND jazz") == "OK"
@@ -79,7 +80,8 @@ test "a suspended student leaves the queue, and can't join it again until they'r
     expect send("mod", "SUSPEND 1\nSUSPEND 1") == "* CASE 1\nOK\nOK"
     expect send("ann", "STATUS") == "* SUSPENDED\nOK suspended trust=0 newcomer"
     expect send("ann", "FIND jazz").starts_with("ERR suspended ")
-    expect send("mod", "CASES") == "OK 1\n1 suspended trust=0 complaints=3"
+    expect send("mod", "CASES")
+      == "OK 1\n1 suspended trust=0 complaints=3 marks=3 partners=3 good=0"
 
     expect send("mod", "CLEAR 1\nCASES") == "OK\nOK 0"
     expect send("ann", "FIND jazz") == "OK"
@@ -124,7 +126,8 @@ test "three complaints that arrive at once open one case" {
       simulate(only: [], () => tasks.map_index(3, i => send(names[i], "REPORT {nicknames[i]}")))
     expect replies.all(reply => reply == "OK")
     expect send("mod", "CASES\nCASE 1")
-      == "* CASE 1\nOK 1\n1 under_review trust=0 complaints=3\nOK 3\nweight=20\nweight=20\nweight=20"
+      == "* CASE 1\nOK 1\n1 under_review trust=0 complaints=3 marks=3 partners=3 good=0\n"
+        + "OK 3\nweight=20\nweight=20\nweight=20"
   })
 }
 
@@ -154,7 +157,8 @@ test "a suspended student who is made a moderator can't see or decide her case" 
       expect reply.starts_with("ERR no_case ") and reply == send("ann", "{verb} 2")
     }
 
-    expect send("mod", "CASES") == "OK 1\n1 suspended trust=0 complaints=3"
+    expect send("mod", "CASES")
+      == "OK 1\n1 suspended trust=0 complaints=3 marks=3 partners=3 good=0"
   })
 }
 
@@ -179,7 +183,8 @@ test "a moderator isn't told when her own case opens, and is still told of the n
     expect receive("mod") == "* CASE 1" and receive("ann") == ""
 
     for i, name in ["fay", "gus", "hal"] { expect send(name, "REPORT {nicknames[i]}") == "OK" }
-    expect send("ann", "CASES") == "* CASE 2\nOK 1\n2 under_review trust=0 complaints=3"
+    expect send("ann", "CASES")
+      == "* CASE 2\nOK 1\n2 under_review trust=0 complaints=3 marks=3 partners=3 good=0"
   })
 }
 

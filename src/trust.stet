@@ -12,6 +12,7 @@ const min_weight_to_halve_answer = 10
 const trust_per_good_chat = 5
 const good_chats_to_settle_in = 3
 const marks_to_hold_back = 3
+const marks_to_open_case = 6
 const turned_away_to_lose_say = 3
 
 pub type Trust = Int where 0 <= it <= max_trust
@@ -37,15 +38,23 @@ pub type Record {
   // What they've taken between them, which is less than they weigh if there wasn't that much.
   pub readonly trust_lost: Size = 0,
   pub readonly marks: Size = 0,
+
+  // All the marks since the record was last cleared, even those that good chats have taken off.
+  // Each came from a different person.
+  pub readonly marks_received: Size = 0,
 }
   // Nobody loses more than `max_weight` to any one person. Saved rows are tested against this as
   // they're read, so changing either number may need a migration.
   claim @trust >= starting_trust - max_weight * @complaints.size
 
-  // A case, and so a suspension, takes complaints from three different people.
-  claim @status is :active or @complaints.size >= 3
+  // A case, and so a suspension, takes complaints from three different people or marks from six.
+  claim @status is :active or @complaints.size >= 3 or @marks_received >= 6
+  claim @marks <= @marks_received
 
-  // Complaints alone suspend nobody.
+  // Nobody has six marks without a case.
+  claim @marks < 6 or @status is not :active
+
+  // Complaints and marks alone suspend nobody.
   claim every method except [suspend] { @status is not :suspended or old @status is :suspended }
 
 pub Record is store.Row {
@@ -106,7 +115,11 @@ pub fn Record.add_good_chat(edit self) {
   @marks = max(@marks - 1, 0)
 }
 
-pub fn Record.add_mark(edit self) { @marks += 1 }
+pub fn Record.add_mark(edit self) {
+  @marks += 1
+  @marks_received += 1
+  if @marks >= marks_to_open_case and @status is :active { @status = :under_review }
+}
 
 pub fn Record.add_complaint(edit self, complainer: Name, weight: Weight, reason: Message?) {
   require not @complaints.has(complainer)
@@ -189,6 +202,7 @@ pub fn Record.clear(edit self) {
   @complaints.clear()
   @trust_lost = 0
   @marks = 0
+  @marks_received = 0
 }
 
 // Weighs a complaint from someone who has met `partners` people, including the accused, and has
@@ -231,7 +245,10 @@ pub proof fn complaining_more_never_adds_weight(
 }
 
 pub proof fn one_person_cannot_narrow_a_pool(record: Record) {
-  claim if record.complaints.size <= 1 { record.level() is :trusted }
+  claim if record.complaints.size <= 1 { record.trust >= 40 }
+  claim if record.complaints.size <= 1 and record.marks_received <= 1 {
+    record.level() is :trusted and not record.is_held_back()
+  }
 }
 
 test "trust stops at 100, so nobody can save up against complaints" {
