@@ -87,6 +87,7 @@ pub fn run(edit state: State, name: Name, command: Command, now: MonotonicTime) 
     :rate(partner, rating) => feedback.rate(edit state, name, partner, rating)
     :block(partner) => feedback.block(edit state, name, partner)
     :report(partner, reason) => feedback.report(edit state, name, partner, reason)
+    :careful(is_on) => lobby.set_careful(edit state, name, is_on)
     :recent | :status => {}
   }
 
@@ -108,7 +109,8 @@ fn recent(state: State, name: Name) -> Text {
 fn status(state: State, name: Name) -> Text {
   record = state.record(name)
   seniority = if record.is_newcomer() { "newcomer" } else { "regular" }
-  "{activity(state, name)} trust={record.trust} {seniority}"
+  ending = if state.careful.has(name) { " careful" } else { "" }
+  "{activity(state, name)} trust={record.trust} {seniority}{ending}"
 }
 
 fn activity(state: State, name: Name) -> Text {

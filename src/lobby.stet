@@ -1,11 +1,12 @@
 // Waiting for a partner, and being paired with one. A caller looks through the queue on arriving,
-// and again whenever they become ready to settle for less or their record changes.
+// and again whenever they become ready to settle for less, their record changes or they stop being
+// careful.
 import ./chats
 import ./interests { Interests }
 import ./matching { Candidate }
 import ./rejection { Rejection }
 import ./roster { Name }
-import ./state { Profile, State, Waiter }
+import ./state { Careful, Profile, State, Waiter }
 
 // Pairs the caller at once if anyone suits, and otherwise leaves them waiting.
 pub fn find(edit state: State, name: Name, listed: Interests, now: MonotonicTime) {
@@ -37,6 +38,18 @@ pub fn leave(edit state: State, name: Name) {
 
   state.waiting.remove(name)
   chats.end(edit state, name)
+}
+
+// A wait keeps its place and its time, and a chat goes on.
+pub fn set_careful(edit state: State, name: Name, is_on: Bool) {
+  claim if (old state).has_safe_chats() { state.has_safe_chats() }
+  claim if (old state).has_no_match_waiting() { state.has_no_match_waiting() }
+  claim state.drops_nobody_from(old state)
+
+  if state.careful.has(name) == is_on { return }
+  if is_on { return state.careful.insert(name, Careful {}) }
+  state.careful.remove(name)
+  search(edit state, name)
 }
 
 // Returns the callers who are due to settle for less, starting with the one who has waited longest.

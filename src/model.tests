@@ -30,6 +30,7 @@ data Person {
   wait_noticed: Int = 0,  // how long they had waited at the last tick, in milliseconds
   case: Int? = none,
   is_suspended: Bool = false,
+  is_careful: Bool = false,
 }
 
 data ModelChat { a: Int, b: Int, liked_by: Map<Int, Bool> = Map() }
@@ -49,13 +50,14 @@ fn Model.is_barred_from(self, who: Int, other: Int) -> Bool {
   one.is_suspended
     or one.blocked.has(other)
     or (one.trust < 40 and two.friends.size < 3)
+    or (one.trust < 40 and two.is_careful)
     or (one.trust < 20 and two.trust >= 40)
 }
 
 fn Model.are_barred(self, a: Int, b: Int) -> Bool { @is_barred_from(a, b) or @is_barred_from(b, a) }
 
 fn Model.is_held_back_from(self, who: Int, other: Int) -> Bool {
-  @all[who].marks >= 3 and @all[other].friends.size < 3
+  @all[who].marks >= 3 and (@all[other].friends.size < 3 or @all[other].is_careful)
 }
 
 fn Model.people_met(self, who: Int) -> Int {
@@ -114,6 +116,11 @@ fn Model.tick(edit self) {
 fn Model.leave(edit self, who: Int) {
   @all[who].waiting_since = none
   if @all[who].partner.take() is some(partner) { @all[partner].partner = none }
+}
+
+fn Model.set_careful(edit self, who: Int, is_on: Bool) {
+  @all[who].is_careful = is_on
+  @look_for_partner(who)
 }
 
 fn Model.part_if_barred(edit self, who: Int) {
@@ -208,7 +215,8 @@ fn Model.status(self, who: Int) -> Text {
     else => "idle"
   }
 
-  "OK {activity} trust={person.trust} {if person.friends.size < 3 { "newcomer" } else { "regular" }}\n"
+  seniority = if person.friends.size < 3 { "newcomer" } else { "regular" }
+  "OK {activity} trust={person.trust} {seniority}{if person.is_careful { " careful" } else { "" }}\n"
 }
 
 fn Model.cases(self) -> Text {
@@ -324,6 +332,11 @@ fn take_step(edit relay: Relay, edit model: Model, edit rng: random.Rng) {
       for line in ["CASES", "CASE {case}"] { relay.moderate(line) }
       relay.moderate("{if suspends { "SUSPEND" } else { "CLEAR" }} {case}")
       model.decide(case, suspends)
+    }
+    56..=58 => {
+      is_on = rng.chance(0.3)
+      expect relay.send(who, "CAREFUL {if is_on { "on" } else { "off" }}") == "OK\n"
+      model.set_careful(who, is_on)
     }
     else => give_feedback(edit relay, edit model, edit rng, who)
   }

@@ -40,6 +40,7 @@ spec fn look_alike(one: State, two: State, name: Name) -> Bool {
   one.record(name).trust == two.record(name).trust
     and (one.record(name).good_chats < 3) == (two.record(name).good_chats < 3)
     and one.is_suspended(name) == two.is_suspended(name)
+    and one.careful.has(name) == two.careful.has(name)
     and one.waiting.has(name) == two.waiting.has(name)
     and one.chats.has(name) == two.chats.has(name)
     and is_partner_behind(one, name) == is_partner_behind(two, name)

@@ -13,6 +13,7 @@ pub type Command =
   | rate(Nickname, Rating)
   | block(Nickname)
   | report(Nickname, reason: Message?)
+  | careful(Bool)
   | recent
   | status
 
@@ -38,6 +39,7 @@ pub fn parse_command(line: [u8]) -> Command {
     ("LEAVE", []) => :leave
     ("RATE", [partner, rating]) => :rate(Nickname(partner), parse_rating(rating))
     ("BLOCK", [partner]) => :block(Nickname(partner))
+    ("CAREFUL", [setting]) => :careful(parse_on_or_off(setting))
     ("RECENT", []) => :recent
     ("STATUS", []) => :status
     else => fail Rejection.unknown
@@ -64,6 +66,14 @@ fn parse_case_number(word: Str) -> CaseNumber { word.parse_digits(10) else fail 
 
 fn parse_rating(word: Str) -> Rating {
   Rating.from_name(word.lower_ascii()) else fail Rejection.unknown
+}
+
+fn parse_on_or_off(word: Str) -> Bool {
+  match word.lower_ascii()[..] {
+    "on" => true
+    "off" => false
+    else => fail Rejection.unknown
+  }
 }
 
 fn parse_message(text: Str) -> Message { Message.of(text) else fail Rejection.bad_text }

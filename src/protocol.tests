@@ -1,4 +1,4 @@
-type Verb = find | say | leave | rate | block | report | recent | status | case | hello
+type Verb = find | say | leave | rate | block | report | careful | recent | status | case | hello
 
 test "any line is parsed or rejected, and no text that's passed on has a control character" (
   verb: Verb,
@@ -80,6 +80,9 @@ expect parse_command(concat(["REPORT misty", [0xff], " rude"])) fails :bad_text
 expect parse_command(concat(["FIND caf", [0xe9]])) fails :bad_text
 expect parse_command("RATE misty-owl-101 GOOD") == :rate(Nickname("misty-owl-101"), :good)
 expect parse_command("RATE misty-owl-101 so-so") fails :unknown
+expect parse_command(" Careful  oN ") == :careful(true)
+expect parse_command("CAREFUL on off") fails :unknown
+expect parse_moderator_command("CAREFUL on") fails :unknown
 expect parse_command("LEAVE now") fails :unknown
 expect parse_command("") fails :unknown
 expect parse_command(['S', 'A', 'Y', ' ', 0xff]) fails :bad_text

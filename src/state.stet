@@ -25,6 +25,10 @@ pub ProfileIndexes is store.Indexes<Name, Profile> {
 
 data Block {}
 
+// A student who has asked to keep a newcomer's protection. This isn't in their Record, or each
+// CAREFUL would save all the complaints about them again.
+pub data Careful {}
+
 // What has passed between a student and someone they've met. Unlike a History, it's kept for good.
 pub data Tie {
   has_earned_trust: Bool = false,
@@ -53,6 +57,7 @@ pub type State {
   pub histories: store.Table<Name, History> = store.Table(),
   pub ties: store.Table<(Name, Name), Tie> = store.Table(),
   blocks: store.Table<(Name, Name), Block> = store.Table(),  // by who blocked whom
+  pub careful: store.Table<Name, Careful> = store.Table(),
   pub readonly cases: store.Table<CaseNumber, Name> = store.Table(),
   pub readonly last_case: CaseNumber = 0,
   pub profiles: store.Table<Name, Profile, store.InMemory, ProfileIndexes> = store.Table(),
@@ -125,10 +130,13 @@ fn State.is_safe(self, name: Name, partner: Name) -> Bool {
 }
 
 // What has to be true as a chat begins, though it needn't stay so. Someone under 20 is paired only
-// with others who are below the threshold, and a newcomer with nobody who is held back.
+// with others who are below the threshold, and someone who is new or careful with nobody who is
+// below it or held back.
 fn State.is_safe_to_begin(self, name: Name, partner: Name) -> Bool {
   (own, theirs) = (@record(name), @record(partner))
-  (own.trust >= 20 or theirs.trust < 40) and (own.good_chats >= 3 or theirs.marks < 3)
+  is_protected = own.good_chats < 3 or @careful.has(name)
+  is_risky = theirs.trust < 40 or theirs.marks >= 3
+  (own.trust >= 20 or theirs.trust < 40) and not (is_protected and is_risky)
 }
 
 // All that README.md says about who can meet.
@@ -181,7 +189,8 @@ pub fn State.may_go_on_chatting(self, a: Name, b: Name) -> Bool {
 }
 
 fn State.standing(self, name: Name) -> Standing {
-  @records.read(name, record => record.standing()) else Record().standing()
+  is_careful = @careful.has(name)
+  @records.read(name, record => record.standing(is_careful)) else Record().standing(is_careful)
 }
 
 // ## Saved rows

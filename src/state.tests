@@ -97,6 +97,17 @@ test "a newcomer's chat can't begin with someone who is held back" {
   }, pair_ann_and_bob)
 }
 
+test "a careful regular's chat can't begin with someone who is held back or below the threshold" {
+  (careful, other) = each(("ann", "bob"), ("bob", "ann"))
+  (marks, second) = (each(2, 3), each(0, 1))
+  expect (marks == 2 and second == 0) == is_allowed(state => {
+    settle_in(edit state, careful, [])
+    state.careful.put(careful, Careful {})
+    lower_trust(edit state, other, [20, second])  // 40 or 39
+    give_marks(edit state, other, marks)
+  }, pair_ann_and_bob)
+}
+
 // ## Cases
 
 const cases_last = "complaints and suspensions last until they're cleared"

@@ -21,8 +21,8 @@ pub type Level = trusted | low | lowest | suspended
 
 pub type Status = active | under_review | suspended
 
-// All that matching needs to know of a Record.
-pub data Standing { level: Level, is_newcomer: Bool, is_held_back: Bool }
+// All that matching needs to know of a student. They're protected if they're new or careful.
+pub data Standing { level: Level, is_protected: Bool, is_held_back: Bool }
 
 // How much trust a complaint takes away.
 pub type Weight = Int where 0 <= it <= max_weight
@@ -102,8 +102,12 @@ pub fn Record.level(self) -> Level {
   if @trust >= threshold { :trusted } else if @trust >= lowest_below { :low } else { :lowest }
 }
 
-pub fn Record.standing(self) -> Standing {
-  Standing { level: @level(), is_newcomer: @is_newcomer(), is_held_back: @is_held_back() }
+pub fn Record.standing(self, is_careful: Bool) -> Standing {
+  Standing {
+    level: @level(),
+    is_protected: @is_newcomer() or is_careful,
+    is_held_back: @is_held_back(),
+  }
 }
 
 pub fn Record.add_good_chat(edit self) {
