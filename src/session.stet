@@ -80,7 +80,8 @@ fn Session.carry_out(self, command: Command) -> Text {
 
   now = Clock.monotonic()
   database.change(rules.no_caller(), (state, tx) => {
-    if command is :block(_) | :report(_, _) { tx.allow_when_full() }
+    // Whether a rating adds a row depends on marks, which a refusal would give away.
+    if command is :block(_) | :report(_, _) | :rate(_, _) | :careful(_) { tx.allow_when_full() }
     earlier = @take_events_from(edit state)
     earlier + commands.run(edit state, @name, command, now)
   })

@@ -1,5 +1,5 @@
 // Fills the built server's memory, which a scene can't do. Nobody can start a chat then, but
-// everybody can still sign in, and get away from a partner.
+// everybody can still sign in, rate a chat, be careful and get away from a partner.
 import exec
 import io
 import net
@@ -8,7 +8,8 @@ import server/listener
 
 const roster_size = 20_000
 const reason_sizes = [0, 500, 1_000, 2_000]
-const early_callers = 6 + 2 * reason_sizes.size
+const first_rater = 6 + 2 * reason_sizes.size
+const early_callers = first_rater + 4
 
 unique type Caller { socket: net.Conn, connection: listener.Connection }
 
@@ -103,6 +104,16 @@ fn main() {
     _ = chatting[number].demand("REPORT {nicknames[number]} {"x".repeat(size)}", "OK")
     _ = chatting[number + 1].demand("STATUS", "OK idle trust=40 ")
   }
+
+  // None of these has a record yet, so a mark or a good chat has to add one.
+  for i, rating in ["bad", "bad", "good", "good"] {
+    number = first_rater + i
+    _ = chatting[number].demand("RATE {nicknames[number]} {rating}", "OK")
+  }
+
+  _ = chatting[first_rater + 2].demand("CAREFUL on", "OK")
+  _ = chatting[first_rater + 2].demand("STATUS", "OK idle trust=65 newcomer careful")
+  _ = chatting[first_rater + 2].demand("CAREFUL off", "OK")
 
   for edit caller in refused { _ = caller.demand("QUIT", "BYE quit") }
   if exec.stop(server, :term, 10s) is not :exited(0) { panic("the server didn't stop cleanly") }
