@@ -1,7 +1,7 @@
 // Each test runs the real server in two worlds that differ in a secret, and expects an outsider to
 // be sent the same lines in both.
 import server/scenarios { close, wait }
-import ./scenes { complain, get_along, meet, pairing, send, sign_in, token, with_server }
+import ./scenes { complain, get_along, meet, meet_each, pairing, send, sign_in, token, with_server }
 
 with scenarios
 
@@ -108,6 +108,40 @@ fn after_a_report_by(complainer: Str) -> Text {
 
 test "Ann can't tell whether her complaint was halved as a complaint back" {
   expect after_a_report_by("bob") == after_a_report_by("cyd")
+}
+
+// ## Marks
+
+const markers: List<Text> = ["cal", "cyd", "dee", "eve", "fay", "hal"]
+
+// Ann and Bob are regulars. One of them chats with six people, some of whom mark them while the two
+// are chatting. One of those then reports them, and Ann tries everything on Bob.
+fn after_marks(marked: Str, count: Size, rating: Str) -> Text {
+  heard_by("ann", ann => {
+    sign_in(markers + ["bob", "kim", "lee", "sam"])
+    for name in ["ann", "bob"] {
+      for other in ["kim", "lee", "sam"] { get_along(name, other) }
+    }
+
+    nicknames = meet_each(marked, markers)
+    (_, bob) = chat_with(edit ann, "bob")
+    for i in 0..count { expect send(markers[i], "RATE {nicknames[i]} bad") == "OK" }
+    _ = ann.send("STATUS\nCAREFUL on")
+    expect send(markers[0], "REPORT {nicknames[0]}") == "OK"
+    expect ann.send("STATUS").starts_with("OK chatting ")
+    _ = ann.send("CAREFUL off")
+    for line in ["RATE {bob} {rating}", "BLOCK {bob}", "REPORT {bob}"] {
+      _ = ann.send("{line}\nSTATUS\n{line}\nRECENT")
+    }
+
+    // Nor does Bob's trust show whether Ann's complaint was a mark.
+    ann.lines.add(send("bob", "STATUS"))
+  })
+}
+
+test "Ann can't tell whether she or her partner is held back, or has a case for marks" {
+  (marked, rating) = (each("ann", "bob"), each("good", "bad"))
+  expect after_marks(marked, each(3, 6), rating) == after_marks(marked, 0, rating)
 }
 
 // ## Who a partner is
