@@ -3,7 +3,7 @@ import tasks
 import server/scenarios { wait }
 import ./scenes {
   are_kept_apart, complain, crash_and_sign_in, get_along, get_blocked_by, meet, meet_each, pair,
-  pairing, receive, send, settle_rae_in, sign_in, trust_of, with_server,
+  pairing, receive, send, settle_rae_in, sign_in, with_data_before_marks, with_server,
 }
 import ./trust
 
@@ -234,6 +234,33 @@ test "clearing a case pairs a waiting caller with the newcomer who was kept from
     for name in ["fay", "pat"] { expect send(name, "FIND jazz") == "OK" }
     expect send("mod", "CLEAR 1") == "* CASE 1\nOK"
     expect pairing(receive("fay")) is not none
+  })
+}
+
+// ## Data from before marks
+
+test "old blocks and complaints give no marks, and still stand" {
+  with_data_before_marks(() => {
+    sign_in(["ann", "fay", "mod", "pat"])
+    _ = meet("pat", "fay")
+    expect send("mod", "CASES")
+      == "OK 1\n1 under_review trust=0 complaints=3 marks=0 partners=3 good=0"
+    expect are_kept_apart("ann", "pat")
+  })
+}
+
+test "an old block or complaint turned nobody away, so the next one gives a mark" {
+  with_data_before_marks(() => {
+    sign_in(["ann", "cyd", "dee", "fay", "mod", "pat"])
+    for name in ["ann", "cyd", "dee"] {
+      recent = send(name, "RECENT")
+      [_, bob, pat] = recent.words().list() else panic("each had two chats")
+      expect send(name, "BLOCK {pat}\nREPORT {bob}\nREPORT {bob}") == "OK\nOK\nOK"
+    }
+
+    expect are_kept_apart("pat", "fay")
+    expect send("mod", "CASES")
+      == "OK 1\n1 under_review trust=0 complaints=3 marks=3 partners=3 good=0"
   })
 }
 

@@ -21,6 +21,19 @@ pub fn with_server(scene: fn()) {
   scenarios.run(main.main, settings: settings, files: [("roster", roster([]))], scene)
 }
 
+// The last build before marks wrote these. In them, Ann, Cyd, Dee, Eve, Gus, Hal, Ivy and one other
+// have each blocked Pat, and Ann, Cyd and Dee have reported Bob.
+const data_before_marks = embed "before_marks/"
+
+pub fn with_data_before_marks(scene: fn()) {
+  scenarios.run(main.main, autostart: false, settings: settings, () => {
+    write_file("roster", roster([]))
+    for (name, contents) in data_before_marks { write_file("data/{name}", contents) }
+    start([])
+    scene()
+  })
+}
+
 // Makes moderators of these students, and restarts the server. Nobody is signed in afterwards.
 pub fn promote(names: [Str]) {
   write_file("roster", roster(names))

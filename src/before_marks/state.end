@@ -1,0 +1,2 @@
+
+2694380303 7371 38 2 2221
