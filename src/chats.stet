@@ -66,6 +66,11 @@ pub fn end(edit state: State, name: Name) {
 
 // Call this after the caller has lost trust.
 pub fn end_if_forbidden(edit state: State, name: Name) {
+  // Marks have no say in it.
+  claim if (old state).chats.row(name) is some(chat) {
+    state.chats.has(name) == (old state).is_allowed_apart_from_marks(name, chat.partner)
+  }
+
   if state.chats.get(name) is some(chat) and not state.may_go_on_chatting(name, chat.partner) {
     end(edit state, name)
   }

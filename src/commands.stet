@@ -4,11 +4,12 @@ import ./feedback
 import ./lobby
 import ./protocol { Command }
 import ./roster { Name }
-import ./state { keeps_record_rules, State }
+import ./state { forgets_nothing, keeps_record_rules, State }
 
 // Returns the reply.
 pub fn run(edit state: State, name: Name, command: Command, now: MonotonicTime) -> Text {
   claim keeps_record_rules(old state, state)
+  claim forgets_nothing(old state, state)
   claim if (old state).has_safe_chats() { state.has_safe_chats() }
   claim if (old state).has_no_match_waiting() { state.has_no_match_waiting() }
 
@@ -52,7 +53,8 @@ pub fn run(edit state: State, name: Name, command: Command, now: MonotonicTime) 
     state.record(other).differs_only_by(name, (old state).record(other))
   }
 
-  // A first REPORT files one against the person whom it names. Nothing else harms anyone's record.
+  // A first REPORT files one against the person whom it names. Nothing else harms anyone's record,
+  // apart from a mark.
   claim every other: Name {
     if command is :report(nickname, _) and feedback.is_first(old state, name, nickname, other) {
       succeeds and feedback.was_filed(old state, state, name, other)
@@ -77,6 +79,24 @@ pub fn run(edit state: State, name: Name, command: Command, now: MonotonicTime) 
         and (old state).history(name).chat_with(nickname) is some(chat)
         and (old state).history(chat.partner).rated_well(chat.mirror(name))
         and (other == name or other == chat.partner)
+    }
+  }
+
+  // Only a block, a complaint or a bad rating gives a mark, and only as README.md says.
+  claim if succeeds {
+    feedback.turned_away(old state, state, name, match command {
+      :block(nickname) | :report(nickname, _) | :rate(nickname, :bad) =>
+        (old state).partner_called(name, nickname)
+      else => none
+    })
+  }
+
+  // Only a student's own CAREFUL changes whether they're careful, and it's never refused.
+  claim every other: Name {
+    if command is :careful(is_on) and other == name {
+      succeeds and state.careful.has(name) == is_on
+    } else {
+      state.careful.has(other) == (old state).careful.has(other)
     }
   }
 

@@ -8,7 +8,8 @@ import ./nicknames { Nickname }
 import ./rejection { Rejection }
 import ./roster { Name }
 import ./state {
-  keeps_complaints, keeps_record_rules, opens_case_if_due, State, Tie, trust_adds_up,
+  forgets_nothing, keeps_complaints, keeps_record_rules, marks_add_up, opens_case_if_due, State,
+  Tie, trust_adds_up,
 }
 import ./trust { Record, Weight }
 
@@ -16,12 +17,42 @@ fn partner_called(state: State, name: Name, nickname: Nickname) -> Name {
   state.history(name).chat_with(nickname)?.partner else fail Rejection.no_partner
 }
 
+// Whether turning the partner away would give them a mark, in README.md's words.
+pub spec fn would_mark(state: State, name: Name, partner: Name) -> Bool {
+  opaque
+  (giver, turned_away) = (state.record(name), state.turned_away_count(name))
+  not state.has_turned_away(name, partner)
+    and giver.marks < 3
+    and giver.trust >= 40
+    and giver.status is not :suspended
+    and not (turned_away >= 3 and turned_away > state.partner_count(name) - turned_away)
+}
+
+// The student has turned away `partner`, if there is one, and has given no mark but the one that
+// was due to them.
+pub spec fn turned_away(before: State, after: State, name: Name, partner: Name?) -> Bool {
+  every other: Name {
+    is_marked = partner == other and would_mark(before, name, other)
+    (was, now) = (before.record(other), after.record(other))
+    now.marks_received == was.marks_received + (if is_marked { 1 } else { 0 })
+      and marks_add_up(was, now)
+      and (partner != other or after.has_turned_away(name, other))
+  }
+}
+
 // The partner isn't told, apart from seeing the chat end.
 pub fn block(edit state: State, name: Name, nickname: Nickname) {
   claim if (old state).has_safe_chats() { state.has_safe_chats() }
   claim if (old state).has_no_match_waiting() { state.has_no_match_waiting() }
+  claim forgets_nothing(old state, state)
   claim if (old state).history(name).chat_with(nickname) is some(chat) {
     succeeds and state.has_blocked(name, chat.partner)
+  }
+
+  claim turned_away(old state, state, name, (old state).partner_called(name, nickname))
+  claim keeps_record_rules(old state, state) and identical(state.waiting, old state.waiting)
+  claim every other: Name {
+    state.record(other).differs_only_in_marks((old state).record(other))
   }
 
   // A chat with anyone else goes on.
@@ -37,12 +68,19 @@ pub fn block(edit state: State, name: Name, nickname: Nickname) {
 
 // Only the first time can give a mark. That narrows the partner's pool, so it calls for no search.
 fn turn_away(edit state: State, name: Name, partner: Name) {
+  claim if (old state).has_safe_chats() { state.has_safe_chats() }
+  claim if (old state).has_no_match_waiting() { state.has_no_match_waiting() }
+  claim forgets_nothing(old state, state)
+  claim turned_away(old state, state, name, partner) and keeps_record_rules(old state, state)
+  claim state.records.differs_only_at(old state.records, partner)
+  claim state.record(partner).differs_only_in_marks((old state).record(partner))
+
   tie = state.tie(name, partner)
   if tie.has_turned_away { return }
-  ties = state.ties.all().under(name).values()
-  turned_away = ties.count(each => each.has_turned_away)
+  is_mark =
+    trust.gives_mark(state.record(name), state.partner_count(name), state.turned_away_count(name))
   state.ties.put((name, partner), Tie { ..tie, has_turned_away: true })
-  if not trust.gives_mark(state.record(name), ties.size, turned_away) { return }
+  if not is_mark { return }
 
   var record = state.record(partner)
   had_case = record.status is not :active
@@ -56,6 +94,7 @@ fn turn_away(edit state: State, name: Name, partner: Name) {
 pub fn rate(edit state: State, name: Name, nickname: Nickname, rating: Rating) {
   claim if (old state).has_safe_chats() { state.has_safe_chats() }
   claim if (old state).has_no_match_waiting() { state.has_no_match_waiting() }
+  claim forgets_nothing(old state, state)
   claim state.drops_nobody_from(old state)
   claim keeps_record_rules(old state, state)
   claim every other: Name {
@@ -63,14 +102,34 @@ pub fn rate(edit state: State, name: Name, nickname: Nickname, rating: Rating) {
     now.is_no_worse_than(was) and now.differs_only_by(name, was)
   }
 
+  claim if succeeds {
+    partner = if rating is :bad { (old state).partner_called(name, nickname) } else { none }
+    turned_away(old state, state, name, partner)
+  }
+
   var past = state.history(name)
   chat = past.rate(nickname, rating)
   both_liked_it = rating is :good and state.history(chat.partner).rated_well(chat.mirror(name))
   state.histories.put(name, past)
-  if rating is :bad { turn_away(edit state, name, chat.partner) }
+  if rating is :bad { return turn_away(edit state, name, chat.partner) }
   if both_liked_it and not state.is_blocked_either_way(name, chat.partner) {
     earn_trust(edit state, name, chat.partner)
     earn_trust(edit state, chat.partner, name)
+    prove every other: Name {
+      (was, now) = ((old state).record(other), state.record(other))
+      now.is_no_worse_than(was) and now.differs_only_by(name, was)
+    }
+
+    prove every other: Name {
+      (was, now) = ((old state).record(other), state.record(other))
+      marks_add_up(was, now) and now.marks_received == was.marks_received
+    }
+
+    prove every other: Name {
+      (was, now) = ((old state).record(other), state.record(other))
+      trust_adds_up(was, now) and keeps_complaints(was, now) and now.status == was.status
+    }
+
     lobby.search(edit state, name)
     lobby.search(edit state, chat.partner)
   }
@@ -81,6 +140,7 @@ fn earn_trust(edit state: State, name: Name, partner: Name) {
   claim if (old state).has_safe_chats() { state.has_safe_chats() }
   claim state.records.differs_only_at(old state.records, name)
   claim trust_adds_up((old state).record(name), state.record(name))
+  claim marks_add_up((old state).record(name), state.record(name))
 
   tie = state.tie(name, partner)
   if tie.has_earned_trust { return }
@@ -121,6 +181,21 @@ spec fn is_fair_edit(name: Name, was: Record, now: Record) -> Bool {
     and trust_adds_up(was, now)
 }
 
+// Once its block has turned the accused away, a complaint has nothing to do with marks.
+spec fn is_complaint_edit(before: State, after: State, name: Name, other: Name) -> Bool {
+  is_fair_edit(name, before.record(other), after.record(other))
+    and after.record(other).has_marks_of(before.record(other))
+    and (after.has_turned_away(name, other) or not before.has_turned_away(name, other))
+}
+
+// The accused gets a case if it's due, and no second one.
+spec fn opens_one_case(before: State, after: State, accused: Name) -> Bool {
+  opens_case_if_due(before, after, accused)
+    and after.last_case >= before.last_case
+    and (before.record(accused).status is :active
+      or (after.last_case == before.last_case and identical(after.cases, before.cases)))
+}
+
 // A complaint also blocks the partner. Nobody can complain twice about the same person, and a
 // second try gets the same reply as the first, so that it doesn't link two nicknames.
 pub fn report(edit state: State, name: Name, nickname: Nickname, reason: Message?) {
@@ -132,6 +207,7 @@ pub fn report(edit state: State, name: Name, nickname: Nickname, reason: Message
 
   claim if (old state).has_safe_chats() { state.has_safe_chats() }
   claim if (old state).has_no_match_waiting() { state.has_no_match_waiting() }
+  claim forgets_nothing(old state, state)
   claim state.drops_nobody_from(old state)
   claim keeps_record_rules(old state, state)
   claim every other: Name {
@@ -146,6 +222,8 @@ pub fn report(edit state: State, name: Name, nickname: Nickname, reason: Message
     }
   }
 
+  claim turned_away(old state, state, name, (old state).partner_called(name, nickname))
+
   // The new complaint is filed at the formula's weight, or half of it if it's a complaint back.
   claim before Record.add_complaint(_, _, filed, _) {
     (old state).partner_called(name, nickname) is some(other)
@@ -159,6 +237,31 @@ pub fn report(edit state: State, name: Name, nickname: Nickname, reason: Message
 
   accused = partner_called(state, name, nickname)
   block(edit state, name, nickname)
+  prove state.records.differs_only_at(old state.records, accused)
+  prove opens_case_if_due(old state, state, accused)
+  weigh_and_file(edit state, name, accused, reason)
+  prove opens_case_if_due(old state, state, accused)
+  prove every other: Name {
+    other == accused or opens_case_if_due(old state, state, other)
+  }
+}
+
+fn weigh_and_file(edit state: State, name: Name, accused: Name, reason: Message?) {
+  claim if (old state).has_safe_chats() { state.has_safe_chats() }
+  claim if (old state).has_no_match_waiting() { state.has_no_match_waiting() }
+  claim forgets_nothing(old state, state)
+  claim state.drops_nobody_from(old state)
+  claim every other: Name { is_complaint_edit(old state, state, name, other) }
+  claim every other: Name {
+    other == accused or state.record(other).is_no_worse_than((old state).record(other))
+  }
+
+  claim if (old state).ties.row((name, accused))?.has_complained == true {
+    identical(state, old state)
+  } else {
+    was_filed(old state, state, name, accused) and opens_one_case(old state, state, accused)
+  }
+
   tie = state.tie(name, accused)
   if tie.has_complained { return }
 
@@ -172,12 +275,10 @@ pub fn report(edit state: State, name: Name, nickname: Nickname, reason: Message
 
   // Otherwise the first people that someone complains about would pay in full, however many follow.
   for earlier in accused_before {
+    invariant forgets_nothing(old state, state)
     invariant was_filed(old state, state, name, accused)
-    invariant opens_case_if_due(old state, state, accused) and state.drops_nobody_from(old state)
-    invariant every other: Name {
-      is_fair_edit(name, (old state).record(other), state.record(other))
-    }
-
+    invariant opens_one_case(old state, state, accused) and state.drops_nobody_from(old state)
+    invariant every other: Name { is_complaint_edit(old state, state, name, other) }
     invariant every other: Name {
       other == accused or state.record(other).is_no_worse_than((old state).record(other))
     }
@@ -189,11 +290,12 @@ pub fn report(edit state: State, name: Name, nickname: Nickname, reason: Message
 fn file_complaint(edit state: State, name: Name, accused: Name, weight: Weight, reason: Message?) {
   claim if (old state).has_safe_chats() { state.has_safe_chats() }
   claim if (old state).has_no_match_waiting() { state.has_no_match_waiting() }
+  claim forgets_nothing(old state, state)
   claim state.drops_nobody_from(old state)
   claim state.records.differs_only_at(old state.records, accused) and state.has_ties_of(old state)
   claim is_fair_edit(name, (old state).record(accused), state.record(accused))
-  claim state.record(accused).has_complaint_from(name)
-    and opens_case_if_due(old state, state, accused)
+  claim state.record(accused).has_marks_of((old state).record(accused))
+  claim state.record(accused).has_complaint_from(name) and opens_one_case(old state, state, accused)
   claim state.record(accused).trust == max((old state).record(accused).trust - weight, 0)
   claim state.record(accused).weight_from(name) == weight
 
@@ -209,9 +311,11 @@ fn file_complaint(edit state: State, name: Name, accused: Name, weight: Weight, 
 fn discount_complaint(edit state: State, name: Name, accused: Name, weight: Weight) {
   claim if (old state).has_safe_chats() { state.has_safe_chats() }
   claim if (old state).has_no_match_waiting() { state.has_no_match_waiting() }
+  claim forgets_nothing(old state, state)
   claim every other: Name { state.is_busy(other) == (old state).is_busy(other) }
   claim state.records.differs_only_at(old state.records, accused) and state.has_ties_of(old state)
   claim is_fair_edit(name, (old state).record(accused), state.record(accused))
+  claim state.record(accused).has_marks_of((old state).record(accused))
   claim state.record(accused).is_no_worse_than((old state).record(accused))
   claim state.record(accused).weight_from(name)
     == min((old state).record(accused).weight_from(name), weight)

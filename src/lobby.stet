@@ -45,6 +45,9 @@ pub fn set_careful(edit state: State, name: Name, is_on: Bool) {
   claim if (old state).has_safe_chats() { state.has_safe_chats() }
   claim if (old state).has_no_match_waiting() { state.has_no_match_waiting() }
   claim state.drops_nobody_from(old state)
+  claim every other: Name {
+    if (old state).chats.has(other) { state.chats.has(other) }
+  }
 
   if state.careful.has(name) == is_on { return }
   if is_on { return state.careful.insert(name, Careful {}) }

@@ -17,12 +17,14 @@ import ./state { database, State }
 import ./talk
 import ./trust
 
-// Only a moderator's command suspends or clears anyone, and only a student's earns trust or files a
-// complaint. talk.stet claims that each comes from someone who signed in with that role.
+// Only a moderator's command suspends or clears anyone, and only a student's earns trust, files a
+// complaint or gives a mark. talk.stet claims that each comes from someone who signed in with that
+// role.
 claim before trust.Record.suspend(_) inside moderation.run { true }
 claim before trust.Record.clear(_) inside moderation.run { true }
 claim before State.close_case(_, _) inside moderation.run { true }
 claim before trust.Record.add_complaint(_, _, _, _) inside commands.run { true }
+claim before trust.Record.add_mark(_) inside commands.run { true }
 claim before trust.Record.add_good_chat(_) inside commands.run { true }
 claim before moderation.run(_, _, _) inside talk.serve { true }
 claim before moderation.announcements(_, _, _) inside talk.serve { true }

@@ -27,7 +27,7 @@ pub fn run(edit state: State, moderator: Name, command: ModeratorCommand) -> Tex
       :suspend(number) if name != moderator and (old state).cases.row(number) == name =>
         succeeds and now.status is :suspended
       :clear(number) if name != moderator and (old state).cases.row(number) == name =>
-        succeeds and now.status is :active and now.trust == max(was.trust, 60)
+        succeeds and now.status is :active and now.trust == max(was.trust, 60) and now.marks == 0
       else => identical(now, was)
     }
   }
@@ -69,7 +69,7 @@ fn summary(state: State, case: (CaseNumber, Name)) -> Text {
   (number, name) = case
   record = state.record(name)
   "{number} {record.status.name} trust={record.trust} complaints={record.complaint_count()}"
-    + " marks={record.marks} partners={state.ties.count_under(name)} good={record.good_chats}"
+    + " marks={record.marks} partners={state.partner_count(name)} good={record.good_chats}"
 }
 
 fn describe(complaint: Complaint) -> Text {

@@ -107,7 +107,9 @@ pub fn a_block_looks_like_leaving(
 }
 
 // Unless both like the chat and neither has blocked the other, a rating changes nothing but the
-// rater's own list. So a bad rating, no rating and a block look the same from the other side.
+// rater's own list, and a bad one turns the partner away. That sends nobody anything, and changes
+// nothing that a reply shows. So a bad rating, no rating and a block look the same from the other
+// side.
 pub fn send_rating(
   edit state: State,
   name: Name,
@@ -116,10 +118,29 @@ pub fn send_rating(
   now: MonotonicTime,
 ) {
   claim state.differs_only_in_history_of(name, old state)
+    or (rating is :bad
+      and (old state).partner_called(name, nickname) is some(partner)
+      and state.differs_only_in_turning_away(name, partner, old state))
     or (rating is :good
       and (old state).history(name).chat_with(nickname) is some(chat)
       and (old state).history(chat.partner).rated_well(chat.mirror(name))
       and not (old state).is_blocked_either_way(name, chat.partner))
 
+  claim every other: Name {
+    if rating is :bad and other != name { look_alike(old state, state, other) }
+  }
+
   _ = commands.run(edit state, name, :rate(nickname, rating), now)
+}
+
+// CAREFUL ends no chat, and sends nobody anything unless it gets a waiting caller paired.
+pub fn send_careful(edit state: State, name: Name, is_on: Bool, now: MonotonicTime) {
+  claim every other: Name {
+    if (old state).chats.has(other) { state.chats.has(other) }
+  }
+
+  claim state.differs_only_in_who_is_careful(old state)
+    or (not is_on and (old state).waiting.has(name) and state.chats.has(name))
+
+  _ = commands.run(edit state, name, :careful(is_on), now)
 }

@@ -14,7 +14,17 @@ pub spec fn keeps_record_rules(before: State, after: State) -> Bool {
       and opens_case_if_due(before, after, name)
       and earns_good_chats(before, after, name)
       and trust_adds_up(before.record(name), after.record(name))
+      and marks_add_up(before.record(name), after.record(name))
   }
+}
+
+// The rest of `State.rules`, for the same kind of change.
+pub spec fn forgets_nothing(before: State, after: State) -> Bool {
+  (every key: (Name, Name) { after.blocks.has(key) or not before.blocks.has(key) })
+    and (every key: (Name, Name) { keeps_tie(before.ties.row(key), after.ties.row(key)) })
+    and every number: CaseNumber {
+      before.cases.row(number) is none or after.cases.row(number) == before.cases.row(number)
+    }
 }
 
 // ## Cases
@@ -104,4 +114,17 @@ pub fn trust_adds_up(was: Record, now: Record) -> Bool {
     and now.trust >= was.trust - 20 * complaints
     and now.trust + now.trust_lost <= was.trust + was.trust_lost + 5 * good_chats
     and now.trust_lost >= min(was.trust_lost, standing_weight)
+}
+
+// ## Marks
+
+fn accounts_for_marks(before: State, after: State, name: Name) -> Bool {
+  marks_add_up(before.record(name), after.record(name)) or closes_case(before, after, name)
+}
+
+// A change gives one mark at most, and each good chat takes one off.
+pub fn marks_add_up(was: Record, now: Record) -> Bool {
+  given = now.marks_received - was.marks_received
+  good_chats = now.good_chats - was.good_chats
+  0 <= given <= 1 and now.marks == max(was.marks - good_chats, 0) + given
 }

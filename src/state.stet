@@ -87,7 +87,7 @@ pub State is saved_state.Stored {
     proved require kept_cases
 
     cases_open = all_records(before, after, name => opens_case_if_due(before, after, name))
-    kept_review = tx.keeps_rule("the lowest trust goes to a moderator", cases_open)
+    kept_review = tx.keeps_rule("the lowest trust or six marks go to a moderator", cases_open)
     proved require kept_review
 
     cases_stay = after.cases.all_changes(before.cases, (_, was, now) => keeps_open(after, was, now))
@@ -107,9 +107,15 @@ pub State is saved_state.Stored {
     kept_trust = tx.keeps_rule("trust moves only for good chats and complaints", trust_adds_up)
     proved require kept_trust
 
+    marks_tally = all_records(before, after, name => accounts_for_marks(before, after, name))
+    kept_marks = tx.keeps_rule("marks come one at a time, and go only for good chats", marks_tally)
+    proved require kept_marks
+
     pairings_are_safe = after.chats.all_changes(before.chats, (name, _, chat) => {
       partner = chat?.partner else return true
-      after.is_safe(name, partner) and after.is_safe_to_begin(name, partner)
+      after.is_safe(name, partner)
+        and after.is_within_pool(name, partner)
+        and after.heeds_marks(name, partner)
     })
 
     tx.guard_rule("only those who may meet are paired", pairings_are_safe)
@@ -129,23 +135,24 @@ fn State.is_safe(self, name: Name, partner: Name) -> Bool {
   not is_blocked and not exposes_newcomer and @record(name).status is not :suspended
 }
 
-// What has to be true as a chat begins, though it needn't stay so. Someone under 20 is paired only
-// with others who are below the threshold, and someone who is new or careful with nobody who is
-// below it or held back.
-fn State.is_safe_to_begin(self, name: Name, partner: Name) -> Bool {
-  (own, theirs) = (@record(name), @record(partner))
-  is_protected = own.good_chats < 3 or @careful.has(name)
-  is_risky = theirs.trust < 40 or theirs.marks >= 3
-  (own.trust >= 20 or theirs.trust < 40) and not (is_protected and is_risky)
+// Someone under 20 is paired only with others who are below the threshold, and someone who is
+// careful only with those who aren't.
+fn State.is_within_pool(self, name: Name, partner: Name) -> Bool {
+  if @record(partner).trust < 40 { not @careful.has(name) } else { @record(name).trust >= 20 }
+}
+
+// Someone who is new or careful isn't paired with a caller who is held back.
+fn State.heeds_marks(self, name: Name, partner: Name) -> Bool {
+  @record(partner).marks < 3 or (@record(name).good_chats >= 3 and not @careful.has(name))
 }
 
 // All that README.md says about who can meet.
 pub spec fn State.is_allowed_pair(self, a: Name, b: Name) -> Bool {
-  a != b
-    and @is_safe(a, b)
-    and @is_safe(b, a)
-    and @is_safe_to_begin(a, b)
-    and @is_safe_to_begin(b, a)
+  a != b and @is_allowed_apart_from_marks(a, b) and @heeds_marks(a, b) and @heeds_marks(b, a)
+}
+
+pub spec fn State.is_allowed_apart_from_marks(self, a: Name, b: Name) -> Bool {
+  @is_safe(a, b) and @is_safe(b, a) and @is_within_pool(a, b) and @is_within_pool(b, a)
 }
 
 // A chat stays safe for as long as it lasts, and each side can name the other in a BLOCK.
@@ -185,6 +192,8 @@ pub fn State.may_meet(self, a: Name, b: Name) -> Bool {
 
 // If marks could end a chat, that would give away a block or a rating.
 pub fn State.may_go_on_chatting(self, a: Name, b: Name) -> Bool {
+  claim result == @is_allowed_apart_from_marks(a, b)
+
   not @is_blocked_either_way(a, b) and pools.allow_apart_from_marks(@standing(a), @standing(b))
 }
 
@@ -202,6 +211,17 @@ pub spec fn State.is_suspended(self, name: Name) -> Bool { @record(name).status 
 
 pub fn State.tie(self, name: Name, partner: Name) -> Tie {
   @ties.get((name, partner)) else panic("a chat gives each side a tie")
+}
+
+// How many people this student has been paired with.
+pub fn State.partner_count(self, name: Name) -> Size { @ties.count_under(name) }
+
+pub fn State.turned_away_count(self, name: Name) -> Size {
+  @ties.all().under(name).values().count(tie => tie.has_turned_away)
+}
+
+pub spec fn State.has_turned_away(self, name: Name, partner: Name) -> Bool {
+  @ties.row((name, partner))?.has_turned_away == true
 }
 
 // There may be new ties, but none has been edited.
@@ -246,9 +266,33 @@ pub spec fn State.differs_only_in_events(self, before: State) -> Bool {
   identical(self, State { ..before, online: @online })
 }
 
+pub spec fn State.differs_only_in_who_is_careful(self, before: State) -> Bool {
+  identical(self, State { ..before, careful: @careful })
+}
+
 pub spec fn State.differs_only_in_history_of(self, name: Name, before: State) -> Bool {
   identical(self, State { ..before, histories: @histories })
     and @histories.differs_only_at(before.histories, name)
+}
+
+// Only this student's history, their tie to the partner, and the partner's record or case differ.
+pub spec fn State.differs_only_in_turning_away(
+  self,
+  name: Name,
+  partner: Name,
+  before: State,
+) -> Bool {
+  identical(self, State {
+    ..before,
+    histories: @histories,
+    ties: @ties,
+    records: @records,
+    cases: @cases,
+    last_case: @last_case,
+  })
+    and @histories.differs_only_at(before.histories, name)
+    and @ties.differs_only_at(before.ties, (name, partner))
+    and @records.differs_only_at(before.records, partner)
 }
 
 pub fn State.unsent_count(self, name: Name) -> Size {

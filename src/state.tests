@@ -111,6 +111,7 @@ test "a careful regular's chat can't begin with someone who is held back or belo
 // ## Cases
 
 const cases_last = "complaints and suspensions last until they're cleared"
+const case_is_opened = "the lowest trust or six marks go to a moderator"
 
 fn edit_record(edit state: State, name: Name, make_edit: fn(edit Record)) {
   var record = state.record(name)
@@ -169,7 +170,7 @@ test "a suspension takes a case that's already open" {
 }
 
 test "trust can't fall under 20 without opening that student's case" {
-  (accused, expected) = each(("ann", ""), ("bob", "the lowest trust goes to a moderator"))
+  (accused, expected) = each(("ann", ""), ("bob", case_is_opened))
   expect expected == broken_rule(
     state => lower_trust(edit state, "ann", [20, 20]),
     state => {
@@ -270,5 +271,32 @@ test "a discount can't give back more trust than the complaint took" {
   expect trust_moves == broken_rule(
     state => state.records.put("ann", capped),
     state => state.records.put("ann", reordered),
+  )
+}
+
+// ## Marks
+
+const marks_move = "marks come one at a time, and go only for good chats"
+
+test "a change can't give someone two marks" {
+  expect is_allowed(_ => {}, state => give_marks(edit state, "ann", 1))
+  expect broken_rule(_ => {}, state => give_marks(edit state, "ann", 2)) == marks_move
+}
+
+test "marks can't be taken off without a good chat, or closing the case" {
+  expect marks_move == broken_rule(
+    state => give_marks(edit state, "ann", 3),
+    state => edit_record(edit state, "ann", record => record.clear()),
+  )
+}
+
+test "a sixth mark can't be given without opening that student's case" {
+  (accused, expected) = each(("ann", ""), ("bob", case_is_opened))
+  expect expected == broken_rule(
+    state => give_marks(edit state, "ann", 5),
+    state => {
+      give_marks(edit state, "ann", 1)
+      state.open_case(accused)
+    },
   )
 }

@@ -172,12 +172,30 @@ pub spec fn Record.differs_only_by(self, complainer: Name, was: Record) -> Bool 
   }
 }
 
+pub spec fn Record.has_status_of_apart_from_marks(self, was: Record) -> Bool {
+  @status == was.status or (was.status is :active and @status is :under_review and @marks >= 6)
+}
+
+// Marks change nobody's trust.
+pub spec fn Record.differs_only_in_marks(self, was: Record) -> Bool {
+  @trust == was.trust
+    and @trust_lost == was.trust_lost
+    and @good_chats == was.good_chats
+    and identical(@complaints, was.complaints)
+    and @has_status_of_apart_from_marks(was)
+}
+
+// That's apart from marks, and the case that a sixth one opens.
 pub spec fn Record.is_no_worse_than(self, was: Record) -> Bool {
   @trust >= was.trust
-    and @status == was.status
+    and @has_status_of_apart_from_marks(was)
     and @complaints.size == was.complaints.size
     and @total_weight() <= was.total_weight()
     and every complainer: Name { @weight_from(complainer) <= was.weight_from(complainer) }
+}
+
+pub spec fn Record.has_marks_of(self, was: Record) -> Bool {
+  @marks == was.marks and @marks_received == was.marks_received
 }
 
 pub fn Record.complaint_count(self) -> Size { @complaints.size }
@@ -215,7 +233,7 @@ pub fn complaint_weight(complainer: Record, partners: Size, accused_before: Size
   require accused_before < partners
 
   // Someone in good standing who has never complained is heard in full.
-  claim if accused_before == 0 and complainer.status is :active and complainer.trust >= 40 {
+  claim if accused_before == 0 and complainer.status is not :suspended and complainer.trust >= 40 {
     result == 20
   }
 
@@ -246,6 +264,13 @@ pub proof fn complaining_more_never_adds_weight(
 ) {
   require few <= many < partners
   claim complaint_weight(complainer, partners, many) <= complaint_weight(complainer, partners, few)
+}
+
+// Its weight shows in the accused's trust, so a complaint mustn't give away its sender's marks.
+pub proof fn marks_do_not_change_a_weight(one: Record, two: Record, partners: Size, accused: Size) {
+  require accused < partners
+  require one.trust == two.trust and (one.status is :suspended) == (two.status is :suspended)
+  claim complaint_weight(one, partners, accused) == complaint_weight(two, partners, accused)
 }
 
 pub proof fn one_person_cannot_narrow_a_pool(record: Record) {
