@@ -1,6 +1,6 @@
 # A Stranger on Campus
 
-An anonymous chat relay for students, over TCP. It pairs callers by their interests under fresh nicknames, weighs complaints by the complainer's record, and keeps callers with low trust away from newcomers.
+An anonymous chat relay for students, over TCP. It pairs callers by their interests under fresh nicknames, weighs complaints by the complainer's record, and keeps callers with low trust, or whom others keep turning away, from newcomers.
 
 ## Running it
 Build it with `stet build`, which writes tmp/main. The roster has a line for each person, with a name, a role (0 for a student, 1 for a moderator) and a secret token. Give each their own token, and restart after editing the file.
@@ -40,7 +40,8 @@ Each side sends lines of UTF-8, and a client's may have 2,048 bytes. The first i
 | `BLOCK nickname` | Never meet that person again |
 | `REPORT nickname [reason]` | Complain about them, which also blocks them |
 | `RECENT` | List the last 20 partners' nicknames, which are the ones that those three commands take |
-| `STATUS` | Get a line such as `OK waiting trust=60 newcomer` |
+| `CAREFUL on` or `off` | Keep a newcomer's protection, or stop asking for it |
+| `STATUS` | Get a line such as `OK waiting trust=60 newcomer`, which ends in ` careful` while that's on |
 | `QUIT` | Hang up |
 
 A `REPORT` is never refused for its reason, so long as the line fits. Each character that a message can't have, and each byte that isn't UTF-8, becomes one space. The reason is then trimmed, cut to the whole characters in its first 1,000 bytes, and trimmed again. If nothing is left, the complaint has no reason.
@@ -49,13 +50,13 @@ A student's events are `* PAIRED nickname you=nickname shared=a,b`, `* FROM nick
 
 | A moderator sends | To |
 |-|-|
-| `CASES` | Get `OK n` and n lines such as `1 under_review trust=0 complaints=3` |
+| `CASES` | Get `OK n` and n lines such as `1 under_review trust=0 complaints=3 marks=3 partners=8 good=1`. The last three are the caller's marks now, the people they've been paired with, and the good chats that have counted |
 | `CASE number` | Get `OK n` and n complaints, such as `weight=20 was rude` |
 | `SUSPEND number` | Suspend that caller until the case is cleared |
-| `CLEAR number` | Dismiss the complaints, lift any suspension, and raise trust to at least 60 |
+| `CLEAR number` | Dismiss the complaints, take off all marks, lift any suspension, and raise trust to at least 60 |
 | `QUIT` | Hang up |
 
-A moderator gets `* CASE number` when a case opens, and on signing in for each that needs a decision. To a moderator, a case about their own name doesn't exist: it isn't listed, counted or announced, and its number gets `ERR no_case`.
+A case takes complaints from three people, or marks from six. A moderator gets `* CASE number` when a case opens, and on signing in for each that needs a decision. To a moderator, a case about their own name doesn't exist: it isn't listed, counted or announced, and its number gets `ERR no_case`.
 
 The relay's last line is `BYE` and one of `quit`, `hello_expected`, `bad_token`, `try_later`, `replaced`, `idle`, `too_long`, `full`, `shutdown` or `down`. After `down`, or no reply, the last command may or may not have been saved. It's safe to send again.
 
@@ -77,6 +78,28 @@ If the accused has a standing complaint against the complainer that then weighs 
 | 20 to 39 | Only regulars |
 | Under 20 | Only regulars who are below the threshold too. The case goes to a moderator |
 
+## Marks
+You don't have to report a pest to protect others from them. You *turn someone away* the first time that you block them, report them or rate a chat with them `bad`. That happens once for each person, whatever their nickname. It gives them one *mark*, unless one of these is true just before it:
+- You're held back, below the threshold or suspended.
+- You've already turned away three or more people, and they're more than half of all the people you've been paired with.
+
+Mark or no mark, your block, complaint or rating works just the same. Marks change nobody's trust, no student is shown any, and turning more people away doesn't undo the ones that you gave. A good chat, which counts once for each pair of people, takes one mark off each side that has any, even at trust 100.
+
+| Marks | What happens |
+|-|-|
+| 3 or more | The caller is *held back*. They aren't paired with a newcomer, however long either waits, and the rules for blocks, trust and waits still apply. If they drop to two while waiting, they're paired at once with anyone who suits |
+| 6 | A case goes to a moderator, unless there is one, and stays open if marks fall. Clearing it takes off every mark, and those who had turned the caller away can't mark them again |
+
+**Being careful.** Holding pests back sends them to the regulars, so anyone can keep a newcomer's protection. After `CAREFUL on`, you aren't paired with anyone who is held back or below the threshold. It starts off, and a newcomer is protected either way. You can change it at any time. It applies at once to a wait, which keeps its place and its time.
+
+**Chats that are going on.** Neither a mark nor `CAREFUL` ends a chat, since that would give away a block or a rating. A complaint ends one if the two couldn't be paired now, counting who is careful but leaving marks aside.
+
+Marks, who has turned whom away, and `CAREFUL` survive a crash. Data from before there were marks opens with none, and with nobody counted as having turned anyone away.
+
+**Limits.**
+- Three people acting together can hold someone back. Short of a case, only a good chat with a regular who isn't careful, or an earlier chat that both then rate `good`, can undo that.
+- Whom you're paired with can hint at their standing. If you're new or careful, your partner wasn't held back or below the threshold. If `CAREFUL off` gets a regular paired at once, their partner is one or the other.
+
 ## What's proved
 The proofs take the library's store on trust, and say nothing of a command that panics, which changes nothing. They begin once the roster has said who a caller is, and that step is only tested.
 
@@ -86,7 +109,7 @@ The proofs take the library's store on trust, and say nothing of a command that 
 - The lines `BLOCK nickname` and `REPORT nickname` are read as those commands, and so is `REPORT nickname` with a space and any bytes after it. Other spellings, how a reason is tidied, and the other commands' lines are only tested.
 
 **Complaints and suspensions**
-- A record can't be under review or suspended without complaints under three different names, and a student's command files or discounts a complaint only under their own name.
+- A record can't be under review or suspended without complaints under three different names, or six marks since it was last cleared. A student's command files or discounts a complaint only under their own name.
 - Of a student's commands, only their first `REPORT` of someone lowers that person's trust, and by 20 at most, or 10 if it's a complaint back. No later command of a student's adds to a complaint's weight. One complaint alone can't take anyone below the threshold.
 - Only a moderator's command suspends or clears anyone, and it changes no record but the one in that case.
 - A moderator's command never changes the record under their own name. `CASE`, `SUSPEND` and `CLEAR` get `no_case` for their own case, as for an unused number, and for no other. That `CASES` and `* CASE` show them all the other cases, and not their own, is only tested.
@@ -98,24 +121,32 @@ The proofs take the library's store on trust, and say nothing of a command that 
 - A good chat takes a `good` rating from both sides of that chat, with no block between them, and counts once for each partner. That every such chat does count is only tested.
 - Unless a case is cleared, trust rises by no more than 5 for a good chat, and what complaints have taken beyond the total weight of those that stand.
 
+**Marks and `CAREFUL`**
+- A search never pairs a newcomer or a careful caller with someone who is held back or below the threshold.
+- A student's command gives a mark exactly when the rules above say so, and only to the person whom it names. Counting the people that the student has met and turned away is only tested.
+- Turning someone away is never forgotten, so one person gives another one mark at most, ever.
+- Marks come off only for a good chat, which takes off one, or when that person's case is cleared, which takes off all. Nobody has six without being under review or suspended, and a case opens as they come under review.
+- Only a student's own `CAREFUL` changes whether they're careful, and only the store can refuse it. That a wait keeps its place and its time is only tested.
+
 **Matching**
-- Call two waiting callers a match if neither has blocked the other or is suspended, the table of pools allows them, and their waits do. A search pairs only a match, and no change leaves a match waiting.
+- Call two waiting callers a match if neither has blocked the other or is suspended, the table of pools, their marks and `CAREFUL` allow them, and their waits do. A search pairs only a match, and no change leaves a match waiting.
 - A `FIND` with valid interests is turned down only for a caller who is suspended, waiting or chatting, or if the store refuses the change. `LEAVE` always takes a caller out of their chat or the queue, and no student's command takes anyone else out of the queue without pairing them.
 - A wait counts once the relay has noticed it. It's proved to find everyone who has passed 15 or 60 seconds, and to widen each one's search by those numbers. That it does so every second, and which partners are recent, is only tested.
 - Of the candidates whom the waits allow, the choice is a stranger if there is one, then has the highest score, and then has waited longest. The scores, and that a search goes by this choice, are only tested.
 
 **Privacy**
-- The reply to a student's command, even a refusal, depends only on the command and these: their own trust, whether they're a newcomer, suspended, waiting or chatting, the nicknames on their list, which of those they've rated, and whether their partner has fallen behind. That leaves out the store's own refusals.
+- The reply to a student's command, even a refusal, depends only on the command and these: their own trust, whether they're a newcomer, careful, suspended, waiting or chatting, the nicknames on their list, which of those they've rated, and whether their partner has fallen behind. Nobody's marks are among those. That leaves out the store's own refusals.
 - `SAY` queues the message for the partner alone, under the sender's nickname, and in no table that's saved. No other command of a student's passes a message on.
-- `BLOCK` queues the same events as `LEAVE` if it names the current partner, and otherwise none. A rating changes nothing but the rater's own list, unless both rated the chat `good` and neither has blocked the other.
+- `BLOCK` queues the same events as `LEAVE` if it names the current partner, and otherwise none. A `good` rating changes nothing but the rater's own list, unless both rated the chat `good` and neither has blocked the other. A `bad` one also turns the partner away, which queues no event and changes nothing that anyone else's replies depend on.
+- `CAREFUL` ends no chat, and queues no event unless it gets a waiting caller paired. The formula for a complaint's weight, and the test of whether a complaint ends a chat, both leave marks aside.
 - These stop at the queue of events. They don't cover timing, or whom a caller is paired with and when, which has to depend on blocks and trust.
 
-**Checked at run time.** The store also checks each change against its rules for blocks, records and cases, and each new pairing against the blocks and the pools. It saves nothing if one is broken.
+**Checked at run time.** The store also checks each change against its rules for blocks, records, marks and cases, and each new pairing against the blocks, the pools, marks and `CAREFUL`. It saves nothing if one is broken.
 
 **Only tested.** That's the rest, which includes:
-- That confirmed blocks, complaints and suspensions survive crashes and failing disks.
-- That all the lines that a student is sent are the same whoever their partner is, and whether that partner left, blocked them or rated them badly, and whether their own complaint was halved. The same goes for a moderator, whoever a case is about. src/privacy.tests runs the server in two worlds, and compares them.
-- That a complaint still blocks if a full store has no room for its reason, which is then left out.
+- That confirmed blocks, complaints, suspensions, marks and `CAREFUL` survive crashes and failing disks, and that data from before marks opens. src/before_marks holds some that the old build wrote.
+- That all the lines that a student is sent are the same whoever their partner is, and whether that partner left, blocked them or rated them badly, whether their own complaint was halved, and whatever marks either has. The same goes for a moderator, whoever a case is about. src/privacy.tests runs the server in two worlds, and compares them.
+- That a complaint still blocks if a full store has no room for its reason, which is then left out, and that `RATE` and `CAREFUL` work while memory is full.
 - That no client is sent a name from the roster, and no message is logged.
 - That a student who floods the relay is slowed down, however many connections they use.
 
