@@ -216,7 +216,8 @@ fn Model.status(self, who: Int) -> Text {
   }
 
   seniority = if person.friends.size < 3 { "newcomer" } else { "regular" }
-  "OK {activity} trust={person.trust} {seniority}{if person.is_careful { " careful" } else { "" }}\n"
+  ending = if person.is_careful { " careful" } else { "" }
+  "OK {activity} trust={person.trust} {seniority}{ending}\n"
 }
 
 fn Model.cases(self) -> Text {

@@ -2,6 +2,11 @@
 import ./trust { Level, Standing }
 
 pub fn allow(a: Standing, b: Standing) -> Bool {
+  // Callers at or above the threshold can always meet each other, unless one is held back.
+  claim if a.level is :trusted and b.level is :trusted {
+    result or a.is_held_back or b.is_held_back
+  }
+
   allow_apart_from_marks(a, b) and not is_held_back_from(a, b) and not is_held_back_from(b, a)
 }
 
