@@ -19,6 +19,8 @@ None.
 13. While I'm a newcomer or careful, I'm never paired with a caller who is held back.
 14. One person gives me one mark at most, ever.
 15. Apart from whom I'm paired with and when, and a moderator's decisions, nothing that I'm sent depends on anyone's marks.
+16. `AGAIN` pairs me only with the person whom I named, and only while they're asking for me too.
+17. Unless we're paired, my old partner is sent the same lines whether I'm waiting for them or idle.
 
 ## Other rules
 - A person is a name in the roster. The rules above hold only if it lists each student once.
@@ -29,7 +31,7 @@ None.
 - A moderator can't chat, and the relay won't start if a name has both roles. Their decisions are logged under their name, and the caller's isn't logged.
 - A student whom the roster makes a moderator keeps their record and any case, and may decide a case in which they once complained. Under a new name, they'd be a different person.
 - Signing in as a student ends that student's earlier connection, and its chat. A restart ends every chat.
-- Once memory is three quarters full, `FIND` and `SAY` are refused. Signing in, `LEAVE`, `RATE`, `BLOCK`, `REPORT` and `CAREFUL` still work, until the store's small reserve is gone too.
+- Once memory is three quarters full, `FIND`, `AGAIN` and `SAY` are refused. Signing in, `LEAVE`, `RATE`, `BLOCK`, `REPORT` and `CAREFUL` still work, until the store's small reserve is gone too.
 - If the memory or the disk has room for a complaint but not for its reason, it's saved without one. The caller gets `OK`, and the log says so.
 - A client has a minute to send `HELLO`, and is disconnected after two hours of silence.
 - After a burst of 50 commands, a student's are slowed to five a second, even if they sign in again. None is dropped.
@@ -52,5 +54,8 @@ None.
 - A good chat is no credit against later marks. It can take off a mark that the same partner gave, by a `bad` rating of another chat.
 - A case stays open until a moderator clears it, even if trust recovers or marks fall. Clearing it removes no block, and leaves `CAREFUL` as it was.
 - A newcomer or a careful caller whose trust is under 20 has nobody that they can meet, so they wait until a moderator clears them or their trust recovers.
+- Two who ask for each other with `AGAIN` suit each other, but rules 1, 3, 6 and 13 and the pools still decide whether they may meet. If they may not, each gets `OK` and waits, even one who has blocked the other. They're paired as soon as they may meet.
+- A block doesn't end a wait with `AGAIN`, whichever of the two sends it.
+- While the disk is full, `AGAIN` gets `ERR unavailable` as `FIND` does, whether or not the partner is asking too.
 - A line that isn't UTF-8 gets `ERR bad_text`, even if it begins with `CAREFUL`. Only a complaint's reason is excepted.
 - A suspended student can still sign in, rate, block and complain.
