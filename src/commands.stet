@@ -102,6 +102,7 @@ pub fn run(edit state: State, name: Name, command: Command, now: MonotonicTime) 
 
   match command {
     :find(interests) => lobby.find(edit state, name, interests, now)
+    :again(partner) => lobby.ask_again(edit state, name, partner)
     :say(message) => chats.say(edit state, name, message)
     :leave => lobby.leave(edit state, name)
     :rate(partner, rating) => feedback.rate(edit state, name, partner, rating)

@@ -2,11 +2,13 @@
 // and again whenever they become ready to settle for less, their record changes or they stop being
 // careful.
 import ./chats
+import ./history { Chat }
 import ./interests { Interests }
 import ./matching { Candidate }
+import ./nicknames { Nickname }
 import ./rejection { Rejection }
 import ./roster { Name }
-import ./state { Careful, Profile, State, Waiter }
+import ./state { Careful, Profile, Seeker, State }
 
 // Pairs the caller at once if anyone suits, and otherwise leaves them waiting.
 pub fn find(edit state: State, name: Name, listed: Interests, now: MonotonicTime) {
@@ -16,18 +18,32 @@ pub fn find(edit state: State, name: Name, listed: Interests, now: MonotonicTime
   claim if succeeds { state.is_busy(name) }
   claim state.drops_nobody_from(old state) and identical(state.records, old state.records)
   claim if succeeds and state.waiting.row(name) is some(waiter) {
-    waiter.interests == listed
-      and waiter.since == now
-      and waiter.patience is :shared_interest
-      and waiter.recent_partners == (old state).history(name).recent_partners()
+    waiter is :find(seeker)
+      and seeker.interests == listed
+      and seeker.since == now
+      and seeker.patience is :shared_interest
+      and seeker.recent_partners == (old state).history(name).recent_partners()
   }
 
-  if state.record(name).status is :suspended { fail Rejection.suspended }
-  if state.chats.has(name) or state.waiting.has(name) { fail Rejection.busy }
+  check_free_to_wait(state, name)
   state.profiles.put(name, Profile { interests: listed })
   recent_partners = state.history(name).recent_partners()
-  state.waiting.put(name, Waiter { interests: listed, recent_partners, since: now })
+  state.waiting.put(name, :find(Seeker { interests: listed, recent_partners, since: now }))
   search(edit state, name)
+}
+
+// Has the caller wait for the partner from an earlier chat. It isn't refused if the two may not
+// meet, since that would give away a block, trust or marks.
+pub fn ask_again(edit state: State, name: Name, nickname: Nickname) {
+  chat = state.history(name).chat_with(nickname) else fail Rejection.no_partner
+  check_free_to_wait(state, name)
+  state.waiting.put(name, :again(chat))
+  search(edit state, name)
+}
+
+fn check_free_to_wait(state: State, name: Name) {
+  if state.record(name).status is :suspended { fail Rejection.suspended }
+  if state.chats.has(name) or state.waiting.has(name) { fail Rejection.busy }
 }
 
 // Takes the caller out of the queue, or out of their chat. They may be in neither.
@@ -58,31 +74,36 @@ pub fn set_careful(edit state: State, name: Name, is_on: Bool) {
 // Returns the callers who are due to settle for less, starting with the one who has waited longest.
 pub fn overdue(state: State, now: MonotonicTime) -> List<Name> {
   claim every name: Name {
-    if state.waiting.row(name) is some(waiter) { waiter.is_up_to_date(now) or result.has(name) }
-  }
-
-  waiters = state.waiting.all().to_list()
-  due = waiters.filter(
-    ((_, waiter)) => waiter.patience != matching.patience_after(now - waiter.since)
-  )
-
-  prove every name: Name {
-    if state.waiting.row(name) is some(waiter) {
-      waiter.is_up_to_date(now) or due.has((name, waiter))
+    if state.waiting.row(name) is some(:find(seeker)) {
+      seeker.is_up_to_date(now) or result.has(name)
     }
   }
 
-  due.sorted_by(((_, waiter)) => waiter.since).map(((name, _)) => name)
+  due = state.waiting.all().to_list().filter_map(((name, waiter)) => {
+    :find(seeker) = waiter else return none
+    if seeker.patience == matching.patience_after(now - seeker.since) { return none }
+    (name, seeker.since)
+  })
+
+  prove every name: Name {
+    if state.waiting.row(name) is some(:find(seeker)) {
+      seeker.is_up_to_date(now) or due.has((name, seeker.since))
+    }
+  }
+
+  due.sorted_by(((_, since)) => since).map(((name, _)) => name)
 }
 
 pub fn widen_search(edit state: State, name: Name, now: MonotonicTime) {
   claim if (old state).has_safe_chats() { state.has_safe_chats() }
   claim if (old state).has_no_match_waiting() { state.has_no_match_waiting() }
   claim state.drops_nobody_from(old state)
-  claim if state.waiting.row(name) is some(waiter) { waiter.is_up_to_date(now) }
+  claim if state.waiting.row(name) is some(:find(seeker)) { seeker.is_up_to_date(now) }
 
   _ = state.waiting.update(name, waiter => {
-    waiter.patience = matching.patience_after(now - waiter.since)
+    if edit waiter is :find(seeker) {
+      seeker.patience = matching.patience_after(now - seeker.since)
+    }
   })
 
   search(edit state, name)
@@ -113,20 +134,35 @@ pub fn search(edit state: State, name: Name) {
     }
   }
 
-  caller = state.waiting.get(name) else return
+  waiter = state.waiting.get(name) else return
+  match waiter {
+    :find(caller) => pair_with_best(edit state, name, caller)
+    :again(chat) => pair_if_asked_for(edit state, name, chat)
+  }
+}
+
+// The partner has to name the same chat, or a pairing would link two of someone's nicknames.
+fn pair_if_asked_for(edit state: State, name: Name, chat: Chat) {
+  is_asked_for = state.waiting.get(chat.partner) == :again(chat.mirror(name))
+  if is_asked_for and state.may_meet(name, chat.partner) {
+    chats.begin(edit state, name, chat.partner, [])
+  }
+}
+
+fn pair_with_best(edit state: State, name: Name, caller: Seeker) {
   chosen = matching.choose(caller.patience, candidates(state, name, caller)) else return
-  partner = state.waiting.get(chosen.name) else panic("a candidate is waiting")
+  some(:find(partner)) = state.waiting.get(chosen.name) else panic("a candidate has sent FIND")
 
   // They're sorted, since the order that someone always lists them in could identify them.
   shared = caller.interests.filter(interest => partner.interests.has(interest)).sorted()
   chats.begin(edit state, name, chosen.name, shared)
 }
 
-fn candidates(state: State, name: Name, caller: Waiter) -> List<Candidate> {
+fn candidates(state: State, name: Name, caller: Seeker) -> List<Candidate> {
   claim every candidate in result { state.may_meet(name, candidate.name) }
   claim every candidate in result { describes(state, name, caller, candidate) }
   claim every other: Name {
-    if state.waiting.has(other) and state.may_meet(name, other) {
+    if state.waiting.row(other) is some(:find(_)) and state.may_meet(name, other) {
       any candidate in result { candidate.name == other }
     }
   }
@@ -134,7 +170,8 @@ fn candidates(state: State, name: Name, caller: Waiter) -> List<Candidate> {
   weights = Map.of(caller.interests, it => (it, interests.weight(state.students_listing(it))))
   var found = List<Candidate>()
   for row in state.waiting.all() {
-    (other, waiter) = (row.key(), row.value())
+    other = row.key()
+    :find(waiter) = row.value() else continue
     if not state.may_meet(name, other) { continue }
     shared_weights = waiter.interests.filter_map(interest => weights.get(interest))
     found.push(Candidate {
@@ -150,8 +187,8 @@ fn candidates(state: State, name: Name, caller: Waiter) -> List<Candidate> {
   found
 }
 
-spec fn describes(state: State, name: Name, caller: Waiter, candidate: Candidate) -> Bool {
-  state.waiting.row(candidate.name) is some(waiter)
+spec fn describes(state: State, name: Name, caller: Seeker, candidate: Candidate) -> Bool {
+  state.waiting.row(candidate.name) is some(:find(waiter))
     and candidate.since == waiter.since
     and candidate.patience == waiter.patience
     and candidate.is_recent

@@ -24,8 +24,9 @@ fn outcome_of(edit state: State, name: Name, command: Command, now: MonotonicTim
 
 spec fn refusal(state: State, name: Name, command: Command) -> Rejection? {
   match command {
-    :find(_) if state.is_suspended(name) => :suspended
-    :find(_) if state.is_busy(name) => :busy
+    :again(nickname) if state.history(name).is_rated(nickname) is none => :no_partner
+    :find(_) | :again(_) if state.is_suspended(name) => :suspended
+    :find(_) | :again(_) if state.is_busy(name) => :busy
     :say(_) if not state.chats.has(name) => :no_chat
     :say(_) if is_partner_behind(state, name) => :behind
     :rate(nickname, _) | :block(nickname) | :report(nickname, _)

@@ -8,6 +8,7 @@ import ./state { CaseNumber }
 
 pub type Command =
   | find(Interests)
+  | again(Nickname)
   | say(Message)
   | leave
   | rate(Nickname, Rating)
@@ -35,6 +36,7 @@ pub fn parse_command(line: [u8]) -> Command {
   (verb, rest) = split_word(line.utf8() else fail Rejection.bad_text)
   match (verb.upper_ascii()[..], rest.words().list()[..]) {
     ("FIND", _) => :find(interests.parse(rest) else fail Rejection.bad_interests)
+    ("AGAIN", [partner]) => :again(Nickname(partner))
     ("SAY", _) => :say(parse_message(rest))
     ("LEAVE", []) => :leave
     ("RATE", [partner, rating]) => :rate(Nickname(partner), parse_rating(rating))

@@ -1,4 +1,16 @@
-type Verb = find | say | leave | rate | block | report | careful | recent | status | case | hello
+type Verb =
+  | find
+  | again
+  | say
+  | leave
+  | rate
+  | block
+  | report
+  | careful
+  | recent
+  | status
+  | case
+  | hello
 
 test "any line is parsed or rejected, and no text that's passed on has a control character" (
   verb: Verb,
@@ -83,6 +95,8 @@ expect parse_command("RATE misty-owl-101 so-so") fails :unknown
 expect parse_command(" Careful  oN ") == :careful(true)
 expect parse_command("CAREFUL on off") fails :unknown
 expect parse_moderator_command("CAREFUL on") fails :unknown
+expect parse_command(" Again  Misty-owl-101 ") == :again(Nickname("Misty-owl-101"))
+expect parse_moderator_command("AGAIN misty-owl-101") fails :unknown
 expect parse_command("LEAVE now") fails :unknown
 expect parse_command("") fails :unknown
 expect parse_command(['S', 'A', 'Y', ' ', 0xff]) fails :bad_text

@@ -1,15 +1,28 @@
 // Who should be paired, in README.md's words. Only claims use these.
 part of state
 
-// Both are waiting, they may meet, and each has waited long enough to settle for the other.
+// Both are waiting, they may meet, and they suit each other.
 pub spec fn State.are_a_match(self, a: Name, b: Name) -> Bool {
   @waiting.row(a) is some(one)
     and @waiting.row(b) is some(two)
     and @is_allowed_pair(a, b)
-    and have_waited_enough(one, two, one.recent_partners.has(b) or two.recent_partners.has(a))
+    and suit_each_other(a, one, b, two)
 }
 
-spec fn have_waited_enough(one: Waiter, two: Waiter, are_recent: Bool) -> Bool {
+// Each has waited long enough to settle for the other, or they've named the two sides of one chat.
+spec fn suit_each_other(a: Name, a_waiter: Waiter, b: Name, b_waiter: Waiter) -> Bool {
+  match (a_waiter, b_waiter) {
+    (:find(one), :find(two)) =>
+      have_waited_enough(one, two, one.recent_partners.has(b) or two.recent_partners.has(a))
+    (:again(one), :again(two)) => one.partner == b
+      and two.partner == a
+      and one.partner_nickname == two.nickname
+      and two.partner_nickname == one.nickname
+    else => false
+  }
+}
+
+spec fn have_waited_enough(one: Seeker, two: Seeker, are_recent: Bool) -> Bool {
   if are_recent { return one.patience is :anyone and two.patience is :anyone }
   one.interests.any(interest => two.interests.has(interest))
     or (one.patience is not :shared_interest and two.patience is not :shared_interest)
@@ -20,7 +33,7 @@ pub spec fn State.has_no_match_waiting(self) -> Bool {
   every a: Name, b: Name { not @are_a_match(a, b) }
 }
 
-pub spec fn Waiter.is_up_to_date(self, now: MonotonicTime) -> Bool {
+pub spec fn Seeker.is_up_to_date(self, now: MonotonicTime) -> Bool {
   match @patience {
     :shared_interest => now - @since < 15s
     :any_stranger => 15s <= now - @since < 60s

@@ -45,7 +45,10 @@ pub type SessionId = tasks.UnitId
 // A student who is connected, and what they have yet to be sent.
 pub data Presence { session: SessionId, unsent: List<Event> = [] }
 
-pub data Waiter {
+// A student waits for anyone who suits their FIND, or for the partner from one earlier chat.
+pub type Waiter = find(Seeker) | again(Chat)
+
+pub data Seeker {
   interests: Interests,
   recent_partners: List<Name>,
   since: MonotonicTime,
