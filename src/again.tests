@@ -1,6 +1,10 @@
 // AGAIN, which picks up a chat that was cut off.
+import tasks
 import server/scenarios { close, kill, start, wait }
-import ./scenes { meet, pair, pairing, receive, send, sign_in, with_server }
+import ./scenes {
+  complain, get_along, get_blocked_by, meet, meet_each, pair, pairing, receive, send, settle_rae_in,
+  sign_in, token, with_server,
+}
 
 with scenarios
 
@@ -118,5 +122,188 @@ test "AGAIN takes one listed nickname, from a caller who isn't busy" {
     expect send("ann", "AGAIN {bob}").starts_with("ERR busy ")
     expect send("ann", "FIND jazz").starts_with("ERR busy ")
     _ = reunite("bob", "AGAIN {ann}", "ann")
+  })
+}
+
+// ## The wait
+
+test "hanging up or signing in elsewhere forgets a request" {
+  with_server(() => {
+    sign_in(["ann", "bob"])
+    (ann, bob) = meet("ann", "bob")
+    expect send("ann", "AGAIN {bob}") == "OK"
+    match each(0..3) {
+      0 => expect send("ann", "QUIT") == "BYE quit"
+      1 => close("ann")
+      else => {}
+    }
+
+    wait(1s)
+    expect send("laptop", "HELLO {token("ann")}") == "OK student"
+    expect send("bob", "AGAIN {ann}\nSTATUS") == "OK\n{waiting}"
+    expect send("laptop", "STATUS") == idle
+  })
+}
+
+test "the wait has no time limit" {
+  with_server(() => {
+    sign_in(["ann", "bob"])
+    (ann, bob) = meet("ann", "bob")
+    expect send("ann", "AGAIN {bob}") == "OK"
+    for _ in 0..3 {
+      wait(90m, jumps: 5)
+      expect send("ann", "STATUS") == waiting and send("bob", "STATUS") == idle
+    }
+
+    _ = reunite("bob", "AGAIN {ann}", "ann")
+  })
+}
+
+test "a caller's latest FIND still counts towards how rare an interest is" {
+  with_server(() => {
+    sign_in(["ann", "bob", "cal", "dee", "eve"])
+    (_, bob) = meet("ann", "bob")
+    expect send("ann", "FIND jazz\nLEAVE\nAGAIN {bob}") == "OK\nOK\nOK"
+
+    // Without Ann's jazz this would be a tie, which Cal would win.
+    expect send("cal", "FIND jazz") == "OK" and send("dee", "FIND chess") == "OK"
+    expect send("eve", "FIND jazz chess").ends_with(" shared=chess")
+  })
+}
+
+test "two who ask at once are paired once, and a third who asks goes on waiting" {
+  with_server(() => {
+    sign_in(["ann", "bob", "cal"])
+    (ann_to_bob, bob) = meet("ann", "bob")
+    (ann_to_cal, _) = meet("ann", "cal")
+    requests = [("ann", bob), ("bob", ann_to_bob), ("cal", ann_to_cal)]
+    replies = simulate(only: [], () => {
+      tasks.map(requests, ((name, nickname)) => send(name, "AGAIN {nickname}"))
+    })
+
+    wait(2s)
+    heard = List.filled_by(3, i => "{replies[i]}\n{receive(requests[i].0)}")
+    expect heard.map(lines => lines.count("* PAIRED ")) == [1, 1, 0]
+    expect pairing(heard[0])?.partner == pairing(heard[1])?.you
+  })
+}
+
+test "if LEAVE races with the partner's AGAIN, either both are told of a chat or neither is" {
+  with_server(() => {
+    sign_in(["ann", "bob"])
+    (ann, bob) = meet("ann", "bob")
+    expect send("ann", "AGAIN {bob}") == "OK"
+    (anns, bobs) = simulate(only: [], () => {
+      tasks.all(() => send("ann", "LEAVE"), () => send("bob", "AGAIN {ann}"))
+    })
+
+    wait(2s)
+    was_paired = (anns + receive("ann")).contains("* PAIRED ")
+    expect (bobs + receive("bob")).contains("* PAIRED ") == was_paired
+    expect send("ann", "STATUS") == idle
+    expect send("bob", "STATUS") == if was_paired { idle } else { waiting }
+  })
+}
+
+// ## Who may meet
+
+// Each asks for the other, by the nicknames that `meet` returned, and both are left waiting.
+fn ask_in_vain(a: Str, b: Str, nicknames: (Text, Text)) {
+  expect send(a, "AGAIN {nicknames.1}") == "OK" and send(b, "AGAIN {nicknames.0}") == "OK"
+  wait(65s)
+  for name in [a, b] { expect send(name, "STATUS").starts_with("OK waiting ") }
+}
+
+test "after a block or a complaint, both get OK and are never paired" {
+  with_server(() => {
+    sign_in(["ann", "bob"])
+    (ann, bob) = meet("ann", "bob")
+    (blocker, nickname) = each(("ann", bob), ("bob", ann))
+    expect send(blocker, "{each("BLOCK", "REPORT")} {nickname}") == "OK"
+    ask_in_vain("ann", "bob", (ann, bob))
+  })
+}
+
+test "a block during a wait doesn't end it, and keeps the two apart" {
+  with_server(() => {
+    sign_in(["ann", "bob"])
+    (ann, bob) = meet("ann", "bob")
+    expect send("ann", "AGAIN {bob}") == "OK"
+    (blocker, nickname) = each(("ann", bob), ("bob", ann))
+    expect send(blocker, "BLOCK {nickname}") == "OK"
+    expect send("bob", "AGAIN {ann}") == "OK"
+    for name in ["ann", "bob"] { expect send(name, "STATUS") == waiting }
+  })
+}
+
+test "a newcomer waits for a partner who is below the threshold, until his trust recovers" {
+  with_server(() => {
+    sign_in(["ann", "bob", "cal", "dee", "pat"])
+    nicknames = meet("ann", "pat")
+    for name in ["bob", "cal"] { complain(name, "pat") }
+    ask_in_vain("ann", "pat", nicknames)
+
+    // Each of these discounts a complaint about Pat by 10.
+    complain("bob", "dee")
+    expect receive("ann") == ""
+    complain("cal", "dee")
+    for name in ["ann", "pat"] { expect receive(name).ends_with(" shared=") }
+  })
+}
+
+test "a newcomer waits for a partner who is held back, until a good chat takes off a mark" {
+  with_server(() => {
+    sign_in(["ann", "bob", "cal", "dee", "pat"])
+    (ann, pat) = meet("ann", "pat")
+    get_blocked_by("pat", ["bob", "cal", "dee"])
+    ask_in_vain("ann", "pat", (ann, pat))
+    expect send("pat", "RATE {ann} good") == "OK"
+    _ = reunite("ann", "RATE {pat} good", "pat")
+  })
+}
+
+test "a careful regular waits for a partner who is held back, until CAREFUL off" {
+  with_server(() => {
+    settle_rae_in()
+    sign_in(["ann", "bob", "cal", "pat"])
+    nicknames = meet("rae", "pat")
+    get_blocked_by("pat", ["ann", "bob", "cal"])
+    expect send("rae", "CAREFUL on") == "OK"
+    ask_in_vain("rae", "pat", nicknames)
+    _ = reunite("rae", "CAREFUL off", "pat")
+  })
+}
+
+test "a suspension ends the wait and refuses another, and clearing a case can pair the two" {
+  with_server(() => {
+    settle_rae_in()
+    sign_in(["ann", "bob", "cal", "mod", "pat"])
+    (rae, pat) = meet("rae", "pat")
+    nicknames = meet_each("pat", ["ann", "bob", "cal"])
+    for i, name in ["ann", "bob", "cal"] { expect send(name, "REPORT {nicknames[i]}") == "OK" }
+    ask_in_vain("rae", "pat", (rae, pat))
+
+    if each(true, false) {
+      expect send("mod", "CLEAR 1") == "* CASE 1\nOK"
+      for name in ["rae", "pat"] { expect receive(name).ends_with(" shared=") }
+    } else {
+      expect send("mod", "SUSPEND 1") == "* CASE 1\nOK" and receive("pat") == "* SUSPENDED"
+      expect send("pat", "AGAIN {rae}").starts_with("ERR suspended ")
+      expect send("pat", "AGAIN nobody").starts_with("ERR no_partner ")
+      expect send("mod", "CLEAR 1") == "OK" and send("pat", "STATUS") == idle
+      _ = reunite("pat", "AGAIN {rae}", "rae")
+    }
+  })
+}
+
+test "a second good chat with the same partner earns nothing" {
+  with_server(() => {
+    sign_in(["ann", "bob"])
+    get_along("ann", "bob")
+    expect send("ann", "AGAIN {send("ann", "RECENT").trim_prefix("OK ")}") == "OK"
+    (bob, ann) = reunite("bob", "AGAIN {send("bob", "RECENT").trim_prefix("OK ")}", "ann")
+    for (name, nickname) in [("ann", bob), ("bob", ann)] {
+      expect send(name, "RATE {nickname} good\nSTATUS") == "OK\nOK chatting trust=65 newcomer"
+    }
   })
 }
