@@ -1,9 +1,9 @@
 // AGAIN, which picks up a chat that was cut off.
 import tasks
-import server/scenarios { close, kill, start, wait }
+import server/scenarios { close, kill, set_disk_fault, start, wait }
 import ./scenes {
-  complain, get_along, get_blocked_by, meet, meet_each, pair, pairing, receive, send, settle_rae_in,
-  sign_in, token, with_server,
+  complain, crash_and_sign_in, get_along, get_blocked_by, meet, meet_each, pair, pairing, receive,
+  send, settle_rae_in, sign_in, token, with_server,
 }
 
 with scenarios
@@ -304,6 +304,56 @@ test "a second good chat with the same partner earns nothing" {
     (bob, ann) = reunite("bob", "AGAIN {send("bob", "RECENT").trim_prefix("OK ")}", "ann")
     for (name, nickname) in [("ann", bob), ("bob", ann)] {
       expect send(name, "RATE {nickname} good\nSTATUS") == "OK\nOK chatting trust=65 newcomer"
+    }
+  })
+}
+
+// ## Failures
+
+test "a full disk refuses AGAIN as it does FIND, whether or not the partner is asking" {
+  with_server(() => {
+    sign_in(["ann", "bob"])
+    (ann, bob) = meet("ann", "bob")
+    is_asking = each(true, false)
+    if is_asking { expect send("ann", "AGAIN {bob}") == "OK" }
+
+    set_disk_fault(:full)
+    for line in ["AGAIN {ann}", "FIND ann-bob"] {
+      expect send("bob", line).starts_with("ERR unavailable ")
+    }
+
+    expect send("bob", "AGAIN nobody").starts_with("ERR no_partner ")
+    expect send("bob", "STATUS") == idle and receive("ann") == ""
+
+    set_disk_fault(:ok)
+    expect send("bob", "AGAIN {ann}").starts_with("OK")
+    expect (pairing(receive("ann")) is not none) == is_asking
+  })
+}
+
+test "a failing disk ends the connection at AGAIN as at FIND, whether or not the partner is asking" {
+  with_server(() => {
+    sign_in(["ann", "bob"])
+    (ann, bob) = meet("ann", "bob")
+    if each(true, false) { expect send("ann", "AGAIN {bob}") == "OK" }
+    set_disk_fault(:error)
+    expect send("bob", each("AGAIN {ann}", "FIND jazz")) == "BYE down"
+  })
+}
+
+test "whatever fails, a caller who was told of a new chat can still block their partner" {
+  with_server(() => {
+    sign_in(["ann", "bob"])
+    (ann, bob) = meet("ann", "bob")
+    requests = [("ann", bob), ("bob", ann)]
+    heard = simulate(() => tasks.map(requests, ((name, nickname)) => {
+      send(name, "AGAIN {nickname}") + "\n" + receive(name)
+    }))
+
+    crash_and_sign_in(["ann", "bob"])
+    for i, (name, _) in requests {
+      expect send(name, "STATUS") == idle
+      if pairing(heard[i]) is some(found) { expect send(name, "BLOCK {found.partner}") == "OK" }
     }
   })
 }

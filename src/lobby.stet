@@ -35,8 +35,13 @@ pub fn find(edit state: State, name: Name, listed: Interests, now: MonotonicTime
 // Has the caller wait for the partner from an earlier chat. It isn't refused if the two may not
 // meet, since that would give away a block, trust or marks.
 pub fn ask_again(edit state: State, name: Name, nickname: Nickname) {
-  chat = state.history(name).chat_with(nickname) else fail Rejection.no_partner
+  past = state.history(name)
+  chat = past.chat_with(nickname) else fail Rejection.no_partner
   check_free_to_wait(state, name)
+
+  // The wait isn't saved, so this row is put back to make the store write. Otherwise a full disk
+  // would refuse only an AGAIN that pairs, and so give away that the partner is asking.
+  state.histories.put(name, past)
   state.waiting.put(name, :again(chat))
   search(edit state, name)
 }

@@ -9,7 +9,8 @@ import server/listener
 const roster_size = 20_000
 const reason_sizes = [0, 500, 1_000, 2_000]
 const first_rater = 6 + 2 * reason_sizes.size
-const early_callers = first_rater + 4
+const first_asker = first_rater + 4
+const early_callers = first_asker + 4
 
 unique type Caller { socket: net.Conn, connection: listener.Connection }
 
@@ -89,7 +90,16 @@ fn main() {
   nicknames = List.filled_by(early_callers, number => chatting[number].demand("RECENT", "OK "))
   _ = chatting[0].demand("QUIT", "BYE quit")
   for number in 6..early_callers { _ = chatting[number].demand("LEAVE", "OK") }
+  _ = chatting[first_asker].demand("AGAIN {nicknames[first_asker]}", "OK")
   var refused = fill_memory(port, early_callers)
+
+  // The first of these is being asked for, and the second isn't.
+  for number in [first_asker + 1, first_asker + 2] {
+    _ = chatting[number].demand("AGAIN nobody", "ERR no_partner ")
+    for line in ["AGAIN {nicknames[number]}", "FIND topic-{number / 2}"] {
+      _ = chatting[number].demand(line, "ERR unavailable ")
+    }
+  }
 
   var returning = sign_in(port, 0)
   _ = returning.demand("RECENT", "OK {nicknames[0]}")
