@@ -110,6 +110,55 @@ test "Ann can't tell whether her complaint was halved as a complaint back" {
   expect after_a_report_by("bob") == after_a_report_by("cyd")
 }
 
+// ## AGAIN
+
+// Bob asks for Ann or stays idle. She then does everything that wouldn't pair them, which includes
+// asking for him by his nickname from another chat, and after she has blocked him.
+fn while_bob_waits(is_asking: Bool, rating: Str) -> Text {
+  heard_by("ann", ann => {
+    sign_in(["bob"])
+    (_, earlier) = chat_with(edit ann, "bob")
+    _ = ann.send("LEAVE")
+    (you, bob) = chat_with(edit ann, "bob")
+    _ = send("bob", "LEAVE\nRATE {you} good")
+    if is_asking { expect send("bob", "AGAIN {you}") == "OK" }
+
+    for line in ["FIND jazz moss", "AGAIN {earlier}", "CAREFUL on\nCAREFUL off"] {
+      _ = ann.send(line)
+      wait(65s)
+      _ = ann.send("STATUS\nLEAVE")
+    }
+
+    probe(edit ann, bob, rating)
+    _ = ann.send("LEAVE\nAGAIN {bob}")
+    wait(65s)
+    _ = ann.send("STATUS")
+    expect send("bob", "STATUS").starts_with(if is_asking { "OK waiting " } else { "OK idle " })
+  })
+}
+
+test "Ann can't tell whether Bob is asking for her or idle" {
+  rating = each("good", "bad")
+  expect while_bob_waits(true, rating) == while_bob_waits(false, rating)
+}
+
+// Bob sends these lines, in which ANN stands for her nickname, and Ann then asks for him.
+fn asking_after(lines: Str) -> Text {
+  heard_by("ann", ann => {
+    sign_in(["bob"])
+    (you, bob) = chat_with(edit ann, "bob")
+    _ = send("bob", lines.replace("ANN", you))
+    _ = ann.send("AGAIN {bob}\nSTATUS")
+    wait(65s)
+    _ = ann.send("STATUS\nAGAIN {bob}\nLEAVE\nSTATUS")
+  })
+}
+
+test "asking for Bob doesn't tell Ann whether he's connected, busy or has blocked her" {
+  secret = each("QUIT", "BLOCK ANN", "BLOCK ANN\nAGAIN ANN", "LEAVE\nFIND jazz moss")
+  expect asking_after(secret) == asking_after("LEAVE")
+}
+
 // ## Marks
 
 const markers: List<Text> = ["cal", "cyd", "dee", "eve", "fay", "hal"]
