@@ -27,7 +27,8 @@ data Person {
   interests: Set<Text> = Set(),
   partner: Int? = none,
   waiting_since: Int? = none,
-  wait_noticed: Int = 0,  // how long they had waited at the last tick, in milliseconds
+  asks_again: Int? = none,  // the chat that their latest wait was for, if any
+  wait_noticed: Int = 0,    // how long they had waited at the last tick, in milliseconds
   case: Int? = none,
   is_suspended: Bool = false,
   is_careful: Bool = false,
@@ -41,6 +42,7 @@ data Model {
   now: Int = 0,
   last_case: Int = 0,
   complaints_back: Int = 0,
+  chats_picked_up: Int = 0,
 }
 
 fn Model.partner_in(self, who: Int, chat: Int) -> Int { @chats[chat].a + @chats[chat].b - who }
@@ -75,15 +77,18 @@ fn Model.look_for_partner(edit self, who: Int) {
     since = person.waiting_since else continue
     if other == who or @are_barred(who, other) { continue }
     if @is_held_back_from(who, other) or @is_held_back_from(other, who) { continue }
+    if person.asks_again != @all[who].asks_again { continue }
     shared = person.interests.intersection(@all[who].interests).keys()
     is_recent = @met_lately(who, other) or @met_lately(other, who)
     wait_needed = if is_recent { 60_000 } else if shared.is_empty() { 15_000 } else { 0 }
-    if min(person.wait_noticed, @all[who].wait_noticed) < wait_needed { continue }
+    has_waited = min(person.wait_noticed, @all[who].wait_noticed) >= wait_needed
+    if not has_waited and person.asks_again is none { continue }
     score = shared.sum(topic => 1_000_000_000 / @all.count(each => each.interests.has(topic)))
     ranked.push((is_recent, -score, since, other))
   }
 
   partner = (ranked.min() else return).3
+  if @all[who].asks_again is not none { @chats_picked_up += 1 }
   for (one, two) in [(who, partner), (partner, who)] {
     @all[one].partner = two
     @all[one].waiting_since = none
@@ -93,15 +98,25 @@ fn Model.look_for_partner(edit self, who: Int) {
   @chats.push(ModelChat { a: who, b: partner })
 }
 
+fn Person.can_start_waiting(self) -> Bool {
+  not @is_suspended and @partner is none and @waiting_since is none
+}
+
 fn Model.find(edit self, who: Int, listed: [Text]) {
   edit person = @all[who]
-  if person.is_suspended or person.partner is not none or person.waiting_since is not none {
-    return
-  }
-
+  if not person.can_start_waiting() { return }
   person.interests = Set.of(listed)
+  person.asks_again = none
   person.waiting_since = @now
   person.wait_noticed = 0
+  @look_for_partner(who)
+}
+
+fn Model.ask_again(edit self, who: Int, chat: Int) {
+  edit person = @all[who]
+  if not person.can_start_waiting() { return }
+  person.asks_again = chat
+  person.waiting_since = @now
   @look_for_partner(who)
 }
 
@@ -303,6 +318,29 @@ fn give_feedback(edit relay: Relay, edit model: Model, edit rng: random.Rng, who
   }
 }
 
+fn ask_again(edit relay: Relay, edit model: Model, edit rng: random.Rng, who: Int, chat: Int) {
+  back = model.all[who].chats.first_items(20).find(chat) else return
+  nickname = Text(relay.send(who, "RECENT").words().list()[back + 1])
+  if rng.chance(0.7) {
+    _ = relay.send(who, "LEAVE")
+    model.leave(who)
+  }
+
+  reply = relay.send(who, "AGAIN {nickname}")
+  expect (reply == "OK\n") == model.all[who].can_start_waiting()
+  model.ask_again(who, chat)
+}
+
+// Someone asks for a partner, who often asks for them too.
+fn try_to_pick_up(edit relay: Relay, edit model: Model, edit rng: random.Rng) {
+  who = rng.below(people)
+  chat = rng.choice(model.all[who].chats.first_items(20)) else return
+  ask_again(edit relay, edit model, edit rng, who, chat)
+  if rng.chance(0.5) {
+    ask_again(edit relay, edit model, edit rng, model.partner_in(who, chat), chat)
+  }
+}
+
 fn take_step(edit relay: Relay, edit model: Model, edit rng: random.Rng) {
   who = rng.below(people)
   elapsed_ms = 1 + rng.below(2_000)
@@ -343,15 +381,19 @@ fn take_step(edit relay: Relay, edit model: Model, edit rng: random.Rng) {
   }
 }
 
-test "the relay agrees with the model, and never gives away a name" {
-  set_time_limit(120s)
-  var rng = random.new(each(0..10)), model = Model {}, relay = Relay { now: Clock.monotonic() }
+fn play_night(seed: Int, again_chance: F64) -> Model {
+  var rng = random.new(seed), model = Model {}, relay = Relay { now: Clock.monotonic() }
   for who in 0..people {
     relay.state.online.put(name_of(who), Presence { session: tasks.current_unit() })
   }
 
   for _ in 0..3_000 {
-    take_step(edit relay, edit model, edit rng)
+    if again_chance > 0.0 and rng.chance(again_chance) {
+      try_to_pick_up(edit relay, edit model, edit rng)
+    } else {
+      take_step(edit relay, edit model, edit rng)
+    }
+
     expect moderation.run(edit relay.state, "mod", :cases) == model.cases()
     for who, person in model.all {
       expect relay.state.chats.get(name_of(who))?.partner == person.partner.map(name_of)
@@ -361,8 +403,21 @@ test "the relay agrees with the model, and never gives away a name" {
   }
 
   expect not relay.output.contains("student#")
+  model
+}
+
+test "the relay agrees with the model, and never gives away a name" {
+  set_time_limit(120s)
+  model = play_night(each(0..10), 0.0)
 
   // The night was busy enough to test something.
   expect model.chats.size > 50 and model.last_case > 0 and model.complaints_back > 0
   expect model.all.any(person => person.friends.size >= 3)
+}
+
+test "it does so too on nights when callers send AGAIN" {
+  set_time_limit(120s)
+  model = play_night(each(0..10), 0.08)
+  expect model.chats_picked_up > 10 and model.chats.size > model.chats_picked_up + 50
+  expect model.all.any(person => not person.blocked.is_empty())
 }
