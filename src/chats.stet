@@ -12,6 +12,7 @@ const max_unsent_events = 64
 
 pub fn begin(edit state: State, a: Name, b: Name, shared: [Interest]) {
   proved require state.is_allowed_pair(a, b)
+  proved require state.heeds_request(a, b) and state.heeds_request(b, a)
   claim if (old state).has_safe_chats() { state.has_safe_chats() }
 
   // Each side is told two nicknames that were drawn at random, by a function that's given no name.

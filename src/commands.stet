@@ -20,6 +20,21 @@ pub fn run(edit state: State, name: Name, command: Command, now: MonotonicTime) 
     succeeds and state.is_busy(name)
   }
 
+  // So is AGAIN with a listed nickname, and it asks for the chat that the nickname is from.
+  claim if command is :again(nickname)
+      and (old state).history(name).chat_with(nickname) is some(chat)
+      and not (old state).is_suspended(name)
+      and not (old state).is_busy(name) {
+    succeeds and state.took_request(name, chat, old state)
+  }
+
+  // No other command makes a request or changes one, and nor does anyone else's AGAIN.
+  claim every other: Name {
+    if state.waiting.row(other) is some(:again(chat)) {
+      (old state).waiting.row(other) == :again(chat) or (other == name and command is :again(_))
+    }
+  }
+
   claim if command is :leave { succeeds and not state.is_busy(name) }
   claim every other: Name {
     if (old state).waiting.has(other) {

@@ -95,7 +95,7 @@ pub fn rate(edit state: State, name: Name, nickname: Nickname, rating: Rating) {
   claim if (old state).has_safe_chats() { state.has_safe_chats() }
   claim if (old state).has_no_match_waiting() { state.has_no_match_waiting() }
   claim forgets_nothing(old state, state)
-  claim state.drops_nobody_from(old state)
+  claim state.drops_nobody_from(old state) and state.starts_no_wait_since(old state)
   claim keeps_record_rules(old state, state)
   claim every other: Name {
     (was, now) = ((old state).record(other), state.record(other))
@@ -208,7 +208,7 @@ pub fn report(edit state: State, name: Name, nickname: Nickname, reason: Message
   claim if (old state).has_safe_chats() { state.has_safe_chats() }
   claim if (old state).has_no_match_waiting() { state.has_no_match_waiting() }
   claim forgets_nothing(old state, state)
-  claim state.drops_nobody_from(old state)
+  claim state.drops_nobody_from(old state) and state.starts_no_wait_since(old state)
   claim keeps_record_rules(old state, state)
   claim every other: Name {
     is_fair_edit(name, (old state).record(other), state.record(other))
@@ -250,7 +250,7 @@ fn weigh_and_file(edit state: State, name: Name, accused: Name, reason: Message?
   claim if (old state).has_safe_chats() { state.has_safe_chats() }
   claim if (old state).has_no_match_waiting() { state.has_no_match_waiting() }
   claim forgets_nothing(old state, state)
-  claim state.drops_nobody_from(old state)
+  claim state.drops_nobody_from(old state) and state.starts_no_wait_since(old state)
   claim every other: Name { is_complaint_edit(old state, state, name, other) }
   claim every other: Name {
     other == accused or state.record(other).is_no_worse_than((old state).record(other))
@@ -276,6 +276,7 @@ fn weigh_and_file(edit state: State, name: Name, accused: Name, reason: Message?
   // Otherwise the first people that someone complains about would pay in full, however many follow.
   for earlier in accused_before {
     invariant forgets_nothing(old state, state)
+    invariant state.starts_no_wait_since(old state)
     invariant was_filed(old state, state, name, accused)
     invariant opens_one_case(old state, state, accused) and state.drops_nobody_from(old state)
     invariant every other: Name { is_complaint_edit(old state, state, name, other) }
@@ -291,7 +292,7 @@ fn file_complaint(edit state: State, name: Name, accused: Name, weight: Weight, 
   claim if (old state).has_safe_chats() { state.has_safe_chats() }
   claim if (old state).has_no_match_waiting() { state.has_no_match_waiting() }
   claim forgets_nothing(old state, state)
-  claim state.drops_nobody_from(old state)
+  claim state.drops_nobody_from(old state) and state.starts_no_wait_since(old state)
   claim state.records.differs_only_at(old state.records, accused) and state.has_ties_of(old state)
   claim is_fair_edit(name, (old state).record(accused), state.record(accused))
   claim state.record(accused).has_marks_of((old state).record(accused))
@@ -313,6 +314,7 @@ fn discount_complaint(edit state: State, name: Name, accused: Name, weight: Weig
   claim if (old state).has_no_match_waiting() { state.has_no_match_waiting() }
   claim forgets_nothing(old state, state)
   claim every other: Name { state.is_busy(other) == (old state).is_busy(other) }
+  claim state.starts_no_wait_since(old state)
   claim state.records.differs_only_at(old state.records, accused) and state.has_ties_of(old state)
   claim is_fair_edit(name, (old state).record(accused), state.record(accused))
   claim state.record(accused).has_marks_of((old state).record(accused))

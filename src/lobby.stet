@@ -35,6 +35,15 @@ pub fn find(edit state: State, name: Name, listed: Interests, now: MonotonicTime
 // Has the caller wait for the partner from an earlier chat. It isn't refused if the two may not
 // meet, since that would give away a block, trust or marks.
 pub fn ask_again(edit state: State, name: Name, nickname: Nickname) {
+  claim if (old state).has_safe_chats() { state.has_safe_chats() }
+  claim if (old state).has_no_match_waiting() { state.has_no_match_waiting() }
+  claim state.drops_nobody_from(old state) and identical(state.records, old state.records)
+  claim identical(state.profiles, old state.profiles)
+  claim if succeeds {
+    (old state).history(name).chat_with(nickname) is some(chat)
+      and state.took_request(name, chat, old state)
+  }
+
   past = state.history(name)
   chat = past.chat_with(nickname) else fail Rejection.no_partner
   check_free_to_wait(state, name)
@@ -117,7 +126,7 @@ pub fn widen_search(edit state: State, name: Name, now: MonotonicTime) {
 // Pairs the caller with the best partner there is, if they're waiting and anyone suits.
 pub fn search(edit state: State, name: Name) {
   claim if (old state).has_safe_chats() { state.has_safe_chats() }
-  claim state.has_ties_of(old state)
+  claim state.has_ties_of(old state) and state.starts_no_wait_since(old state)
 
   // The caller is paired if there's a match for them.
   claim every other: Name {
@@ -148,6 +157,8 @@ pub fn search(edit state: State, name: Name) {
 
 // The partner has to name the same chat, or a pairing would link two of someone's nicknames.
 fn pair_if_asked_for(edit state: State, name: Name, chat: Chat) {
+  proved require state.waiting.row(name) == :again(chat)
+
   is_asked_for = state.waiting.get(chat.partner) == :again(chat.mirror(name))
   if is_asked_for and state.may_meet(name, chat.partner) {
     chats.begin(edit state, name, chat.partner, [])
@@ -155,6 +166,8 @@ fn pair_if_asked_for(edit state: State, name: Name, chat: Chat) {
 }
 
 fn pair_with_best(edit state: State, name: Name, caller: Seeker) {
+  proved require state.waiting.row(name) == :find(caller)
+
   chosen = matching.choose(caller.patience, candidates(state, name, caller)) else return
   some(:find(partner)) = state.waiting.get(chosen.name) else panic("a candidate has sent FIND")
 

@@ -145,3 +145,17 @@ pub fn send_careful(edit state: State, name: Name, is_on: Bool, now: MonotonicTi
 
   _ = commands.run(edit state, name, :careful(is_on), now)
 }
+
+// Unless it gets the student paired, AGAIN sends nobody anything, and changes nothing that anyone
+// else's replies or scores depend on.
+pub fn send_again(edit state: State, name: Name, nickname: Nickname, now: MonotonicTime) {
+  claim identical(state.profiles, old state.profiles)
+  claim every other: Name {
+    if fails or not state.chats.has(name) {
+      state.events_for(other) == (old state).events_for(other)
+        and (other == name or look_alike(old state, state, other))
+    }
+  }
+
+  _ = commands.run(edit state, name, :again(nickname), now)
+}

@@ -28,6 +28,22 @@ spec fn have_waited_enough(one: Seeker, two: Seeker, are_recent: Bool) -> Bool {
     or (one.patience is not :shared_interest and two.patience is not :shared_interest)
 }
 
+// Someone who has sent AGAIN gets only the person whom they named, who is asking for them too.
+pub spec fn State.heeds_request(self, name: Name, partner: Name) -> Bool {
+  some(:again(own)) = @waiting.row(name) else return true
+  own.partner == partner
+    and @waiting.row(partner) is some(:again(theirs))
+    and theirs.partner == name
+}
+
+// The student has asked for this chat. They're waiting, or its other side had asked for it too and
+// the two are paired.
+pub spec fn State.took_request(self, name: Name, chat: Chat, before: State) -> Bool {
+  @waiting.row(name) == :again(chat)
+    or (@chats.row(name)?.partner == chat.partner
+      and before.waiting.row(chat.partner) == :again(chat.mirror(name)))
+}
+
 // Nobody is left waiting beside a match.
 pub spec fn State.has_no_match_waiting(self) -> Bool {
   every a: Name, b: Name { not @are_a_match(a, b) }
@@ -47,5 +63,12 @@ pub spec fn State.is_busy(self, name: Name) -> Bool { @waiting.has(name) or @cha
 pub spec fn State.drops_nobody_from(self, before: State) -> Bool {
   every name: Name {
     if before.waiting.has(name) { @is_busy(name) }
+  }
+}
+
+// Everyone who is waiting already was, and for the same thing.
+pub spec fn State.starts_no_wait_since(self, before: State) -> Bool {
+  every name: Name {
+    @waiting.row(name) is none or @waiting.row(name) == before.waiting.row(name)
   }
 }
