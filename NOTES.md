@@ -56,6 +56,6 @@ None.
 - A newcomer or a careful caller whose trust is under 20 has nobody that they can meet, so they wait until a moderator clears them or their trust recovers.
 - Two who ask for each other with `AGAIN` suit each other, but rules 1, 3, 6 and 13 and the pools still decide whether they may meet. If they may not, each gets `OK` and waits, even one who has blocked the other. They're paired as soon as they may meet.
 - A block doesn't end a wait with `AGAIN`, whichever of the two sends it.
-- While the disk is full, `AGAIN` gets `ERR unavailable` as `FIND` does, whether or not the partner is asking too.
+- While the disk is full, `AGAIN` gets `ERR unavailable` as `FIND` does, whether or not the partner is asking too. A disk with room for a wait but not for a pairing refuses only the command that would have paired the two, which shows its sender that the other is asking.
 - A line that isn't UTF-8 gets `ERR bad_text`, even if it begins with `CAREFUL`. Only a complaint's reason is excepted.
 - A suspended student can still sign in, rate, block and complain.

@@ -34,12 +34,13 @@ Each side sends lines of UTF-8, and a client's may have 2,048 bytes. The first i
 | A student sends | To |
 |-|-|
 | `FIND interest…` | Wait for a partner, with 1 to 5 interests |
+| `AGAIN nickname` | Wait for the partner from an earlier chat, who has to ask for you too |
 | `SAY text` | Send the partner up to 1,000 bytes |
 | `LEAVE` | End the chat, or stop waiting |
 | `RATE nickname good` or `bad` | Rate a chat, once |
 | `BLOCK nickname` | Never meet that person again |
 | `REPORT nickname [reason]` | Complain about them, which also blocks them |
-| `RECENT` | List the last 20 partners' nicknames, which are the ones that those three commands take |
+| `RECENT` | List the last 20 partners' nicknames, which are the ones that `AGAIN`, `RATE`, `BLOCK` and `REPORT` take |
 | `CAREFUL on` or `off` | Keep a newcomer's protection, or stop asking for it |
 | `STATUS` | Get a line such as `OK waiting trust=60 newcomer`, which ends in ` careful` while that's on |
 | `QUIT` | Hang up |
@@ -61,9 +62,27 @@ A case takes complaints from three people, or marks from six. A moderator gets `
 The relay's last line is `BYE` and one of `quit`, `hello_expected`, `bad_token`, `try_later`, `replaced`, `idle`, `too_long`, `full`, `shutdown` or `down`. After `down`, or no reply, the last command may or may not have been saved. It's safe to send again.
 
 ## Matching
-Two callers are paired at once if they share an interest and aren't recent partners. When both have waited 15 seconds, they needn't share one. When both have waited a minute, they may be recent partners, which means that one is in the other's last five chats.
+Two callers who send `FIND` are paired at once if they share an interest and aren't recent partners. When both have waited 15 seconds, they needn't share one. When both have waited a minute, they may be recent partners, which means that one is in the other's last five chats.
 
 Given a choice, a caller gets a stranger before a recent partner, then the highest score, and then whoever has waited longest. Each shared interest scores 1/n, where n students listed it in their latest `FIND`. That's rounded down to nine decimal places, which can break a tie.
+
+## Picking up a chat
+If a chat was cut off, sign in again, and send `AGAIN` with your partner's nickname from that chat. `RECENT` lists it, with the newest first.
+
+    RECENT
+                          OK misty-otter-417
+    AGAIN misty-otter-417
+                          OK
+                          * PAIRED keen-heron-305 you=rosy-newt-764 shared=
+
+You're paired as soon as they ask for you too, with no shared interest and no minute's wait. It's a new chat like any other, under fresh nicknames, and nothing follows `shared=`.
+- **You both have to name the same chat.** If you've had several together, use the latest.
+- **They aren't told that you're asking,** and you aren't told whether they're connected, busy or have blocked you.
+- **You wait for them alone.** Nobody who sent `FIND` is given to you, not even that partner. Your latest `FIND` still counts towards how rare an interest is.
+- **The wait has no time limit,** and `STATUS` says `waiting`. Like any wait, it ends if you send `LEAVE`, lose your connection, sign in again or are suspended, or if the relay restarts. It's then forgotten, so you'd have to ask again.
+- **Blocks, trust, marks and `CAREFUL` still apply.** If they keep you two apart, you get `OK` all the same, and wait for as long as they do. So if you both agreed to ask and nothing happens, that can hint at one of them.
+
+A nickname that `RECENT` doesn't list gets `ERR no_partner`. Otherwise `AGAIN` is refused when a `FIND` would be, with `ERR suspended`, `ERR busy` or `ERR unavailable`.
 
 ## Trust
 Trust runs from 0 to 100, and starts at 60. A chat that both rate `good` adds 5, once for each pair of people. A caller is a newcomer until they've had three of those, and then a regular.
@@ -129,10 +148,15 @@ The proofs take the library's store on trust, and say nothing of a command that 
 - Only a student's own `CAREFUL` changes whether they're careful, and only the store can refuse it. That a wait keeps its place and its time is only tested.
 
 **Matching**
-- Call two waiting callers a match if neither has blocked the other or is suspended, the table of pools, their marks and `CAREFUL` allow them, and their waits do. A search pairs only a match, and no change leaves a match waiting.
+- Call two waiting callers a match if neither has blocked the other or is suspended, the table of pools, their marks and `CAREFUL` allow them, and either both sent `FIND` and their waits allow it, or both sent `AGAIN` for the same chat. A search pairs only a match, and no change leaves a match waiting.
 - A `FIND` with valid interests is turned down only for a caller who is suspended, waiting or chatting, or if the store refuses the change. `LEAVE` always takes a caller out of their chat or the queue, and no student's command takes anyone else out of the queue without pairing them.
-- A wait counts once the relay has noticed it. It's proved to find everyone who has passed 15 or 60 seconds, and to widen each one's search by those numbers. That it does so every second, and which partners are recent, is only tested.
+- A `FIND`'s wait counts once the relay has noticed it. It's proved to find everyone who has passed 15 or 60 seconds, and to widen each one's search by those numbers. That it does so every second, and which partners are recent, is only tested.
 - Of the candidates whom the waits allow, the choice is a stranger if there is one, then has the highest score, and then has waited longest. The scores, and that a search goes by this choice, are only tested.
+
+**`AGAIN`**
+- A caller who is waiting with `AGAIN` is paired only with the person whom they named, and only while that person is asking for them too. Only their own `AGAIN` starts such a wait, and it's for the chat that the nickname is from.
+- With a listed nickname, it's turned down only for a caller who is suspended, waiting or chatting, or if the store refuses the change. It changes nobody's latest interests.
+- Unless it pairs the caller, it queues no event, and changes nothing that anyone else's replies depend on. That the partner is sent the same lines all through the wait is only tested, and so is the empty `shared=`.
 
 **Privacy**
 - The reply to a student's command, even a refusal, depends only on the command and these: their own trust, whether they're a newcomer, careful, suspended, waiting or chatting, the nicknames on their list, which of those they've rated, and whether their partner has fallen behind. Nobody's marks are among those. That leaves out the store's own refusals.
@@ -145,8 +169,9 @@ The proofs take the library's store on trust, and say nothing of a command that 
 
 **Only tested.** That's the rest, which includes:
 - That confirmed blocks, complaints, suspensions, marks and `CAREFUL` survive crashes and failing disks, and that data from before marks opens. src/before_marks holds some that the old build wrote.
-- That all the lines that a student is sent are the same whoever their partner is, and whether that partner left, blocked them or rated them badly, whether their own complaint was halved, and whatever marks either has. The same goes for a moderator, whoever a case is about. src/privacy.tests runs the server in two worlds, and compares them.
+- That all the lines that a student is sent are the same whoever their partner is, and whether that partner left, blocked them or rated them badly, whether that partner is asking for them or idle, whether their own complaint was halved, and whatever marks either has. The same goes for a moderator, whoever a case is about. src/privacy.tests runs the server in two worlds, and compares them.
 - That a complaint still blocks if a full store has no room for its reason, which is then left out, and that `RATE` and `CAREFUL` work while memory is full.
+- That a full disk or full memory refuses `AGAIN` as it does `FIND`, whether or not the partner is asking.
 - That no client is sent a name from the roster, and no message is logged.
 - That a student who floods the relay is slowed down, however many connections they use.
 
