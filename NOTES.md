@@ -1,7 +1,7 @@
 # Notes
 
 ## Open questions
-None.
+- Does rule 17 have to hold on a disk that has room for a small change, but not for a pairing? For now, the command that would have paired the two gets `ERR unavailable`, which can show its sender that the other is asking. That takes both to be asking, and allowed to meet. Answering `OK` would leave them both waiting, against rule 9.
 
 ## Rules that must always hold
 1. Once either of us has blocked the other, we're never paired again.
@@ -56,6 +56,6 @@ None.
 - A newcomer or a careful caller whose trust is under 20 has nobody that they can meet, so they wait until a moderator clears them or their trust recovers.
 - Two who ask for each other with `AGAIN` suit each other, but rules 1, 3, 6 and 13 and the pools still decide whether they may meet. If they may not, each gets `OK` and waits, even one who has blocked the other. They're paired as soon as they may meet.
 - A block doesn't end a wait with `AGAIN`, whichever of the two sends it.
-- While the disk is full, `AGAIN` gets `ERR unavailable` as `FIND` does, whether or not the partner is asking too. A disk with room for a wait but not for a pairing refuses only the command that would have paired the two, which shows its sender that the other is asking.
+- While the disk is full, `AGAIN` gets `ERR unavailable` as `FIND` does, whether or not the partner is asking too.
 - A line that isn't UTF-8 gets `ERR bad_text`, even if it begins with `CAREFUL`. Only a complaint's reason is excepted.
 - A suspended student can still sign in, rate, block and complain.

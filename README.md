@@ -171,7 +171,7 @@ The proofs take the library's store on trust, and say nothing of a command that 
 - That confirmed blocks, complaints, suspensions, marks and `CAREFUL` survive crashes and failing disks, and that data from before marks opens. src/before_marks holds some that the old build wrote.
 - That all the lines that a student is sent are the same whoever their partner is, and whether that partner left, blocked them or rated them badly, whether that partner is asking for them or idle, whether their own complaint was halved, and whatever marks either has. The same goes for a moderator, whoever a case is about. src/privacy.tests runs the server in two worlds, and compares them.
 - That a complaint still blocks if a full store has no room for its reason, which is then left out, and that `RATE` and `CAREFUL` work while memory is full.
-- That a full disk or full memory refuses `AGAIN` as it does `FIND`, whether or not the partner is asking.
+- That a full disk or full memory refuses `AGAIN` as it does `FIND`, whether or not the partner is asking. NOTES.md has an open question about a disk that's only nearly full.
 - That no client is sent a name from the roster, and no message is logged.
 - That a student who floods the relay is slowed down, however many connections they use.
 
