@@ -120,7 +120,9 @@ Marks, who has turned whom away, and `CAREFUL` survive a crash. Data from before
 - Whom you're paired with can hint at their standing. If you're new or careful, your partner wasn't held back or below the threshold. If `CAREFUL off` gets a regular paired at once, their partner is one or the other.
 
 ## What's proved
-The proofs take the library's store on trust, and say nothing of a command that panics, which changes nothing. They begin once the roster has said who a caller is, and that step is only tested.
+The proofs take the library's store on trust, and say nothing of a command that panics, which changes nothing. They begin once the roster has said who a caller is, and that step is only tested. They cover the commands that the relay carries out. One that's still waiting its turn when the connection ends may be lost, so don't count on a `BLOCK` or `REPORT` until it gets `OK`.
+
+Three things about waits and `CAREFUL` are only tested: that hanging up, signing in again or a suspension ends a wait, that a wait with `AGAIN` never turns into a wait for anyone, and that `CAREFUL` stays on through a new sign-in or a moderator's decision.
 
 **Blocks**
 - Two people are never in a chat together if either has blocked the other, and a block is never removed.
@@ -138,25 +140,25 @@ The proofs take the library's store on trust, and say nothing of a command that 
 **Newcomers and trust**
 - A newcomer is never in a chat with a caller below the threshold, and a suspended caller is in no chat at all.
 - A good chat takes a `good` rating from both sides of that chat, with no block between them, and counts once for each partner. That every such chat does count is only tested.
-- Unless a case is cleared, trust rises by no more than 5 for a good chat, and what complaints have taken beyond the total weight of those that stand.
+- Short of a cleared case, trust rises in just two ways. A good chat adds 5 at most, and a discount gives back no more than the complaints have taken beyond what they now weigh.
 
 **Marks and `CAREFUL`**
-- A search never pairs a newcomer or a careful caller with someone who is held back or below the threshold.
+- Neither `FIND` nor `AGAIN` ever pairs a newcomer or a careful caller with someone who is held back or below the threshold.
 - A student's command gives a mark exactly when the rules above say so, and only to the person whom it names. Counting the people that the student has met and turned away is only tested.
 - Turning someone away is never forgotten, so one person gives another one mark at most, ever.
 - Marks come off only for a good chat, which takes off one, or when that person's case is cleared, which takes off all. Nobody has six without being under review or suspended, and a case opens as they come under review.
-- Only a student's own `CAREFUL` changes whether they're careful, and only the store can refuse it. That a wait keeps its place and its time is only tested.
+- No student's command but their own `CAREFUL` changes whether they're careful, and only the store can refuse it. That a wait keeps its place and its time is only tested.
 
 **Matching**
-- Call two waiting callers a match if neither has blocked the other or is suspended, the table of pools, their marks and `CAREFUL` allow them, and either both sent `FIND` and their waits allow it, or both sent `AGAIN` for the same chat. A search pairs only a match, and no change leaves a match waiting.
+- Two waiting callers are paired if they may meet and they suit each other, and never otherwise. They may meet if blocks, suspensions, trust, marks and `CAREFUL` all allow it. They suit each other if both sent `FIND` and their interests and waits allow it, or both sent `AGAIN` for the same chat.
 - A `FIND` with valid interests is turned down only for a caller who is suspended, waiting or chatting, or if the store refuses the change. `LEAVE` always takes a caller out of their chat or the queue, and no student's command takes anyone else out of the queue without pairing them.
-- A `FIND`'s wait counts once the relay has noticed it. It's proved to find everyone who has passed 15 or 60 seconds, and to widen each one's search by those numbers. That it does so every second, and which partners are recent, is only tested.
-- Of the candidates whom the waits allow, the choice is a stranger if there is one, then has the highest score, and then has waited longest. The scores, and that a search goes by this choice, are only tested.
+- When the relay checks the queue, it finds every `FIND` that has waited 15 or 60 seconds, and lets that caller settle for less. That it checks every second, and which partners are recent, is only tested.
+- Of the candidates whom the waits allow, the choice is a stranger if there is one, then has the highest score, and then has waited longest. The scores, and that the caller is then paired with that choice, are only tested.
 
 **`AGAIN`**
-- A caller who is waiting with `AGAIN` is paired only with the person whom they named, and only while that person is asking for them too. Only their own `AGAIN` starts such a wait, and it's for the chat that the nickname is from.
+- A caller who is waiting with `AGAIN` is paired only with the person whom they named, and only while that person is asking for them too. No student's command but their own `AGAIN` starts such a wait, and it's for the chat that the nickname is from.
 - With a listed nickname, it's turned down only for a caller who is suspended, waiting or chatting, or if the store refuses the change. It changes nobody's latest interests.
-- Unless it pairs the caller, it queues no event, and changes nothing that anyone else's replies depend on. That the partner is sent the same lines all through the wait is only tested, and so is the empty `shared=`.
+- Unless it pairs the caller, it queues no event, and changes nothing that anyone else's replies depend on. That leaves out the store's own refusals: on a nearly full disk, `ERR unavailable` can show that the partner is asking (see NOTES.md). That the partner is sent the same lines all through the wait is only tested, and so is the empty `shared=`.
 
 **Privacy**
 - The reply to a student's command, even a refusal, depends only on the command and these: their own trust, whether they're a newcomer, careful, suspended, waiting or chatting, the nicknames on their list, which of those they've rated, and whether their partner has fallen behind. Nobody's marks are among those. That leaves out the store's own refusals.
@@ -171,7 +173,7 @@ The proofs take the library's store on trust, and say nothing of a command that 
 - That confirmed blocks, complaints, suspensions, marks and `CAREFUL` survive crashes and failing disks, and that data from before marks opens. src/before_marks holds some that the old build wrote.
 - That all the lines that a student is sent are the same whoever their partner is, and whether that partner left, blocked them or rated them badly, whether that partner is asking for them or idle, whether their own complaint was halved, and whatever marks either has. The same goes for a moderator, whoever a case is about. src/privacy.tests runs the server in two worlds, and compares them.
 - That a complaint still blocks if a full store has no room for its reason, which is then left out, and that `RATE` and `CAREFUL` work while memory is full.
-- That a full disk or full memory refuses `AGAIN` as it does `FIND`, whether or not the partner is asking. NOTES.md has an open question about a disk that's only nearly full.
+- That a full disk or full memory refuses `AGAIN` as it does `FIND`, whether or not the partner is asking.
 - That no client is sent a name from the roster, and no message is logged.
 - That a student who floods the relay is slowed down, however many connections they use.
 
