@@ -14,7 +14,7 @@ pub fn token(name: Str) -> Text { "a-long-token-of-{name}" }
 
 fn roster(promoted: [Str]) -> Text {
   lines = students.map(name => "{name} {if promoted.has(name) { 1 } else { 0 }} {token(name)}\n")
-  lines.join("") + "mod 1 {token("mod")}\n"
+  lines.join("") + "mod 1 {token("mod")}\nmia 1 {token("mia")}\n"
 }
 
 pub fn with_server(scene: fn()) {
@@ -115,6 +115,17 @@ pub fn meet_each(name: Str, others: [Str]) -> List<Text> {
 // Has each of the others chat with this caller, part, and block them.
 pub fn get_blocked_by(name: Str, others: [Str]) {
   for other in others { expect send(other, "BLOCK {meet(name, other).0}") == "OK" }
+}
+
+// Signs in Pat, Ann, Bob, Cal and the moderator. The three chat with Pat, and report him in that
+// order with these reasons, which opens case 1. Returns what each knows him as.
+pub fn open_case_about_pat(reasons: [Str] = ["", "", ""]) -> List<Text> {
+  complainers = ["ann", "bob", "cal"]
+  sign_in(["pat", "ann", "bob", "cal", "mod"])
+  nicknames = meet_each("pat", complainers)
+  for i, name in complainers { expect send(name, "REPORT {nicknames[i]} {reasons[i]}") == "OK" }
+  expect receive("mod") == "* CASE 1"
+  nicknames
 }
 
 // Signs Rae in and makes her a regular at trust 75, with three people who play no other part.

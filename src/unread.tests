@@ -1,0 +1,110 @@
+// A moderator can clear only what they've been shown.
+import tasks
+import server/scenarios { close, server_log, set_disk_fault }
+import ./scenes {
+  complain, get_blocked_by, meet, meet_each, open_case_about_pat, receive, send, sign_in, trust_of,
+  with_server,
+}
+
+with scenarios
+
+fn is_unread(moderator: Str, number: Int) -> Bool {
+  send(moderator, "CLEAR {number}").starts_with("ERR unread ")
+}
+
+test "CLEAR is refused until the moderator has read the latest complaint" {
+  with_server(() => {
+    sign_in(["pat", "ann", "bob", "cal", "dee", "mod"])
+    nicknames = meet_each("pat", ["ann", "bob", "cal", "dee"])
+    for i, name in ["ann", "bob", "cal"] { expect send(name, "REPORT {nicknames[i]}") == "OK" }
+    expect receive("mod") == "* CASE 1" and is_unread("mod", 1)
+    expect send("mod", "CLEAR 9").starts_with("ERR no_case ")
+    expect send("mod", "CASE 1").starts_with("OK 3\n")
+
+    expect send("dee", "REPORT {nicknames[3]} he knows where I live") == "OK"
+    expect is_unread("mod", 1)
+    expect send("mod", "CASES").starts_with("OK 1\n") and is_unread("mod", 1)
+    expect send("pat", "STATUS") == "OK idle trust=0 newcomer"
+    expect not server_log(0).any(line => line.contains("cleared case"))
+
+    expect send("mod", "CASE 1")
+      == "OK 4\nweight=20\nweight=20\nweight=20\nweight=20 he knows where I live"
+    expect send("mod", "CLEAR 1") == "OK" and trust_of("pat") == 60
+  })
+}
+
+test "CLEAR lifts only a suspension that the moderator has been shown, or has made" {
+  with_server(() => {
+    _ = open_case_about_pat()
+    sign_in(["mia"])
+    expect send("mod", "CASES\nCASE 1").contains("\nOK 3\n")
+    expect send("mia", "SUSPEND 1") == "OK" and is_unread("mia", 1)
+    expect is_unread("mod", 1)
+    expect send("mod", "CASE 1").starts_with("OK 3\n") and is_unread("mod", 1)
+
+    match each(0..3) {
+      0 => expect send("mod", "CASES\nCLEAR 1")
+        == "OK 1\n1 suspended trust=0 complaints=3 marks=3 partners=3 good=0\nOK"
+      1 => expect send("mod", "SUSPEND 1\nCLEAR 1") == "OK\nOK"
+      else => expect send("mia", "CASE 1\nCLEAR 1") == "OK 3\nweight=20\nweight=20\nweight=20\nOK"
+    }
+
+    expect send("pat", "STATUS") == "* SUSPENDED\nOK idle trust=60 newcomer"
+  })
+}
+
+test "a new weight needs no reading, and nor do marks, but a new connection has read nothing" {
+  with_server(() => {
+    _ = open_case_about_pat()
+    sign_in(["eve"])
+    expect send("mod", "CASE 1").starts_with("OK 3\n")
+    complain("ann", "eve")
+    expect trust_of("pat") == 10
+    if each(true, false) {
+      close("mod")
+      sign_in(["mod"])
+      expect is_unread("mod", 1)
+    } else {
+      expect send("mod", "CLEAR 1") == "OK"
+    }
+
+    others = ["cyd", "dee", "fay", "hal", "ivy", "kim"]
+    sign_in(["gus"])
+    sign_in(others)
+    get_blocked_by("gus", others)
+    expect send("mod", "CLEAR 2") == "* CASE 2\nOK"
+  })
+}
+
+test "a SUSPEND that was refused doesn't count as knowing of a later suspension" {
+  with_server(() => {
+    sign_in(["mia"])
+    expect send("mia", "SUSPEND 1").starts_with("ERR no_case ")
+    _ = open_case_about_pat()
+    set_disk_fault(:full)
+    expect send("mia", "SUSPEND 1").starts_with("* CASE 1\nERR unavailable ")
+    set_disk_fault(:ok)
+    expect send("mod", "SUSPEND 1") == "OK"
+    expect send("mia", "CASE 1").starts_with("OK 3\n") and is_unread("mia", 1)
+  })
+}
+
+test "a complaint that races with a CLEAR stands, whichever comes first" {
+  with_server(() => {
+    sign_in(["pat", "dee"])
+    (pat, _) = meet("pat", "dee")
+    close("pat")
+    _ = open_case_about_pat()
+    expect send("mod", "CASE 1").starts_with("OK 3\n")
+    (cleared, reported) = simulate(only: [], () => {
+      tasks.all(() => send("mod", "CLEAR 1"), () => send("dee", "REPORT {pat}"))
+    })
+
+    expect reported == "OK"
+    if cleared == "OK" {
+      expect trust_of("pat") == 40
+    } else {
+      expect cleared.starts_with("ERR unread ") and send("mod", "CASE 1").starts_with("OK 4\n")
+    }
+  })
+}
