@@ -26,7 +26,7 @@ claim before State.close_case(_, _) inside moderation.run { true }
 claim before trust.Record.add_complaint(_, _, _, _) inside commands.run { true }
 claim before trust.Record.add_mark(_) inside commands.run { true }
 claim before trust.Record.add_good_chat(_) inside commands.run { true }
-claim before moderation.run(_, _, _) inside talk.serve { true }
+claim before moderation.run(_, _, _, _) inside talk.serve { true }
 claim before moderation.announcements(_, _, _) inside talk.serve { true }
 claim before commands.run(_, _, _, _) inside session.Session.run { true }
 claim before session.Session.run(_, _) inside talk.serve { true }

@@ -252,7 +252,12 @@ fn Model.cases(self) -> Text {
 
 // ## The relay
 
-data Relay { state: State = State(), now: MonotonicTime, output: Text = "" }
+data Relay {
+  state: State = State(),
+  now: MonotonicTime,
+  output: Text = "",
+  seen: Set<moderation.Item> = Set(),
+}
 
 fn name_of(who: Int) -> Text { "student#{who}" }
 
@@ -271,11 +276,17 @@ fn Relay.send(edit self, who: Int, line: Str) -> Text {
 }
 
 fn Relay.moderate(edit self, line: Str) {
-  reply = moderation.run(edit @state, "mod", protocol.parse_moderator_command(line)) catch e {
-    e.line()
+  reply = moderation.run(
+    edit @state,
+    "mod",
+    @seen,
+    protocol.parse_moderator_command(line),
+  ) catch e {
+    moderation.Reply { text: e.line() }
   }
 
-  @output.add(reply)
+  @seen.extend(reply.shown)
+  @output.add(reply.text)
 }
 
 fn Relay.tick(edit self) {
@@ -394,7 +405,7 @@ fn play_night(seed: Int, again_chance: F64) -> Model {
       take_step(edit relay, edit model, edit rng)
     }
 
-    expect moderation.run(edit relay.state, "mod", :cases) == model.cases()
+    expect moderation.run(edit relay.state, "mod", Set(), :cases).text == model.cases()
     for who, person in model.all {
       expect relay.state.chats.get(name_of(who))?.partner == person.partner.map(name_of)
       expect commands.run(edit relay.state, name_of(who), :status, relay.now) == model.status(who)

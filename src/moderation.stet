@@ -7,16 +7,43 @@ import ./roster { Name }
 import ./state { CaseNumber, State }
 import ./trust { Complaint }
 
-// Returns the reply.
-pub fn run(edit state: State, moderator: Name, command: ModeratorCommand) -> Text {
+// Something that clearing a case would undo. A case's number is never used again, and while it's
+// open, a complaint keeps its position and its reason, and a suspension stays.
+pub type Item =
+  | complaint(CaseNumber, position: Int)
+  | reason(CaseNumber, position: Int)
+  | suspension(CaseNumber)
+
+pub data Reply { text: Text, shown: List<Item> = [] }
+
+// `seen` is all that the earlier replies on this connection have shown.
+pub fn run(
+  edit state: State,
+  moderator: Name,
+  seen: Set<Item>,
+  command: ModeratorCommand,
+) -> Reply {
   // A moderator's own record is never read or changed, and their own case is like an unused number.
   claim before State.record(_, name) { name != moderator }
   claim identical(state.record(moderator), (old state).record(moderator))
   claim if command is :case(number) | :suspend(number) | :clear(number) {
     if ((old state).cases.row(number) else moderator) == moderator {
       fails Rejection.no_case and identical(state, old state)
+    } else if command is :clear(_) and has_unread(old state, number, seen) {
+      fails Rejection.unread and identical(state, old state)
     } else {
       succeeds
+    }
+  }
+
+  // Only CASE shows a complaint or a reason, and only CASES or SUSPEND a suspension. What's shown
+  // is there, so nothing counts as read before it has come.
+  claim if succeeds {
+    every item in result.shown {
+      is_in_a_case(state, item) and match item {
+        :complaint(number, _) | :reason(number, _) => command == :case(number)
+        :suspension(number) => command is :cases or command == :suspend(number)
+      }
     }
   }
 
@@ -26,21 +53,71 @@ pub fn run(edit state: State, moderator: Name, command: ModeratorCommand) -> Tex
     match command {
       :suspend(number) if name != moderator and (old state).cases.row(number) == name =>
         succeeds and now.status is :suspended
-      :clear(number) if name != moderator and (old state).cases.row(number) == name =>
-        succeeds and now.status is :active and now.trust == max(was.trust, 60) and now.marks == 0
+      :clear(number) if succeeds and (old state).cases.row(number) == name =>
+        now.status is :active and now.trust == max(was.trust, 60) and now.marks == 0
       else => identical(now, was)
     }
   }
 
   match command {
-    :cases => return listing(cases_after(state, moderator, 0).map(case => summary(state, case)))
-    :case(number) =>
-      return listing(state.record(accused(state, moderator, number)).complaint_list().map(describe))
-    :suspend(number) => suspend(edit state, moderator, number)
-    :clear(number) => clear(edit state, moderator, number)
+    :cases => show_cases(state, moderator)
+    :case(number) => show_case(state, moderator, number)
+    :suspend(number) => {
+      suspend(edit state, moderator, number)
+      Reply { text: "OK\n", shown: [:suspension(number)] }
+    }
+    :clear(number) => {
+      clear(edit state, moderator, number)
+      Reply { text: "OK\n" }
+    }
+  }
+}
+
+spec fn is_in_a_case(state: State, item: Item) -> Bool {
+  match item {
+    :complaint(number, position) => complaint_at(state, number, position) is not none
+    :reason(number, position) => complaint_at(state, number, position)?.reason is not none
+    :suspension(number) => state.cases.row(number) is some(name) and state.is_suspended(name)
+  }
+}
+
+spec fn complaint_at(state: State, number: CaseNumber, position: Int) -> Complaint? {
+  name = try state.cases.row(number)
+  state.record(name).complaint_list().get(position)
+}
+
+spec fn has_unread(state: State, number: CaseNumber, seen: Set<Item>) -> Bool {
+  name = state.cases.row(number) else return false
+  record = state.record(name)
+  (record.status is :suspended and not seen.has(:suspension(number)))
+    or any position, complaint in record.complaint_list() {
+      not seen.has(:complaint(number, position))
+        or (complaint.reason is not none and not seen.has(:reason(number, position)))
+    }
+}
+
+fn show_cases(state: State, moderator: Name) -> Reply {
+  cases = cases_after(state, moderator, 0)
+  suspended = cases.filter(((_, name)) => state.record(name).status is :suspended)
+  Reply {
+    text: listing(cases.map(case => summary(state, case))),
+    shown: suspended.map(((number, _)) => Item.suspension(number)),
+  }
+}
+
+fn show_case(state: State, moderator: Name, number: CaseNumber) -> Reply {
+  complaints = state.record(accused(state, moderator, number)).complaint_list()
+  Reply { text: listing(complaints.map(describe)), shown: items_in(number, complaints) }
+}
+
+fn items_in(number: CaseNumber, complaints: [Complaint]) -> List<Item> {
+  var items = List<Item>()
+  for position, complaint in complaints {
+    items.push(:complaint(number, position))
+    if complaint.reason is not none { items.push(:reason(number, position)) }
   }
 
-  "OK\n"
+  items
 }
 
 // Returns an event for each case after `last_seen` that still needs a decision.

@@ -205,11 +205,18 @@ fn with_cases_about(students: [Student]) -> State {
   state
 }
 
-fn shown_to(moderator: Name, edit state: State, verb: Verb, number: Number) -> Text {
+fn shown_to(
+  moderator: Name,
+  edit state: State,
+  edit seen: Set<Item>,
+  verb: Verb,
+  number: Number,
+) -> Text {
   command =
     protocol.parse_moderator_command(if verb is :cases { "CASES" } else { "{verb.name} {number}" })
-  reply = run(edit state, moderator, command) catch e { e.line() }
-  reply + announcements(state, moderator, number)
+  reply = run(edit state, moderator, seen, command) catch e { Reply { text: e.line() } }
+  seen.extend(reply.shown)
+  reply.text + announcements(state, moderator, number)
 }
 
 test "a moderator is shown what any other would be if the case about her had been closed" (
@@ -221,9 +228,10 @@ test "a moderator is shown what any other would be if the case about her had bee
     if name == "ann" { without_hers.close_case(number) }
   }
 
+  var seen_by_ann = Set<Item>(), seen_by_mod = Set<Item>()
   for (verb, number) in steps {
-    expect shown_to("ann", edit real, verb, number)
-      == shown_to("mod", edit without_hers, verb, number)
+    expect shown_to("ann", edit real, edit seen_by_ann, verb, number)
+      == shown_to("mod", edit without_hers, edit seen_by_mod, verb, number)
   }
 
   expect real.record("ann") == with_cases_about(accused).record("ann")

@@ -10,6 +10,7 @@ pub table Rejection | explanation: Str {
   behind            | "your partner has fallen behind, so that wasn't sent"
   suspended         | "a moderator has suspended you"
   no_case           | "CASES doesn't list that number"
+  unread            | "first read its complaints with CASE, and any suspension with CASES"
   unavailable       | "that couldn't be saved, so try again later"
 }
 

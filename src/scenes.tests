@@ -123,7 +123,10 @@ pub fn open_case_about_pat(reasons: [Str] = ["", "", ""]) -> List<Text> {
   complainers = ["ann", "bob", "cal"]
   sign_in(["pat", "ann", "bob", "cal", "mod"])
   nicknames = meet_each("pat", complainers)
-  for i, name in complainers { expect send(name, "REPORT {nicknames[i]} {reasons[i]}") == "OK" }
+  for i, name in complainers {
+    expect send(name, "REPORT {nicknames[i]} {reasons[i]}") == "OK"
+  }
+
   expect receive("mod") == "* CASE 1"
   nicknames
 }

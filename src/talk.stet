@@ -55,7 +55,7 @@ pub fn handle_connection(edit connection: listener.Connection, members: Roster) 
 
 fn serve(edit connection: listener.Connection, member: Member) {
   claim before Session.run(caller, _) { member == :student(caller.name) }
-  claim before moderation.run(_, name, _) { member == :moderator(name) }
+  claim before moderation.run(_, name, _, _) { member == :moderator(name) }
   claim before moderation.announcements(_, name, _) { member == :moderator(name) }
 
   match member {
@@ -103,13 +103,13 @@ fn wait_for_turn(edit connection: listener.Connection, caller: Session) {
 // Returns when the moderator quits.
 fn serve_moderator(edit connection: listener.Connection, name: Name) {
   connection.send("OK moderator\n")
-  var last_seen = 0
+  var last_seen = 0, seen = Set<moderation.Item>()
   loop {
     connection.send(announce_cases(name, edit last_seen))
     news = database.watch(state => state.last_case > last_seen)
     line = next_line(edit connection, news) else continue
     if protocol.is_quit(line) { return }
-    reply = moderate(name, protocol.parse_moderator_command(line)) catch e {
+    reply = moderate(name, edit seen, protocol.parse_moderator_command(line)) catch e {
       match e {
         Rejection(reason) => reason.line()
         error.Error(failure) => refuse_unsaved(failure)
@@ -125,8 +125,12 @@ fn announce_cases(name: Name, edit last_seen: CaseNumber) -> Text {
   moderation.announcements(saved, name, replace(edit last_seen, saved.last_case))
 }
 
-fn moderate(name: Name, command: protocol.ModeratorCommand) -> Text {
-  database.change(rules.no_caller(), (state, tx) => {
+fn moderate(
+  name: Name,
+  edit seen: Set<moderation.Item>,
+  command: protocol.ModeratorCommand,
+) -> Text {
+  reply = database.change(rules.no_caller(), (state, tx) => {
     tx.allow_when_full()
     match command {
       :suspend(number) => tx.log_after_commit("{name} suspended the caller in case {number}")
@@ -134,8 +138,11 @@ fn moderate(name: Name, command: protocol.ModeratorCommand) -> Text {
       :cases | :case(_) => {}
     }
 
-    moderation.run(edit state, name, command)
+    moderation.run(edit state, name, seen, command)
   })
+
+  seen.extend(reply.shown)
+  reply.text
 }
 
 // Returns none if there's news to send first.

@@ -2,8 +2,8 @@
 import tasks
 import server/scenarios { close, server_log, set_disk_fault }
 import ./scenes {
-  complain, get_blocked_by, meet, meet_each, open_case_about_pat, receive, send, sign_in, trust_of,
-  with_server,
+  complain, get_blocked_by, meet, meet_each, open_case_about_pat, receive, send, sign_in, token,
+  trust_of, with_server,
 }
 
 with scenarios
@@ -105,6 +105,96 @@ test "a complaint that races with a CLEAR stands, whichever comes first" {
       expect trust_of("pat") == 40
     } else {
       expect cleared.starts_with("ERR unread ") and send("mod", "CASE 1").starts_with("OK 4\n")
+    }
+  })
+}
+
+// ## Any order of events
+
+type Moderator = mod | mia
+type Number = Int where 1 <= it <= 2
+
+// The first three have already complained in both cases.
+type Complainer = Int where 0 <= it < 5
+
+type Step =
+  | report(Complainer, Number, has_reason: Bool)
+  | case(Moderator, Number)
+  | cases(Moderator)
+  | suspend(Moderator, Number)
+  | sign_in_again(Moderator)
+
+type Steps = List<Step> where it.size <= 12
+
+// Sends CASE, and returns a line for each complaint and each reason in the reply.
+fn read_case(connection: Str, number: Int) -> List<Text> {
+  var facts = List<Text>()
+  for i, line in send(connection, "CASE {number}").lines()[1..] {
+    facts.push("case {number} has complaint {i}")
+    if line.cut(' ').1 is some(reason) { facts.push("case {number} says {reason}") }
+  }
+
+  facts
+}
+
+// Sends CASES, and returns a line for each suspension in the reply.
+fn read_cases(connection: Str) -> List<Text> {
+  reply = send(connection, "CASES")
+  [1, 2].filter(n => reply.contains("\n{n} suspended ")).map(n => "case {n} is suspended")
+}
+
+test "CLEAR works just if all that a fresh look would show has been shown on that connection" (
+  steps: Steps,
+) {
+  set_time_limit(120s)
+  with_server(() => {
+    complainers = ["ann", "bob", "cal", "dee", "eve"]
+    sign_in(complainers)
+    sign_in(["pat", "gus"])
+    nicknames = ["pat", "gus"].map(accused => meet_each(accused, complainers))
+    for name in complainers[..3] {
+      for other in ["dee", "eve"] { _ = meet(name, other) }
+    }
+
+    for known_as in nicknames {
+      for i in 0..3 { expect send(complainers[i], "REPORT {known_as[i]}") == "OK" }
+    }
+
+    sign_in(["mod", "mia"])
+    expect send("judge", "HELLO {token("mod")}") == "OK moderator\n* CASE 1\n* CASE 2"
+    var shown = [Set.of(read_case("mod", 1) + read_case("mod", 2)), Set<Text>()]
+    for at, step in steps {
+      match step {
+        :report(i, number, has_reason) => {
+          reason = if has_reason { "reason-{at}" } else { "" }
+          expect send(complainers[i], "REPORT {nicknames[number - 1][i]} {reason}") == "OK"
+        }
+        :case(who, number) => shown[Int(who)].extend(read_case(who.name, number))
+        :cases(who) => shown[Int(who)].extend(read_cases(who.name))
+        :suspend(who, number) => {
+          expect send(who.name, "SUSPEND {number}") == "OK"
+          shown[Int(who)].add("case {number} is suspended")
+        }
+        :sign_in_again(who) => {
+          close(who.name)
+          sign_in([who.name])
+          shown[Int(who)].clear()
+        }
+      }
+    }
+
+    for number in 1..=2 {
+      facts = read_case("judge", number)
+        + read_cases("judge").filter(fact => fact.starts_with("case {number} "))
+      for who in [Moderator.mia, Moderator.mod] {
+        if facts.all(fact => shown[Int(who)].has(fact)) {
+          expect send(who.name, "CLEAR {number}") == "OK"
+          break
+        }
+
+        before = send("judge", "CASES\nCASE {number}")
+        expect is_unread(who.name, number) and send("judge", "CASES\nCASE {number}") == before
+      }
     }
   })
 }
