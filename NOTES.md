@@ -21,6 +21,7 @@
 15. Apart from whom I'm paired with and when, and a moderator's decisions, nothing that I'm sent depends on anyone's marks.
 16. `AGAIN` pairs me only with the person whom I named, and only while they're asking for me too.
 17. Unless we're paired, my old partner is sent the same lines whether I'm waiting for them or idle.
+18. No moderator dismisses a complaint or a reason that they haven't been shown.
 
 ## Other rules
 - A person is a name in the roster. The rules above hold only if it lists each student once.
@@ -52,6 +53,7 @@
 - A block, complaint or `bad` rating from before there were marks turned nobody away. So the next one about that person does, and can give a mark.
 - Someone whom I turn away without a mark can't get one from me later, and counts among those I've turned away.
 - A good chat is no credit against later marks. It can take off a mark that the same partner gave, by a `bad` rating of another chat.
+- A `SUSPEND` that got `ERR` doesn't count as knowing of a suspension.
 - A case stays open until a moderator clears it, even if trust recovers or marks fall. Clearing it removes no block, and leaves `CAREFUL` as it was.
 - A newcomer or a careful caller whose trust is under 20 has nobody that they can meet, so they wait until a moderator clears them or their trust recovers.
 - Two who ask for each other with `AGAIN` suit each other, but rules 1, 3, 6 and 13 and the pools still decide whether they may meet. If they may not, each gets `OK` and waits, even one who has blocked the other. They're paired as soon as they may meet.

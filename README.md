@@ -54,10 +54,12 @@ A student's events are `* PAIRED nickname you=nickname shared=a,b`, `* FROM nick
 | `CASES` | Get `OK n` and n lines such as `1 under_review trust=0 complaints=3 marks=3 partners=8 good=1`. The last three are the caller's marks now, the people they've been paired with, and the good chats that have counted |
 | `CASE number` | Get `OK n` and n complaints, such as `weight=20 was rude` |
 | `SUSPEND number` | Suspend that caller until the case is cleared |
-| `CLEAR number` | Dismiss the complaints, take off all marks, lift any suspension, and raise trust to at least 60 |
+| `CLEAR number` | Dismiss the complaints, take off all marks, lift any suspension, and raise trust to at least 60. Read the case first |
 | `QUIT` | Hang up |
 
 A case takes complaints from three people, or marks from six. A moderator gets `* CASE number` when a case opens, and on signing in for each that needs a decision. To a moderator, a case about their own name doesn't exist: it isn't listed, counted or announced, and its number gets `ERR no_case`.
+
+`CLEAR` gets `ERR unread` if the case has a complaint or a reason that `CASE` hasn't shown you on this connection. So it does if the caller is suspended, unless on this connection `CASES` has shown you that, or you've sent `SUSPEND` for that case. Changes to weights, trust and marks don't count. `ERR no_case` comes first, and `SUSPEND` needs no reading.
 
 The relay's last line is `BYE` and one of `quit`, `hello_expected`, `bad_token`, `try_later`, `replaced`, `idle`, `too_long`, `full`, `shutdown` or `down`. After `down`, or no reply, the last command may or may not have been saved. It's safe to send again.
 
@@ -134,6 +136,7 @@ Three things about waits and `CAREFUL` are only tested: that hanging up, signing
 - Of a student's commands, only their first `REPORT` of someone lowers that person's trust, and by 20 at most, or 10 if it's a complaint back. No later command of a student's adds to a complaint's weight. One complaint alone can't take anyone below the threshold.
 - Only a moderator's command suspends or clears anyone, and it changes no record but the one in that case.
 - A moderator's command never changes the record under their own name. `CASE`, `SUSPEND` and `CLEAR` get `no_case` for their own case, as for an unused number, and for no other. That `CASES` and `* CASE` show them all the other cases, and not their own, is only tested.
+- `CLEAR` gets `ERR unread`, and changes nothing, exactly when the case has a complaint, a reason or a suspension that isn't among those counted as shown. Only `CASE` counts a complaint or a reason as shown, only `CASES` or `SUSPEND` a suspension, and only one that's there at the time. That the reply's lines show all that's counted and no more, that each connection keeps its own count, and that a complaint keeps its place, is only tested.
 - No change drops a complaint or lifts a suspension without closing that person's case, which only a moderator's command does. Trust that falls under 20 opens a case unless there is one, and it stays open until the record is cleared.
 - The formula for a complaint's weight gives 20 to a caller in good standing who has never complained, and at most 20/n once they've complained about all n of their partners. A complaint is filed at that weight, or half of it if it's a complaint back, and either way a discount lowers an earlier one to that weight. Counting their partners, and finding every earlier complaint, is only tested.
 

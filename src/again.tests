@@ -2,8 +2,8 @@
 import tasks
 import server/scenarios { close, kill, set_disk_fault, start, wait }
 import ./scenes {
-  complain, crash_and_sign_in, get_along, get_blocked_by, meet, meet_each, pair, pairing, receive,
-  send, settle_rae_in, sign_in, token, with_server,
+  complain, crash_and_sign_in, get_along, get_blocked_by, meet, meet_each, pair, pairing,
+  read_and_clear, receive, send, settle_rae_in, sign_in, token, with_server,
 }
 
 with scenarios
@@ -284,13 +284,15 @@ test "a suspension ends the wait and refuses another, and clearing a case can pa
     ask_in_vain("rae", "pat", (rae, pat))
 
     if each(true, false) {
-      expect send("mod", "CLEAR 1") == "* CASE 1\nOK"
+      expect receive("mod") == "* CASE 1"
+      read_and_clear("mod")
       for name in ["rae", "pat"] { expect receive(name).ends_with(" shared=") }
     } else {
       expect send("mod", "SUSPEND 1") == "* CASE 1\nOK" and receive("pat") == "* SUSPENDED"
       expect send("pat", "AGAIN {rae}").starts_with("ERR suspended ")
       expect send("pat", "AGAIN nobody").starts_with("ERR no_partner ")
-      expect send("mod", "CLEAR 1") == "OK" and send("pat", "STATUS") == idle
+      read_and_clear("mod")
+      expect send("pat", "STATUS") == idle
       _ = reunite("pat", "AGAIN {rae}", "rae")
     }
   })

@@ -3,7 +3,7 @@ import tasks
 import server/scenarios { wait }
 import ./scenes {
   are_kept_apart, complain, crash_and_sign_in, get_blocked_by, meet, meet_each, pair, pairing,
-  receive, send, settle_rae_in, sign_in, trust_of, with_server,
+  read_and_clear, receive, send, settle_rae_in, sign_in, trust_of, with_server,
 }
 
 with scenarios
@@ -99,7 +99,7 @@ test "a suspended student can turn CAREFUL on, and it outlasts their case" {
     expect send("mod", "SUSPEND 1") == "* CASE 1\nOK"
     expect send("pat", "CAREFUL on\nSTATUS")
       == "* SUSPENDED\nOK\nOK suspended trust=0 newcomer careful"
-    expect send("mod", "CLEAR 1") == "OK"
+    read_and_clear("mod")
     expect send("pat", "STATUS") == "OK idle trust=60 newcomer careful"
   })
 }

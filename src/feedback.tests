@@ -6,8 +6,8 @@ import ./commands
 import ./history { Chat, History }
 import ./protocol
 import ./scenes {
-  are_kept_apart, complain, crash_and_sign_in, get_along, meet, pair, pairing, receive, send,
-  sign_in, trust_of, with_server,
+  are_kept_apart, complain, crash_and_sign_in, get_along, meet, pair, pairing, read_and_clear,
+  receive, send, sign_in, trust_of, with_server,
 }
 
 with scenarios
@@ -447,7 +447,8 @@ test "a complaint that a moderator has dismissed halves nothing" {
     sign_in(["ann", "bob", "cyd", "dee", "mod"])
     nicknames = complainers.map(name => meet("bob", name))
     for i, name in complainers { expect send(name, "REPORT {nicknames[i].0}") == "OK" }
-    expect send("mod", "CLEAR 1") == "* CASE 1\nOK"
+    expect receive("mod") == "* CASE 1"
+    read_and_clear("mod")
     expect send("bob", "REPORT {nicknames[0].1}") == "OK" and trust_of("ann") == 40
   })
 }

@@ -30,6 +30,7 @@ data Person {
   asks_again: Int? = none,  // the chat that their latest wait was for, if any
   wait_noticed: Int = 0,    // how long they had waited at the last tick, in milliseconds
   case: Int? = none,
+  has_unread: Bool = false,  // whether a complaint has come since the moderator read their case
   is_suspended: Bool = false,
   is_careful: Bool = false,
 }
@@ -193,6 +194,7 @@ fn Model.report(edit self, who: Int, chat: Int) {
   if is_back { @complaints_back += 1 }
   filed = if is_back { weight / 2 } else { weight }
   @all[other].weights[who] = filed
+  @all[other].has_unread = true
   @all[other].unpaid += max(filed - @all[other].trust, 0)
   @all[other].trust = max(@all[other].trust - filed, 0)
   if @all[other].trust < 20 { @open_case(other) }
@@ -209,8 +211,15 @@ fn Model.report(edit self, who: Int, chat: Int) {
   }
 }
 
+fn Model.read(edit self, case: Int) {
+  who = @all.find_where(person => person.case == case) else return
+  @all[who].has_unread = false
+}
+
+// There's one moderator, so any suspension is their own.
 fn Model.decide(edit self, case: Int, suspends: Bool) {
   who = @all.find_where(person => person.case == case) else return
+  if not suspends and @all[who].has_unread { return }
   @all[who].is_suspended = suspends
   if suspends { return @leave(who) }
   @all[who].case = none
@@ -379,7 +388,12 @@ fn take_step(edit relay: Relay, edit model: Model, edit rng: random.Rng) {
     }
     55 => {
       (case, suspends) = (rng.below(model.last_case + 1), rng.chance(0.5))
-      for line in ["CASES", "CASE {case}"] { relay.moderate(line) }
+      relay.moderate("CASES")
+      if rng.chance(0.6) {
+        relay.moderate("CASE {case}")
+        model.read(case)
+      }
+
       relay.moderate("{if suspends { "SUSPEND" } else { "CLEAR" }} {case}")
       model.decide(case, suspends)
     }

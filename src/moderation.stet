@@ -5,7 +5,7 @@ import ./protocol { ModeratorCommand }
 import ./rejection { Rejection }
 import ./roster { Name }
 import ./state { CaseNumber, State }
-import ./trust { Complaint }
+import ./trust { Complaint, Record }
 
 // Something that clearing a case would undo. A case's number is never used again, and while it's
 // open, a complaint keeps its position and its reason, and a suspension stays.
@@ -27,9 +27,10 @@ pub fn run(
   claim before State.record(_, name) { name != moderator }
   claim identical(state.record(moderator), (old state).record(moderator))
   claim if command is :case(number) | :suspend(number) | :clear(number) {
-    if ((old state).cases.row(number) else moderator) == moderator {
+    name = (old state).cases.row(number) else moderator
+    if name == moderator {
       fails Rejection.no_case and identical(state, old state)
-    } else if command is :clear(_) and has_unread(old state, number, seen) {
+    } else if command is :clear(_) and has_unread(number, (old state).record(name), seen) {
       fails Rejection.unread and identical(state, old state)
     } else {
       succeeds
@@ -67,7 +68,7 @@ pub fn run(
       Reply { text: "OK\n", shown: [:suspension(number)] }
     }
     :clear(number) => {
-      clear(edit state, moderator, number)
+      clear(edit state, moderator, seen, number)
       Reply { text: "OK\n" }
     }
   }
@@ -86,9 +87,8 @@ spec fn complaint_at(state: State, number: CaseNumber, position: Int) -> Complai
   state.record(name).complaint_list().get(position)
 }
 
-spec fn has_unread(state: State, number: CaseNumber, seen: Set<Item>) -> Bool {
-  name = state.cases.row(number) else return false
-  record = state.record(name)
+spec fn has_unread(number: CaseNumber, record: Record, seen: Set<Item>) -> Bool {
+  opaque
   (record.status is :suspended and not seen.has(:suspension(number)))
     or any position, complaint in record.complaint_list() {
       not seen.has(:complaint(number, position))
@@ -111,6 +111,19 @@ fn show_case(state: State, moderator: Name, number: CaseNumber) -> Reply {
 }
 
 fn items_in(number: CaseNumber, complaints: [Complaint]) -> List<Item> {
+  claim every position, complaint in complaints {
+    result.has(:complaint(number, position))
+      and (complaint.reason is none or result.has(:reason(number, position)))
+  }
+
+  claim every item in result {
+    match item {
+      :complaint(case, position) => case == number and complaints.get(position) is not none
+      :reason(case, position) => case == number and complaints.get(position)?.reason is not none
+      :suspension(_) => false
+    }
+  }
+
   var items = List<Item>()
   for position, complaint in complaints {
     items.push(:complaint(number, position))
@@ -171,14 +184,22 @@ fn suspend(edit state: State, moderator: Name, number: CaseNumber) {
   state.tell(name, :suspended)
 }
 
-fn clear(edit state: State, moderator: Name, number: CaseNumber) {
+fn clear(edit state: State, moderator: Name, seen: Set<Item>, number: CaseNumber) {
   claim if (old state).has_safe_chats() { state.has_safe_chats() }
   claim if (old state).has_no_match_waiting() { state.has_no_match_waiting() }
 
   name = accused(state, moderator, number)
   var record = state.record(name)
+  if not is_read(number, record, seen) { fail Rejection.unread }
   record.clear()
   state.records.put(name, record)
   state.close_case(number)
   lobby.search(edit state, name)
+}
+
+fn is_read(number: CaseNumber, record: Record, seen: Set<Item>) -> Bool {
+  claim result == not has_unread(number, record, seen)
+
+  items_in(number, record.complaint_list()).all(item => seen.has(item))
+    and (record.status is not :suspended or seen.has(:suspension(number)))
 }

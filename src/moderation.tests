@@ -1,8 +1,8 @@
 import tasks
 import server/scenarios { wait }
 import ./scenes {
-  are_kept_apart, crash_and_sign_in, meet, pair, pairing, promote, receive, send, sign_in, trust_of,
-  with_server,
+  are_kept_apart, crash_and_sign_in, meet, pair, pairing, promote, read_and_clear, receive, send,
+  sign_in, trust_of, with_server,
 }
 
 with scenarios
@@ -83,7 +83,8 @@ test "a suspended student leaves the queue, and can't join it again until they'r
     expect send("mod", "CASES")
       == "OK 1\n1 suspended trust=0 complaints=3 marks=3 partners=3 good=0"
 
-    expect send("mod", "CLEAR 1\nCASES") == "OK\nOK 0"
+    read_and_clear("mod")
+    expect send("mod", "CASES") == "OK 0"
     expect send("ann", "FIND jazz") == "OK"
   })
 }
@@ -94,7 +95,8 @@ test "clearing a case restores trust and the pool, but not the partners who comp
     sign_in(["eve"])
     for name in ["ann", "eve"] { expect send(name, "FIND jazz") == "OK" }
     wait(65s)
-    expect send("mod", "CLEAR 1") == "* CASE 1\nOK"
+    expect receive("mod") == "* CASE 1"
+    read_and_clear("mod")
     expect pairing(receive("eve")) is not none
     expect send("ann", "LEAVE").contains("* ENDED ")
 
@@ -105,15 +107,22 @@ test "clearing a case restores trust and the pool, but not the partners who comp
   })
 }
 
-test "if two moderators suspend and clear at once, the student ends up cleared" {
+test "if two moderators suspend and clear at once, only the one who came first gets OK" {
   with_server(() => {
     complain_about_ann(3)
     _ = send("laptop", "HELLO {scenes.token("mod")}")
-    simulate(only: [], () => {
-      _ = tasks.all(() => send("mod", "SUSPEND 1"), () => send("laptop", "CLEAR 1"))
+    expect receive("mod") == "* CASE 1" and send("laptop", "CASE 1").starts_with("OK 3\n")
+    (suspended, cleared) = simulate(only: [], () => {
+      tasks.all(() => send("mod", "SUSPEND 1"), () => send("laptop", "CLEAR 1"))
     })
 
-    expect send("ann", "STATUS").ends_with("OK idle trust=60 newcomer")
+    if cleared == "OK" {
+      expect suspended.starts_with("ERR no_case ")
+      expect send("ann", "STATUS") == "OK idle trust=60 newcomer"
+    } else {
+      expect suspended == "OK" and cleared.starts_with("ERR unread ")
+      expect send("ann", "STATUS") == "* SUSPENDED\nOK suspended trust=0 newcomer"
+    }
   })
 }
 
@@ -168,7 +177,7 @@ test "a case is announced to a moderator who complained in it, but not to the on
     promote(["ann", "bob"])
     expect send("bob", "HELLO {scenes.token("bob")}") == "OK moderator\n* CASE 1"
     expect send("ann", "HELLO {scenes.token("ann")}") == "OK moderator"
-    expect send("bob", "CLEAR 1") == "OK"
+    read_and_clear("bob")
   })
 }
 

@@ -131,6 +131,11 @@ pub fn open_case_about_pat(reasons: [Str] = ["", "", ""]) -> List<Text> {
   nicknames
 }
 
+// Has a moderator read case 1 and clear it.
+pub fn read_and_clear(moderator: Str) {
+  expect send(moderator, "CASE 1\nCLEAR 1").ends_with("\nOK")
+}
+
 // Signs Rae in and makes her a regular at trust 75, with three people who play no other part.
 pub fn settle_rae_in() {
   sign_in(["rae", "kim", "lee", "sam"])

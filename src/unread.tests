@@ -2,8 +2,8 @@
 import tasks
 import server/scenarios { close, server_log, set_disk_fault }
 import ./scenes {
-  complain, get_blocked_by, meet, meet_each, open_case_about_pat, receive, send, sign_in, token,
-  trust_of, with_server,
+  complain, meet, meet_each, open_case_about_pat, receive, send, sign_in, token, trust_of,
+  with_server,
 }
 
 with scenarios
@@ -71,7 +71,7 @@ test "a new weight needs no reading, and nor do marks, but a new connection has 
     others = ["cyd", "dee", "fay", "hal", "ivy", "kim"]
     sign_in(["gus"])
     sign_in(others)
-    get_blocked_by("gus", others)
+    for i, gus in meet_each("gus", others) { expect send(others[i], "BLOCK {gus}") == "OK" }
     expect send("mod", "CLEAR 2") == "* CASE 2\nOK"
   })
 }
