@@ -78,6 +78,15 @@ pub fn run(edit state: State, name: Name, command: Command, now: MonotonicTime) 
     }
   }
 
+  // If a REPORT leaves a complaint standing, that has the first reason that was given for it.
+  claim every other: Name {
+    if command is :report(nickname, reason)
+        and (old state).partner_called(name, nickname) == other
+        and state.record(other).has_complaint_from(name) {
+      state.record(other).reason_from(name) == ((old state).record(other).reason_from(name) else reason)
+    }
+  }
+
   // Someone whose complaint against this student weighs 10 or more loses 10 at most to them.
   claim every other: Name {
     if feedback.is_complaint_back(old state, name, other) {

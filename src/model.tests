@@ -18,8 +18,9 @@ data Person {
   trust: Int = 60,
   friends: Set<Int> = Set(),
   accused: Set<Int> = Set(),
-  weights: Map<Int, Int> = Map(),  // of the standing complaints, by who made them
-  unpaid: Int = 0,                 // the part of those that there was no trust left for
+  weights: Map<Int, Int> = Map(),   // of the standing complaints, by who made them
+  reasons: Map<Int, Text> = Map(),  // for those that have one
+  unpaid: Int = 0,                  // the part of their weight that there was no trust left for
   blocked: Set<Int> = Set(),
   turned_away: Set<Int> = Set(),
   marks: Int = 0,
@@ -30,7 +31,7 @@ data Person {
   asks_again: Int? = none,  // the chat that their latest wait was for, if any
   wait_noticed: Int = 0,    // how long they had waited at the last tick, in milliseconds
   case: Int? = none,
-  has_unread: Bool = false,  // whether a complaint has come since the moderator read their case
+  has_unread: Bool = false,  // whether their case has more in it than the moderator has read
   is_suspended: Bool = false,
   is_careful: Bool = false,
 }
@@ -43,6 +44,7 @@ data Model {
   now: Int = 0,
   last_case: Int = 0,
   complaints_back: Int = 0,
+  late_reasons: Int = 0,
   chats_picked_up: Int = 0,
 }
 
@@ -182,7 +184,18 @@ fn Model.block(edit self, who: Int, chat: Int) {
   if @all[who].partner == other { @leave(who) }
 }
 
-fn Model.report(edit self, who: Int, chat: Int) {
+fn Model.report(edit self, who: Int, chat: Int, reason: Text?) {
+  other = @partner_in(who, chat)
+  is_late = @all[other].weights.has(who)
+  @complain(who, chat)
+  if reason is some(given) and @all[other].weights.has(who) and not @all[other].reasons.has(who) {
+    @all[other].reasons[who] = given
+    @all[other].has_unread = true
+    if is_late { @late_reasons += 1 }
+  }
+}
+
+fn Model.complain(edit self, who: Int, chat: Int) {
   @block(who, chat)
   other = @partner_in(who, chat)
   met = @people_met(who)
@@ -224,6 +237,7 @@ fn Model.decide(edit self, case: Int, suspends: Bool) {
   if suspends { return @leave(who) }
   @all[who].case = none
   @all[who].weights.clear()
+  @all[who].reasons.clear()
   @all[who].unpaid = 0
   @all[who].marks = 0
   @all[who].trust = max(@all[who].trust, 60)
@@ -256,6 +270,12 @@ fn Model.cases(self) -> Text {
     )
   }
 
+  "OK {lines.size}\n{lines.join("")}"
+}
+
+fn Person.complaints(self) -> Text {
+  lines =
+    @weights.map((who, weight) => "weight={weight} {@reasons.get(who) else ""}".trim_end() + "\n")
   "OK {lines.size}\n{lines.join("")}"
 }
 
@@ -326,8 +346,9 @@ fn give_feedback(edit relay: Relay, edit model: Model, edit rng: random.Rng, who
   if rng.chance(
     if model.partner_in(who, chat) < 2 { 0.004 * F64(model.chats.size) } else { 0.02 }
   ) {
-    _ = relay.send(who, "REPORT {nickname} rude")
-    model.report(who, chat)
+    reason: Text? = if rng.chance(0.5) { "rude at {model.now}" } else { none }
+    expect relay.send(who, "REPORT {nickname} {reason else ""}") == "OK\n"
+    model.report(who, chat, reason)
   } else if rng.chance(0.02) {
     _ = relay.send(who, "BLOCK {nickname}")
     model.block(who, chat)
@@ -424,6 +445,10 @@ fn play_night(seed: Int, again_chance: F64) -> Model {
       expect relay.state.chats.get(name_of(who))?.partner == person.partner.map(name_of)
       expect commands.run(edit relay.state, name_of(who), :status, relay.now) == model.status(who)
       expect relay.state.record(name_of(who)).marks == person.marks
+      if person.case is some(case) {
+        expect moderation.run(edit relay.state, "mod", Set(), :case(case)).text
+          == person.complaints()
+      }
     }
   }
 
@@ -437,7 +462,7 @@ test "the relay agrees with the model, and never gives away a name" {
 
   // The night was busy enough to test something.
   expect model.chats.size > 50 and model.last_case > 0 and model.complaints_back > 0
-  expect model.all.any(person => person.friends.size >= 3)
+  expect model.all.any(person => person.friends.size >= 3) and model.late_reasons > 0
 }
 
 test "it does so too on nights when callers send AGAIN" {

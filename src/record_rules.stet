@@ -33,7 +33,7 @@ fn keeps_case(before: State, after: State, name: Name) -> Bool {
   keeps_complaints(before.record(name), after.record(name)) or closes_case(before, after, name)
 }
 
-// A suspension follows a review. Neither is undone, and no complaint is dropped.
+// A suspension follows a review. Neither is undone, and no complaint or reason is dropped.
 pub fn keeps_complaints(was: Record, now: Record) -> Bool {
   keeps_status = match was.status {
     :active => now.status is not :suspended

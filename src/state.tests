@@ -139,6 +139,17 @@ test "a record that has a complaint can't be removed, or replaced by a fresh one
   )
 }
 
+test "a complaint's reason can't be dropped or replaced" {
+  later: events.Message? = each(none, "was kind")
+  expect cases_last == broken_rule(
+    state => edit_record(edit state, "ann", record => record.add_complaint("bob", 20, "was rude")),
+    state => {
+      state.records.remove("ann")
+      edit_record(edit state, "ann", record => record.add_complaint("bob", 20, later))
+    },
+  )
+}
+
 test "a case can't be dropped, or given to someone else, while its record isn't cleared" {
   expect "a case stays open until its record is cleared" == broken_rule(suspend_ann, state => {
     if each(true, false) { state.cases.remove(1) } else { state.cases.put(1, "bob") }

@@ -205,10 +205,17 @@ pub fn Record.weight_from(self, complainer: Name) -> Weight {
   @complaints.get(complainer)?.weight else 0
 }
 
+pub spec fn Record.reason_from(self, complainer: Name) -> Message? {
+  @complaints.get(complainer)?.reason
+}
+
 pub fn Record.total_weight(self) -> Int { @complaints.values().sum(complaint => complaint.weight) }
 
+// Each is still there, with any reason that it had.
 pub fn Record.has_complaints_of(self, earlier: Record) -> Bool {
-  earlier.complaints.all((complainer, _) => @complaints.has(complainer))
+  earlier.complaints.all((complainer, was) => {
+    @complaints.get(complainer) is some(now) and (was.reason is none or now.reason == was.reason)
+  })
 }
 
 pub fn Record.suspend(edit self) {
