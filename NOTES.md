@@ -22,6 +22,7 @@
 16. `AGAIN` pairs me only with the person whom I named, and only while they're asking for me too.
 17. Unless we're paired, my old partner is sent the same lines whether I'm waiting for them or idle.
 18. No moderator dismisses a complaint or a reason that they haven't been shown.
+19. A reason that I add later changes nobody's trust or marks.
 
 ## Other rules
 - A person is a name in the roster. The rules above hold only if it lists each student once.
@@ -33,7 +34,7 @@
 - A student whom the roster makes a moderator keeps their record and any case, and may decide a case in which they once complained. Under a new name, they'd be a different person.
 - Signing in as a student ends that student's earlier connection, and its chat. A restart ends every chat.
 - Once memory is three quarters full, `FIND`, `AGAIN` and `SAY` are refused. Signing in, `LEAVE`, `RATE`, `BLOCK`, `REPORT` and `CAREFUL` still work, until the store's small reserve is gone too.
-- If the memory or the disk has room for a complaint but not for its reason, it's saved without one. The caller gets `OK`, and the log says so.
+- If the memory or the disk has room for a complaint but not for its reason, it's saved without one, or a later reason is left out. The caller gets `OK`, and the log says so.
 - A client has a minute to send `HELLO`, and is disconnected after two hours of silence.
 - After a burst of 50 commands, a student's are slowed to five a second, even if they sign in again. None is dropped.
 - `SAY` is refused while the partner has 64 events that the relay couldn't yet send them.
@@ -49,8 +50,7 @@
 - Two `good` ratings earn nothing if either has blocked the other by then, or if the chat has dropped out of the first rater's last 20.
 - A complaint's weight is rounded down, and never rises again. When it drops, the accused gets back only what all their complaints have taken beyond what they now weigh. So one that came when there was no trust left still counts.
 - A complaint back blocks, counts towards a case and is discounted like any other. Nothing that its sender is told shows that it was halved. It stays halved if the first complaint is later discounted or dismissed.
-- A second complaint about the same person gets `OK` and files nothing, even after their case was cleared.
-- A block, complaint or `bad` rating from before there were marks turned nobody away. So the next one about that person does, and can give a mark.
+- A block, complaint or `bad` rating from before there were marks turned nobody away. So the next one about that person does, and can give a mark, unless it's a `REPORT` that adds a reason.
 - Someone whom I turn away without a mark can't get one from me later, and counts among those I've turned away.
 - A good chat is no credit against later marks. It can take off a mark that the same partner gave, by a `bad` rating of another chat.
 - A `SUSPEND` that got `ERR` doesn't count as knowing of a suspension.

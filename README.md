@@ -47,6 +47,8 @@ Each side sends lines of UTF-8, and a client's may have 2,048 bytes. The first i
 
 A `REPORT` is never refused for its reason, so long as the line fits. Each character that a message can't have, and each byte that isn't UTF-8, becomes one space. The reason is then trimmed, cut to the whole characters in its first 1,000 bytes, and trimmed again. If nothing is left, the complaint has no reason.
 
+You can report first and explain afterwards. A later `REPORT` about the same person, under any listed nickname, gives its reason to your complaint if that has none. The complaint keeps its weight and its place. If it already has a reason, or a moderator has dismissed it, nothing is filed. You get `OK` either way.
+
 A student's events are `* PAIRED nickname you=nickname shared=a,b`, `* FROM nickname text`, `* ENDED nickname` and `* SUSPENDED`.
 
 | A moderator sends | To |
@@ -115,7 +117,7 @@ Mark or no mark, your block, complaint or rating works just the same. Marks chan
 
 **Chats that are going on.** Neither a mark nor `CAREFUL` ends a chat, since that would give away a block or a rating. A complaint ends one if the two couldn't be paired now, counting who is careful but leaving marks aside.
 
-Marks, who has turned whom away, and `CAREFUL` survive a crash. Data from before there were marks opens with none, and with nobody counted as having turned anyone away.
+Marks, who has turned whom away, and `CAREFUL` survive a crash. Data from before there were marks opens with none, and with nobody counted as having turned anyone away. Adding a reason to one of its complaints doesn't count either.
 
 **Limits.**
 - Three people acting together can hold someone back. Short of a case, only a good chat with a regular who isn't careful, or an earlier chat that both then rate `good`, can undo that.
@@ -134,10 +136,11 @@ Three things about waits and `CAREFUL` are only tested: that hanging up, signing
 **Complaints and suspensions**
 - A record can't be under review or suspended without complaints under three different names, or six marks since it was last cleared. A student's command files or discounts a complaint only under their own name.
 - Of a student's commands, only their first `REPORT` of someone lowers that person's trust, and by 20 at most, or 10 if it's a complaint back. No later command of a student's adds to a complaint's weight. One complaint alone can't take anyone below the threshold.
+- If a `REPORT` leaves its sender's complaint standing, that has the reason that it had before, or else the one just given. One that adds a reason changes nothing else in anyone's record, so no trust, mark or weight, and no complaint's place.
 - Only a moderator's command suspends or clears anyone, and it changes no record but the one in that case.
 - A moderator's command never changes the record under their own name. `CASE`, `SUSPEND` and `CLEAR` get `no_case` for their own case, as for an unused number, and for no other. That `CASES` and `* CASE` show them all the other cases, and not their own, is only tested.
 - `CLEAR` gets `ERR unread`, and changes nothing, exactly when the case has a complaint, a reason or a suspension that isn't among those counted as shown. Only `CASE` counts a complaint or a reason as shown, only `CASES` or `SUSPEND` a suspension, and only one that's there at the time. That the reply's lines show all that's counted and no more, that each connection keeps its own count, and that a complaint keeps its place, is only tested.
-- No change drops a complaint or lifts a suspension without closing that person's case, which only a moderator's command does. Trust that falls under 20 opens a case unless there is one, and it stays open until the record is cleared.
+- No change drops a complaint, drops or replaces its reason, or lifts a suspension without closing that person's case, which only a moderator's command does. Trust that falls under 20 opens a case unless there is one, and it stays open until the record is cleared.
 - The formula for a complaint's weight gives 20 to a caller in good standing who has never complained, and at most 20/n once they've complained about all n of their partners. A complaint is filed at that weight, or half of it if it's a complaint back, and either way a discount lowers an earlier one to that weight. Counting their partners, and finding every earlier complaint, is only tested.
 
 **Newcomers and trust**

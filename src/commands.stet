@@ -79,11 +79,16 @@ pub fn run(edit state: State, name: Name, command: Command, now: MonotonicTime) 
   }
 
   // If a REPORT leaves a complaint standing, that has the first reason that was given for it.
+  claim if command is :report(nickname, reason)
+      and (old state).partner_called(name, nickname) is some(other) {
+    feedback.keeps_first_reason(name, reason, (old state).record(other), state.record(other))
+  }
+
+  // One that adds a reason changes nothing else in anyone's record.
   claim every other: Name {
     if command is :report(nickname, reason)
-        and (old state).partner_called(name, nickname) == other
-        and state.record(other).has_complaint_from(name) {
-      state.record(other).reason_from(name) == ((old state).record(other).reason_from(name) else reason)
+        and feedback.adds_reason(old state, name, nickname, reason) {
+      state.record(other).differs_only_in_reason_from(name, (old state).record(other))
     }
   }
 
@@ -109,6 +114,7 @@ pub fn run(edit state: State, name: Name, command: Command, now: MonotonicTime) 
   // Only a block, a complaint or a bad rating gives a mark, and only as README.md says.
   claim if succeeds {
     feedback.turned_away(old state, state, name, match command {
+      :report(nickname, reason) if feedback.adds_reason(old state, name, nickname, reason) => none
       :block(nickname) | :report(nickname, _) | :rate(nickname, :bad) =>
         (old state).partner_called(name, nickname)
       else => none

@@ -40,6 +40,14 @@ pub spec fn turned_away(before: State, after: State, name: Name, partner: Name?)
   }
 }
 
+// The student has blocked `partner`, if there is one, and there's no other new block.
+spec fn blocked_only(before: State, after: State, name: Name, partner: Name?) -> Bool {
+  every blocker: Name, other: Name {
+    after.has_blocked(blocker, other)
+      == (before.has_blocked(blocker, other) or (blocker == name and partner == other))
+  }
+}
+
 // The partner isn't told, apart from seeing the chat end.
 pub fn block(edit state: State, name: Name, nickname: Nickname) {
   claim if (old state).has_safe_chats() { state.has_safe_chats() }
@@ -49,6 +57,7 @@ pub fn block(edit state: State, name: Name, nickname: Nickname) {
     succeeds and state.has_blocked(name, chat.partner)
   }
 
+  claim blocked_only(old state, state, name, (old state).partner_called(name, nickname))
   claim turned_away(old state, state, name, (old state).partner_called(name, nickname))
   claim keeps_record_rules(old state, state) and identical(state.waiting, old state.waiting)
   claim every other: Name {
@@ -61,8 +70,16 @@ pub fn block(edit state: State, name: Name, nickname: Nickname) {
   }
 
   blocked = partner_called(state, name, nickname)
-  state.add_block(name, blocked)
+  keep_apart(edit state, name, blocked)
   turn_away(edit state, name, blocked)
+}
+
+fn keep_apart(edit state: State, name: Name, blocked: Name) {
+  claim if (old state).has_safe_chats() { state.has_safe_chats() }
+  claim if (old state).has_no_match_waiting() { state.has_no_match_waiting() }
+  claim blocked_only(old state, state, name, blocked)
+
+  state.add_block(name, blocked)
   if state.chats.get(name)?.partner == blocked { chats.end(edit state, name) }
 }
 
@@ -172,6 +189,11 @@ pub spec fn was_filed(before: State, after: State, name: Name, accused: Name) ->
     and after.ties.row((name, accused))?.has_complained == true
 }
 
+// If the student's complaint stands, it has the reason that it had, or else the one just given.
+pub spec fn keeps_first_reason(name: Name, reason: Message?, was: Record, now: Record) -> Bool {
+  not now.has_complaint_from(name) or now.reason_from(name) == (was.reason_from(name) else reason)
+}
+
 // All that a student's complaint, or its discount, may do to a record.
 spec fn is_fair_edit(name: Name, was: Record, now: Record) -> Bool {
   now.differs_only_by(name, was)
@@ -196,8 +218,17 @@ spec fn opens_one_case(before: State, after: State, accused: Name) -> Bool {
       or (after.last_case == before.last_case and identical(after.cases, before.cases)))
 }
 
-// A complaint also blocks the partner. Nobody can complain twice about the same person, and a
-// second try gets the same reply as the first, so that it doesn't link two nicknames.
+// Whether a REPORT would give its reason to a standing complaint that has none.
+pub fn adds_reason(state: State, name: Name, nickname: Nickname, reason: Message?) -> Bool {
+  accused = state.history(name).chat_with(nickname)?.partner else return false
+  reason is not none
+    and state.ties.get((name, accused))?.has_complained == true
+    and state.records.read(accused, record => record.lacks_reason_from(name)) == true
+}
+
+// A complaint also blocks the partner. Nobody can complain twice about the same person, though a
+// second try can add a reason. It gets the same reply as the first, so that it doesn't link two
+// nicknames.
 pub fn report(edit state: State, name: Name, nickname: Nickname, reason: Message?) {
   claim if (old state).partner_called(name, nickname) is none {
     fails Rejection.no_partner
@@ -222,7 +253,18 @@ pub fn report(edit state: State, name: Name, nickname: Nickname, reason: Message
     }
   }
 
-  claim turned_away(old state, state, name, (old state).partner_called(name, nickname))
+  claim blocked_only(old state, state, name, (old state).partner_called(name, nickname))
+  claim if (old state).partner_called(name, nickname) is some(other) {
+    keeps_first_reason(name, reason, (old state).record(other), state.record(other))
+  }
+
+  claim if adds_reason(old state, name, nickname, reason) {
+    turned_away(old state, state, name, none) and every other: Name {
+      state.record(other).differs_only_in_reason_from(name, (old state).record(other))
+    }
+  } else {
+    turned_away(old state, state, name, (old state).partner_called(name, nickname))
+  }
 
   // The new complaint is filed at the formula's weight, or half of it if it's a complaint back.
   claim before Record.add_complaint(_, _, filed, _) {
@@ -236,14 +278,40 @@ pub fn report(edit state: State, name: Name, nickname: Nickname, reason: Message
   claim before Record.discount_complaint(_, _, weight) { trust.complaint_weight returned weight }
 
   accused = partner_called(state, name, nickname)
+  if reason is some(given) and adds_reason(state, name, nickname, reason) {
+    return add_reason(edit state, name, accused, given)
+  }
+
   block(edit state, name, nickname)
   prove state.records.differs_only_at(old state.records, accused)
   prove opens_case_if_due(old state, state, accused)
+  prove state.record(accused).differs_only_in_marks((old state).record(accused))
+  prove state.tie(name, accused).has_complained == (old state).tie(name, accused).has_complained
   weigh_and_file(edit state, name, accused, reason)
   prove opens_case_if_due(old state, state, accused)
   prove every other: Name {
     other == accused or opens_case_if_due(old state, state, other)
   }
+}
+
+// This turns nobody away, or a complaint from before there were marks would now give one.
+fn add_reason(edit state: State, name: Name, accused: Name, reason: Message) {
+  claim if (old state).has_safe_chats() { state.has_safe_chats() }
+  claim if (old state).has_no_match_waiting() { state.has_no_match_waiting() }
+  claim forgets_nothing(old state, state) and keeps_record_rules(old state, state)
+  claim blocked_only(old state, state, name, accused) and turned_away(old state, state, name, none)
+  claim state.record(accused).reason_from(name) == reason
+  claim every other: Name {
+    (was, now) = ((old state).record(other), state.record(other))
+    now.differs_only_in_reason_from(name, was)
+      and now.is_no_worse_than(was)
+      and is_fair_edit(name, was, now)
+  }
+
+  keep_apart(edit state, name, accused)
+  var record = state.record(accused)
+  record.add_reason(name, reason)
+  state.records.put(accused, record)
 }
 
 fn weigh_and_file(edit state: State, name: Name, accused: Name, reason: Message?) {
@@ -259,7 +327,9 @@ fn weigh_and_file(edit state: State, name: Name, accused: Name, reason: Message?
   claim if (old state).ties.row((name, accused))?.has_complained == true {
     identical(state, old state)
   } else {
-    was_filed(old state, state, name, accused) and opens_one_case(old state, state, accused)
+    was_filed(old state, state, name, accused)
+      and opens_one_case(old state, state, accused)
+      and keeps_first_reason(name, reason, (old state).record(accused), state.record(accused))
   }
 
   tie = state.tie(name, accused)
@@ -278,6 +348,7 @@ fn weigh_and_file(edit state: State, name: Name, accused: Name, reason: Message?
     invariant forgets_nothing(old state, state)
     invariant state.starts_no_wait_since(old state)
     invariant was_filed(old state, state, name, accused)
+    invariant keeps_first_reason(name, reason, (old state).record(accused), state.record(accused))
     invariant opens_one_case(old state, state, accused) and state.drops_nobody_from(old state)
     invariant every other: Name { is_complaint_edit(old state, state, name, other) }
     invariant every other: Name {
@@ -299,6 +370,7 @@ fn file_complaint(edit state: State, name: Name, accused: Name, weight: Weight, 
   claim state.record(accused).has_complaint_from(name) and opens_one_case(old state, state, accused)
   claim state.record(accused).trust == max((old state).record(accused).trust - weight, 0)
   claim state.record(accused).weight_from(name) == weight
+  claim keeps_first_reason(name, reason, (old state).record(accused), state.record(accused))
 
   var record = state.record(accused)
   had_case = record.status is not :active
@@ -321,6 +393,7 @@ fn discount_complaint(edit state: State, name: Name, accused: Name, weight: Weig
   claim state.record(accused).is_no_worse_than((old state).record(accused))
   claim state.record(accused).weight_from(name)
     == min((old state).record(accused).weight_from(name), weight)
+  claim state.record(accused).reason_from(name) == (old state).record(accused).reason_from(name)
 
   // The store writes a row that's put back even if it's the same, and most of these would be.
   if state.records.read(accused, record => record.weight_from(name) > weight) != true { return }

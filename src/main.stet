@@ -24,6 +24,7 @@ claim before trust.Record.suspend(_) inside moderation.run { true }
 claim before trust.Record.clear(_) inside moderation.run { true }
 claim before State.close_case(_, _) inside moderation.run { true }
 claim before trust.Record.add_complaint(_, _, _, _) inside commands.run { true }
+claim before trust.Record.add_reason(_, _, _) inside commands.run { true }
 claim before trust.Record.add_mark(_) inside commands.run { true }
 claim before trust.Record.add_good_chat(_) inside commands.run { true }
 claim before moderation.run(_, _, _, _) inside talk.serve { true }

@@ -346,7 +346,7 @@ fn give_feedback(edit relay: Relay, edit model: Model, edit rng: random.Rng, who
   if rng.chance(
     if model.partner_in(who, chat) < 2 { 0.004 * F64(model.chats.size) } else { 0.02 }
   ) {
-    reason: Text? = if rng.chance(0.5) { "rude at {model.now}" } else { none }
+    reason: Text? = if model.now % 2 == 0 { "rude at {model.now}" } else { none }
     expect relay.send(who, "REPORT {nickname} {reason else ""}") == "OK\n"
     model.report(who, chat, reason)
   } else if rng.chance(0.02) {

@@ -139,6 +139,18 @@ pub fn Record.add_complaint(edit self, complainer: Name, weight: Weight, reason:
   if @level() is :lowest { @status = :under_review }
 }
 
+// Whether this person has a complaint that stands, and has no reason.
+pub fn Record.lacks_reason_from(self, complainer: Name) -> Bool {
+  @complaints.get(complainer) is some(complaint) and complaint.reason is none
+}
+
+pub fn Record.add_reason(edit self, complainer: Name, reason: Message) {
+  require @lacks_reason_from(complainer)
+  claim @reason_from(complainer) == reason and @differs_only_in_reason_from(complainer, old self)
+
+  @complaints[complainer] = Complaint { weight: @weight_from(complainer), reason }
+}
+
 // Lowers a complaint's weight to `weight` at most, and gives back what the complaints have taken
 // beyond what they now weigh.
 pub fn Record.discount_complaint(edit self, complainer: Name, weight: Weight) {
@@ -170,6 +182,16 @@ pub spec fn Record.differs_only_by(self, complainer: Name, was: Record) -> Bool 
   every other: Name {
     other == complainer or @complaints.get(other) == was.complaints.get(other)
   }
+}
+
+// Every complaint also keeps its weight and its place.
+pub spec fn Record.differs_only_in_reason_from(self, complainer: Name, was: Record) -> Bool {
+  (@trust, @trust_lost, @good_chats, @status)
+      == (was.trust, was.trust_lost, was.good_chats, was.status)
+    and @has_marks_of(was)
+    and @differs_only_by(complainer, was)
+    and @weight_from(complainer) == was.weight_from(complainer)
+    and @complaints.keys() == was.complaints.keys()
 }
 
 pub spec fn Record.has_status_of_apart_from_marks(self, was: Record) -> Bool {

@@ -112,6 +112,7 @@ fn main() {
   for i, size in reason_sizes {
     number = 6 + 2 * i
     _ = chatting[number].demand("REPORT {nicknames[number]} {"x".repeat(size)}", "OK")
+    _ = chatting[number].demand("REPORT {nicknames[number]} {"y".repeat(1_000)}", "OK")
     _ = chatting[number + 1].demand("STATUS", "OK idle trust=40 ")
   }
 
