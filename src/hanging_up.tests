@@ -1,0 +1,76 @@
+// A block or a complaint outlasts its connection.
+import server/scenarios { close, wait, write_bytes }
+import ./scenes { pair, pairing, receive, send, sign_in, token, trust_of, with_server }
+
+with scenarios
+
+type Ending = hangs_up | is_replaced
+
+// Ann sends these lines in one go, and her connection ends 0.3 seconds later. This returns after
+// another five seconds, when she has a new one.
+fn paste_and_go(lines: [u8], ending: Ending) {
+  _ = write_bytes("ann", lines, 100ms)
+  wait(200ms)
+  match ending {
+    :hangs_up => close("ann")
+    :is_replaced => expect send("laptop", "HELLO {token("ann")}") == "OK student"
+  }
+
+  wait(5s)
+}
+
+fn are_blocked(connection: Str, other: Str, nicknames: (Text, Text)) -> Bool {
+  expect send(connection, "AGAIN {nicknames.1}") == "OK"
+  reply = send(other, "AGAIN {nicknames.0}")
+  expect reply.starts_with("OK") and send(connection, "LEAVE").lines().has("OK")
+  pairing(reply) is none
+}
+
+test "a whole BLOCK or REPORT that's waiting its turn is carried out when the connection ends" {
+  with_server(() => {
+    sign_in(["ann", "bob"])
+    (ann, bob) = pair("ann", "bob")
+    (last, trust, is_blocked) =
+      each(("REPORT {bob}\n", 40, true), ("REPORT {bob}", 60, false), ("BLOCK {bob}\n", 60, true))
+    paste_and_go("SAY hi\n".repeat(60) + last, each(Ending.all))
+
+    heard = receive("bob")
+    expect heard.count("* FROM ") < 55 and heard.ends_with("* ENDED {ann}")
+    expect send("bob", "STATUS") == "OK idle trust={trust} newcomer"
+    expect send("phone", "HELLO {token("ann")}") == "OK student"
+    expect are_blocked("phone", "bob", (ann, bob)) == is_blocked
+  })
+}
+
+test "a REPORT is carried out even if its sender had stopped reading" {
+  with_server(() => {
+    sign_in(["ann", "bob"])
+    (_, bob) = pair("ann", "bob")
+    while send("bob", "SAY {"x".repeat(1_000)}") == "OK" {}
+    _ = write_bytes("ann", "REPORT {bob}\n", 0s)
+    match each(0..3) {
+      0 => close("ann")
+      1 => expect send("laptop", "HELLO {token("ann")}") == "OK student"
+      else => wait(60s)  // The relay gives up on her.
+    }
+
+    wait(5s)
+    expect receive("bob").starts_with("* ENDED ") and trust_of("bob") == 40
+  })
+}
+
+test "so is one that follows a line that's too long, or comes before a QUIT that's waiting" {
+  with_server(() => {
+    sign_in(["ann", "bob"])
+    (_, bob) = pair("ann", "bob")
+    paste_and_go(
+      each(
+        "SAY {"x".repeat(3_000)}\nREPORT {bob}\n",
+        "STATUS\n".repeat(60) + "REPORT {bob}\nQUIT\n",
+      ),
+      :hangs_up,
+    )
+
+    expect receive("bob").starts_with("* ENDED ") and trust_of("bob") == 40
+  })
+}
