@@ -1,6 +1,6 @@
 // A block or a complaint outlasts its connection.
 import server/scenarios { close, wait, write_bytes }
-import ./scenes { pair, pairing, receive, send, sign_in, token, trust_of, with_server }
+import ./scenes { meet, pair, pairing, receive, send, sign_in, token, trust_of, with_server }
 
 with scenarios
 
@@ -73,4 +73,72 @@ test "so is one that follows a line that's too long, or comes before a QUIT that
 
     expect receive("bob").starts_with("* ENDED ") and trust_of("bob") == 40
   })
+}
+
+// ## Whatever is waiting
+
+type Partner = bob | cal | dee
+
+type Line =
+  | block(Partner)
+  | report(Partner, has_reason: Bool)
+  | report_a_stranger
+  | rate_badly(Partner)
+  | careful
+  | say
+  | nonsense
+  | quit
+
+type Lines = List<Line> where it.size <= 12
+
+// Ann meets three partners, and then has `deliver` send her lines. Returns what has been saved.
+fn saved_after(
+  lines: [Line],
+  line_break: Str,
+  deliver: fn(List<Text>),
+) -> List<scenarios.StoredRow> {
+  var rows = List<scenarios.StoredRow>()
+  with_server(() => {
+    sign_in(["ann", "bob", "cal", "dee"])
+    nicknames = Partner.all.map(partner => meet("ann", partner.name).1)
+    deliver(List.filled_by(lines.size, at => {
+      text: Text = match lines[at] {
+        :block(who) => "block {nicknames[Int(who)]}"
+        :report(who, false) => "REPORT {nicknames[Int(who)]}"
+        :report(who, true) => " Report {nicknames[Int(who)]} reason-{at}"
+        :report_a_stranger => "REPORT nobody"
+        :rate_badly(who) => "RATE {nicknames[Int(who)]} bad"
+        :careful => "CAREFUL on"
+        :say => "SAY BLOCK {nicknames[0]}"
+        :nonsense => "BLOCK"
+        :quit => "QUIT"
+      }
+
+      text + line_break
+    }))
+
+    rows = ["records", "ties", "blocks", "careful"].flat_map(name => scenarios.stored_rows(name))
+  })
+
+  rows
+}
+
+test "what's left waiting has the effect that its BLOCKs and REPORTs would have had, and no other" (
+  lines: Lines,
+  has_crlf: Bool,
+  ending: Ending,
+  overruns: Bool,
+) {
+  set_time_limit(120s)
+  line_break = if has_crlf { "\r\n" } else { "\n" }
+  ahead = if overruns { "x".repeat(2_049) + line_break } else { "STATUS\n".repeat(70) }
+  in_haste = saved_after(lines, line_break, sent => paste_and_go(ahead + sent.join(""), ending))
+  one_by_one = saved_after(lines, line_break, sent => {
+    for at, line in lines {
+      if line is :quit { break }
+      if line is :block(_) | :report(_, _) { expect send("ann", sent[at].trim_end()) == "OK" }
+    }
+  })
+
+  expect in_haste == one_by_one
 }
