@@ -23,6 +23,7 @@
 17. Unless we're paired, my old partner is sent the same lines whether I'm waiting for them or idle.
 18. No moderator dismisses a complaint or a reason that they haven't been shown.
 19. A reason that I add later changes nobody's trust or marks.
+20. Within the limits in README.md, hanging up never loses my block or report.
 
 ## Other rules
 - A person is a name in the roster. The rules above hold only if it lists each student once.
@@ -32,11 +33,12 @@
 - Callers are anonymous to each other and to moderators, but not to whoever can read the data folder. It holds who has met, blocked, turned away and complained about whom, the reasons that they gave, and each student's marks, latest interests and whether they're careful. Nothing in it expires, apart from the list of recent chats.
 - A moderator can't chat, and the relay won't start if a name has both roles. Their decisions are logged under their name, and the caller's isn't logged.
 - A student whom the roster makes a moderator keeps their record and any case, and may decide a case in which they once complained. Under a new name, they'd be a different person.
-- Signing in as a student ends that student's earlier connection, and its chat. A restart ends every chat.
+- Signing in as a student ends that student's earlier connection, and its chat. If that client is two seconds behind in reading, it's cut off with no `BYE`. A restart ends every chat.
 - Once memory is three quarters full, `FIND`, `AGAIN` and `SAY` are refused. Signing in, `LEAVE`, `RATE`, `BLOCK`, `REPORT` and `CAREFUL` still work, until the store's small reserve is gone too.
 - If the memory or the disk has room for a complaint but not for its reason, it's saved without one, or a later reason is left out. The caller gets `OK`, and the log says so.
 - A client has a minute to send `HELLO`, and is disconnected after two hours of silence.
-- After a burst of 50 commands, a student's are slowed to five a second, even if they sign in again. None is dropped.
+- After a burst of 50 commands, a student's are slowed to five a second, even if they sign in again. None is dropped while the connection lasts. A `BLOCK` or `REPORT` that's left when it ends takes no turn.
+- A client that has closed only its sending side is still connected, and its waiting commands are answered at that pace.
 - `SAY` is refused while the partner has 64 events that the relay couldn't yet send them.
 - Messages and interests can't have control characters, or marks that change the direction of text. Spaces around a message are dropped.
 - Commands and interests ignore case, but nicknames don't. Interests are separated by ASCII spaces or commas, and may have 40 bytes each. A partner sees only the shared ones, sorted.

@@ -65,6 +65,11 @@ A case takes complaints from three people, or marks from six. A moderator gets `
 
 The relay's last line is `BYE` and one of `quit`, `hello_expected`, `bad_token`, `try_later`, `replaced`, `idle`, `too_long`, `full`, `shutdown` or `down`. After `down`, or no reply, the last command may or may not have been saved. It's safe to send again.
 
+**Hanging up.** When your connection ends or is replaced, each whole `BLOCK` or `REPORT` line that the relay has received is still carried out, in order, within five seconds. Your other waiting commands are dropped. The limits are these:
+- It holds for the first 4,000 bytes that are waiting, and not for lines after a `QUIT`.
+- It doesn't hold while the relay is stopping.
+- It takes a disk that keeps up. If the change can't be saved, only the log says so.
+
 ## Matching
 Two callers who send `FIND` are paired at once if they share an interest and aren't recent partners. When both have waited 15 seconds, they needn't share one. When both have waited a minute, they may be recent partners, which means that one is in the other's last five chats.
 
@@ -124,7 +129,7 @@ Marks, who has turned whom away, and `CAREFUL` survive a crash. Data from before
 - Whom you're paired with can hint at their standing. If you're new or careful, your partner wasn't held back or below the threshold. If `CAREFUL off` gets a regular paired at once, their partner is one or the other.
 
 ## What's proved
-The proofs take the library's store on trust, and say nothing of a command that panics, which changes nothing. They begin once the roster has said who a caller is, and that step is only tested. They cover the commands that the relay carries out. One that's still waiting its turn when the connection ends may be lost, so don't count on a `BLOCK` or `REPORT` until it gets `OK`.
+The proofs take the library's store on trust, and say nothing of a command that panics, which changes nothing. They begin once the roster has said who a caller is, and that step is only tested. They cover the commands that the relay carries out. That those include a `BLOCK` or `REPORT` that was waiting when its connection ended is only tested.
 
 Three things about waits and `CAREFUL` are only tested: that hanging up, signing in again or a suspension ends a wait, that a wait with `AGAIN` never turns into a wait for anyone, and that `CAREFUL` stays on through a new sign-in or a moderator's decision.
 
@@ -183,7 +188,7 @@ Three things about waits and `CAREFUL` are only tested: that hanging up, signing
 - That no client is sent a name from the roster, and no message is logged.
 - That a student who floods the relay is slowed down, however many connections they use.
 
-Random nights are compared with a plain model. test/busy_night.stet runs 2,000 callers against the built server, and test/full_memory.stet fills its memory.
+Random nights are compared with a plain model. test/busy_night.stet runs 2,000 callers against the built server, test/full_memory.stet fills its memory, and test/hanging_up.stet closes and resets real connections.
 
 ## How it's built
 - **main**, **talk**, **session** and **chores** deal with connections and time, and **roster** with signing in.

@@ -403,3 +403,19 @@ fn discount_complaint(edit state: State, name: Name, accused: Name, weight: Weig
   state.records.put(accused, record)
   lobby.search(edit state, accused)
 }
+
+// ## Repeats
+
+// Whether a BLOCK would change anything.
+pub fn is_new_block(state: State, name: Name, nickname: Nickname) -> Bool {
+  partner = state.history(name).chat_with(nickname)?.partner else return false
+  not state.has_blocked(name, partner) or not state.tie(name, partner).has_turned_away
+}
+
+// Whether a REPORT would change anything.
+pub fn is_new_report(state: State, name: Name, nickname: Nickname, reason: Message?) -> Bool {
+  accused = state.history(name).chat_with(nickname)?.partner else return false
+  is_new_block(state, name, nickname)
+    or not state.tie(name, accused).has_complained
+    or adds_reason(state, name, nickname, reason)
+}

@@ -1,5 +1,6 @@
 // A block or a complaint outlasts its connection.
-import server/scenarios { close, wait, write_bytes }
+import tasks
+import server/scenarios { close, set_disk_fault, wait, write_bytes, write_bytes_until }
 import ./scenes { meet, pair, pairing, receive, send, sign_in, token, trust_of, with_server }
 
 with scenarios
@@ -48,6 +49,7 @@ test "a REPORT is carried out even if its sender had stopped reading" {
     (_, bob) = pair("ann", "bob")
     while send("bob", "SAY {"x".repeat(1_000)}") == "OK" {}
     _ = write_bytes("ann", "REPORT {bob}\n", 0s)
+    expect send("bob", "STATUS") == "OK chatting trust=60 newcomer"  // It's still waiting.
     match each(0..3) {
       0 => close("ann")
       1 => expect send("laptop", "HELLO {token("ann")}") == "OK student"
@@ -72,6 +74,73 @@ test "so is one that follows a line that's too long, or comes before a QUIT that
     )
 
     expect receive("bob").starts_with("* ENDED ") and trust_of("bob") == 40
+  })
+}
+
+test "a REPORT can end the first 4,000 bytes, and come while earlier lines are waiting" {
+  with_server(() => {
+    sign_in(["ann", "bob"])
+    (_, bob) = pair("ann", "bob")
+    _ = send("ann", "STATUS\n".repeat(50).trim_end())
+    _ = write_bytes("ann", "STATUS\n".repeat(20), 0s)
+    wait(50ms)
+    _ = write_bytes("ann", "\nREPORT {bob}\n".pad_start(4_000 - 7 * 20, 'x'), 0s)
+    wait(250ms)  // A reply arrives that she doesn't read, so hanging up resets the connection.
+    close("ann")
+    wait(5s)
+    expect receive("bob").contains("* ENDED ") and trust_of("bob") == 40
+  })
+}
+
+test "what's left waiting is saved in five seconds on a slow disk, and a repeat isn't saved at all" {
+  with_server(() => {
+    sign_in(["ann", "bob", "cal"])
+    (bob, cal) = (meet("ann", "bob").1, meet("ann", "cal").1)
+    repeats = "BLOCK {bob}\nREPORT {bob} rude\n".repeat(50)
+    set_disk_fault(:slow(500ms))
+    paste_and_go("STATUS\n".repeat(70) + repeats + "REPORT {cal}\n", each(Ending.all))
+    expect trust_of("bob") == 50 and trust_of("cal") == 50
+  })
+}
+
+test "signing in again while a REPORT is being saved loses neither it nor the next" {
+  with_server(() => {
+    sign_in(["ann", "bob", "cal"])
+    (bob, cal) = (meet("ann", "bob").1, meet("ann", "cal").1)
+    set_disk_fault(:slow(each(100ms, 3s)))
+    _ = write_bytes("ann", "REPORT {bob}\nREPORT {cal}\n", 0s)
+    _ = tasks.all(
+      () => write_bytes("laptop", "HELLO {token("ann")}\nCAREFUL on\n", 20s),
+      () => wait(20s),
+    )
+    expect receive("ann").ends_with("BYE replaced")
+    expect trust_of("bob") == 50 and trust_of("cal") == 50
+  })
+}
+
+test "the new connection keeps its events while the old one's REPORT is carried out" {
+  with_server(() => {
+    sign_in(["ann", "bob", "cal"])
+    (_, bob) = pair("ann", "bob")
+    expect send("cal", "FIND jazz") == "OK"
+    _ = send("ann", "STATUS\n".repeat(70) + "REPORT {bob}\nLEAVE")
+    heard = simulate(only: [], () => {
+      write_bytes_until("laptop", "HELLO {token("ann")}\nFIND jazz\n", 5s, _ => false)
+        .bytes()
+        .utf8_lossy()
+    })
+
+    expect pairing(heard) is not none and not heard.contains("* ENDED ")
+    expect receive("bob").starts_with("* ENDED ") and trust_of("bob") == 40
+  })
+}
+
+test "a shutdown says goodbye to a caller whose commands are waiting" {
+  with_server(() => {
+    sign_in(["ann"])
+    _ = send("ann", "STATUS\n".repeat(200))
+    scenarios.send_sigterm()
+    expect receive("ann").ends_with("BYE shutdown")
   })
 }
 

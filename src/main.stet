@@ -30,7 +30,7 @@ claim before trust.Record.add_good_chat(_) inside commands.run { true }
 claim before moderation.run(_, _, _, _) inside talk.serve { true }
 claim before moderation.announcements(_, _, _) inside talk.serve { true }
 claim before commands.run(_, _, _, _) inside session.Session.run { true }
-claim before session.Session.run(_, _) inside talk.serve { true }
+claim before session.Session.run(_, _, _) inside talk.serve { true }
 
 data Options is cli.Cli {
   listen: net.Address,  // where callers connect

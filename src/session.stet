@@ -5,12 +5,14 @@ import tasks
 import server/rules
 import server/saved_state
 import ./commands
+import ./feedback
 import ./lobby
 import ./protocol { Command }
 import ./roster { Name }
 import ./state { database, Presence, SessionId, State }
 
 const store_is_full = 507
+const signed_in = tasks.Notify.new()
 
 pub data Replaced {}
 
@@ -28,7 +30,14 @@ pub fn Session.open(name: Name) -> Session {
     state.online.put(name, Presence { session: opened.id })
   })
 
+  signed_in.derive_from_text(name).wake_all()
   opened
+}
+
+// It also returns if the task is canceled.
+pub fn Session.wait_until_replaced(self) {
+  _ = signed_in.derive_from_text(@name)
+    .wait_until(forever, () => not database.state().is_current(@name, @id))
 }
 
 // While the disk is failing, the store refuses even this change. `abandoned` then finds the
@@ -53,9 +62,12 @@ pub fn abandoned(state: State) -> List<(Name, SessionId)> {
 }
 
 // Returns the events that came before the command and then its reply, once its edits are on disk.
-pub fn Session.run(self, command: Command) -> Text {
+pub fn Session.run(self, command: Command, is_connected: Bool) -> Text {
+  // A session that's over can't start a wait or a chat, or act in the next one's.
+  proved require is_connected or command is :block(_) | :report(_, _)
+
   // It's carried out as it was sent. Only if that fails may a complaint lose its reason.
-  claim before Session.carry_out(_, given) {
+  claim before Session.carry_out(_, given, _) {
     given == command
       or (Session.carry_out failed
         and command is :report(nickname, _)
@@ -64,16 +76,32 @@ pub fn Session.run(self, command: Command) -> Text {
 
   claim if succeeds { Session.carry_out returned _ }
 
-  @carry_out(command) catch error.Error(failure) {
+  @carry_out(command, is_connected) catch error.Error(failure) {
     // A full store still takes a small change, and the block matters more than the reason.
     :report(nickname, some(_)) = command else fail failure
     if failure.status != store_is_full or not failure.had_no_effect() { fail failure }
     Log.line("trying a complaint again without its reason: {failure}")
-    @carry_out(:report(nickname, none))
+    @carry_out(:report(nickname, none), is_connected)
   }
 }
 
-fn Session.carry_out(self, command: Command) -> Text {
+// Takes a command that was still waiting when the connection ended or was replaced. It doesn't wait
+// for a turn, so it's carried out only if it's a block or a complaint that would change something.
+// Otherwise anyone could keep the disk busy by hanging up.
+pub fn Session.run_leftover(self, command: Command) {
+  is_new = match command {
+    :block(nickname) => feedback.is_new_block(database.state(), @name, nickname)
+    :report(nickname, reason) => feedback.is_new_report(database.state(), @name, nickname, reason)
+    else => false
+  }
+
+  if not is_new { return }
+  _ = @run(command, is_connected: false) catch e {
+    return Log.line("can't save a block or a complaint that a caller left behind: {e}")
+  }
+}
+
+fn Session.carry_out(self, command: Command, is_connected: Bool) -> Text {
   // It's carried out under this student's own name, before there's any reply.
   claim before commands.run(_, sender, given, _) { sender == @name and given == command }
   claim if succeeds { commands.run returned _ }
@@ -82,7 +110,7 @@ fn Session.carry_out(self, command: Command) -> Text {
   database.change(rules.no_caller(), (state, tx) => {
     // Whether a rating adds a row depends on marks, which a refusal would give away.
     if command is :block(_) | :report(_, _) | :rate(_, _) | :careful(_) { tx.allow_when_full() }
-    earlier = @take_events_from(edit state)
+    earlier = if is_connected { @take_events_from(edit state) } else { "" }
     earlier + commands.run(edit state, @name, command, now)
   })
 }

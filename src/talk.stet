@@ -14,7 +14,11 @@ import ./session { Session }
 import ./state { CaseNumber, database }
 
 const max_line_size = 2_048
+const max_leftover_size = 4_000
 const signed_in_idle_timeout = 2h
+
+// A connection that hasn't noticed by then is stuck writing to a client who isn't reading.
+const time_to_notice_replacement = 2s
 
 // Far faster than anyone types, but too slow to bury a partner or keep the disk busy. It's counted
 // for each student, whichever connection they use.
@@ -54,7 +58,7 @@ pub fn handle_connection(edit connection: listener.Connection, members: Roster) 
 }
 
 fn serve(edit connection: listener.Connection, member: Member) {
-  claim before Session.run(caller, _) { member == :student(caller.name) }
+  claim before Session.run(caller, _, _) { member == :student(caller.name) }
   claim before moderation.run(_, name, _, _) { member == :moderator(name) }
   claim before moderation.announcements(_, name, _) { member == :moderator(name) }
 
@@ -66,26 +70,66 @@ fn serve(edit connection: listener.Connection, member: Member) {
   connection.send("BYE quit\n")
 }
 
-// Returns when the student quits.
+// Returns when the student quits. If the call ends in any other way, their waiting blocks and
+// complaints are carried out first.
 fn serve_student(edit connection: listener.Connection, caller: Session) {
-  claim before Session.run(_, command) { last protocol.parse_command returned command }
+  var in_hand: List<u8>? = none
+  tasks.cancel_when(
+    () => answer_student(edit connection, caller, edit in_hand),
+    () => {
+      caller.wait_until_replaced()
+      _ = tasks.sleep(time_to_notice_replacement)
+    },
+  ) catch e {
+    for line in lines_left(connection, in_hand) {
+      if protocol.is_quit(line) { break }
+      caller.run_leftover(protocol.parse_command(line) catch _ { continue })
+    }
+
+    fail e
+  }
+}
+
+// `in_hand` holds each line from when it's read until it has been carried out or refused.
+fn answer_student(edit connection: listener.Connection, caller: Session, edit in_hand: List<u8>?) {
+  claim before Session.run(_, command, _) { last protocol.parse_command returned command }
 
   connection.send("OK student\n")
   loop {
-    connection.send(caller.take_events())
+    send_events(edit connection, caller)
     line = next_line(edit connection, caller.watch()) else continue
     if protocol.is_quit(line) { return }
+    in_hand = line
     wait_for_turn(edit connection, caller)
-    reply = caller.run(protocol.parse_command(line)) catch e {
+    reply = caller.run(protocol.parse_command(line), is_connected: true) catch e {
       match e {
         Rejection(reason) => reason.line()
-        error.Error(failure) => refuse_unsaved(failure)
+        error.Error(failure) if not tasks.is_canceled() => refuse_unsaved(failure)
         else => fail e
       }
     }
 
+    in_hand = none
     connection.send(reply)
   }
+}
+
+// Returns the whole lines that have arrived and haven't had their turn, apart from any that's too
+// long. Some may still be in the socket.
+fn lines_left(connection: listener.Connection, in_hand: List<u8>?) -> List<List<u8>> {
+  var input = copy connection.buffered().first_items(max_leftover_size)
+  while Net.read_some(connection.socket, edit input, max_leftover_size - input.size) is :ok(1..) {}
+
+  var lines = List<List<u8>>()
+  if in_hand is some(line) { lines.push(line) }
+  (whole, unfinished) = input.cut_last('\n')
+  if unfinished is none { return lines }
+  for ended in whole.split('\n') {
+    line = ended.strip_suffix("\r") else ended
+    if line.size <= max_line_size { lines.push(copy line) }
+  }
+
+  lines
 }
 
 // A caller who goes too fast is slowed down and not refused, so that a BLOCK is never lost.
@@ -93,11 +137,20 @@ fn wait_for_turn(edit connection: listener.Connection, caller: Session) {
   while not rate.spend(pace, caller.name, 1) {
     connection.flush()
     delay = Duration.from_ms(rate.remaining(pace, caller.name).wait_ms)
-    if tasks.sleep(delay) is not :woke { fail listener.EndReason.draining }
+    news = caller.watch()
+    _ = connection.wait_for(news.key, delay, () => news.is_due())
+    if tasks.is_canceled() { fail listener.EndReason.draining }
 
     // This fails if the session has been replaced, so that it doesn't take the new one's turn.
-    connection.send(caller.take_events())
+    send_events(edit connection, caller)
   }
+}
+
+// Like the wait for a turn, this goes on reading, since on some systems a reset discards the input
+// that's still in the socket.
+fn send_events(edit connection: listener.Connection, caller: Session) {
+  events = caller.take_events()
+  if not events.is_empty() { connection.send_while_reading(events, max_leftover_size) }
 }
 
 // Returns when the moderator quits.
