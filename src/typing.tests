@@ -1,6 +1,6 @@
 // A client may send each key as it's typed.
 import server/scenarios { wait, write_bytes }
-import ./scenes { pair, receive, send, sign_in, token, with_server }
+import ./scenes { meet_each, pair, receive, send, sign_in, token, with_server }
 
 with scenarios
 
@@ -54,5 +54,51 @@ test "a client has a minute to begin its HELLO, and a minute to finish it" {
     expect type_in("bob", "") == ""
     wait(61s)
     expect receive("bob") == "BYE idle"
+  })
+}
+
+type Role = student | moderator
+type Minutes = Int where 0 <= it < 120
+type Pause = Int where 0 <= it < 30
+
+test "once signed in, anyone has two hours to begin a line and two to finish it, and hears events" (
+  role: Role,
+  silence: Minutes,
+  pauses: [Pause; 4],
+  is_finished: Bool,
+) {
+  set_time_limit(120s)
+  with_server(() => {
+    sign_in(["ann", "bob", "cal", "pat"])
+    nicknames = meet_each("pat", ["ann", "bob", "cal"])
+    for i in 0..2 {
+      expect send(["ann", "bob"][i], "REPORT {nicknames[i]}") == "OK"
+    }
+
+    (typist, keys, event, reply) = match role {
+      :student => ("dee", "LEAVE", "* PAIRED ", "OK\n* ENDED ")
+      :moderator => ("mod", "CASES", "* CASE 1", "OK 1\n")
+    }
+
+    sign_in([typist])
+    if role is :student { expect send(typist, "FIND jazz") == "OK" }
+    wait(1m * silence, jumps: 2)
+    for i, pause in pauses {
+      expect type_in(typist, keys[i..i + 1]) == ""
+      wait(1m * pause, jumps: 2)
+    }
+
+    expect send("phone", "HELLO {token("cal")}\nREPORT {nicknames[2]}\nFIND jazz").starts_with("OK")
+    expect receive(typist).starts_with(event)
+    if is_finished {
+      expect send(typist, keys[4..]).starts_with(reply)
+      return
+    }
+
+    // Another key doesn't start the two hours again.
+    wait(1m * (119 - pauses.sum()), jumps: 2)
+    expect type_in(typist, keys[4..]) == ""
+    wait(90s)
+    expect receive(typist) == "BYE idle"
   })
 }
