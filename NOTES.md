@@ -36,7 +36,6 @@
 - Signing in as a student ends that student's earlier connection, and its chat. If that client is two seconds behind in reading, it's cut off with no `BYE`. A restart ends every chat.
 - Once memory is three quarters full, `FIND`, `AGAIN` and `SAY` are refused. Signing in, `LEAVE`, `RATE`, `BLOCK`, `REPORT` and `CAREFUL` still work, until the store's small reserve is gone too.
 - If the memory or the disk has room for a complaint but not for its reason, it's saved without one, or a later reason is left out. The caller gets `OK`, and the log says so.
-- A client has a minute to send `HELLO`, and is disconnected after two hours of silence.
 - After a burst of 50 commands, a student's are slowed to five a second, even if they sign in again. None is dropped while the connection lasts. A `BLOCK` or `REPORT` that's left when it ends takes no turn.
 - A client that has closed only its sending side is still connected, and its waiting commands are answered at that pace.
 - `SAY` is refused while the partner has 64 events that the relay couldn't yet send them.

@@ -31,6 +31,8 @@ Call it with `nc 127.0.0.1 7000`, or any client that sends lines. Here Ann's lin
 ## The protocol
 Each side sends lines of UTF-8, and a client's may have 2,048 bytes. The first is `HELLO token`. Each command then gets `OK …` or `ERR code explanation`, and one that gets `ERR` has changed nothing. A line that starts with `*` is an event, and can come at any time.
 
+A client has a minute to begin its `HELLO`, and a minute to finish it. After that it may be silent for two hours, and has two hours to finish a line that it has begun. It gets its events meanwhile.
+
 | A student sends | To |
 |-|-|
 | `FIND interest…` | Wait for a partner, with 1 to 5 interests |

@@ -15,7 +15,8 @@ import ./state { CaseNumber, database }
 
 const max_line_size = 2_048
 const max_leftover_size = 4_000
-const signed_in_idle_timeout = 2h
+const hello_timeout = 60s
+const signed_in_timeout = 2h
 
 // A connection that hasn't noticed by then is stuck writing to a client who isn't reading.
 const time_to_notice_replacement = 2s
@@ -27,15 +28,15 @@ const pace = rate.Rate { name: "commands", n: 5, per: 1s, burst: 50 }
 pub const options: listener.Options = listener.Options {
   files_per_connection: 0,
   memory_per_connection: 128 << 10,  // mostly messages that a slow reader has yet to be sent
-  request_read_timeout: 60s,
+  idle_timeout: hello_timeout,
+  request_read_timeout: signed_in_timeout,  // `read_hello` allows less for the first line.
   shutdown_timeout: 4s,
 }
 
 pub fn handle_connection(edit connection: listener.Connection, members: Roster) {
   claim before serve(_, member) { Roster.identify returned :valid(member) }
 
-  connection.mark_idle()
-  token = protocol.parse_hello(connection.read_line(max_line_size))
+  token = protocol.parse_hello(read_hello(edit connection))
     else return connection.send("BYE hello_expected\n")
 
   member = match members.identify(connection.socket, token) {
@@ -44,7 +45,7 @@ pub fn handle_connection(edit connection: listener.Connection, members: Roster) 
     :try_later => return connection.send("BYE try_later\n")
   }
 
-  connection.idle_timeout = signed_in_idle_timeout
+  connection.idle_timeout = signed_in_timeout
   serve(edit connection, member) catch e {
     match e {
       listener.EndReason(reason) => fail reason
@@ -55,6 +56,13 @@ pub fn handle_connection(edit connection: listener.Connection, members: Roster) 
       }
     }
   }
+}
+
+// A client has a minute to begin its first line, and then a minute to finish it.
+fn read_hello(edit connection: listener.Connection) -> List<u8> {
+  connection.mark_idle()
+  _ = connection.peek(1)
+  tasks.limit_waits(hello_timeout, () => connection.read_line(max_line_size))
 }
 
 fn serve(edit connection: listener.Connection, member: Member) {
