@@ -20,6 +20,17 @@ test "partners are told the interests that they share, and no others" {
   })
 }
 
+test "a Turkish interest matches itself in capitals, and other accents still count" {
+  with_server(() => {
+    sign_in(["ann", "bob", "cal", "dee", "eve"])
+    expect send("ann", "FIND MÜZİK KIRMIZI İstanbul") == "OK"
+    expect send("bob", "FIND müzik kırmızı Istanbul").ends_with(" shared=istanbul,kirmizi,müzik")
+    expect send("cal", "FIND müzik") == "OK" and send("dee", "FIND muzik") == "OK"
+    expect not is_paired("cal") and not is_paired("dee")
+    expect send("eve", "FIND i I İ ı a b c d") == "OK"
+  })
+}
+
 test "one rare interest outweighs two common ones and a longer wait, even after a restart" {
   with_server(() => {
     make_popular("music films", ["dee", "eve", "fay", "gus"])
