@@ -41,6 +41,7 @@
 - `SAY` is refused while the partner has 64 events that the relay couldn't yet send them.
 - Messages and interests can't have control characters, or marks that change the direction of text. Spaces around a message are dropped.
 - Commands and interests ignore case, but nicknames don't. Interests are separated by ASCII spaces or commas, and may have 40 bytes each. A partner sees only the shared ones, sorted.
+- An interest that was saved with `İ` or `ı` keeps its old form until that student's next `FIND`. That affects only how rare it seems.
 - A nickname is never one that either partner has seen or used in their last 20 chats.
 - Nobody is told why a chat ended, or that they were blocked. Callers see their own trust, and so can tell when it drops.
 - Replies needn't take equal time.

@@ -75,6 +75,8 @@ The relay's last line is `BYE` and one of `quit`, `hello_expected`, `bad_token`,
 ## Matching
 Two callers who send `FIND` are paired at once if they share an interest and aren't recent partners. When both have waited 15 seconds, they needn't share one. When both have waited a minute, they may be recent partners, which means that one is in the other's last five chats.
 
+Interests ignore case, but accents count. Since Turkish has its own capitals, `i`, `I`, `İ` and `ı` count as one letter, which `shared=` shows as `i`. So `kır` matches `kir` too.
+
 Given a choice, a caller gets a stranger before a recent partner, then the highest score, and then whoever has waited longest. Each shared interest scores 1/n, where n students listed it in their latest `FIND`. That's rounded down to nine decimal places, which can break a tie.
 
 ## Picking up a chat

@@ -3,6 +3,7 @@ import unicode
 
 const max_interests = 5
 const max_interest_size = 40
+const dot_above = '\u{307}'
 
 pub type Interest = Text
   where 1 <= it.size <= max_interest_size and it.chars.all(c => not c.is_unsafe_to_print())
@@ -13,11 +14,21 @@ pub type Interests = List<Interest> where 1 <= it.size <= max_interests
 // repeated counts once.
 pub fn parse(text: Str) -> Interests? {
   var found = List<Interest>()
-  for word in unicode.name_key(text).replace(",", " ").words() {
-    found.push_unique(try Interest.of(word))
-  }
+  for word in fold_case(text).replace(",", " ").words() { found.push_unique(try Interest.of(word)) }
 
   Interests.of(found)
+}
+
+// Turkish pairs i with İ and ı with I, and other languages pair i with I, so all four become i.
+fn fold_case(text: Str) -> Text {
+  var folded = "", is_on_i = false
+  for char in unicode.nfd(unicode.name_key(text)).replace("ı", "i").chars {
+    // An İ is now an i and a dot, and another accent may come between them.
+    if unicode.category(char) is not :nonspacing_mark { is_on_i = char == 'i' }
+    if not (is_on_i and char == dot_above) { folded.push_char(char) }
+  }
+
+  unicode.nfc(folded)
 }
 
 const weight_if_unique = 1_000_000_000
