@@ -1,7 +1,7 @@
 # Notes
 
 ## Open questions
-- Does rule 17 have to hold on a disk that has room for a small change, but not for a pairing? For now, the command that would have paired the two gets `ERR unavailable`, which can show its sender that the other is asking. That takes both to be asking, and allowed to meet. Answering `OK` would leave them both waiting, against rule 9.
+There are none.
 
 ## Rules that must always hold
 1. Once either of us has blocked the other, we're never paired again.
@@ -20,7 +20,7 @@
 14. One person gives me one mark at most, ever.
 15. Apart from whom I'm paired with and when, and a moderator's decisions, nothing that I'm sent depends on anyone's marks.
 16. `AGAIN` pairs me only with the person whom I named, and only while they're asking for me too.
-17. Unless we're paired, my old partner is sent the same lines whether I'm waiting for them or idle.
+17. Unless we're paired, my old partner is sent the same lines whether I'm waiting for them or idle. This needn't hold on a disk that has room for a small change but not for a pairing.
 18. No moderator dismisses a complaint or a reason that they haven't been shown.
 19. A reason that I add later changes nobody's trust or marks.
 20. Within the limits in README.md, hanging up never loses my block or report.
@@ -37,10 +37,12 @@
 - Once memory is three quarters full, `FIND`, `AGAIN` and `SAY` are refused. Signing in, `LEAVE`, `RATE`, `BLOCK`, `REPORT` and `CAREFUL` still work, until the store's small reserve is gone too.
 - If the memory or the disk has room for a complaint but not for its reason, it's saved without one, or a later reason is left out. The caller gets `OK`, and the log says so.
 - After a burst of 50 commands, a student's are slowed to five a second, even if they sign in again. None is dropped while the connection lasts. A `BLOCK` or `REPORT` that's left when it ends takes no turn.
-- A client that has closed only its sending side is still connected, and its waiting commands are answered at that pace.
+- A client that has closed only its sending side is still connected, and its waiting commands are answered at that pace. So the relay learns that a client has gone only when a reply bounces, and a few more of its commands may be carried out first.
 - `SAY` is refused while the partner has 64 events that the relay couldn't yet send them.
+- A flood can delay a slow reader's commands, even a `BLOCK` or `REPORT`. A client that reads nothing for a minute while the relay is waiting to write to it is disconnected.
+- A failing disk can disturb chats, though they save nothing. A `SAY` may be refused, or a caller may get `BYE down` and miss messages that got `OK`.
 - Messages and interests can't have control characters, or marks that change the direction of text. Spaces around a message are dropped.
-- Commands and interests ignore case, but nicknames don't. Interests are separated by ASCII spaces or commas, and may have 40 bytes each. A partner sees only the shared ones, sorted.
+- Commands and interests ignore case, but nicknames don't. Interests are separated by ASCII spaces or commas, and may have 40 bytes each, counted in the form that `shared=` shows. A partner sees only the shared ones, sorted.
 - An interest that was saved with `İ` or `ı` keeps its old form until that student's next `FIND`. That affects only how rare it seems.
 - A nickname is never one that either partner has seen or used in their last 20 chats.
 - Nobody is told why a chat ended, or that they were blocked. Callers see their own trust, and so can tell when it drops.
@@ -54,12 +56,12 @@
 - A complaint back blocks, counts towards a case and is discounted like any other. Nothing that its sender is told shows that it was halved. It stays halved if the first complaint is later discounted or dismissed.
 - A block, complaint or `bad` rating from before there were marks turned nobody away. So the next one about that person does, and can give a mark, unless it's a `REPORT` that adds a reason.
 - Someone whom I turn away without a mark can't get one from me later, and counts among those I've turned away.
-- A good chat is no credit against later marks. It can take off a mark that the same partner gave, by a `bad` rating of another chat.
+- A good chat counts when its second `good` rating comes, and is no credit against marks that come after that. So one that's rated late can take off a mark given since the chat. It can take off a mark that the same partner gave, by a `bad` rating of another chat.
 - A `SUSPEND` that got `ERR` doesn't count as knowing of a suspension.
 - A case stays open until a moderator clears it, even if trust recovers or marks fall. Clearing it removes no block, and leaves `CAREFUL` as it was.
 - A newcomer or a careful caller whose trust is under 20 has nobody that they can meet, so they wait until a moderator clears them or their trust recovers.
 - Two who ask for each other with `AGAIN` suit each other, but rules 1, 3, 6 and 13 and the pools still decide whether they may meet. If they may not, each gets `OK` and waits, even one who has blocked the other. They're paired as soon as they may meet.
 - A block doesn't end a wait with `AGAIN`, whichever of the two sends it.
-- While the disk is full, `AGAIN` gets `ERR unavailable` as `FIND` does, whether or not the partner is asking too.
+- While the disk has no room at all, `AGAIN` gets `ERR unavailable` as `FIND` does, whether or not the partner is asking too.
 - A line that isn't UTF-8 gets `ERR bad_text`, even if it begins with `CAREFUL`. Only a complaint's reason is excepted.
 - A suspended student can still sign in, rate, block and complain.

@@ -77,7 +77,7 @@ Two callers who send `FIND` are paired at once if they share an interest and are
 
 Interests ignore case, but accents count. Since Turkish has its own capitals, `i`, `I`, `İ` and `ı` count as one letter, which `shared=` shows as `i`. So `kır` matches `kir` too.
 
-Given a choice, a caller gets a stranger before a recent partner, then the highest score, and then whoever has waited longest. Each shared interest scores 1/n, where n students listed it in their latest `FIND`. That's rounded down to nine decimal places, which can break a tie.
+Given a choice, a caller gets a stranger before a recent partner, then the highest score, and then whoever has waited longest. Each shared interest scores 1/n, where n students listed it in their latest `FIND`. That's rounded down to nine decimal places, which can break a tie. Waits that run out within a second of each other may be taken in either order, even if that gives someone a recent partner.
 
 ## Picking up a chat
 If a chat was cut off, sign in again, and send `AGAIN` with your partner's nickname from that chat. `RECENT` lists it, with the newest first.
@@ -92,7 +92,7 @@ You're paired as soon as they ask for you too, with no shared interest and no mi
 - **You both have to name the same chat.** If you've had several together, use the latest.
 - **They aren't told that you're asking,** and you aren't told whether they're connected, busy or have blocked you.
 - **You wait for them alone.** Nobody who sent `FIND` is given to you, not even that partner. Your latest `FIND` still counts towards how rare an interest is.
-- **The wait has no time limit,** and `STATUS` says `waiting`. Like any wait, it ends if you send `LEAVE`, lose your connection, sign in again or are suspended, or if the relay restarts. It's then forgotten, so you'd have to ask again.
+- **The wait has no time limit of its own,** and `STATUS` says `waiting`. Like any wait, it ends if you send `LEAVE`, send nothing for two hours, lose your connection, sign in again or are suspended, or if the relay restarts. It's then forgotten, so you'd have to ask again.
 - **Blocks, trust, marks and `CAREFUL` still apply.** If they keep you two apart, you get `OK` all the same, and wait for as long as they do. So if you both agreed to ask and nothing happens, that can hint at one of them.
 
 A nickname that `RECENT` doesn't list gets `ERR no_partner`. Otherwise `AGAIN` is refused when a `FIND` would be, with `ERR suspended`, `ERR busy` or `ERR unavailable`.
@@ -115,7 +115,7 @@ You don't have to report a pest to protect others from them. You *turn someone a
 - You're held back, below the threshold or suspended.
 - You've already turned away three or more people, and they're more than half of all the people you've been paired with.
 
-Mark or no mark, your block, complaint or rating works just the same. Marks change nobody's trust, no student is shown any, and turning more people away doesn't undo the ones that you gave. A good chat, which counts once for each pair of people, takes one mark off each side that has any, even at trust 100.
+Mark or no mark, your block, complaint or rating works just the same. Marks change nobody's trust, no student is shown any, and turning more people away doesn't undo the ones that you gave. A good chat, which counts once for each pair of people, takes one mark off each side that has any, even at trust 100. It counts when the second rating comes, so a chat that's rated `good` late can take off a mark given since.
 
 | Marks | What happens |
 |-|-|
@@ -126,7 +126,7 @@ Mark or no mark, your block, complaint or rating works just the same. Marks chan
 
 **Chats that are going on.** Neither a mark nor `CAREFUL` ends a chat, since that would give away a block or a rating. A complaint ends one if the two couldn't be paired now, counting who is careful but leaving marks aside.
 
-Marks, who has turned whom away, and `CAREFUL` survive a crash. Data from before there were marks opens with none, and with nobody counted as having turned anyone away. Adding a reason to one of its complaints doesn't count either.
+Marks, who has turned whom away, and `CAREFUL` survive a crash. Data from before there were marks opens with none, and with nobody counted as having turned anyone away. Adding a reason to one of its complaints turns nobody away, and so gives no mark.
 
 **Limits.**
 - Three people acting together can hold someone back. Short of a case, only a good chat with a regular who isn't careful, or an earlier chat that both then rate `good`, can undo that.
@@ -168,12 +168,12 @@ Three things about waits and `CAREFUL` are only tested: that hanging up, signing
 - Two waiting callers are paired if they may meet and they suit each other, and never otherwise. They may meet if blocks, suspensions, trust, marks and `CAREFUL` all allow it. They suit each other if both sent `FIND` and their interests and waits allow it, or both sent `AGAIN` for the same chat.
 - A `FIND` with valid interests is turned down only for a caller who is suspended, waiting or chatting, or if the store refuses the change. `LEAVE` always takes a caller out of their chat or the queue, and no student's command takes anyone else out of the queue without pairing them.
 - When the relay checks the queue, it finds every `FIND` that has waited 15 or 60 seconds, and lets that caller settle for less. That it checks every second, and which partners are recent, is only tested.
-- Of the candidates whom the waits allow, the choice is a stranger if there is one, then has the highest score, and then has waited longest. The scores, and that the caller is then paired with that choice, are only tested.
+- Of the candidates whom the waits allow, as far as the relay has checked them, the choice is a stranger if there is one, then has the highest score, and then has waited longest. The scores, and that the caller is then paired with that choice, are only tested.
 
 **`AGAIN`**
 - A caller who is waiting with `AGAIN` is paired only with the person whom they named, and only while that person is asking for them too. No student's command but their own `AGAIN` starts such a wait, and it's for the chat that the nickname is from.
 - With a listed nickname, it's turned down only for a caller who is suspended, waiting or chatting, or if the store refuses the change. It changes nobody's latest interests.
-- Unless it pairs the caller, it queues no event, and changes nothing that anyone else's replies depend on. That leaves out the store's own refusals: on a nearly full disk, `ERR unavailable` can show that the partner is asking (see NOTES.md). That the partner is sent the same lines all through the wait is only tested, and so is the empty `shared=`.
+- Unless it pairs the caller, it queues no event, and changes nothing that anyone else's replies depend on. That leaves out the store's own refusals: on a disk with room for a small change but not for a pairing, `ERR unavailable` can show that the partner is asking. That the partner is sent the same lines all through the wait is only tested, and so is the empty `shared=`.
 
 **Privacy**
 - The reply to a student's command, even a refusal, depends only on the command and these: their own trust, whether they're a newcomer, careful, suspended, waiting or chatting, the nicknames on their list, which of those they've rated, and whether their partner has fallen behind. Nobody's marks are among those. That leaves out the store's own refusals.
@@ -188,9 +188,10 @@ Three things about waits and `CAREFUL` are only tested: that hanging up, signing
 - That confirmed blocks, complaints, suspensions, marks and `CAREFUL` survive crashes and failing disks, and that data from before marks opens. src/before_marks holds some that the old build wrote.
 - That all the lines that a student is sent are the same whoever their partner is, and whether that partner left, blocked them or rated them badly, whether that partner is asking for them or idle, whether their own complaint was halved, and whatever marks either has. The same goes for a moderator, whoever a case is about. src/privacy.tests runs the server in two worlds, and compares them.
 - That a complaint still blocks if a full store has no room for its reason, which is then left out, and that `RATE` and `CAREFUL` work while memory is full.
-- That a full disk or full memory refuses `AGAIN` as it does `FIND`, whether or not the partner is asking.
+- That a completely full disk or full memory refuses `AGAIN` as it does `FIND`, whether or not the partner is asking.
 - That no client is sent a name from the roster, and no message is logged.
-- That a student who floods the relay is slowed down, however many connections they use.
+- That a student who floods the relay is slowed down, however many connections they use, apart from the blocks and complaints that they leave behind.
+- The time limits on lines, and which interests count as the same.
 
 Random nights are compared with a plain model. test/busy_night.stet runs 2,000 callers against the built server, test/full_memory.stet fills its memory, and test/hanging_up.stet closes and resets real connections.
 
