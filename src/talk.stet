@@ -81,6 +81,8 @@ fn serve(edit connection: listener.Connection, member: Member) {
 // Returns when the student quits. If the call ends in any other way, their waiting blocks and
 // complaints are carried out first.
 fn serve_student(edit connection: listener.Connection, caller: Session) {
+  claim before Session.run(_, command, _) { last protocol.parse_command returned command }
+
   var in_hand: List<u8>? = none
   tasks.cancel_when(
     () => answer_student(edit connection, caller, edit in_hand),
@@ -100,8 +102,6 @@ fn serve_student(edit connection: listener.Connection, caller: Session) {
 
 // `in_hand` holds each line from when it's read until it has been carried out or refused.
 fn answer_student(edit connection: listener.Connection, caller: Session, edit in_hand: List<u8>?) {
-  claim before Session.run(_, command, _) { last protocol.parse_command returned command }
-
   connection.send("OK student\n")
   loop {
     send_events(edit connection, caller)
