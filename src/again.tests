@@ -2,8 +2,8 @@
 import tasks
 import server/scenarios { close, kill, set_disk_fault, start, wait }
 import ./scenes {
-  complain, crash_and_sign_in, get_along, get_blocked_by, meet, meet_each, pair, pairing,
-  read_and_clear, receive, send, settle_rae_in, sign_in, token, with_server,
+  complain, crash_and_sign_in, get_along, get_blocked_by, get_reported_by, meet, pair, pairing,
+  read_and_clear, receive, recent, send, settle_rae_in, sign_in, token, with_server,
 }
 
 with scenarios
@@ -279,8 +279,7 @@ test "a suspension ends the wait and refuses another, and clearing a case can pa
     settle_rae_in()
     sign_in(["ann", "bob", "cal", "mod", "pat"])
     (rae, pat) = meet("rae", "pat")
-    nicknames = meet_each("pat", ["ann", "bob", "cal"])
-    for i, name in ["ann", "bob", "cal"] { expect send(name, "REPORT {nicknames[i]}") == "OK" }
+    _ = get_reported_by("pat", ["ann", "bob", "cal"])
     ask_in_vain("rae", "pat", (rae, pat))
 
     if each(true, false) {
@@ -302,8 +301,8 @@ test "a second good chat with the same partner earns nothing" {
   with_server(() => {
     sign_in(["ann", "bob"])
     get_along("ann", "bob")
-    expect send("ann", "AGAIN {send("ann", "RECENT").trim_prefix("OK ")}") == "OK"
-    (bob, ann) = reunite("bob", "AGAIN {send("bob", "RECENT").trim_prefix("OK ")}", "ann")
+    expect send("ann", "AGAIN {recent("ann")[0]}") == "OK"
+    (bob, ann) = reunite("bob", "AGAIN {recent("bob")[0]}", "ann")
     for (name, nickname) in [("ann", bob), ("bob", ann)] {
       expect send(name, "RATE {nickname} good\nSTATUS") == "OK\nOK chatting trust=65 newcomer"
     }

@@ -2,8 +2,8 @@
 import tasks
 import server/scenarios { wait }
 import ./scenes {
-  are_kept_apart, complain, crash_and_sign_in, get_blocked_by, meet, meet_each, pair, pairing,
-  read_and_clear, receive, send, settle_rae_in, sign_in, trust_of, with_server,
+  are_kept_apart, crash_and_sign_in, get_blocked_by, meet_each, open_case_about_pat, pair, pairing,
+  read_and_clear, receive, report_in_turn, send, settle_rae_in, sign_in, trust_of, with_server,
 }
 
 with scenarios
@@ -17,7 +17,7 @@ fn hold_pat_back() {
 fn take_pat_below_threshold() {
   sign_in(["ann", "bob", "cal", "pat"])
   nicknames = meet_each("pat", ["ann", "bob", "cal"])
-  for i, name in ["ann", "bob"] { expect send(name, "REPORT {nicknames[i]}") == "OK" }
+  report_in_turn(["ann", "bob"], nicknames)
   expect trust_of("pat") == 20
 }
 
@@ -93,10 +93,8 @@ test "a complaint ends a careful caller's chat for trust below the threshold, an
 
 test "a suspended student can turn CAREFUL on, and it outlasts their case" {
   with_server(() => {
-    sign_in(["ann", "bob", "cal", "mod", "pat"])
-    nicknames = meet_each("pat", ["ann", "bob", "cal"])
-    for i, name in ["ann", "bob", "cal"] { expect send(name, "REPORT {nicknames[i]}") == "OK" }
-    expect send("mod", "SUSPEND 1") == "* CASE 1\nOK"
+    _ = open_case_about_pat()
+    expect send("mod", "SUSPEND 1") == "OK"
     expect send("pat", "CAREFUL on\nSTATUS")
       == "* SUSPENDED\nOK\nOK suspended trust=0 newcomer careful"
     read_and_clear("mod")

@@ -6,8 +6,8 @@ import ./commands
 import ./history { Chat, History }
 import ./protocol
 import ./scenes {
-  are_kept_apart, complain, crash_and_sign_in, get_along, meet, pair, pairing, read_and_clear,
-  receive, send, sign_in, trust_of, with_server,
+  are_kept_apart, complain, crash_and_sign_in, get_along, meet, open_case_about_pat, pair, pairing,
+  read_and_clear, receive, recent, send, sign_in, trust_of, with_server,
 }
 
 with scenarios
@@ -443,13 +443,10 @@ test "a complaint back from below the threshold is halved twice, and stays so af
 
 test "a complaint that a moderator has dismissed halves nothing" {
   with_server(() => {
-    complainers = ["ann", "cyd", "dee"]
-    sign_in(["ann", "bob", "cyd", "dee", "mod"])
-    nicknames = complainers.map(name => meet("bob", name))
-    for i, name in complainers { expect send(name, "REPORT {nicknames[i].0}") == "OK" }
-    expect receive("mod") == "* CASE 1"
+    _ = open_case_about_pat()
     read_and_clear("mod")
-    expect send("bob", "REPORT {nicknames[0].1}") == "OK" and trust_of("ann") == 40
+    [_, _, ann] = recent("pat") else panic("he had three chats")
+    expect send("pat", "REPORT {ann}") == "OK" and trust_of("ann") == 40
   })
 }
 

@@ -3,7 +3,8 @@ import tasks
 import server/scenarios { wait }
 import ./scenes {
   are_kept_apart, complain, crash_and_sign_in, get_along, get_blocked_by, meet, meet_each, pair,
-  pairing, receive, send, settle_rae_in, sign_in, with_data_before_marks, with_server,
+  pairing, receive, recent, report_in_turn, send, settle_rae_in, sign_in, with_data_before_marks,
+  with_server,
 }
 import ./trust
 
@@ -52,7 +53,7 @@ test "one person gives one mark, under whatever nickname and even after a crash"
     expect not are_kept_apart("ann", "pat")
     expect send("ann", "RATE {first} bad") == "OK"
     crash_and_sign_in(["ann", "fay", "pat"])
-    second = Text(send("ann", "RECENT").words().list()[1])
+    second = recent("ann")[0]
     expect send("ann", "RATE {second} bad\nBLOCK {second}\nREPORT {first}") == "OK\nOK\nOK"
     _ = meet("pat", "fay")
   })
@@ -193,7 +194,7 @@ test "a case stays open when marks fall, and a second sixth mark opens no other"
     get_along("pat", "rae")
     expect send("mod", "CASES")
       == "* CASE 1\nOK 1\n1 under_review trust=65 complaints=0 marks=5 partners=7 good=1"
-    expect send("rae", "BLOCK {send("rae", "RECENT").words().list()[1]}") == "OK"
+    expect send("rae", "BLOCK {recent("rae")[0]}") == "OK"
     expect send("mod", "CASES")
       == "OK 1\n1 under_review trust=65 complaints=0 marks=6 partners=7 good=1"
   })
@@ -202,7 +203,7 @@ test "a case stays open when marks fall, and a second sixth mark opens no other"
 test "a complaint that gives the sixth mark and takes the last trust opens one case" {
   with_server(() => {
     nicknames = meet_six_and_get_blocked(3)
-    for i in 3..6 { expect send(six[i], "REPORT {nicknames[i]}") == "OK" }
+    report_in_turn(["dee", "eve", "gus"], nicknames[3..])
     expect send("mod", "CASES")
       == "* CASE 1\nOK 1\n1 under_review trust=0 complaints=3 marks=6 partners=6 good=0"
   })
@@ -211,7 +212,7 @@ test "a complaint that gives the sixth mark and takes the last trust opens one c
 test "a sixth mark doesn't turn a suspension back into a review" {
   with_server(() => {
     nicknames = meet_six_and_get_blocked(0)
-    for i in 0..3 { expect send(six[i], "REPORT {nicknames[i]}") == "OK" }
+    report_in_turn(["ann", "bob", "cal"], nicknames)
     expect send("mod", "SUSPEND 1") == "* CASE 1\nOK"
     for i in 3..6 { expect send(six[i], "BLOCK {nicknames[i]}") == "OK" }
     expect send("mod", "CASES")
@@ -253,8 +254,7 @@ test "an old block or complaint turned nobody away, so the next one gives a mark
   with_data_before_marks(() => {
     sign_in(["ann", "cyd", "dee", "fay", "mod", "pat"])
     for name in ["ann", "cyd", "dee"] {
-      recent = send(name, "RECENT")
-      [_, bob, pat] = recent.words().list() else panic("each had two chats")
+      [bob, pat] = recent(name) else panic("each had two chats")
       expect send(name, "BLOCK {pat}\nREPORT {bob}\nREPORT {bob}") == "OK\nOK\nOK"
     }
 

@@ -7,6 +7,7 @@ import ./commands
 import ./lobby
 import ./moderation
 import ./protocol
+import ./scenes
 import ./state { Presence, State }
 
 const people = 12
@@ -304,6 +305,8 @@ fn Relay.send(edit self, who: Int, line: Str) -> Text {
   reply
 }
 
+fn Relay.recent(edit self, who: Int) -> List<Text> { scenes.nicknames_in(@send(who, "RECENT")) }
+
 fn Relay.moderate(edit self, line: Str) {
   reply = moderation.run(
     edit @state,
@@ -339,10 +342,10 @@ fn Relay.deliver(edit self) -> List<Int> {
 
 // Two of the people are pests, so that some lose their trust while the others settle in.
 fn give_feedback(edit relay: Relay, edit model: Model, edit rng: random.Rng, who: Int) {
-  nicknames = relay.send(who, "RECENT").words().list().map(word => Text(word))
-  if nicknames.size == 1 { return }
-  back = rng.below(min(nicknames.size - 1, if rng.chance(0.8) { 2 } else { 20 }))
-  (nickname, chat) = (nicknames[back + 1], model.all[who].chats[back])
+  nicknames = relay.recent(who)
+  if nicknames.is_empty() { return }
+  back = rng.below(min(nicknames.size, if rng.chance(0.8) { 2 } else { 20 }))
+  (nickname, chat) = (nicknames[back], model.all[who].chats[back])
   if rng.chance(
     if model.partner_in(who, chat) < 2 { 0.004 * F64(model.chats.size) } else { 0.02 }
   ) {
@@ -361,7 +364,7 @@ fn give_feedback(edit relay: Relay, edit model: Model, edit rng: random.Rng, who
 
 fn ask_again(edit relay: Relay, edit model: Model, edit rng: random.Rng, who: Int, chat: Int) {
   back = model.all[who].chats.first_items(20).find(chat) else return
-  nickname = Text(relay.send(who, "RECENT").words().list()[back + 1])
+  nickname = relay.recent(who)[back]
   if rng.chance(0.7) {
     _ = relay.send(who, "LEAVE")
     model.leave(who)

@@ -1,26 +1,16 @@
 import tasks
 import server/scenarios { wait }
 import ./scenes {
-  are_kept_apart, crash_and_sign_in, meet, pair, pairing, promote, read_and_clear, receive, send,
-  sign_in, trust_of, with_server,
+  are_kept_apart, crash_and_sign_in, meet, meet_each, open_case_about_pat, pair, pairing, promote,
+  read_and_clear, receive, recent, report_in_turn, send, sign_in, trust_of, with_server,
 }
 
 with scenarios
 
-// Has ann meet three students, and then has the first `count` of them complain.
-fn complain_about_ann(count: Size) {
-  complainers = ["bob", "cyd", "dee"]
-  sign_in(["ann", "mod"])
-  sign_in(complainers)
-  nicknames = complainers.map(name => meet(name, "ann").1)
-  for i in 0..count {
-    expect send(complainers[i], "REPORT {nicknames[i]} reason  {i}") == "OK"
-  }
-}
-
 test "two complaints open no case, so nobody can be suspended for them" {
   with_server(() => {
-    complain_about_ann(2)
+    sign_in(["ann", "bob", "cal", "mod", "pat"])
+    report_in_turn(["ann", "bob"], meet_each("pat", ["ann", "bob", "cal"]))
     expect send("mod", "CASES") == "OK 0"
     for verb in ["CASE", "SUSPEND", "CLEAR"] {
       expect send("mod", "{verb} 1").starts_with("ERR no_case ")
@@ -30,15 +20,14 @@ test "two complaints open no case, so nobody can be suspended for them" {
 
 test "a moderator is told of a case at once and at each sign-in, and sees no names in it" {
   with_server(() => {
-    complain_about_ann(3)
-    expect receive("mod") == "* CASE 1"
-    crash_and_sign_in(["ann"])
+    _ = open_case_about_pat(["reason  0", "reason  1", "reason  2"])
+    crash_and_sign_in(["pat"])
     expect send("laptop", "HELLO {scenes.token("mod")}") == "OK moderator\n* CASE 1"
     expect send("laptop", "CASES")
       == "OK 1\n1 under_review trust=0 complaints=3 marks=3 partners=3 good=0"
     expect send("laptop", "CASE 1")
       == "OK 3\nweight=20 reason  0\nweight=20 reason  1\nweight=20 reason  2"
-    expect send("ann", "FIND jazz") == "OK"
+    expect send("pat", "FIND jazz") == "OK"
   })
 }
 
@@ -63,74 +52,72 @@ test "a reason that's too long, or has a tab or a stray byte, reaches the modera
 
 test "a student can't moderate, and a moderator can't chat" {
   with_server(() => {
-    complain_about_ann(3)
+    _ = open_case_about_pat()
     for line in ["CASES", "CASE 1", "SUSPEND 1", "CLEAR 1"] {
-      expect send("ann", line).starts_with("ERR unknown ")
+      expect send("pat", line).starts_with("ERR unknown ")
     }
 
-    expect send("mod", "FIND jazz").starts_with("* CASE 1\nERR unknown ")
+    expect send("mod", "FIND jazz").starts_with("ERR unknown ")
     expect send("mod", "QUIT") == "BYE quit"
   })
 }
 
 test "a suspended student leaves the queue, and can't join it again until they're cleared" {
   with_server(() => {
-    complain_about_ann(3)
-    expect send("ann", "FIND jazz") == "OK"
-    expect send("mod", "SUSPEND 1\nSUSPEND 1") == "* CASE 1\nOK\nOK"
-    expect send("ann", "STATUS") == "* SUSPENDED\nOK suspended trust=0 newcomer"
-    expect send("ann", "FIND jazz").starts_with("ERR suspended ")
+    _ = open_case_about_pat()
+    expect send("pat", "FIND jazz") == "OK"
+    expect send("mod", "SUSPEND 1\nSUSPEND 1") == "OK\nOK"
+    expect send("pat", "STATUS") == "* SUSPENDED\nOK suspended trust=0 newcomer"
+    expect send("pat", "FIND jazz").starts_with("ERR suspended ")
     expect send("mod", "CASES")
       == "OK 1\n1 suspended trust=0 complaints=3 marks=3 partners=3 good=0"
 
     read_and_clear("mod")
     expect send("mod", "CASES") == "OK 0"
-    expect send("ann", "FIND jazz") == "OK"
+    expect send("pat", "FIND jazz") == "OK"
   })
 }
 
 test "clearing a case restores trust and the pool, but not the partners who complained" {
   with_server(() => {
-    complain_about_ann(3)
+    _ = open_case_about_pat()
     sign_in(["eve"])
-    for name in ["ann", "eve"] { expect send(name, "FIND jazz") == "OK" }
+    for name in ["pat", "eve"] { expect send(name, "FIND jazz") == "OK" }
     wait(65s)
-    expect receive("mod") == "* CASE 1"
     read_and_clear("mod")
     expect pairing(receive("eve")) is not none
-    expect send("ann", "LEAVE").contains("* ENDED ")
+    expect send("pat", "LEAVE").contains("* ENDED ")
 
-    nickname = send("bob", "RECENT").trim_prefix("OK ")
-    expect send("bob", "REPORT {nickname} again") == "OK"
-    expect trust_of("ann") == 60
-    expect are_kept_apart("ann", "bob")
+    expect send("bob", "REPORT {recent("bob")[0]} again") == "OK"
+    expect trust_of("pat") == 60
+    expect are_kept_apart("pat", "bob")
   })
 }
 
 test "if two moderators suspend and clear at once, only the one who came first gets OK" {
   with_server(() => {
-    complain_about_ann(3)
+    _ = open_case_about_pat()
     _ = send("laptop", "HELLO {scenes.token("mod")}")
-    expect receive("mod") == "* CASE 1" and send("laptop", "CASE 1").starts_with("OK 3\n")
+    expect send("laptop", "CASE 1").starts_with("OK 3\n")
     (suspended, cleared) = simulate(only: [], () => {
       tasks.all(() => send("mod", "SUSPEND 1"), () => send("laptop", "CLEAR 1"))
     })
 
     if cleared == "OK" {
       expect suspended.starts_with("ERR no_case ")
-      expect send("ann", "STATUS") == "OK idle trust=60 newcomer"
+      expect send("pat", "STATUS") == "OK idle trust=60 newcomer"
     } else {
       expect suspended == "OK" and cleared.starts_with("ERR unread ")
-      expect send("ann", "STATUS") == "* SUSPENDED\nOK suspended trust=0 newcomer"
+      expect send("pat", "STATUS") == "* SUSPENDED\nOK suspended trust=0 newcomer"
     }
   })
 }
 
 test "three complaints that arrive at once open one case" {
   with_server(() => {
-    complain_about_ann(0)
-    names: List<Text> = ["bob", "cyd", "dee"]
-    nicknames = names.map(name => Text(send(name, "RECENT").trim_prefix("OK ")))
+    sign_in(["ann", "bob", "cal", "mod", "pat"])
+    names = ["ann", "bob", "cal"]
+    nicknames = meet_each("pat", names)
     replies =
       simulate(only: [], () => tasks.map_index(3, i => send(names[i], "REPORT {nicknames[i]}")))
     expect replies.all(reply => reply == "OK")
@@ -142,12 +129,11 @@ test "three complaints that arrive at once open one case" {
 
 test "whatever fails, a confirmed suspension is kept" {
   with_server(() => {
-    complain_about_ann(3)
-    expect receive("mod") == "* CASE 1"
+    _ = open_case_about_pat()
     reply = simulate(() => send("mod", "SUSPEND 1"))
-    crash_and_sign_in(["ann"])
+    crash_and_sign_in(["pat"])
     if reply.starts_with("OK") {
-      expect send("ann", "FIND jazz").starts_with("ERR suspended ")
+      expect send("pat", "FIND jazz").starts_with("ERR suspended ")
     }
   })
 }
@@ -183,15 +169,15 @@ test "a case is announced to a moderator who complained in it, but not to the on
 
 test "a moderator isn't told when her own case opens, and is still told of the next" {
   with_server(() => {
-    complain_about_ann(2)
-    sign_in(["eve", "fay", "gus", "hal"])
-    nicknames = ["fay", "gus", "hal"].map(name => meet(name, "eve").1)
+    sign_in(["ann", "bob", "cyd", "dee", "eve", "fay", "gus", "hal", "mod"])
+    report_in_turn(["bob", "cyd"], meet_each("ann", ["bob", "cyd", "dee"]))
+    nicknames = meet_each("eve", ["fay", "gus", "hal"])
     promote(["ann"])
     sign_in(["ann", "dee", "fay", "gus", "hal", "mod"])
-    expect send("dee", "REPORT {send("dee", "RECENT").trim_prefix("OK ")}") == "OK"
+    expect send("dee", "REPORT {recent("dee")[0]}") == "OK"
     expect receive("mod") == "* CASE 1" and receive("ann") == ""
 
-    for i, name in ["fay", "gus", "hal"] { expect send(name, "REPORT {nicknames[i]}") == "OK" }
+    report_in_turn(["fay", "gus", "hal"], nicknames)
     expect send("ann", "CASES")
       == "* CASE 2\nOK 1\n2 under_review trust=0 complaints=3 marks=3 partners=3 good=0"
   })

@@ -5,8 +5,8 @@ import ./commands
 import ./feedback
 import ./roster { Name }
 import ./scenes {
-  are_kept_apart, complain, get_along, meet, pair, pairing, receive, send, sign_in, trust_of,
-  with_server,
+  are_kept_apart, complain, get_along, meet, pair, pairing, receive, recent, send, sign_in,
+  trust_of, with_server,
 }
 import ./state { State }
 import ./trust { Record }
@@ -94,7 +94,7 @@ test "a caller with the lowest trust meets only regulars who are below the thres
 
     // These two haven't complained about Ann, so her complaints aren't discounted.
     complain("hal", "bob")
-    bob = send("cyd", "RECENT").words().list().map(word => Text(word))[2]
+    bob = recent("cyd")[1]
     expect send("cyd", "REPORT {bob}") == "OK"
     expect trust_of("ann") == 15 and trust_of("bob") == 35
     expect not are_kept_apart("ann", "bob")

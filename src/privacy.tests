@@ -1,7 +1,9 @@
 // Each test runs the real server in two worlds that differ in a secret, and expects an outsider to
 // be sent the same lines in both.
 import server/scenarios { close, wait }
-import ./scenes { complain, get_along, meet, meet_each, pairing, send, sign_in, token, with_server }
+import ./scenes {
+  complain, get_along, get_reported_by, meet_each, pairing, send, sign_in, token, with_server,
+}
 
 with scenarios
 
@@ -240,19 +242,16 @@ test "Ann can't tell whether two chats that have ended were with the same person
   expect after_two_chats("bob", verb) == after_two_chats("cyd", verb)
 }
 
-fn case_against(accused: Str, complainers: [Str]) -> Text {
+fn shown_to_moderator(accused: Str, complainers: [Str]) -> Text {
   heard_by("mod", moderator => {
     sign_in([accused])
     sign_in(complainers)
-    nicknames = complainers.map(name => meet(name, accused).1)
-    for i, name in complainers {
-      expect send(name, "REPORT {nicknames[i]} reason {i}") == "OK"
-    }
-
+    _ = get_reported_by(accused, complainers, ["reason 0", "reason 1", "reason 2"])
     expect moderator.send("CASES\nCASE 1\nSUSPEND 1\nCASES\nCLEAR 1").contains("complaints=3")
   })
 }
 
 test "a moderator can't tell whom a case is about, or who complained" {
-  expect case_against("ann", ["bob", "cyd", "dee"]) == case_against("hal", ["gus", "fay", "ann"])
+  expect shown_to_moderator("ann", ["bob", "cyd", "dee"])
+    == shown_to_moderator("hal", ["gus", "fay", "ann"])
 }

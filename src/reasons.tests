@@ -1,8 +1,8 @@
 // A reason can follow its complaint.
 import server/scenarios { close, kill, start }
 import ./scenes {
-  crash_and_sign_in, meet, meet_each, open_case_about_pat, pairing, receive, send, sign_in,
-  trust_of, with_data_before_marks, with_server,
+  crash_and_sign_in, get_reported_by, meet, open_case_about_pat, pairing, receive, recent, send,
+  sign_in, trust_of, with_data_before_marks, with_server,
 }
 
 with scenarios
@@ -37,9 +37,7 @@ test "a later reason is tidied, and can come under another of that person's nick
     second = pairing(send("ann", "AGAIN {first}"))?.partner else panic("they weren't paired")
     expect send("ann", "REPORT {second}") == "OK\n* ENDED {second}"
     _ = receive("pat")
-    for i, pat in meet_each("pat", ["bob", "cal"]) {
-      expect send(["bob", "cal"][i], "REPORT {pat}") == "OK"
-    }
+    _ = get_reported_by("pat", ["bob", "cal"])
 
     expect send("ann", "REPORT {first} \u{1b}") == "OK"  // Nothing is left of this one.
     expect send("ann", "REPORT {first} said:\t{"x".repeat(1_000)}") == "OK"
@@ -51,8 +49,7 @@ test "a later reason is tidied, and can come under another of that person's nick
 test "a reason that's added to a complaint from before there were marks gives no mark" {
   with_data_before_marks(() => {
     sign_in(["cyd", "mod"])
-    recent = send("cyd", "RECENT")
-    [_, bob, _] = recent.words().list() else panic("she had two chats")
+    [bob, _] = recent("cyd") else panic("she had two chats")
     expect send("cyd", "REPORT {bob} he threatened me") == "OK"
     expect send("mod", "CASE 1") == "OK 3\nweight=20\nweight=20 he threatened me\nweight=20"
     expect send("mod", "CASES")

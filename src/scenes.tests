@@ -83,6 +83,15 @@ pub fn meet(a: Str, b: Str) -> (Text, Text) {
   (a_nickname, b_nickname)
 }
 
+// Returns the nicknames that RECENT lists for this caller, with the newest first.
+pub fn recent(name: Str) -> List<Text> { nicknames_in(send(name, "RECENT")) }
+
+pub fn nicknames_in(reply: Str) -> List<Text> {
+  words = reply.words().map(word => Text(word))
+  expect words.first() == "OK"
+  copy words[1..]
+}
+
 // Cuts the power, starts the server again, and gives these people new connections to it.
 pub fn crash_and_sign_in(names: [Str]) {
   power_loss()
@@ -117,16 +126,26 @@ pub fn get_blocked_by(name: Str, others: [Str]) {
   for other in others { expect send(other, "BLOCK {meet(name, other).0}") == "OK" }
 }
 
-// Signs in Pat, Ann, Bob, Cal and the moderator. The three chat with Pat, and report him in that
-// order with these reasons, which opens case 1. Returns what each knows him as.
-pub fn open_case_about_pat(reasons: [Str] = ["", "", ""]) -> List<Text> {
-  complainers = ["ann", "bob", "cal"]
-  sign_in(["pat", "ann", "bob", "cal", "mod"])
-  nicknames = meet_each("pat", complainers)
+// Has each complainer report their nickname in turn, with their reason if the list has one.
+pub fn report_in_turn(complainers: [Str], nicknames: [Text], reasons: [Str] = []) {
   for i, name in complainers {
-    expect send(name, "REPORT {nicknames[i]} {reasons[i]}") == "OK"
+    reason = if i < reasons.size { " {reasons[i]}" } else { "" }
+    expect send(name, "REPORT {nicknames[i]}{reason}") == "OK"
   }
+}
 
+// Has each of the others chat with this caller, and only then report them, since two complaints
+// would keep the third chat from starting. Returns what each knows the caller as.
+pub fn get_reported_by(name: Str, others: [Str], reasons: [Str] = []) -> List<Text> {
+  nicknames = meet_each(name, others)
+  report_in_turn(others, nicknames, reasons)
+  nicknames
+}
+
+// Signs in Pat, Ann, Bob, Cal and the moderator. The three report Pat, which opens case 1.
+pub fn open_case_about_pat(reasons: [Str] = []) -> List<Text> {
+  sign_in(["pat", "ann", "bob", "cal", "mod"])
+  nicknames = get_reported_by("pat", ["ann", "bob", "cal"], reasons)
   expect receive("mod") == "* CASE 1"
   nicknames
 }

@@ -1,6 +1,6 @@
 // A client may send each key as it's typed.
 import server/scenarios { wait, write_bytes }
-import ./scenes { meet_each, pair, receive, send, sign_in, token, with_server }
+import ./scenes { meet_each, pair, receive, report_in_turn, send, sign_in, token, with_server }
 
 with scenarios
 
@@ -71,9 +71,7 @@ test "once signed in, anyone has two hours to begin a line and two to finish it,
   with_server(() => {
     sign_in(["ann", "bob", "cal", "pat"])
     nicknames = meet_each("pat", ["ann", "bob", "cal"])
-    for i in 0..2 {
-      expect send(["ann", "bob"][i], "REPORT {nicknames[i]}") == "OK"
-    }
+    report_in_turn(["ann", "bob"], nicknames)
 
     (typist, keys, event, reply) = match role {
       :student => ("dee", "LEAVE", "* PAIRED ", "OK\n* ENDED ")

@@ -2,8 +2,8 @@
 import tasks
 import server/scenarios { close, server_log, set_disk_fault }
 import ./scenes {
-  complain, meet, meet_each, open_case_about_pat, receive, send, sign_in, token, trust_of,
-  with_server,
+  complain, meet, meet_each, open_case_about_pat, receive, report_in_turn, send, sign_in, token,
+  trust_of, with_server,
 }
 
 with scenarios
@@ -16,7 +16,7 @@ test "CLEAR is refused until the moderator has read the latest complaint" {
   with_server(() => {
     sign_in(["pat", "ann", "bob", "cal", "dee", "mod"])
     nicknames = meet_each("pat", ["ann", "bob", "cal", "dee"])
-    for i, name in ["ann", "bob", "cal"] { expect send(name, "REPORT {nicknames[i]}") == "OK" }
+    report_in_turn(["ann", "bob", "cal"], nicknames)
     expect receive("mod") == "* CASE 1" and is_unread("mod", 1)
     expect send("mod", "CLEAR 9").starts_with("ERR no_case ")
     expect send("mod", "CASE 1").starts_with("OK 3\n")
@@ -156,9 +156,7 @@ test "CLEAR works just if all that a fresh look would show has been shown on tha
       for other in ["dee", "eve"] { _ = meet(name, other) }
     }
 
-    for known_as in nicknames {
-      for i in 0..3 { expect send(complainers[i], "REPORT {known_as[i]}") == "OK" }
-    }
+    for known_as in nicknames { report_in_turn(complainers[..3], known_as) }
 
     sign_in(["mod", "mia"])
     expect send("judge", "HELLO {token("mod")}") == "OK moderator\n* CASE 1\n* CASE 2"
