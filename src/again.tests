@@ -1,9 +1,10 @@
 // AGAIN, which picks up a chat that was cut off.
 import tasks
-import server/scenarios { close, kill, set_disk_fault, start, wait }
+import server/scenarios { close, set_disk_fault, wait }
 import ./scenes {
-  complain, crash_and_sign_in, get_along, get_blocked_by, get_reported_by, meet, pair, pairing,
-  read_and_clear, receive, recent, send, settle_rae_in, sign_in, token, with_server,
+  complain, crash_and_sign_in, end_call, Ending, get_along, get_blocked_by, get_reported_by, meet,
+  pair, pairing, read_and_clear, receive, recent, send, sign_in, sign_in_regulars, token,
+  with_server,
 }
 
 with scenarios
@@ -96,10 +97,7 @@ test "LEAVE and a restart each forget a request, and the chat can still be picke
     expect send("ann", "AGAIN {bob}\nLEAVE") == "OK\nOK"
     expect send("bob", "AGAIN {ann}\nSTATUS") == "OK\n{waiting}"
 
-    kill()
-    start([])
-    for name in ["ann", "bob"] { close(name) }
-    sign_in(["ann", "bob"])
+    crash_and_sign_in(["ann", "bob"], :kill)
     expect send("ann", "AGAIN {bob}\nSTATUS") == "OK\n{waiting}"
     expect send("bob", "STATUS") == idle
     _ = reunite("bob", "AGAIN {ann}", "ann")
@@ -132,14 +130,13 @@ test "hanging up or signing in elsewhere forgets a request" {
     sign_in(["ann", "bob"])
     (ann, bob) = meet("ann", "bob")
     expect send("ann", "AGAIN {bob}") == "OK"
-    match each(0..3) {
-      0 => expect send("ann", "QUIT") == "BYE quit"
-      1 => close("ann")
-      else => {}
+    ending = each(Ending.all)
+    end_call("ann", ending)
+    wait(1s)
+    if ending is not :is_replaced {
+      expect send("laptop", "HELLO {token("ann")}") == "OK student"
     }
 
-    wait(1s)
-    expect send("laptop", "HELLO {token("ann")}") == "OK student"
     expect send("bob", "AGAIN {ann}\nSTATUS") == "OK\n{waiting}"
     expect send("laptop", "STATUS") == idle
   })
@@ -264,7 +261,7 @@ test "a newcomer waits for a partner who is held back, until a good chat takes o
 
 test "a careful regular waits for a partner who is held back, until CAREFUL off" {
   with_server(() => {
-    settle_rae_in()
+    sign_in_regulars(["rae"])
     sign_in(["ann", "bob", "cal", "pat"])
     nicknames = meet("rae", "pat")
     get_blocked_by("pat", ["ann", "bob", "cal"])
@@ -276,7 +273,7 @@ test "a careful regular waits for a partner who is held back, until CAREFUL off"
 
 test "a suspension ends the wait and refuses another, and clearing a case can pair the two" {
   with_server(() => {
-    settle_rae_in()
+    sign_in_regulars(["rae"])
     sign_in(["ann", "bob", "cal", "mod", "pat"])
     (rae, pat) = meet("rae", "pat")
     _ = get_reported_by("pat", ["ann", "bob", "cal"])

@@ -3,7 +3,7 @@ import tasks
 import server/scenarios { wait }
 import ./scenes {
   are_kept_apart, crash_and_sign_in, get_blocked_by, meet_each, open_case_about_pat, pair, pairing,
-  read_and_clear, receive, report_in_turn, send, settle_rae_in, sign_in, trust_of, with_server,
+  read_and_clear, receive, report_in_turn, send, sign_in, sign_in_regulars, trust_of, with_server,
 }
 
 with scenarios
@@ -23,7 +23,7 @@ fn take_pat_below_threshold() {
 
 test "a careful regular is kept from a caller who is held back or below the threshold" {
   with_server(() => {
-    settle_rae_in()
+    sign_in_regulars(["rae"])
     if each(true, false) { hold_pat_back() } else { take_pat_below_threshold() }
     expect send("rae", "CAREFUL on") == "OK"
     for line in ["CAREFUL", "CAREFUL yes"] { expect send("rae", line).starts_with("ERR unknown ") }
@@ -52,7 +52,7 @@ test "CAREFUL off takes no protection from a newcomer" {
 
 test "CAREFUL on applies at once to a wait" {
   with_server(() => {
-    settle_rae_in()
+    sign_in_regulars(["rae"])
     hold_pat_back()
     sign_in(["dee"])
     expect send("rae", "FIND jazz\nCAREFUL on") == "OK\nOK" and send("pat", "FIND jazz") == "OK"
@@ -79,7 +79,7 @@ test "a wait keeps its place and its time through CAREFUL" {
 
 test "a complaint ends a careful caller's chat for trust below the threshold, and not for marks" {
   with_server(() => {
-    settle_rae_in()
+    sign_in_regulars(["rae"])
     sign_in(["ann", "bob", "cal", "pat"])
     nicknames = meet_each("pat", ["ann", "bob", "cal"])
     (pat, _) = pair("pat", "rae")
@@ -104,7 +104,7 @@ test "a suspended student can turn CAREFUL on, and it outlasts their case" {
 
 test "if CAREFUL on races with a pest's FIND, no pairing comes after its OK" {
   with_server(() => {
-    settle_rae_in()
+    sign_in_regulars(["rae"])
     hold_pat_back()
     expect send("rae", "FIND jazz") == "OK"
     (heard, _) = simulate(only: [], () => {

@@ -2,7 +2,7 @@ import tasks
 import server/scenarios {
   close, count_writes_containing, server_log, set_disk_fault, wait, write_bytes_until,
 }
-import ./scenes { pair, pairing, receive, send, sign_in, token, with_server }
+import ./scenes { end_call, Ending, pair, pairing, receive, send, sign_in, with_server }
 
 with scenarios
 
@@ -39,12 +39,7 @@ test "a chat ends when a caller quits, hangs up or signs in elsewhere, even if t
     sign_in(["ann", "bob"])
     (ann, _) = pair("ann", "bob")
     set_disk_fault(each(:ok, :full), optional: true)
-    match each(0..3) {
-      0 => expect send("ann", "QUIT") == "BYE quit"
-      1 => close("ann")
-      else => expect send("laptop", "HELLO {token("ann")}") == "OK student"
-    }
-
+    end_call("ann", each(Ending.all))
     expect receive("bob") == "* ENDED {ann}"
   })
 }

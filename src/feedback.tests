@@ -6,8 +6,8 @@ import ./commands
 import ./history { Chat, History }
 import ./protocol
 import ./scenes {
-  are_kept_apart, complain, crash_and_sign_in, get_along, meet, open_case_about_pat, pair, pairing,
-  read_and_clear, receive, recent, send, sign_in, trust_of, with_server,
+  are_kept_apart, complain, crash_and_sign_in, get_along, meet, open_case_about_pat, pair,
+  pair_again, read_and_clear, receive, recent, send, sign_in, trust_of, with_server,
 }
 
 with scenarios
@@ -39,10 +39,8 @@ test "blocking an earlier partner ends a second chat with them" {
   with_server(() => {
     sign_in(["ann", "bob"])
     (_, bob) = meet("ann", "bob")
-    for name in ["ann", "bob"] { expect send(name, "FIND jazz") == "OK" }
-    wait(62s)
-    again = pairing(receive("ann")) else panic("they weren't paired")
-    expect send("ann", "{each("BLOCK", "REPORT")} {bob}") == "OK\n* ENDED {again.partner}"
+    (_, second) = pair_again("ann", "bob")
+    expect send("ann", "{each("BLOCK", "REPORT")} {bob}") == "OK\n* ENDED {second}"
   })
 }
 
@@ -149,13 +147,8 @@ test "a second good chat with the same partner earns nothing" {
   with_server(() => {
     sign_in(["ann", "bob"])
     get_along("ann", "bob")
-    for name in ["ann", "bob"] { expect send(name, "FIND jazz") == "OK" }
-    wait(62s)
-    for name in ["ann", "bob"] {
-      again = pairing(receive(name)) else panic("they weren't paired")
-      expect send(name, "RATE {again.partner} good") == "OK"
-    }
-
+    (ann, bob) = pair_again("ann", "bob")
+    expect send("ann", "RATE {bob} good") == "OK" and send("bob", "RATE {ann} good") == "OK"
     expect trust_of("ann") == 65 and trust_of("bob") == 65
   })
 }
@@ -260,10 +253,8 @@ test "one person's complaint counts once, even if they met twice" {
   with_server(() => {
     sign_in(["ann", "bob"])
     (_, bob) = meet("ann", "bob")
-    for name in ["ann", "bob"] { expect send(name, "FIND jazz") == "OK" }
-    wait(62s)
-    again = pairing(receive("ann")) else panic("they weren't paired")
-    for nickname in [bob, again.partner, bob] {
+    (_, second) = pair_again("ann", "bob")
+    for nickname in [bob, second, bob] {
       expect send("ann", "REPORT {nickname} was rude").starts_with("OK")
     }
 

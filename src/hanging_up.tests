@@ -1,22 +1,21 @@
 // A block or a complaint outlasts its connection.
 import tasks
 import server/scenarios { close, set_disk_fault, wait, write_bytes, write_bytes_until }
-import ./scenes { meet, pair, pairing, receive, send, sign_in, token, trust_of, with_server }
+import ./scenes {
+  end_call, Ending, meet, pair, pairing, receive, send, sign_in, token, trust_of, with_server,
+}
 
 with scenarios
 
-type Ending = hangs_up | is_replaced
+// A QUIT would wait its turn like any other line.
+type AbruptEnding = Ending where it is not :quits
 
 // Ann sends these lines in one go, and her connection ends 0.3 seconds later. This returns after
 // another five seconds, when she has a new one.
-fn paste_and_go(lines: [u8], ending: Ending) {
+fn paste_and_go(lines: [u8], ending: AbruptEnding) {
   _ = write_bytes("ann", lines, 100ms)
   wait(200ms)
-  match ending {
-    :hangs_up => close("ann")
-    :is_replaced => expect send("laptop", "HELLO {token("ann")}") == "OK student"
-  }
-
+  end_call("ann", ending)
   wait(5s)
 }
 
@@ -33,7 +32,7 @@ test "a whole BLOCK or REPORT that's waiting its turn is carried out when the co
     (ann, bob) = pair("ann", "bob")
     (last, trust, is_blocked) =
       each(("REPORT {bob}\n", 40, true), ("REPORT {bob}", 60, false), ("BLOCK {bob}\n", 60, true))
-    paste_and_go("SAY hi\n".repeat(60) + last, each(Ending.all))
+    paste_and_go("SAY hi\n".repeat(60) + last, each(:hangs_up, :is_replaced))
 
     heard = receive("bob")
     expect heard.count("* FROM ") < 55 and heard.ends_with("* ENDED {ann}")
@@ -98,7 +97,7 @@ test "what's left waiting is saved in five seconds on a slow disk, and a repeat 
     (bob, cal) = (meet("ann", "bob").1, meet("ann", "cal").1)
     repeats = "BLOCK {bob}\nREPORT {bob} rude\n".repeat(50)
     set_disk_fault(:slow(500ms))
-    paste_and_go("STATUS\n".repeat(70) + repeats + "REPORT {cal}\n", each(Ending.all))
+    paste_and_go("STATUS\n".repeat(70) + repeats + "REPORT {cal}\n", each(:hangs_up, :is_replaced))
     expect trust_of("bob") == 50 and trust_of("cal") == 50
   })
 }
@@ -195,7 +194,7 @@ fn saved_after(
 test "what's left waiting has the effect that its BLOCKs and REPORTs would have had, and no other" (
   lines: Lines,
   has_crlf: Bool,
-  ending: Ending,
+  ending: AbruptEnding,
   overruns: Bool,
 ) {
   set_time_limit(120s)

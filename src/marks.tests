@@ -3,8 +3,8 @@ import tasks
 import server/scenarios { wait }
 import ./scenes {
   are_kept_apart, complain, crash_and_sign_in, get_along, get_blocked_by, meet, meet_each, pair,
-  pairing, receive, recent, report_in_turn, send, settle_rae_in, sign_in, with_data_before_marks,
-  with_server,
+  pair_again, pairing, receive, recent, report_in_turn, send, sign_in, sign_in_regulars,
+  with_data_before_marks, with_server,
 }
 import ./trust
 
@@ -13,7 +13,7 @@ with scenarios
 // Ann turns Pat away twice, and Bob and Cal once each. Rae then chats with Dee and with Pat, and
 // this returns the nicknames in that last chat, hers first.
 fn hold_pat_back_until_rae_comes() -> (Text, Text) {
-  settle_rae_in()
+  sign_in_regulars(["rae"])
   sign_in(["ann", "bob", "cal", "dee", "pat"])
   nicknames = meet_each("pat", ["ann", "bob"])
   expect send("ann", "BLOCK {nicknames[0]}\nRATE {nicknames[0]} bad") == "OK\nOK"
@@ -142,17 +142,12 @@ test "a good chat takes off a mark, and pairs a waiting caller with the newcomer
 
 test "a second good chat with the same partner takes off no mark" {
   with_server(() => {
-    settle_rae_in()
+    sign_in_regulars(["rae"])
     sign_in(["ann", "bob", "cal", "dee", "pat"])
     get_along("pat", "rae")
     get_blocked_by("pat", ["ann", "bob", "cal"])
-    for name in ["pat", "rae"] { expect send(name, "FIND jazz") == "OK" }
-    wait(62s)
-    for name in ["pat", "rae"] {
-      again = pairing(receive(name)) else panic("they weren't paired")
-      expect send(name, "RATE {again.partner} good") == "OK"
-    }
-
+    (pat, rae) = pair_again("pat", "rae")
+    expect send("pat", "RATE {rae} good") == "OK" and send("rae", "RATE {pat} good") == "OK"
     expect send("pat", "LEAVE").starts_with("OK")
     expect are_kept_apart("pat", "dee")
   })
@@ -190,7 +185,7 @@ test "a sixth mark opens a case, and once it's cleared the same people can't mar
 test "a case stays open when marks fall, and a second sixth mark opens no other" {
   with_server(() => {
     _ = meet_six_and_get_blocked(6)
-    settle_rae_in()
+    sign_in_regulars(["rae"])
     get_along("pat", "rae")
     expect send("mod", "CASES")
       == "* CASE 1\nOK 1\n1 under_review trust=65 complaints=0 marks=5 partners=7 good=1"

@@ -5,25 +5,17 @@ import ./commands
 import ./feedback
 import ./roster { Name }
 import ./scenes {
-  are_kept_apart, complain, get_along, meet, pair, pairing, receive, recent, send, sign_in,
-  trust_of, with_server,
+  are_kept_apart, complain, meet, pair, pairing, receive, send, sign_in, sign_in_regulars, trust_of,
+  with_server,
 }
 import ./state { State }
 import ./trust { Record }
 
 with scenarios
 
-// Makes regulars of four students, each with a trust of 75.
-fn settle_in(names: [Str]) {
-  sign_in(names)
-  for i, name in names {
-    for other in names[..i] { get_along(name, other) }
-  }
-}
-
 test "a caller below the threshold meets regulars, but no newcomer however long they wait" {
   with_server(() => {
-    settle_in(["ann", "bob", "cyd", "dee"])
+    sign_in_regulars(["ann", "bob", "cyd", "dee"])
     sign_in(["eve", "fay", "gus", "hal"])
     for complainer in ["eve", "fay"] { complain(complainer, "gus") }
     expect trust_of("gus") == 20
@@ -68,7 +60,7 @@ test "a late complaint that takes a caller below the threshold ends their chat w
 
 test "a waiting caller whose trust recovers is paired with the newcomer who was kept from them" {
   with_server(() => {
-    settle_in(["ann", "bob", "cyd", "dee"])
+    sign_in_regulars(["ann", "bob", "cyd", "dee"])
     sign_in(["eve", "fay", "gus", "hal"])
     (ann, eve) = meet("ann", "eve")
     for complainer in ["fay", "gus"] { complain(complainer, "ann") }
@@ -84,8 +76,9 @@ test "a waiting caller whose trust recovers is paired with the newcomer who was 
 
 test "a caller with the lowest trust meets only regulars who are below the threshold too" {
   with_server(() => {
-    settle_in(["ann", "bob", "cyd", "dee"])
+    sign_in_regulars(["ann", "bob", "cyd", "dee"])
     sign_in(["eve", "fay", "gus", "hal"])
+    (_, bob) = meet("cyd", "bob")
     (_, ann) = meet("eve", "ann")
     for complainer in ["fay", "gus"] { complain(complainer, "ann") }
     expect send("eve", "REPORT {ann}") == "OK"
@@ -94,7 +87,6 @@ test "a caller with the lowest trust meets only regulars who are below the thres
 
     // These two haven't complained about Ann, so her complaints aren't discounted.
     complain("hal", "bob")
-    bob = recent("cyd")[1]
     expect send("cyd", "REPORT {bob}") == "OK"
     expect trust_of("ann") == 15 and trust_of("bob") == 35
     expect not are_kept_apart("ann", "bob")

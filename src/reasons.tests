@@ -1,5 +1,5 @@
 // A reason can follow its complaint.
-import server/scenarios { close, kill, start }
+import server/scenarios
 import ./scenes {
   crash_and_sign_in, get_reported_by, meet, open_case_about_pat, pairing, receive, recent, send,
   sign_in, trust_of, with_data_before_marks, with_server,
@@ -15,10 +15,7 @@ test "a later reason is saved if the complaint stands and has none, and has to b
     expect send("bob", "REPORT {nicknames[1]} very rude") == "OK"
     expect send("mod", "CLEAR 1").starts_with("ERR unread ")
 
-    kill()
-    start([])
-    for name in ["cal", "mod", "pat"] { close(name) }
-    sign_in(["cal", "mod", "pat"])
+    crash_and_sign_in(["cal", "mod", "pat"], :kill)
     expect send("mod", "CASE 1") == "OK 3\nweight=20 he threatened me\nweight=20 rude\nweight=20"
     expect send("mod", "CASES")
       == "OK 1\n1 under_review trust=0 complaints=3 marks=3 partners=3 good=0"

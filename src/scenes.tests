@@ -1,6 +1,8 @@
 // Helpers for tests that run the real main on a simulated network, disk and clock. Each person has
 // a connection that goes by their name.
-import server/scenarios { close, power_loss, send_sigterm, start, wait, write_bytes, write_file }
+import server/scenarios {
+  close, kill, power_loss, send_sigterm, start, wait, write_bytes, write_file,
+}
 import ./main
 
 const students: List<Text> = [
@@ -83,6 +85,15 @@ pub fn meet(a: Str, b: Str) -> (Text, Text) {
   (a_nickname, b_nickname)
 }
 
+// Has two recent partners wait until they're paired again, and returns their new nicknames.
+pub fn pair_again(a: Str, b: Str) -> (Text, Text) {
+  for name in [a, b] { expect send(name, "FIND jazz") == "OK" }
+  wait(62s)
+  found = pairing(receive(a)) else panic("{a} and {b} weren't paired again")
+  expect pairing(receive(b)) == Pairing { partner: found.you, you: found.partner }
+  (found.you, found.partner)
+}
+
 // Returns the nicknames that RECENT lists for this caller, with the newest first.
 pub fn recent(name: Str) -> List<Text> { nicknames_in(send(name, "RECENT")) }
 
@@ -92,9 +103,27 @@ pub fn nicknames_in(reply: Str) -> List<Text> {
   copy words[1..]
 }
 
-// Cuts the power, starts the server again, and gives these people new connections to it.
-pub fn crash_and_sign_in(names: [Str]) {
-  power_loss()
+pub type Ending = quits | hangs_up | is_replaced
+
+// Ends this student's connection. If it's replaced, the new one is called "laptop".
+pub fn end_call(name: Str, ending: Ending) {
+  match ending {
+    :quits => expect send(name, "QUIT") == "BYE quit"
+    :hangs_up => close(name)
+    :is_replaced => expect send("laptop", "HELLO {token(name)}") == "OK student"
+  }
+}
+
+// A kill leaves on the disk what wasn't yet synced, and a power loss doesn't.
+pub type Crash = power_loss | kill
+
+// Crashes the server, starts it again, and gives these people new connections to it.
+pub fn crash_and_sign_in(names: [Str], crash: Crash = :power_loss) {
+  match crash {
+    :power_loss => power_loss()
+    :kill => kill()
+  }
+
   start([])
   for name in names { close(name) }
   sign_in(names)
@@ -155,10 +184,15 @@ pub fn read_and_clear(moderator: Str) {
   expect send(moderator, "CASE 1\nCLEAR 1").ends_with("\nOK")
 }
 
-// Signs Rae in and makes her a regular at trust 75, with three people who play no other part.
-pub fn settle_rae_in() {
-  sign_in(["rae", "kim", "lee", "sam"])
-  for other in ["kim", "lee", "sam"] { get_along("rae", other) }
+// Signs these students in, and makes each a regular at trust 75. Their good chats are with Kim, Lee
+// and Sam, who play no other part.
+pub fn sign_in_regulars(names: [Str]) {
+  friends = ["kim", "lee", "sam"]
+  sign_in(names)
+  sign_in(friends)
+  for name in names {
+    for friend in friends { get_along(name, friend) }
+  }
 }
 
 pub fn trust_of(name: Str) -> Int {

@@ -1,6 +1,6 @@
 import tasks
 import server/scenarios { checkpoint, wait, write_bytes, write_bytes_until }
-import ./scenes { send, sign_in, token, with_server }
+import ./scenes { end_call, Ending, send, sign_in, token, with_server }
 
 with scenarios
 
@@ -49,7 +49,6 @@ test "a connection that's replaced while it waits for a turn leaves that turn to
   })
 }
 
-type Ending = quits | hangs_up | is_replaced
 data Visit { commands: Int where 1 <= it <= 60, ending: Ending }
 type Visits = List<Visit> where it.size <= 5
 
@@ -69,11 +68,9 @@ test "a student gets 50 commands and then five a second, however they're spread 
       total += visit.commands
       due_ms = max(total - 50, 0) * 200
       expect due_ms <= checkpoint().at - start <= due_ms + 500 * (i + 1)
-      match visit.ending {
-        :quits => expect send("device-{i}", "QUIT") == "BYE quit"
-        :hangs_up => scenarios.close("device-{i}")
-        :is_replaced => {}
-      }
+
+      // The next visit replaces one that's left open.
+      if visit.ending is not :is_replaced { end_call("device-{i}", visit.ending) }
     }
 
     // Nobody else pays for it.

@@ -53,7 +53,8 @@ test "a chat can't begin with someone who is suspended, even if their trust has 
   expect not is_allowed(state => state.records.put("ann", record), pair_ann_and_bob)
 }
 
-fn settle_in(edit state: State, name: Name, weights: [trust.Weight]) {
+// Each of the three good chats adds 5 to the trust that the complaints leave.
+fn put_regular(edit state: State, name: Name, weights: [trust.Weight]) {
   lower_trust(edit state, name, weights)
   for _ in 0..3 {
     edit_record(edit state, name, record => record.add_good_chat())
@@ -64,8 +65,8 @@ test "a chat can't begin between someone under 20 and someone at the threshold" 
   (lowest, other) = each(("ann", "bob"), ("bob", "ann"))
   (third, second) = (each(15, 16), each(15, 16))
   is_within_pool = is_allowed(state => {
-    settle_in(edit state, lowest, [20, 20, third])  // 20 or 19
-    settle_in(edit state, other, [20, second])      // 40 or 39
+    put_regular(edit state, lowest, [20, 20, third])  // 20 or 19
+    put_regular(edit state, other, [20, second])      // 40 or 39
   }, pair_ann_and_bob)
 
   expect is_within_pool == (third == 15 or second == 16)
@@ -74,8 +75,8 @@ test "a chat can't begin between someone under 20 and someone at the threshold" 
 test "nor can it with someone who reaches the threshold in the same change" {
   expect "only those who may meet are paired" == broken_rule(
     state => {
-      settle_in(edit state, "ann", [20, 20, 16])  // 19
-      settle_in(edit state, "bob", [20, 16])      // 39
+      put_regular(edit state, "ann", [20, 20, 16])  // 19
+      put_regular(edit state, "bob", [20, 16])      // 39
     },
     state => {
       pair_ann_and_bob(edit state)
@@ -93,7 +94,7 @@ test "a newcomer's chat can't begin with someone who is held back" {
   (marks, is_regular) = (each(2, 3), each(true, false))
   expect (marks == 2 or is_regular) == is_allowed(state => {
     give_marks(edit state, marked, marks)
-    if is_regular { settle_in(edit state, other, []) }
+    if is_regular { put_regular(edit state, other, []) }
   }, pair_ann_and_bob)
 }
 
@@ -101,7 +102,7 @@ test "a careful regular's chat can't begin with someone who is held back or belo
   (careful, other) = each(("ann", "bob"), ("bob", "ann"))
   (marks, second) = (each(2, 3), each(0, 1))
   expect (marks == 2 and second == 0) == is_allowed(state => {
-    settle_in(edit state, careful, [])
+    put_regular(edit state, careful, [])
     state.careful.put(careful, Careful {})
     lower_trust(edit state, other, [20, second])  // 40 or 39
     give_marks(edit state, other, marks)
