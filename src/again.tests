@@ -40,7 +40,7 @@ test "two callers pick up a chat after a connection drops, under new nicknames" 
   })
 }
 
-test "both have to name the same chat" {
+test "AGAIN pairs two callers only if both name the same chat" {
   with_server(() => {
     sign_in(["ann", "bob"])
     (first_ann, first_bob) = meet("ann", "bob")
@@ -142,7 +142,7 @@ test "hanging up or signing in elsewhere forgets a request" {
   })
 }
 
-test "the wait has no time limit" {
+test "a wait with AGAIN outlasts two hours, so long as the caller isn't silent for that long" {
   with_server(() => {
     sign_in(["ann", "bob"])
     (ann, bob) = meet("ann", "bob")
@@ -294,7 +294,7 @@ test "a suspension ends the wait and refuses another, and clearing a case can pa
   })
 }
 
-test "a second good chat with the same partner earns nothing" {
+test "a good chat that AGAIN began earns nothing after an earlier one with that partner" {
   with_server(() => {
     sign_in(["ann", "bob"])
     get_along("ann", "bob")

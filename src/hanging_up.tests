@@ -60,7 +60,7 @@ test "a REPORT is carried out even if its sender had stopped reading" {
   })
 }
 
-test "so is one that follows a line that's too long, or comes before a QUIT that's waiting" {
+test "a waiting REPORT is carried out after a line that's too long, or before a waiting QUIT" {
   with_server(() => {
     sign_in(["ann", "bob"])
     (_, bob) = pair("ann", "bob")

@@ -468,7 +468,7 @@ test "the relay agrees with the model, and never gives away a name" {
   expect model.all.any(person => person.friends.size >= 3) and model.late_reasons > 0
 }
 
-test "it does so too on nights when callers send AGAIN" {
+test "the relay agrees with the model on nights when callers send AGAIN" {
   set_time_limit(120s)
   model = play_night(each(0..10), 0.08)
   expect model.chats_picked_up > 10 and model.chats.size > model.chats_picked_up + 50

@@ -72,7 +72,7 @@ test "a chat can't begin between someone under 20 and someone at the threshold" 
   expect is_within_pool == (third == 15 or second == 16)
 }
 
-test "nor can it with someone who reaches the threshold in the same change" {
+test "a chat can't begin between someone under 20 and someone who reaches 40 in the same change" {
   expect "only those who may meet are paired" == broken_rule(
     state => {
       put_regular(edit state, "ann", [20, 20, 16])  // 19
