@@ -1,10 +1,8 @@
 // Fills the built server's memory, which a scene can't do. Nobody can start a chat then, but
 // everybody can still sign in, rate a chat, be careful and get away from a partner.
 import exec
-import io
 import net
-import settings
-import server/listener
+import ./support/relay { Caller, save_roster, sign_in, start_server }
 
 const roster_size = 20_000
 const reason_sizes = [0, 500, 1_000, 2_000]
@@ -12,46 +10,9 @@ const first_rater = 6 + 2 * reason_sizes.size
 const first_asker = first_rater + 4
 const early_callers = first_asker + 4
 
-unique type Caller { socket: net.Conn, connection: listener.Connection }
-
 // The store takes only small changes while it's full, and long names leave less room for a reason.
 fn name(caller: Int) -> Text {
   "s{caller}".pad_end(if caller < early_callers { 200 } else { 0 }, 'x')
-}
-
-fn token(caller: Int) -> Text { "a-long-token-of-{caller}" }
-
-fn start_server(port: net.Port) -> exec.Child {
-  program = Env.get("PROGRAM") else panic("PROGRAM isn't set")
-  command = exec.any_program(program, ["--listen", "127.0.0.1:{port}", "--roster", "roster"])
-  memory = exec.EnvVar { name: "STET_MEMORY", value: "32M" }
-  :started(server) = exec.start(command, exec.Start { output: :pipe, settings: [memory] })
-    else panic("the server didn't start")
-  if Exec.stream(server, :output)?.next() is none { panic("the server didn't start") }
-  server
-}
-
-// Returns the reply, and skips any events that come before it.
-fn Caller.ask(edit self, line: Str) -> Text {
-  @connection.send("{line}\n")
-  loop {
-    reply = @connection.read_line(2_048).utf8_lossy()
-    if not reply.starts_with("* ") { return reply }
-  }
-}
-
-// Returns the rest of the reply, which has to begin with `prefix`.
-fn Caller.demand(edit self, line: Str, prefix: Str) -> Text {
-  reply = @ask(line)
-  reply.strip_prefix(prefix) else panic("expected {prefix} for {line}, but got {reply}")
-}
-
-fn sign_in(port: net.Port, number: Int) -> Caller {
-  socket = net.connect("127.0.0.1", port)
-  connection = listener.wrap_outgoing(socket.id(), 120s)
-  var caller = Caller { socket, connection }
-  _ = caller.demand("HELLO {token(number)}", "OK student")
-  caller
 }
 
 // Has pairs of callers complain about each other at length, until some can't start a chat. Those
@@ -81,9 +42,10 @@ fn fill_memory(port: net.Port, first: Int) -> List<Caller> {
 }
 
 fn main() {
-  port = settings.port("PORT") else panic("PORT isn't set")
-  io.save("roster", List.filled_by(roster_size, i => "{name(i)} 0 {token(i)}\n").join(""))
-  server = start_server(port)
+  save_roster(roster_size, name)
+  server =
+    start_server(exec.Start { settings: [exec.EnvVar { name: "STET_MEMORY", value: "32M" }] })
+  port = server.port
 
   var chatting = List.filled_by(early_callers, number => sign_in(port, number))
   for number in 0..early_callers { _ = chatting[number].demand("FIND topic-{number / 2}", "OK") }
@@ -127,5 +89,5 @@ fn main() {
   _ = chatting[first_rater + 2].demand("CAREFUL off", "OK")
 
   for edit caller in refused { _ = caller.demand("QUIT", "BYE quit") }
-  if exec.stop(server, :term, 10s) is not :exited(0) { panic("the server didn't stop cleanly") }
+  server.stop()
 }

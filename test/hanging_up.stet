@@ -1,11 +1,8 @@
 // Hangs up on the built server with a REPORT on its way. A scene can't show what a real socket
 // still gives up once it has been reset.
-import exec
-import io
 import net
-import settings
 import tasks
-import server/listener
+import ./support/relay { connect, save_roster, sign_in, start_server, token }
 
 // - `at_once`: the REPORT is all that's waiting.
 // - `on_signing_in`: it's sent with the HELLO.
@@ -14,41 +11,11 @@ type Timing = at_once | on_signing_in | behind_a_paste
 
 const pair_count = 30
 
-unique type Caller { socket: net.Conn, connection: listener.Connection }
-
-fn token(caller: Int) -> Text { "a-long-token-of-{caller}" }
-
-fn start_server(port: net.Port) -> exec.Child {
-  program = Env.get("PROGRAM") else panic("PROGRAM isn't set")
-  command = exec.any_program(program, ["--listen", "127.0.0.1:{port}", "--roster", "roster"])
-  :started(server) = exec.start(command, exec.Start { output: :pipe, error: :inherit })
-    else panic("the server didn't start")
-  if Exec.stream(server, :output)?.next() is none { panic("the server didn't start") }
-  server
-}
-
-fn connect(port: net.Port) -> Caller {
-  socket = net.connect("127.0.0.1", port)
-  connection = listener.wrap_outgoing(socket.id(), 120s)
-  Caller { socket, connection }
-}
-
-// Returns the reply, and skips any events that come before it.
-fn Caller.ask(edit self, line: Str) -> Text {
-  @connection.send("{line}\n")
-  loop {
-    reply = @connection.read_line(2_048).utf8_lossy()
-    if not reply.starts_with("* ") { return reply }
-  }
-}
-
 fn report_and_hang_up(port: net.Port, number: Int, timing: Timing, is_reset: Bool) {
-  var ann = connect(port), bob = connect(port)
-  _ = ann.ask("HELLO {token(2 * number)}")
-  _ = bob.ask("HELLO {token(2 * number + 1)}")
+  var ann = sign_in(port, 2 * number), bob = sign_in(port, 2 * number + 1)
   _ = ann.ask("FIND topic-{number}")
   _ = bob.ask("FIND topic-{number}")
-  report = "REPORT {ann.ask("RECENT").trim_prefix("OK ")}\n"
+  report = "REPORT {ann.demand("RECENT", "OK ")}\n"
   match timing {
     :at_once => _ = Net.write(ann.socket, report)
     :on_signing_in => {
@@ -69,9 +36,9 @@ fn report_and_hang_up(port: net.Port, number: Int, timing: Timing, is_reset: Boo
 }
 
 fn main() {
-  port = settings.port("PORT") else panic("PORT isn't set")
-  io.save("roster", List.filled_by(2 * pair_count, i => "s{i} 0 {token(i)}\n").join(""))
-  server = start_server(port)
+  save_roster(2 * pair_count, number => "s{number}")
+  server = start_server()
+  port = server.port
   _ = tasks.map_index(pair_count, i => report_and_hang_up(port, i, Timing.all[i % 3], i % 2 == 0))
-  if exec.stop(server, :term, 10s) is not :exited(0) { panic("the server didn't stop cleanly") }
+  server.stop()
 }
