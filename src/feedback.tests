@@ -6,8 +6,9 @@ import ./commands
 import ./history { Chat, History }
 import ./protocol
 import ./scenes {
-  are_kept_apart, complain, crash_and_sign_in, get_along, meet, open_case_about_pat, pair,
-  pair_again, read_and_clear, receive, recent, send, sign_in, trust_of, with_server,
+  are_kept_apart, complain, crash_and_sign_in, get_along, meet, meet_each, open_case_about_pat,
+  pair, pair_again, read_and_clear, receive, recent, report_in_turn, send, sign_in, trust_of,
+  with_server,
 }
 
 with scenarios
@@ -429,6 +430,18 @@ test "a complaint back from below the threshold is halved twice, and stays so af
     expect send("bob", "REPORT {ann}") == "OK" and trust_of("ann") == 55
     crash_and_sign_in(["ann"])
     expect trust_of("ann") == 55
+  })
+}
+
+test "a suspended student's complaint counts half, and half again if it's a complaint back" {
+  with_server(() => {
+    sign_in(["ann", "bob", "cal", "dee", "mod", "pat"])
+    report_in_turn(["ann", "bob", "cal"], meet_each("pat", ["ann", "bob", "cal", "dee"]))
+    [dee, _, _, ann] = recent("pat") else panic("he had four chats")
+    expect send("mod", "SUSPEND 1") == "* CASE 1\nOK" and receive("pat") == "* SUSPENDED"
+    expect send("pat", "REPORT {dee}") == "OK" and trust_of("dee") == 50
+    expect send("pat", "REPORT {ann}") == "OK"
+    expect trust_of("ann") == 57 and trust_of("dee") == 53
   })
 }
 

@@ -2,7 +2,8 @@
 import tasks
 import server/scenarios { close, set_disk_fault, wait, write_bytes, write_bytes_until }
 import ./scenes {
-  end_call, Ending, meet, pair, pairing, receive, send, sign_in, token, trust_of, with_server,
+  end_call, Ending, meet, meet_each, pair, pairing, receive, report_in_turn, send, sign_in, token,
+  trust_of, with_server,
 }
 
 with scenarios
@@ -39,6 +40,18 @@ test "a whole BLOCK or REPORT that's waiting its turn is carried out when the co
     expect send("bob", "STATUS") == "OK idle trust={trust} newcomer"
     expect send("phone", "HELLO {token("ann")}") == "OK student"
     expect are_blocked("phone", "bob", (ann, bob)) == is_blocked
+  })
+}
+
+test "a REPORT that was left waiting can open a case, and the next can give it a reason" {
+  with_server(() => {
+    sign_in(["ann", "bob", "cal", "mod", "pat"])
+    nicknames = meet_each("pat", ["bob", "cal", "ann"])
+    report_in_turn(["bob", "cal"], nicknames)
+    pat = nicknames[2]
+    paste_and_go("STATUS\n".repeat(100) + "REPORT {pat}\nREPORT {pat} creepy\n", :hangs_up)
+    expect write_bytes("mod", "", 0s).bytes() == "* CASE 1\n"
+    expect send("mod", "CASE 1") == "OK 3\nweight=20\nweight=20\nweight=20 creepy"
   })
 }
 

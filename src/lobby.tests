@@ -31,6 +31,15 @@ test "a Turkish interest matches itself in capitals, and other accents still cou
   })
 }
 
+test "interests match however they're separated or typed, and are measured as they're shown" {
+  with_server(() => {
+    sign_in(["ann", "bob", "cal"])
+    expect send("ann", "FIND ,Zoo,,STRASSE ÉCLAIR,") == "OK"
+    expect send("bob", "FIND e\u{301}clair straße zoo").ends_with(" shared=strasse,zoo,éclair")
+    expect send("cal", "FIND {"\u{17f}".repeat(40)}") == "OK"
+  })
+}
+
 test "one rare interest outweighs two common ones and a longer wait, even after a restart" {
   with_server(() => {
     make_popular("music films", ["dee", "eve", "fay", "gus"])

@@ -25,7 +25,10 @@ test "a bad first line closes the connection, and the lines after it aren't run"
 test "a student who mistypes a command stays connected until they quit" {
   with_server(() => {
     sign_in(["ann"])
-    expect send("ann", "STATSU").starts_with("ERR unknown ")
+    for line in ["STATSU", "QUIT now", "HELLO {token("ann")}"] {
+      expect send("ann", line).starts_with("ERR unknown ")
+    }
+
     expect send("ann", "quit") == "BYE quit"
   })
 }

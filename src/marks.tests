@@ -3,7 +3,7 @@ import tasks
 import server/scenarios { wait }
 import ./scenes {
   are_kept_apart, complain, crash_and_sign_in, get_along, get_blocked_by, meet, meet_each, pair,
-  pair_again, pairing, receive, recent, report_in_turn, send, sign_in, sign_in_regulars,
+  pair_again, pairing, receive, recent, report_in_turn, send, sign_in, sign_in_regulars, token,
   with_data_before_marks, with_server,
 }
 import ./trust
@@ -153,6 +153,24 @@ test "a second good chat with the same partner takes off no mark" {
   })
 }
 
+test "a good chat can take off a mark that the same partner gave for another chat" {
+  with_server(() => {
+    sign_in(["ann", "bob", "cal", "dee", "pat"])
+    (first_pat, first_ann) = meet("pat", "ann")
+    expect send("pat", "AGAIN {first_ann}") == "OK"
+    second = pairing(send("ann", "AGAIN {first_pat}")) else panic("they weren't paired")
+    expect send("ann", "LEAVE\nRATE {first_pat} bad") == "OK\n* ENDED {second.partner}\nOK"
+    expect receive("pat").ends_with("* ENDED {second.you}")
+    get_blocked_by("pat", ["bob", "cal"])
+    for name in ["pat", "dee"] { expect send(name, "FIND jazz") == "OK" }
+
+    expect send("ann", "RATE {second.partner} good") == "OK"
+    paired = pairing(send("pat", "RATE {second.you} good")) else panic("Pat wasn't paired")
+    expect pairing(receive("dee"))?.partner == paired.you
+    expect send("pat", "STATUS") == "OK chatting trust=65 newcomer"
+  })
+}
+
 // ## Cases
 
 const six: List<Text> = ["ann", "bob", "cal", "dee", "eve", "gus"]
@@ -212,6 +230,21 @@ test "a sixth mark doesn't turn a suspension back into a review" {
     for i in 3..6 { expect send(six[i], "BLOCK {nicknames[i]}") == "OK" }
     expect send("mod", "CASES")
       == "OK 1\n1 suspended trust=0 complaints=3 marks=6 partners=6 good=0"
+  })
+}
+
+test "six marks end no chat, and a suspension for them does, and isn't announced as a case" {
+  with_server(() => {
+    nicknames = meet_six_and_get_blocked(0)
+    (pat, fay) = pair("pat", "fay")
+    for i, name in six { expect send(name, "BLOCK {nicknames[i]}") == "OK" }
+    expect receive("mod") == "* CASE 1"
+    expect send("fay", "SAY hi") == "OK" and receive("pat") == "* FROM {fay} hi"
+
+    expect send("mod", "SUSPEND 1") == "OK"
+    expect receive("pat") == "* ENDED {fay}\n* SUSPENDED" and receive("fay") == "* ENDED {pat}"
+    expect send("mia", "HELLO {token("mia")}\nCASES")
+      == "OK moderator\nOK 1\n1 suspended trust=60 complaints=0 marks=6 partners=7 good=0"
   })
 }
 

@@ -50,6 +50,20 @@ test "a reason that's too long, or has a tab or a stray byte, reaches the modera
   })
 }
 
+test "a word that's no case's number gets no_case, and the wrong count of words gets unknown" {
+  with_server(() => {
+    _ = open_case_about_pat()
+    expect send("mod", "case 01").starts_with("OK 3\n")
+    for line in ["CASE 0", "CASE -1", "CASE x"] {
+      expect send("mod", line).starts_with("ERR no_case ")
+    }
+
+    for line in ["CASE", "CASE 1 2", "CASES 1"] {
+      expect send("mod", line).starts_with("ERR unknown ")
+    }
+  })
+}
+
 test "a student can't moderate, and a moderator can't chat" {
   with_server(() => {
     _ = open_case_about_pat()

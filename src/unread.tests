@@ -2,8 +2,8 @@
 import tasks
 import server/scenarios { close, server_log, set_disk_fault }
 import ./scenes {
-  complain, meet, meet_each, open_case_about_pat, receive, report_in_turn, send, sign_in, token,
-  trust_of, with_server,
+  complain, get_reported_by, meet, meet_each, open_case_about_pat, read_and_clear, receive,
+  report_in_turn, send, sign_in, token, trust_of, with_server,
 }
 
 with scenarios
@@ -73,6 +73,19 @@ test "a new weight needs no reading, and nor do marks, but a new connection has 
     sign_in(others)
     for i, gus in meet_each("gus", others) { expect send(others[i], "BLOCK {gus}") == "OK" }
     expect send("mod", "CLEAR 2") == "* CASE 2\nOK"
+  })
+}
+
+test "a caller's second case has a new number, and has to be read afresh" {
+  with_server(() => {
+    _ = open_case_about_pat()
+    read_and_clear("mod")
+    sign_in(["dee", "eve", "fay"])
+    _ = get_reported_by("pat", ["dee", "eve", "fay"])
+    expect send("mod", "CASES")
+      == "* CASE 2\nOK 1\n2 under_review trust=0 complaints=3 marks=3 partners=6 good=0"
+    expect send("mod", "CASE 1").starts_with("ERR no_case ") and is_unread("mod", 2)
+    expect send("mod", "CASE 2\nCLEAR 2") == "OK 3\nweight=20\nweight=20\nweight=20\nOK"
   })
 }
 
