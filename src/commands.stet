@@ -4,14 +4,13 @@ import ./feedback
 import ./lobby
 import ./protocol { Command }
 import ./roster { Name }
-import ./state { forgets_nothing, keeps_record_rules, State }
+import ./state { forgets_nothing, keeps_invariants, keeps_record_rules, State }
 
 // Returns the reply.
 pub fn run(edit state: State, name: Name, command: Command, now: MonotonicTime) -> Text {
   claim keeps_record_rules(old state, state)
   claim forgets_nothing(old state, state)
-  claim if (old state).has_safe_chats() { state.has_safe_chats() }
-  claim if (old state).has_no_match_waiting() { state.has_no_match_waiting() }
+  claim keeps_invariants(old state, state)
 
   // FIND is refused only if the student is suspended or busy, and only LEAVE gives up a place.
   claim if command is :find(_)

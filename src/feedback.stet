@@ -8,8 +8,8 @@ import ./nicknames { Nickname }
 import ./rejection { Rejection }
 import ./roster { Name }
 import ./state {
-  forgets_nothing, keeps_complaints, keeps_record_rules, marks_add_up, opens_case_if_due, State,
-  Tie, trust_adds_up,
+  forgets_nothing, keeps_complaints, keeps_invariants, keeps_record_rules, marks_add_up,
+  opens_case_if_due, State, Tie, trust_adds_up,
 }
 import ./trust { Record, Weight }
 
@@ -50,8 +50,7 @@ spec fn blocked_only(before: State, after: State, name: Name, partner: Name?) ->
 
 // The partner isn't told, apart from seeing the chat end.
 pub fn block(edit state: State, name: Name, nickname: Nickname) {
-  claim if (old state).has_safe_chats() { state.has_safe_chats() }
-  claim if (old state).has_no_match_waiting() { state.has_no_match_waiting() }
+  claim keeps_invariants(old state, state)
   claim forgets_nothing(old state, state)
   claim if (old state).history(name).chat_with(nickname) is some(chat) {
     succeeds and state.has_blocked(name, chat.partner)
@@ -75,8 +74,7 @@ pub fn block(edit state: State, name: Name, nickname: Nickname) {
 }
 
 fn keep_apart(edit state: State, name: Name, blocked: Name) {
-  claim if (old state).has_safe_chats() { state.has_safe_chats() }
-  claim if (old state).has_no_match_waiting() { state.has_no_match_waiting() }
+  claim keeps_invariants(old state, state)
   claim blocked_only(old state, state, name, blocked)
 
   state.add_block(name, blocked)
@@ -85,8 +83,7 @@ fn keep_apart(edit state: State, name: Name, blocked: Name) {
 
 // Only the first time can give a mark. That narrows the partner's pool, so it calls for no search.
 fn turn_away(edit state: State, name: Name, partner: Name) {
-  claim if (old state).has_safe_chats() { state.has_safe_chats() }
-  claim if (old state).has_no_match_waiting() { state.has_no_match_waiting() }
+  claim keeps_invariants(old state, state)
   claim forgets_nothing(old state, state)
   claim turned_away(old state, state, name, partner) and keeps_record_rules(old state, state)
   claim state.records.differs_only_at(old state.records, partner)
@@ -109,8 +106,7 @@ fn turn_away(edit state: State, name: Name, partner: Name) {
 // A chat that both rate well earns each of them trust and takes off a mark, unless one has blocked
 // the other. A bad rating turns the partner away.
 pub fn rate(edit state: State, name: Name, nickname: Nickname, rating: Rating) {
-  claim if (old state).has_safe_chats() { state.has_safe_chats() }
-  claim if (old state).has_no_match_waiting() { state.has_no_match_waiting() }
+  claim keeps_invariants(old state, state)
   claim forgets_nothing(old state, state)
   claim state.drops_nobody_from(old state) and state.starts_no_wait_since(old state)
   claim keeps_record_rules(old state, state)
@@ -236,8 +232,7 @@ pub fn report(edit state: State, name: Name, nickname: Nickname, reason: Message
     succeeds
   }
 
-  claim if (old state).has_safe_chats() { state.has_safe_chats() }
-  claim if (old state).has_no_match_waiting() { state.has_no_match_waiting() }
+  claim keeps_invariants(old state, state)
   claim forgets_nothing(old state, state)
   claim state.drops_nobody_from(old state) and state.starts_no_wait_since(old state)
   claim keeps_record_rules(old state, state)
@@ -296,8 +291,7 @@ pub fn report(edit state: State, name: Name, nickname: Nickname, reason: Message
 
 // This turns nobody away, or a complaint from before there were marks would now give one.
 fn add_reason(edit state: State, name: Name, accused: Name, reason: Message) {
-  claim if (old state).has_safe_chats() { state.has_safe_chats() }
-  claim if (old state).has_no_match_waiting() { state.has_no_match_waiting() }
+  claim keeps_invariants(old state, state)
   claim forgets_nothing(old state, state) and keeps_record_rules(old state, state)
   claim blocked_only(old state, state, name, accused) and turned_away(old state, state, name, none)
   claim state.record(accused).reason_from(name) == reason
@@ -315,8 +309,7 @@ fn add_reason(edit state: State, name: Name, accused: Name, reason: Message) {
 }
 
 fn weigh_and_file(edit state: State, name: Name, accused: Name, reason: Message?) {
-  claim if (old state).has_safe_chats() { state.has_safe_chats() }
-  claim if (old state).has_no_match_waiting() { state.has_no_match_waiting() }
+  claim keeps_invariants(old state, state)
   claim forgets_nothing(old state, state)
   claim state.drops_nobody_from(old state) and state.starts_no_wait_since(old state)
   claim every other: Name { is_complaint_edit(old state, state, name, other) }
@@ -360,8 +353,7 @@ fn weigh_and_file(edit state: State, name: Name, accused: Name, reason: Message?
 }
 
 fn file_complaint(edit state: State, name: Name, accused: Name, weight: Weight, reason: Message?) {
-  claim if (old state).has_safe_chats() { state.has_safe_chats() }
-  claim if (old state).has_no_match_waiting() { state.has_no_match_waiting() }
+  claim keeps_invariants(old state, state)
   claim forgets_nothing(old state, state)
   claim state.drops_nobody_from(old state) and state.starts_no_wait_since(old state)
   claim state.records.differs_only_at(old state.records, accused) and state.has_ties_of(old state)
@@ -382,8 +374,7 @@ fn file_complaint(edit state: State, name: Name, accused: Name, weight: Weight, 
 }
 
 fn discount_complaint(edit state: State, name: Name, accused: Name, weight: Weight) {
-  claim if (old state).has_safe_chats() { state.has_safe_chats() }
-  claim if (old state).has_no_match_waiting() { state.has_no_match_waiting() }
+  claim keeps_invariants(old state, state)
   claim forgets_nothing(old state, state)
   claim every other: Name { state.is_busy(other) == (old state).is_busy(other) }
   claim state.starts_no_wait_since(old state)

@@ -8,12 +8,11 @@ import ./matching { Candidate }
 import ./nicknames { Nickname }
 import ./rejection { Rejection }
 import ./roster { Name }
-import ./state { Careful, Profile, Seeker, State }
+import ./state { Careful, keeps_invariants, Profile, Seeker, State }
 
 // Pairs the caller at once if anyone suits, and otherwise leaves them waiting.
 pub fn find(edit state: State, name: Name, listed: Interests, now: MonotonicTime) {
-  claim if (old state).has_safe_chats() { state.has_safe_chats() }
-  claim if (old state).has_no_match_waiting() { state.has_no_match_waiting() }
+  claim keeps_invariants(old state, state)
   claim fails == ((old state).is_suspended(name) or (old state).is_busy(name))
   claim if succeeds { state.is_busy(name) }
   claim state.drops_nobody_from(old state) and identical(state.records, old state.records)
@@ -35,8 +34,7 @@ pub fn find(edit state: State, name: Name, listed: Interests, now: MonotonicTime
 // Has the caller wait for the partner from an earlier chat. It isn't refused if the two may not
 // meet, since that would give away a block, trust or marks.
 pub fn ask_again(edit state: State, name: Name, nickname: Nickname) {
-  claim if (old state).has_safe_chats() { state.has_safe_chats() }
-  claim if (old state).has_no_match_waiting() { state.has_no_match_waiting() }
+  claim keeps_invariants(old state, state)
   claim state.drops_nobody_from(old state) and identical(state.records, old state.records)
   claim identical(state.profiles, old state.profiles)
   claim if succeeds {
@@ -62,8 +60,7 @@ fn check_free_to_wait(state: State, name: Name) {
 
 // Takes the caller out of the queue, or out of their chat. They may be in neither.
 pub fn leave(edit state: State, name: Name) {
-  claim if (old state).has_safe_chats() { state.has_safe_chats() }
-  claim if (old state).has_no_match_waiting() { state.has_no_match_waiting() }
+  claim keeps_invariants(old state, state)
   claim not state.is_busy(name)
 
   state.waiting.remove(name)
@@ -72,8 +69,7 @@ pub fn leave(edit state: State, name: Name) {
 
 // A wait keeps its place and its time, and a chat goes on.
 pub fn set_careful(edit state: State, name: Name, is_on: Bool) {
-  claim if (old state).has_safe_chats() { state.has_safe_chats() }
-  claim if (old state).has_no_match_waiting() { state.has_no_match_waiting() }
+  claim keeps_invariants(old state, state)
   claim state.drops_nobody_from(old state)
   claim every other: Name {
     if (old state).chats.has(other) { state.chats.has(other) }
@@ -109,8 +105,7 @@ pub fn overdue(state: State, now: MonotonicTime) -> List<Name> {
 }
 
 pub fn widen_search(edit state: State, name: Name, now: MonotonicTime) {
-  claim if (old state).has_safe_chats() { state.has_safe_chats() }
-  claim if (old state).has_no_match_waiting() { state.has_no_match_waiting() }
+  claim keeps_invariants(old state, state)
   claim state.drops_nobody_from(old state)
   claim if state.waiting.row(name) is some(:find(seeker)) { seeker.is_up_to_date(now) }
 

@@ -4,7 +4,7 @@ import ./lobby
 import ./protocol { ModeratorCommand }
 import ./rejection { Rejection }
 import ./roster { Name }
-import ./state { CaseNumber, State }
+import ./state { CaseNumber, keeps_invariants, State }
 import ./trust { Complaint, Record }
 
 // Something that clearing a case would undo. A case's number is never used again, and while it's
@@ -172,8 +172,7 @@ fn describe(complaint: Complaint) -> Text {
 
 // The case stays on the list, so that a moderator can lift the suspension.
 fn suspend(edit state: State, moderator: Name, number: CaseNumber) {
-  claim if (old state).has_safe_chats() { state.has_safe_chats() }
-  claim if (old state).has_no_match_waiting() { state.has_no_match_waiting() }
+  claim keeps_invariants(old state, state)
 
   name = accused(state, moderator, number)
   var record = state.record(name)
@@ -185,8 +184,7 @@ fn suspend(edit state: State, moderator: Name, number: CaseNumber) {
 }
 
 fn clear(edit state: State, moderator: Name, seen: Set<Item>, number: CaseNumber) {
-  claim if (old state).has_safe_chats() { state.has_safe_chats() }
-  claim if (old state).has_no_match_waiting() { state.has_no_match_waiting() }
+  claim keeps_invariants(old state, state)
 
   name = accused(state, moderator, number)
   var record = state.record(name)

@@ -44,11 +44,6 @@ pub spec fn State.took_request(self, name: Name, chat: Chat, before: State) -> B
       and before.waiting.row(chat.partner) == :again(chat.mirror(name)))
 }
 
-// Nobody is left waiting beside a match.
-pub spec fn State.has_no_match_waiting(self) -> Bool {
-  every a: Name, b: Name { not @are_a_match(a, b) }
-}
-
 pub spec fn Seeker.is_up_to_date(self, now: MonotonicTime) -> Bool {
   match @patience {
     :shared_interest => now - @since < 15s

@@ -1,5 +1,5 @@
 // The relay's tables, and the rules that every change to them has to follow.
-part queue_rules, record_rules
+part invariants, queue_rules, record_rules
 
 import tasks
 import server/saved_state
@@ -156,24 +156,6 @@ pub spec fn State.is_allowed_pair(self, a: Name, b: Name) -> Bool {
 
 pub spec fn State.is_allowed_apart_from_marks(self, a: Name, b: Name) -> Bool {
   @is_safe(a, b) and @is_safe(b, a) and @is_within_pool(a, b) and @is_within_pool(b, a)
-}
-
-// A chat stays safe for as long as it lasts, and each side can name the other in a BLOCK.
-pub spec fn State.has_safe_chats(self) -> Bool {
-  every name: Name {
-    if @chats.row(name) is some(chat) {
-      chat.partner != name
-        and @chats.row(chat.partner) == chat.mirror(name)
-        and @history(name).chat_with(chat.partner_nickname) == chat
-        and @is_safe(name, chat.partner)
-    }
-  }
-}
-
-// Chats and the queue aren't saved, so this is how each run of the relay begins.
-pub proof fn every_start_is_sound(state: State) {
-  require every name: Name { not state.is_busy(name) }
-  claim state.has_safe_chats() and state.has_no_match_waiting()
 }
 
 // ## Who may meet
