@@ -5,6 +5,7 @@ import ./lobby
 import ./protocol { Command }
 import ./roster { Name }
 import ./state { forgets_nothing, keeps_invariants, keeps_record_rules, State }
+import ./feedback_rules { is_complaint_back, is_first, keeps_first_reason, turned_away, was_filed }
 
 // Returns the reply.
 pub fn run(edit state: State, name: Name, command: Command, now: MonotonicTime) -> Text {
@@ -70,8 +71,8 @@ pub fn run(edit state: State, name: Name, command: Command, now: MonotonicTime) 
   // A first REPORT files one against the person whom it names. Nothing else harms anyone's record,
   // apart from a mark.
   claim every other: Name {
-    if command is :report(nickname, _) and feedback.is_first(old state, name, nickname, other) {
-      succeeds and feedback.was_filed(old state, state, name, other)
+    if command is :report(nickname, _) and is_first(old state, name, nickname, other) {
+      succeeds and was_filed(old state, state, name, other)
     } else {
       state.record(other).is_no_worse_than((old state).record(other))
     }
@@ -80,7 +81,7 @@ pub fn run(edit state: State, name: Name, command: Command, now: MonotonicTime) 
   // If a REPORT leaves a complaint standing, that has the first reason that was given for it.
   claim if command is :report(nickname, reason)
       and (old state).partner_called(name, nickname) is some(other) {
-    feedback.keeps_first_reason(name, reason, (old state).record(other), state.record(other))
+    keeps_first_reason(name, reason, (old state).record(other), state.record(other))
   }
 
   // One that adds a reason changes nothing else in anyone's record.
@@ -93,7 +94,7 @@ pub fn run(edit state: State, name: Name, command: Command, now: MonotonicTime) 
 
   // Someone whose complaint against this student weighs 10 or more loses 10 at most to them.
   claim every other: Name {
-    if feedback.is_complaint_back(old state, name, other) {
+    if is_complaint_back(old state, name, other) {
       state.record(other).trust >= (old state).record(other).trust - 10
         and (state.record(other).weight_from(name) <= 10
           or (old state).record(other).has_complaint_from(name))
@@ -112,7 +113,7 @@ pub fn run(edit state: State, name: Name, command: Command, now: MonotonicTime) 
 
   // Only a block, a complaint or a bad rating gives a mark, and only as README.md says.
   claim if succeeds {
-    feedback.turned_away(old state, state, name, match command {
+    turned_away(old state, state, name, match command {
       :report(nickname, reason) if feedback.adds_reason(old state, name, nickname, reason) => none
       :block(nickname) | :report(nickname, _) | :rate(nickname, :bad) =>
         (old state).partner_called(name, nickname)
