@@ -17,10 +17,6 @@ import ./state {
 }
 import ./trust { Record, Weight }
 
-fn partner_called(state: State, name: Name, nickname: Nickname) -> Name {
-  state.history(name).chat_with(nickname)?.partner else fail Rejection.no_partner
-}
-
 // The partner isn't told, apart from seeing the chat end.
 pub fn block(edit state: State, name: Name, nickname: Nickname) {
   claim keeps_invariants(old state, state)
@@ -41,7 +37,7 @@ pub fn block(edit state: State, name: Name, nickname: Nickname) {
     identical(state.chats, old state.chats)
   }
 
-  blocked = partner_called(state, name, nickname)
+  blocked = state.look_up_partner(name, nickname)
   keep_apart(edit state, name, blocked)
   turn_away(edit state, name, blocked)
 }
@@ -67,13 +63,7 @@ fn turn_away(edit state: State, name: Name, partner: Name) {
   is_mark =
     trust.gives_mark(state.record(name), state.partner_count(name), state.turned_away_count(name))
   state.ties.put((name, partner), Tie { ..tie, has_turned_away: true })
-  if not is_mark { return }
-
-  var record = state.record(partner)
-  had_case = record.status is not :active
-  record.add_mark()
-  if record.status is :under_review and not had_case { state.open_case(partner) }
-  state.records.put(partner, record)
+  if is_mark { state.edit_record(partner, record => record.add_mark()) }
 }
 
 // A chat that both rate well earns each of them trust and takes off a mark, unless one has blocked
@@ -132,9 +122,7 @@ fn earn_trust(edit state: State, name: Name, partner: Name) {
   if tie.has_earned_trust { return }
   state.ties.put((name, partner), Tie { ..tie, has_earned_trust: true })
 
-  var record = state.record(name)
-  record.add_good_chat()
-  state.records.put(name, record)
+  state.edit_record(name, record => record.add_good_chat())
 }
 
 // Whether a REPORT would give its reason to a standing complaint that has none.
@@ -195,7 +183,7 @@ pub fn report(edit state: State, name: Name, nickname: Nickname, reason: Message
   // Either way, earlier ones are lowered to the formula's weight, and no other.
   claim before Record.discount_complaint(_, _, weight) { trust.complaint_weight returned weight }
 
-  accused = partner_called(state, name, nickname)
+  accused = state.look_up_partner(name, nickname)
   if reason is some(given) and adds_reason(state, name, nickname, reason) {
     return add_reason(edit state, name, accused, given)
   }
@@ -226,9 +214,7 @@ fn add_reason(edit state: State, name: Name, accused: Name, reason: Message) {
   }
 
   keep_apart(edit state, name, accused)
-  var record = state.record(accused)
-  record.add_reason(name, reason)
-  state.records.put(accused, record)
+  state.edit_record(accused, record => record.add_reason(name, reason))
 }
 
 fn weigh_and_file(edit state: State, name: Name, accused: Name, reason: Message?) {
@@ -287,11 +273,7 @@ fn file_complaint(edit state: State, name: Name, accused: Name, weight: Weight, 
   claim state.record(accused).weight_from(name) == weight
   claim keeps_first_reason(name, reason, (old state).record(accused), state.record(accused))
 
-  var record = state.record(accused)
-  had_case = record.status is not :active
-  record.add_complaint(name, weight, reason)
-  if record.status is :under_review and not had_case { state.open_case(accused) }
-  state.records.put(accused, record)
+  state.edit_record(accused, record => record.add_complaint(name, weight, reason))
   chats.end_if_forbidden(edit state, accused)
   lobby.search(edit state, accused)
 }
@@ -312,9 +294,7 @@ fn discount_complaint(edit state: State, name: Name, accused: Name, weight: Weig
   // The store writes a row that's put back even if it's the same, and most of these would be.
   if state.records.read(accused, record => record.weight_from(name) > weight) != true { return }
 
-  var record = state.record(accused)
-  record.discount_complaint(name, weight)
-  state.records.put(accused, record)
+  state.edit_record(accused, record => record.discount_complaint(name, weight))
   lobby.search(edit state, accused)
 }
 

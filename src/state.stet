@@ -10,6 +10,7 @@ import ./interests { Interest, Interests }
 import ./matching { Patience }
 import ./nicknames { Nickname }
 import ./pools
+import ./rejection { Rejection }
 import ./roster { Name }
 import ./trust { Record, Standing }
 
@@ -218,9 +219,24 @@ pub spec fn State.has_ties_of(self, before: State) -> Bool {
 
 pub fn State.history(self, name: Name) -> History { @histories.get(name) else History() }
 
+// A student names a partner by a nickname from their own history, so a command can't land on
+// whoever they were paired with next.
+pub fn State.look_up_partner(self, name: Name, nickname: Nickname) -> Name {
+  @history(name).chat_with(nickname)?.partner else fail Rejection.no_partner
+}
+
 // Whom a nickname stands for, in this student's own history.
 pub spec fn State.partner_called(self, name: Name, nickname: Nickname) -> Name? {
   @history(name).chat_with(nickname)?.partner
+}
+
+// Edits a student's record, and opens a case if that brings them under review.
+pub fn State.edit_record(edit self, name: Name, make_edit: fn(edit Record)) {
+  var record = @record(name)
+  had_case = record.status is not :active
+  make_edit(edit record)
+  if record.status is :under_review and not had_case { @open_case(name) }
+  @records.put(name, record)
 }
 
 pub fn State.open_case(edit self, name: Name) {

@@ -57,7 +57,7 @@ test "a chat can't begin with someone who is suspended, even if their trust has 
 fn put_regular(edit state: State, name: Name, weights: [trust.Weight]) {
   lower_trust(edit state, name, weights)
   for _ in 0..3 {
-    edit_record(edit state, name, record => record.add_good_chat())
+    force_edit(edit state, name, record => record.add_good_chat())
   }
 }
 
@@ -80,13 +80,13 @@ test "a chat can't begin between someone under 20 and someone who reaches 40 in 
     },
     state => {
       pair_ann_and_bob(edit state)
-      edit_record(edit state, "bob", record => record.discount_complaint("1", 15))
+      force_edit(edit state, "bob", record => record.discount_complaint("1", 15))
     },
   )
 }
 
 fn give_marks(edit state: State, name: Name, count: Size) {
-  for _ in 0..count { edit_record(edit state, name, record => record.add_mark()) }
+  for _ in 0..count { force_edit(edit state, name, record => record.add_mark()) }
 }
 
 test "a newcomer's chat can't begin with someone who is held back" {
@@ -114,7 +114,8 @@ test "a careful regular's chat can't begin with someone who is held back or belo
 const cases_last = "complaints and suspensions last until they're cleared"
 const case_is_opened = "the lowest trust or six marks go to a moderator"
 
-fn edit_record(edit state: State, name: Name, make_edit: fn(edit Record)) {
+// Unlike `State.edit_record`, this opens no case.
+fn force_edit(edit state: State, name: Name, make_edit: fn(edit Record)) {
   var record = state.record(name)
   make_edit(edit record)
   state.records.put(name, record)
@@ -127,7 +128,7 @@ fn review_ann(edit state: State) {
 
 fn suspend_ann(edit state: State) {
   review_ann(edit state)
-  edit_record(edit state, "ann", record => record.suspend())
+  force_edit(edit state, "ann", record => record.suspend())
 }
 
 test "a record that has a complaint can't be removed, or replaced by a fresh one" {
@@ -143,10 +144,10 @@ test "a record that has a complaint can't be removed, or replaced by a fresh one
 test "a complaint's reason can't be dropped or replaced" {
   later: events.Message? = each(none, "was kind")
   expect cases_last == broken_rule(
-    state => edit_record(edit state, "ann", record => record.add_complaint("bob", 20, "was rude")),
+    state => force_edit(edit state, "ann", record => record.add_complaint("bob", 20, "was rude")),
     state => {
       state.records.remove("ann")
-      edit_record(edit state, "ann", record => record.add_complaint("bob", 20, later))
+      force_edit(edit state, "ann", record => record.add_complaint("bob", 20, later))
     },
   )
 }
@@ -165,7 +166,7 @@ test "a suspension is lifted only by closing that student's own case" {
       state.open_case("bob")
     },
     state => {
-      edit_record(edit state, "ann", record => record.clear())
+      force_edit(edit state, "ann", record => record.clear())
       state.cases.remove(closed)
     },
   )
@@ -177,7 +178,7 @@ test "a suspension can't turn back into a review" {
 }
 
 test "a suspension takes a case that's already open" {
-  expect is_allowed(review_ann, state => edit_record(edit state, "ann", record => record.suspend()))
+  expect is_allowed(review_ann, state => force_edit(edit state, "ann", record => record.suspend()))
   expect broken_rule(_ => {}, suspend_ann) == cases_last
 }
 
@@ -186,7 +187,7 @@ test "trust can't fall under 20 without opening that student's case" {
   expect expected == broken_rule(
     state => lower_trust(edit state, "ann", [20, 20]),
     state => {
-      edit_record(edit state, "ann", record => record.add_complaint("bob", 1, none))
+      force_edit(edit state, "ann", record => record.add_complaint("bob", 1, none))
       state.open_case(accused)
     },
   )
@@ -211,7 +212,7 @@ fn rate_chat(edit state: State, anns: history.Rating, bobs: history.Rating) {
 
 fn reward_ann(edit state: State) {
   state.ties.put(("ann", "bob"), Tie { has_earned_trust: true })
-  edit_record(edit state, "ann", record => record.add_good_chat())
+  force_edit(edit state, "ann", record => record.add_good_chat())
 }
 
 test "a good chat takes a good rating from each side" {
@@ -237,7 +238,7 @@ test "a good chat counts as one, and has to be marked on its tie" {
     state => rate_chat(edit state, :good, :good),
     state => {
       if each(true, false) { reward_ann(edit state) }
-      edit_record(edit state, "ann", record => record.add_good_chat())
+      force_edit(edit state, "ann", record => record.add_good_chat())
     },
   )
 }
@@ -278,7 +279,7 @@ test "a discount can't give back more trust than the complaint took" {
 
   expect is_allowed(
     state => state.records.put("ann", capped),
-    state => edit_record(edit state, "ann", record => record.discount_complaint("bob", 0)),
+    state => force_edit(edit state, "ann", record => record.discount_complaint("bob", 0)),
   )
   expect trust_moves == broken_rule(
     state => state.records.put("ann", capped),
@@ -298,7 +299,7 @@ test "a change can't give someone two marks" {
 test "marks can't be taken off without a good chat, or closing the case" {
   expect marks_move == broken_rule(
     state => give_marks(edit state, "ann", 3),
-    state => edit_record(edit state, "ann", record => record.clear()),
+    state => force_edit(edit state, "ann", record => record.clear()),
   )
 }
 
