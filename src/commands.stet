@@ -1,11 +1,13 @@
 // Carries out a student's command on a draft of the State, which is discarded if it's rejected.
+import ./blocks
 import ./chats
-import ./feedback
+import ./complaints
+import ./feedback_rules { is_complaint_back, is_first, keeps_first_reason, turned_away, was_filed }
 import ./lobby
 import ./protocol { Command }
+import ./ratings
 import ./roster { Name }
 import ./state { forgets_nothing, keeps_invariants, keeps_record_rules, State }
-import ./feedback_rules { is_complaint_back, is_first, keeps_first_reason, turned_away, was_filed }
 
 // Returns the reply.
 pub fn run(edit state: State, name: Name, command: Command, now: MonotonicTime) -> Text {
@@ -87,7 +89,7 @@ pub fn run(edit state: State, name: Name, command: Command, now: MonotonicTime) 
   // One that adds a reason changes nothing else in anyone's record.
   claim every other: Name {
     if command is :report(nickname, reason)
-        and feedback.adds_reason(old state, name, nickname, reason) {
+        and complaints.adds_reason(old state, name, nickname, reason) {
       state.record(other).differs_only_in_reason_from(name, (old state).record(other))
     }
   }
@@ -114,7 +116,7 @@ pub fn run(edit state: State, name: Name, command: Command, now: MonotonicTime) 
   // Only a block, a complaint or a bad rating gives a mark, and only as README.md says.
   claim if succeeds {
     turned_away(old state, state, name, match command {
-      :report(nickname, reason) if feedback.adds_reason(old state, name, nickname, reason) => none
+      :report(nickname, reason) if complaints.adds_reason(old state, name, nickname, reason) => none
       :block(nickname) | :report(nickname, _) | :rate(nickname, :bad) =>
         (old state).partner_called(name, nickname)
       else => none
@@ -135,9 +137,9 @@ pub fn run(edit state: State, name: Name, command: Command, now: MonotonicTime) 
     :again(partner) => lobby.ask_again(edit state, name, partner)
     :say(message) => chats.say(edit state, name, message)
     :leave => lobby.leave(edit state, name)
-    :rate(partner, rating) => feedback.rate(edit state, name, partner, rating)
-    :block(partner) => feedback.block(edit state, name, partner)
-    :report(partner, reason) => feedback.report(edit state, name, partner, reason)
+    :rate(partner, rating) => ratings.rate(edit state, name, partner, rating)
+    :block(partner) => blocks.block(edit state, name, partner)
+    :report(partner, reason) => complaints.report(edit state, name, partner, reason)
     :careful(is_on) => lobby.set_careful(edit state, name, is_on)
     :recent | :status => {}
   }

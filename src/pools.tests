@@ -1,8 +1,10 @@
 import server/saved_state
 import server/scenarios { wait }
+import ./blocks
 import ./chats
 import ./commands
-import ./feedback
+import ./complaints
+import ./ratings
 import ./roster { Name }
 import ./scenes {
   are_kept_apart, complain, meet, pair, pairing, receive, send, sign_in, sign_in_regulars, trust_of,
@@ -146,11 +148,11 @@ test "a complaint isn't refused because it pairs two whose trust it changes" {
   [cyd, bob] = state.history("ann").partner_nicknames() else panic("she had two chats")
   set_record(edit state, "bob", bobs, true)
   set_record(edit state, "cyd", cyds + 20, true)
-  feedback.report(edit state, "ann", cyd, none)
+  complaints.report(edit state, "ann", cyd, none)
   find_jazz(edit state, ["bob", "cyd"])
 
   var after = copy state, tx = saved_state.fake_tx("", Moment.epoch())
-  feedback.report(edit after, "ann", bob, none)
+  complaints.report(edit after, "ann", bob, none)
   saved_state.run_rules(state, after, edit tx)
   expect tx.broken_rule is none
   expect after.record("bob").trust == bobs - 10 and after.record("cyd").trust == cyds + 10
@@ -166,9 +168,9 @@ test "a chat outlasts one side's recovery, and then their block of somebody else
   _ = commands.run(edit state, "bob", :leave, Clock.monotonic())
   find_jazz(edit state, ["ann", "bob"])
 
-  feedback.rate(edit state, "bob", earlier.partner_nickname, :good)
-  feedback.rate(edit state, "cyd", earlier.nickname, :good)
+  ratings.rate(edit state, "bob", earlier.partner_nickname, :good)
+  ratings.rate(edit state, "cyd", earlier.nickname, :good)
   expect state.record("bob").trust == 40 and state.chats.has("bob")
-  feedback.block(edit state, "bob", earlier.partner_nickname)
+  blocks.block(edit state, "bob", earlier.partner_nickname)
   expect state.chats.has("bob")
 }

@@ -4,8 +4,9 @@ import error
 import tasks
 import server/rules
 import server/saved_state
+import ./blocks
 import ./commands
-import ./feedback
+import ./complaints
 import ./lobby
 import ./protocol { Command }
 import ./roster { Name }
@@ -90,8 +91,8 @@ pub fn Session.run(self, command: Command, is_connected: Bool) -> Text {
 // Otherwise anyone could keep the disk busy by hanging up.
 pub fn Session.run_leftover(self, command: Command) {
   is_new = match command {
-    :block(nickname) => feedback.is_new_block(database.state(), @name, nickname)
-    :report(nickname, reason) => feedback.is_new_report(database.state(), @name, nickname, reason)
+    :block(nickname) => blocks.is_new_block(database.state(), @name, nickname)
+    :report(nickname, reason) => complaints.is_new_report(database.state(), @name, nickname, reason)
     else => false
   }
 

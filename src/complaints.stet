@@ -1,129 +1,19 @@
-// What a student can do about a partner. They name the partner by a nickname from their own
-// history, so a command can't land on whoever they were paired with next.
+// REPORT, which files a complaint or adds a reason to one.
+import ./blocks
 import ./chats
 import ./events { Message }
 import ./feedback_rules {
   blocked_only, is_complaint_back, is_complaint_edit, is_fair_edit, is_first, keeps_first_reason,
   opens_one_case, turned_away, was_filed,
 }
-import ./history { Rating }
 import ./lobby
 import ./nicknames { Nickname }
 import ./rejection { Rejection }
 import ./roster { Name }
 import ./state {
-  forgets_nothing, keeps_complaints, keeps_invariants, keeps_record_rules, marks_add_up,
-  opens_case_if_due, State, Tie, trust_adds_up,
+  forgets_nothing, keeps_invariants, keeps_record_rules, opens_case_if_due, State, Tie,
 }
 import ./trust { Record, Weight }
-
-// The partner isn't told, apart from seeing the chat end.
-pub fn block(edit state: State, name: Name, nickname: Nickname) {
-  claim keeps_invariants(old state, state)
-  claim forgets_nothing(old state, state)
-  claim if (old state).history(name).chat_with(nickname) is some(chat) {
-    succeeds and state.has_blocked(name, chat.partner)
-  }
-
-  claim blocked_only(old state, state, name, (old state).partner_called(name, nickname))
-  claim turned_away(old state, state, name, (old state).partner_called(name, nickname))
-  claim keeps_record_rules(old state, state) and identical(state.waiting, old state.waiting)
-  claim every other: Name {
-    state.record(other).differs_only_in_marks((old state).record(other))
-  }
-
-  // A chat with anyone else goes on.
-  claim if (old state).chats.row(name)?.partner != (old state).partner_called(name, nickname) {
-    identical(state.chats, old state.chats)
-  }
-
-  blocked = state.look_up_partner(name, nickname)
-  keep_apart(edit state, name, blocked)
-  turn_away(edit state, name, blocked)
-}
-
-fn keep_apart(edit state: State, name: Name, blocked: Name) {
-  claim keeps_invariants(old state, state)
-  claim blocked_only(old state, state, name, blocked)
-
-  state.add_block(name, blocked)
-  if state.chats.get(name)?.partner == blocked { chats.end(edit state, name) }
-}
-
-// Only the first time can give a mark. That narrows the partner's pool, so it calls for no search.
-fn turn_away(edit state: State, name: Name, partner: Name) {
-  claim keeps_invariants(old state, state)
-  claim forgets_nothing(old state, state)
-  claim turned_away(old state, state, name, partner) and keeps_record_rules(old state, state)
-  claim state.records.differs_only_at(old state.records, partner)
-  claim state.record(partner).differs_only_in_marks((old state).record(partner))
-
-  tie = state.tie(name, partner)
-  if tie.has_turned_away { return }
-  is_mark =
-    trust.gives_mark(state.record(name), state.partner_count(name), state.turned_away_count(name))
-  state.ties.put((name, partner), Tie { ..tie, has_turned_away: true })
-  if is_mark { state.edit_record(partner, record => record.add_mark()) }
-}
-
-// A chat that both rate well earns each of them trust and takes off a mark, unless one has blocked
-// the other. A bad rating turns the partner away.
-pub fn rate(edit state: State, name: Name, nickname: Nickname, rating: Rating) {
-  claim keeps_invariants(old state, state)
-  claim forgets_nothing(old state, state)
-  claim state.drops_nobody_from(old state) and state.starts_no_wait_since(old state)
-  claim keeps_record_rules(old state, state)
-  claim every other: Name {
-    (was, now) = ((old state).record(other), state.record(other))
-    now.is_no_worse_than(was) and now.differs_only_by(name, was)
-  }
-
-  claim if succeeds {
-    partner = if rating is :bad { (old state).partner_called(name, nickname) } else { none }
-    turned_away(old state, state, name, partner)
-  }
-
-  var past = state.history(name)
-  chat = past.rate(nickname, rating)
-  both_liked_it = rating is :good and state.history(chat.partner).rated_well(chat.mirror(name))
-  state.histories.put(name, past)
-  if rating is :bad { return turn_away(edit state, name, chat.partner) }
-  if both_liked_it and not state.is_blocked_either_way(name, chat.partner) {
-    earn_trust(edit state, name, chat.partner)
-    earn_trust(edit state, chat.partner, name)
-    prove every other: Name {
-      (was, now) = ((old state).record(other), state.record(other))
-      now.is_no_worse_than(was) and now.differs_only_by(name, was)
-    }
-
-    prove every other: Name {
-      (was, now) = ((old state).record(other), state.record(other))
-      marks_add_up(was, now) and now.marks_received == was.marks_received
-    }
-
-    prove every other: Name {
-      (was, now) = ((old state).record(other), state.record(other))
-      trust_adds_up(was, now) and keeps_complaints(was, now) and now.status == was.status
-    }
-
-    lobby.search(edit state, name)
-    lobby.search(edit state, chat.partner)
-  }
-}
-
-// Each partner counts once, or two friends could raise each other's trust as far as they liked.
-fn earn_trust(edit state: State, name: Name, partner: Name) {
-  claim if (old state).has_safe_chats() { state.has_safe_chats() }
-  claim state.records.differs_only_at(old state.records, name)
-  claim trust_adds_up((old state).record(name), state.record(name))
-  claim marks_add_up((old state).record(name), state.record(name))
-
-  tie = state.tie(name, partner)
-  if tie.has_earned_trust { return }
-  state.ties.put((name, partner), Tie { ..tie, has_earned_trust: true })
-
-  state.edit_record(name, record => record.add_good_chat())
-}
 
 // Whether a REPORT would give its reason to a standing complaint that has none.
 pub fn adds_reason(state: State, name: Name, nickname: Nickname, reason: Message?) -> Bool {
@@ -188,7 +78,7 @@ pub fn report(edit state: State, name: Name, nickname: Nickname, reason: Message
     return add_reason(edit state, name, accused, given)
   }
 
-  block(edit state, name, nickname)
+  blocks.block(edit state, name, nickname)
   prove state.records.differs_only_at(old state.records, accused)
   prove opens_case_if_due(old state, state, accused)
   prove state.record(accused).differs_only_in_marks((old state).record(accused))
@@ -213,7 +103,7 @@ fn add_reason(edit state: State, name: Name, accused: Name, reason: Message) {
       and is_fair_edit(name, was, now)
   }
 
-  keep_apart(edit state, name, accused)
+  blocks.keep_apart(edit state, name, accused)
   state.edit_record(accused, record => record.add_reason(name, reason))
 }
 
@@ -298,18 +188,10 @@ fn discount_complaint(edit state: State, name: Name, accused: Name, weight: Weig
   lobby.search(edit state, accused)
 }
 
-// ## Repeats
-
-// Whether a BLOCK would change anything.
-pub fn is_new_block(state: State, name: Name, nickname: Nickname) -> Bool {
-  partner = state.history(name).chat_with(nickname)?.partner else return false
-  not state.has_blocked(name, partner) or not state.tie(name, partner).has_turned_away
-}
-
 // Whether a REPORT would change anything.
 pub fn is_new_report(state: State, name: Name, nickname: Nickname, reason: Message?) -> Bool {
   accused = state.history(name).chat_with(nickname)?.partner else return false
-  is_new_block(state, name, nickname)
+  blocks.is_new_block(state, name, nickname)
     or not state.tie(name, accused).has_complained
     or adds_reason(state, name, nickname, reason)
 }

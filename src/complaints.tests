@@ -1,222 +1,11 @@
-import sim
 import tasks
-import server/saved_state
-import server/scenarios { close, count_writes_containing, set_disk_fault, wait }
-import ./commands
-import ./history { Chat, History }
-import ./protocol
+import server/scenarios { count_writes_containing, set_disk_fault }
 import ./scenes {
-  are_kept_apart, complain, crash_and_sign_in, get_along, meet, meet_each, open_case_about_pat,
-  pair, pair_again, read_and_clear, receive, recent, report_in_turn, send, sign_in, trust_of,
-  with_server,
+  are_kept_apart, complain, crash_and_sign_in, meet, meet_each, open_case_about_pat, pair,
+  pair_again, read_and_clear, receive, recent, report_in_turn, send, sign_in, trust_of, with_server,
 }
 
 with scenarios
-
-// ## Blocks
-
-test "a block ends the chat, and keeps the two apart however long they wait" {
-  with_server(() => {
-    sign_in(["ann", "bob", "cyd"])
-    (ann, bob) = pair("ann", "bob")
-    expect send("ann", "BLOCK {bob}") == "OK\n* ENDED {bob}"
-    expect receive("bob") == "* ENDED {ann}"
-    expect are_kept_apart("ann", "bob") and are_kept_apart("bob", "ann")
-    _ = meet("bob", "cyd")
-  })
-}
-
-test "blocking an earlier partner doesn't end a chat with someone else" {
-  with_server(() => {
-    sign_in(["ann", "bob", "cyd"])
-    (_, bob) = meet("ann", "bob")
-    close("bob")
-    _ = pair("ann", "cyd")
-    expect send("ann", "BLOCK {bob}\nBLOCK {bob}\nSAY still here") == "OK\nOK\nOK"
-  })
-}
-
-test "blocking an earlier partner ends a second chat with them" {
-  with_server(() => {
-    sign_in(["ann", "bob"])
-    (_, bob) = meet("ann", "bob")
-    (_, second) = pair_again("ann", "bob")
-    expect send("ann", "{each("BLOCK", "REPORT")} {bob}") == "OK\n* ENDED {second}"
-  })
-}
-
-test "a nickname means nothing to anyone but the partner who saw it" {
-  with_server(() => {
-    sign_in(["ann", "bob", "cyd"])
-    (ann, bob) = meet("ann", "bob")
-    expect send("cyd", "BLOCK {bob}").starts_with("ERR no_partner ")
-    for word in [ann, "bob"] {
-      expect send("ann", "BLOCK {word}").starts_with("ERR no_partner ")
-    }
-  })
-}
-
-test "a block reaches a partner from 20 chats ago, and nobody in between" {
-  var state = State()
-  for n in 1..=21 {
-    chats.begin(edit state, "ann", "partner {n}", [])
-    chats.end(edit state, "ann")
-  }
-
-  named = each(1..=21)
-  nickname = state.history("partner {named}").nicknames()[1]
-  line = each("BLOCK {nickname}", "REPORT {nickname}", "REPORT {nickname} was rude")
-  reply = commands.run(edit state, "ann", protocol.parse_command(line), Clock.monotonic()) catch e {
-    e.line()
-  }
-
-  expect reply.starts_with(if named == 1 { "ERR no_partner " } else { "OK" })
-  for n in 1..=21 {
-    expect state.may_meet("ann", "partner {n}") == (n != named or named == 1)
-  }
-}
-
-test "a block that races with a second pairing leaves the two apart" {
-  with_server(() => {
-    sign_in(["ann", "bob"])
-    (_, bob) = meet("ann", "bob")
-    for name in ["ann", "bob"] { expect send(name, "FIND jazz") == "OK" }
-    wait(59s)
-    simulate(only: [], () => {
-      wait(100ms * Sim.below(20))
-      expect send("ann", "BLOCK {bob}").lines().has("OK")
-    })
-
-    wait(2s)
-    for name in ["ann", "bob"] { expect send(name, "SAY hi").contains("ERR no_chat ") }
-  })
-}
-
-test "whatever fails, a confirmed block is kept" {
-  with_server(() => {
-    sign_in(["ann", "bob"])
-    (_, bob) = pair("ann", "bob")
-    reply = simulate(() => send("ann", "BLOCK {bob}"))
-    crash_and_sign_in(["ann", "bob"])
-    if reply.starts_with("OK") { expect are_kept_apart("ann", "bob") }
-  })
-}
-
-test "a block that can't be saved is refused, and the caller can still leave" {
-  with_server(() => {
-    sign_in(["ann", "bob"])
-    (_, bob) = pair("ann", "bob")
-    set_disk_fault(:full)
-    expect send("ann", "BLOCK {bob}").starts_with("ERR unavailable ")
-    expect send("ann", "LEAVE") == "OK\n* ENDED {bob}"
-
-    set_disk_fault(:ok)
-    expect send("ann", "BLOCK {bob}") == "OK"
-  })
-}
-
-// ## Ratings
-
-test "trust grows only if both rate the chat well, and a rating can't be changed" {
-  with_server(() => {
-    sign_in(["ann", "bob"])
-    (ann, bob) = meet("ann", "bob")
-    (first, second) = (each("good", "bad"), each("good", "bad"))
-    expect send("ann", "RATE {bob} {first}") == "OK"
-    expect trust_of("bob") == 60
-    expect send("bob", "RATE {ann} {second}") == "OK"
-    expect send("ann", "RATE {bob} good").starts_with("ERR rated ")
-
-    expected = if first == "good" and second == "good" { 65 } else { 60 }
-    expect trust_of("ann") == expected and trust_of("bob") == expected
-  })
-}
-
-test "two who rate at once each gain trust once" {
-  with_server(() => {
-    sign_in(["ann", "bob"])
-    (ann, bob) = meet("ann", "bob")
-    simulate(only: [], () => {
-      _ = tasks.all(() => send("ann", "RATE {bob} good"), () => send("bob", "RATE {ann} good"))
-    })
-
-    expect trust_of("ann") == 65 and trust_of("bob") == 65
-  })
-}
-
-test "a second good chat with the same partner earns nothing" {
-  with_server(() => {
-    sign_in(["ann", "bob"])
-    get_along("ann", "bob")
-    (ann, bob) = pair_again("ann", "bob")
-    expect send("ann", "RATE {bob} good") == "OK" and send("bob", "RATE {ann} good") == "OK"
-    expect trust_of("ann") == 65 and trust_of("bob") == 65
-  })
-}
-
-test "a good rating earns nothing once its giver has blocked the partner" {
-  with_server(() => {
-    sign_in(["ann", "bob"])
-    (ann, bob) = meet("ann", "bob")
-    expect send("ann", "RATE {bob} good\nBLOCK {bob}") == "OK\nOK"
-    expect send("bob", "RATE {ann} good") == "OK"
-    expect trust_of("bob") == 60
-  })
-}
-
-// Bob's chat with Ann has dropped out of his last 20, so the nickname that she had was free again.
-test "a good rating doesn't count for an earlier partner who had the same nickname" {
-  (reused, bob) = (Nickname("misty-owl-101"), Nickname("calm-lynx-882"))
-  var state = State(), anns = History(), bobs = History()
-  anns.add(Chat { nickname: reused, partner: "bob", partner_nickname: bob })
-  bobs.add(Chat { nickname: Nickname("tidy-bat-300"), partner: "cyd", partner_nickname: reused })
-  state.histories.put("ann", anns)
-  state.histories.put("bob", bobs)
-  for key in [("ann", "bob"), ("bob", "ann")] { state.ties.put(key, Tie {}) }
-
-  rate(edit state, "bob", reused, :good)
-  rate(edit state, "ann", bob, :good)
-  for name in ["ann", "bob"] { expect state.record(name).good_chats == 0 }
-}
-
-test "a rating counts even if the pairing that it allows pushes that chat off the list" {
-  var state = State()
-  chats.begin(edit state, "ann", "bob", [])
-  rated = state.chats.get("ann") else panic("they weren't paired")
-  chats.end(edit state, "ann")
-  for n in 0..19 {
-    chats.begin(edit state, "ann", "partner {n}", [])
-    chats.end(edit state, "ann")
-  }
-
-  var record = trust.Record()
-  for (complainer, weight) in [("x", 20), ("y", 5)] {
-    record.add_complaint(complainer, weight, none)
-  }
-
-  state.records.put("ann", record)
-  for name in ["ann", "cyd"] { lobby.find(edit state, name, ["jazz"], Clock.monotonic()) }
-  rate(edit state, "bob", rated.nickname, :good)
-
-  var after = copy state, tx = saved_state.fake_tx("", Moment.epoch())
-  rate(edit after, "ann", rated.partner_nickname, :good)
-  saved_state.run_rules(state, after, edit tx)
-  expect tx.broken_rule is none
-  expect after.record("ann").trust == 40 and after.chats.get("ann")?.partner == "cyd"
-  expect after.history("ann").chat_with(rated.partner_nickname) is none
-}
-
-test "a newcomer becomes a regular after three good chats" {
-  with_server(() => {
-    sign_in(["ann", "bob", "cyd", "dee"])
-    for other in ["bob", "cyd"] { get_along("ann", other) }
-    expect send("ann", "STATUS") == "OK idle trust=70 newcomer"
-    get_along("ann", "dee")
-    expect send("ann", "STATUS") == "OK idle trust=75 regular"
-  })
-}
-
-// ## Complaints
 
 test "a complaint costs trust, ends the chat and blocks the partner" {
   with_server(() => {
