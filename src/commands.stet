@@ -2,10 +2,13 @@
 import ./blocks
 import ./chats
 import ./complaints
-import ./feedback_rules { is_complaint_back, is_first, keeps_first_reason, turned_away, was_filed }
+import ./feedback_rules {
+  adds_reason, has_complained, is_complaint_back, keeps_first_reason, turned_away, was_filed,
+}
 import ./lobby
 import ./protocol { Command }
 import ./ratings
+import ./rejection { Rejection }
 import ./roster { Name }
 import ./state { forgets_nothing, keeps_invariants, keeps_record_rules, State }
 
@@ -59,6 +62,13 @@ pub fn run(edit state: State, name: Name, command: Command, now: MonotonicTime) 
     }
   }
 
+  // `is_new_block_or_report` is true of just those that change something.
+  claim if is_new_block_or_report(old state, name, command) returns is_new {
+    if command is :block(_) | :report(_, _) and (old state).has_safe_chats() {
+      is_new == not state.is_same_as(old state)
+    }
+  }
+
   // Only SAY passes words on, and privacy.stet says to whom.
   claim before State.tell(_, _, event) { command is :say(_) or event is not :said(_, _) }
 
@@ -73,7 +83,9 @@ pub fn run(edit state: State, name: Name, command: Command, now: MonotonicTime) 
   // A first REPORT files one against the person whom it names. Nothing else harms anyone's record,
   // apart from a mark.
   claim every other: Name {
-    if command is :report(nickname, _) and is_first(old state, name, nickname, other) {
+    if command is :report(nickname, _)
+        and (old state).partner_called(name, nickname) == other
+        and not has_complained(old state, name, other) {
       succeeds and was_filed(old state, state, name, other)
     } else {
       state.record(other).is_no_worse_than((old state).record(other))
@@ -89,7 +101,7 @@ pub fn run(edit state: State, name: Name, command: Command, now: MonotonicTime) 
   // One that adds a reason changes nothing else in anyone's record.
   claim every other: Name {
     if command is :report(nickname, reason)
-        and complaints.adds_reason(old state, name, nickname, reason) {
+        and adds_reason(old state, name, (old state).partner_called(name, nickname), reason) {
       state.record(other).differs_only_in_reason_from(name, (old state).record(other))
     }
   }
@@ -116,7 +128,8 @@ pub fn run(edit state: State, name: Name, command: Command, now: MonotonicTime) 
   // Only a block, a complaint or a bad rating gives a mark, and only as README.md says.
   claim if succeeds {
     turned_away(old state, state, name, match command {
-      :report(nickname, reason) if complaints.adds_reason(old state, name, nickname, reason) => none
+      :report(nickname, reason)
+        if adds_reason(old state, name, (old state).partner_called(name, nickname), reason) => none
       :block(nickname) | :report(nickname, _) | :rate(nickname, :bad) =>
         (old state).partner_called(name, nickname)
       else => none
@@ -134,17 +147,27 @@ pub fn run(edit state: State, name: Name, command: Command, now: MonotonicTime) 
 
   match command {
     :find(interests) => lobby.find(edit state, name, interests, now)
-    :again(partner) => lobby.ask_again(edit state, name, partner)
+    :again(nickname) => lobby.ask_again(edit state, name, nickname)
     :say(message) => chats.say(edit state, name, message)
     :leave => lobby.leave(edit state, name)
-    :rate(partner, rating) => ratings.rate(edit state, name, partner, rating)
-    :block(partner) => blocks.block(edit state, name, partner)
-    :report(partner, reason) => complaints.report(edit state, name, partner, reason)
+    :rate(nickname, rating) => ratings.rate(edit state, name, nickname, rating)
+    :block(nickname) => blocks.block(edit state, name, state.look_up_partner(name, nickname))
+    :report(nickname, reason) =>
+      complaints.report(edit state, name, state.look_up_partner(name, nickname), reason)
     :careful(is_on) => lobby.set_careful(edit state, name, is_on)
     :recent | :status => {}
   }
 
   reply(state, name, command)
+}
+
+// Whether this is a BLOCK or a REPORT that would change anything.
+pub fn is_new_block_or_report(state: State, name: Name, command: Command) -> Bool {
+  :block(nickname) | :report(nickname, _) = command else return false
+  partner = state.look_up_partner(name, nickname) catch Rejection(_) { return false }
+  blocks.is_new(state, name, partner)
+    or (command is :report(_, reason)
+      and complaints.kind_of_report(state, name, partner, reason) is not :repeat)
 }
 
 pub fn reply(state: State, name: Name, command: Command) -> Text {

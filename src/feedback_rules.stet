@@ -1,9 +1,10 @@
 // What BLOCK, RATE and REPORT may do, in the terms that their claims use. Nothing here runs. It has
 // numbers of its own, so that one slip can't change both a claim and the code.
 import ./events { Message }
-import ./nicknames { Nickname }
 import ./roster { Name }
-import ./state { keeps_complaints, marks_add_up, opens_case_if_due, State, trust_adds_up }
+import ./state {
+  forgets_nothing, keeps_complaints, marks_add_up, opens_case_if_due, State, trust_adds_up,
+}
 import ./trust { Record }
 
 // ## Blocks
@@ -43,10 +44,17 @@ pub spec fn turned_away(before: State, after: State, name: Name, partner: Name?)
 
 // ## Complaints
 
-// Whether this would be the student's first complaint about the accused.
-pub spec fn is_first(state: State, name: Name, nickname: Nickname, accused: Name) -> Bool {
-  state.partner_called(name, nickname) == accused
-    and state.ties.row((name, accused))?.has_complained != true
+pub spec fn has_complained(state: State, name: Name, accused: Name) -> Bool {
+  state.ties.row((name, accused))?.has_complained == true
+}
+
+// Whether a REPORT of the accused would give its reason to a standing complaint that has none.
+pub spec fn adds_reason(state: State, name: Name, accused: Name?, reason: Message?) -> Bool {
+  reason is not none
+    and accused is some(other)
+    and has_complained(state, name, other)
+    and state.record(other).has_complaint_from(name)
+    and state.record(other).reason_from(name) is none
 }
 
 // Whether a complaint by this student would answer one of the accused's that weighs 10 or more.
@@ -61,7 +69,7 @@ pub spec fn was_filed(before: State, after: State, name: Name, accused: Name) ->
   after.record(accused).has_complaint_from(name)
     and after.record(accused).weight_from(name) <= most
     and after.record(accused).trust >= before.record(accused).trust - most
-    and after.ties.row((name, accused))?.has_complained == true
+    and has_complained(after, name, accused)
 }
 
 // If the student's complaint stands, it has the reason that it had, or else the one just given.
@@ -91,4 +99,23 @@ pub spec fn opens_one_case(before: State, after: State, accused: Name) -> Bool {
     and after.last_case >= before.last_case
     and (before.record(accused).status is :active
       or (after.last_case == before.last_case and identical(after.cases, before.cases)))
+}
+
+// This student's complaints may weigh less, and someone who was waiting may have been paired for
+// it.
+pub spec fn only_discounts(before: State, after: State, name: Name) -> Bool {
+  forgets_nothing(before, after)
+    and after.has_ties_of(before)
+    and (every other: Name { after.is_busy(other) == before.is_busy(other) })
+    and after.starts_no_wait_since(before)
+    and after.last_case == before.last_case
+    and identical(after.cases, before.cases)
+    and every other: Name {
+      (was, now) = (before.record(other), after.record(other))
+      is_fair_edit(name, was, now)
+        and now.has_marks_of(was)
+        and now.is_no_worse_than(was)
+        and now.status == was.status
+        and now.reason_from(name) == was.reason_from(name)
+    }
 }

@@ -145,14 +145,13 @@ test "a complaint isn't refused because it pairs two whose trust it changes" {
     chats.end(edit state, "ann")
   }
 
-  [cyd, bob] = state.history("ann").partner_nicknames() else panic("she had two chats")
   set_record(edit state, "bob", bobs, true)
   set_record(edit state, "cyd", cyds + 20, true)
-  complaints.report(edit state, "ann", cyd, none)
+  complaints.report(edit state, "ann", "cyd", none)
   find_jazz(edit state, ["bob", "cyd"])
 
   var after = copy state, tx = saved_state.fake_tx("", Moment.epoch())
-  complaints.report(edit after, "ann", bob, none)
+  complaints.report(edit after, "ann", "bob", none)
   saved_state.run_rules(state, after, edit tx)
   expect tx.broken_rule is none
   expect after.record("bob").trust == bobs - 10 and after.record("cyd").trust == cyds + 10
@@ -171,6 +170,6 @@ test "a chat outlasts one side's recovery, and then their block of somebody else
   ratings.rate(edit state, "bob", earlier.partner_nickname, :good)
   ratings.rate(edit state, "cyd", earlier.nickname, :good)
   expect state.record("bob").trust == 40 and state.chats.has("bob")
-  blocks.block(edit state, "bob", earlier.partner_nickname)
+  blocks.block(edit state, "bob", "cyd")
   expect state.chats.has("bob")
 }

@@ -35,21 +35,6 @@ pub fn rate(edit state: State, name: Name, nickname: Nickname, rating: Rating) {
   if both_liked_it and not state.is_blocked_either_way(name, chat.partner) {
     earn_trust(edit state, name, chat.partner)
     earn_trust(edit state, chat.partner, name)
-    prove every other: Name {
-      (was, now) = ((old state).record(other), state.record(other))
-      now.is_no_worse_than(was) and now.differs_only_by(name, was)
-    }
-
-    prove every other: Name {
-      (was, now) = ((old state).record(other), state.record(other))
-      marks_add_up(was, now) and now.marks_received == was.marks_received
-    }
-
-    prove every other: Name {
-      (was, now) = ((old state).record(other), state.record(other))
-      trust_adds_up(was, now) and keeps_complaints(was, now) and now.status == was.status
-    }
-
     lobby.search(edit state, name)
     lobby.search(edit state, chat.partner)
   }

@@ -4,9 +4,7 @@ import error
 import tasks
 import server/rules
 import server/saved_state
-import ./blocks
 import ./commands
-import ./complaints
 import ./lobby
 import ./protocol { Command }
 import ./roster { Name }
@@ -90,13 +88,7 @@ pub fn Session.run(self, command: Command, is_connected: Bool) -> Text {
 // for a turn, so it's carried out only if it's a block or a complaint that would change something.
 // Otherwise anyone could keep the disk busy by hanging up.
 pub fn Session.run_leftover(self, command: Command) {
-  is_new = match command {
-    :block(nickname) => blocks.is_new_block(database.state(), @name, nickname)
-    :report(nickname, reason) => complaints.is_new_report(database.state(), @name, nickname, reason)
-    else => false
-  }
-
-  if not is_new { return }
+  if not commands.is_new_block_or_report(database.state(), @name, command) { return }
   _ = @run(command, is_connected: false) catch e {
     return Log.line("can't save a block or a complaint that a caller left behind: {e}")
   }

@@ -263,6 +263,12 @@ pub fn State.tell(edit self, name: Name, event: Event) {
 
 pub spec fn State.events_for(self, name: Name) -> [Event] { @online.row(name)?.unsent else [] }
 
+// A block may have been saved again, which changes nothing.
+pub spec fn State.is_same_as(self, before: State) -> Bool {
+  identical(self, State { ..before, blocks: @blocks })
+    and every key: (Name, Name) { @blocks.has(key) == before.blocks.has(key) }
+}
+
 pub spec fn State.differs_only_in_events(self, before: State) -> Bool {
   identical(self, State { ..before, online: @online })
 }
