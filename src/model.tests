@@ -291,7 +291,7 @@ data Relay {
 
 fn name_of(who: Int) -> Text { "student#{who}" }
 
-// Handles a line as talk.stet does, but without a disk. A rejected command's draft is discarded.
+// Handles a line as session.stet does, but without a disk. A rejected command's draft is discarded.
 fn Relay.send(edit self, who: Int, line: Str) -> Text {
   var draft = copy @state, tx = saved_state.fake_tx("", Moment.epoch())
   reply = commands.run(edit draft, name_of(who), protocol.parse_command(line), @now) catch e {
@@ -308,17 +308,18 @@ fn Relay.send(edit self, who: Int, line: Str) -> Text {
 fn Relay.recent(edit self, who: Int) -> List<Text> { scenes.nicknames_in(@send(who, "RECENT")) }
 
 fn Relay.moderate(edit self, line: Str) {
-  reply = moderation.run(
-    edit @state,
-    "mod",
-    @seen,
-    protocol.parse_moderator_command(line),
-  ) catch e {
-    moderation.Reply { text: e.line() }
+  command = protocol.parse_moderator_command(line)
+  reply = moderation.run(edit @state, "mod", @seen, command) catch e {
+    return @output.add(e.line())
   }
 
-  @seen.extend(reply.shown)
-  @output.add(reply.text)
+  @output.add(reply.show(edit @seen))
+}
+
+// Asks on a new connection, so that the answer doesn't count as read.
+fn Relay.look_at(edit self, command: protocol.ModeratorCommand) -> Text {
+  var seen = Set<moderation.Item>()
+  moderation.run(edit @state, "mod", seen, command).show(edit seen)
 }
 
 fn Relay.tick(edit self) {
@@ -443,15 +444,12 @@ fn play_night(seed: Int, again_chance: F64) -> Model {
       take_step(edit relay, edit model, edit rng)
     }
 
-    expect moderation.run(edit relay.state, "mod", Set(), :cases).text == model.cases()
+    expect relay.look_at(:cases) == model.cases()
     for who, person in model.all {
       expect relay.state.chats.get(name_of(who))?.partner == person.partner.map(name_of)
       expect commands.run(edit relay.state, name_of(who), :status, relay.now) == model.status(who)
       expect relay.state.record(name_of(who)).marks == person.marks
-      if person.case is some(case) {
-        expect moderation.run(edit relay.state, "mod", Set(), :case(case)).text
-          == person.complaints()
-      }
+      if person.case is some(case) { expect relay.look_at(:case(case)) == person.complaints() }
     }
   }
 

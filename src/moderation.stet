@@ -14,7 +14,18 @@ pub type Item =
   | reason(CaseNumber, position: Int)
   | suspension(CaseNumber)
 
-pub data Reply { text: Text, shown: List<Item> = [] }
+// The fields are private, so that nobody can send the text without counting what it shows.
+pub type Reply { text: Text, shown: List<Item> = [] }
+
+// Returns the text to send, and adds what it shows to `seen`.
+pub fn Reply.show(take self, edit seen: Set<Item>) -> Text {
+  claim every item: Item {
+    seen.has(item) == ((old seen).has(item) or (old @shown).has(item))
+  }
+
+  seen.extend(@shown)
+  @text
+}
 
 // `seen` is all that the earlier replies on this connection have shown.
 pub fn run(

@@ -224,8 +224,7 @@ fn shown_to(
   command =
     protocol.parse_moderator_command(if verb is :cases { "CASES" } else { "{verb.name} {number}" })
   reply = run(edit state, moderator, seen, command) catch e { Reply { text: e.line() } }
-  seen.extend(reply.shown)
-  reply.text + announcements(state, moderator, number)
+  reply.show(edit seen) + announcements(state, moderator, number)
 }
 
 test "a moderator is shown what any other would be if the case about her had been closed" (

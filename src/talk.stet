@@ -4,16 +4,15 @@ import net
 import tasks
 import server/listener
 import server/rate
-import server/rules
-import server/saved_state
+import ./events
+import ./lines
 import ./moderation
+import ./moderator_talk
 import ./protocol
 import ./rejection { Rejection }
-import ./roster { Member, Name, Roster }
+import ./roster { Member, Roster }
 import ./session { Session }
-import ./state { CaseNumber, database }
 
-const max_line_size = 2_048
 const max_leftover_size = 4_000
 const hello_timeout = 60s
 const signed_in_timeout = 2h
@@ -62,7 +61,7 @@ pub fn handle_connection(edit connection: listener.Connection, members: Roster) 
 fn read_hello(edit connection: listener.Connection) -> List<u8> {
   connection.mark_idle()
   _ = connection.peek(1)
-  tasks.limit_waits(hello_timeout, () => connection.read_line(max_line_size))
+  tasks.limit_waits(hello_timeout, () => connection.read_line(lines.max_size))
 }
 
 fn serve(edit connection: listener.Connection, member: Member) {
@@ -72,7 +71,7 @@ fn serve(edit connection: listener.Connection, member: Member) {
 
   match member {
     :student(name) => serve_student(edit connection, Session.open(name))
-    :moderator(name) => serve_moderator(edit connection, name)
+    :moderator(name) => moderator_talk.serve(edit connection, name)
   }
 
   connection.send("BYE quit\n")
@@ -105,14 +104,14 @@ fn answer_student(edit connection: listener.Connection, caller: Session, edit in
   connection.send("OK student\n")
   loop {
     send_events(edit connection, caller)
-    line = next_line(edit connection, caller.watch()) else continue
+    line = lines.read_next(edit connection, caller.watch()) else continue
     if protocol.is_quit(line) { return }
     in_hand = line
     wait_for_turn(edit connection, caller)
     reply = caller.run(protocol.parse_command(line), is_connected: true) catch e {
       match e {
         Rejection(reason) => reason.line()
-        error.Error(failure) if not tasks.is_canceled() => refuse_unsaved(failure)
+        error.Error(failure) if not tasks.is_canceled() => lines.refuse_unsaved(failure)
         else => fail e
       }
     }
@@ -128,16 +127,16 @@ fn lines_left(connection: listener.Connection, in_hand: List<u8>?) -> List<List<
   var input = copy connection.buffered().first_items(max_leftover_size)
   while Net.read_some(connection.socket, edit input, max_leftover_size - input.size) is :ok(1..) {}
 
-  var lines = List<List<u8>>()
-  if in_hand is some(line) { lines.push(line) }
+  var found = List<List<u8>>()
+  if in_hand is some(line) { found.push(line) }
   (whole, unfinished) = input.cut_last('\n')
-  if unfinished is none { return lines }
+  if unfinished is none { return found }
   for ended in whole.split('\n') {
     line = ended.strip_suffix("\r") else ended
-    if line.size <= max_line_size { lines.push(copy line) }
+    if line.size <= lines.max_size { found.push(copy line) }
   }
 
-  lines
+  found
 }
 
 // A caller who goes too fast is slowed down and not refused, so that a BLOCK is never lost.
@@ -159,64 +158,6 @@ fn wait_for_turn(edit connection: listener.Connection, caller: Session) {
 fn send_events(edit connection: listener.Connection, caller: Session) {
   events = caller.take_events()
   if not events.is_empty() { connection.send_while_reading(events, max_leftover_size) }
-}
-
-// Returns when the moderator quits.
-fn serve_moderator(edit connection: listener.Connection, name: Name) {
-  connection.send("OK moderator\n")
-  var last_seen = 0, seen = Set<moderation.Item>()
-  loop {
-    connection.send(announce_cases(name, edit last_seen))
-    news = database.watch(state => state.last_case > last_seen)
-    line = next_line(edit connection, news) else continue
-    if protocol.is_quit(line) { return }
-    reply = moderate(name, edit seen, protocol.parse_moderator_command(line)) catch e {
-      match e {
-        Rejection(reason) => reason.line()
-        error.Error(failure) => refuse_unsaved(failure)
-      }
-    }
-
-    connection.send(reply)
-  }
-}
-
-fn announce_cases(name: Name, edit last_seen: CaseNumber) -> Text {
-  saved = database.state()
-  moderation.announcements(saved, name, replace(edit last_seen, saved.last_case))
-}
-
-fn moderate(
-  name: Name,
-  edit seen: Set<moderation.Item>,
-  command: protocol.ModeratorCommand,
-) -> Text {
-  reply = database.change(rules.no_caller(), (state, tx) => {
-    tx.allow_when_full()
-    match command {
-      :suspend(number) => tx.log_after_commit("{name} suspended the caller in case {number}")
-      :clear(number) => tx.log_after_commit("{name} cleared case {number}")
-      :cases | :case(_) => {}
-    }
-
-    moderation.run(edit state, name, seen, command)
-  })
-
-  seen.extend(reply.shown)
-  reply.text
-}
-
-// Returns none if there's news to send first.
-fn next_line(edit connection: listener.Connection, news: saved_state.Watch) -> List<u8>? {
-  connection.mark_idle()  // A shutdown doesn't wait for a connection that is between commands.
-  connection.read_line_or(max_line_size, news.key, () => news.is_due())
-}
-
-// A change that may have been saved has no honest reply, so that failure is passed on.
-fn refuse_unsaved(failure: error.Error) -> Text {
-  if not failure.had_no_effect() { fail failure }
-  Log.line("can't save a change: {failure}")
-  Rejection.unavailable.line()
 }
 
 // The listener calls this whenever a connection ends, unless handle_connection returned normally.
