@@ -9,6 +9,7 @@ import server/listener
 import server/saved_state
 import ./chores
 import ./commands
+import ./hanging_up
 import ./moderation
 import ./privacy
 import ./roster { Roster }
@@ -29,8 +30,8 @@ claim before trust.Record.add_mark(_) inside commands.run { true }
 claim before trust.Record.add_good_chat(_) inside commands.run { true }
 claim before moderation.run(_, _, _, _) inside talk.serve { true }
 claim before moderation.announcements(_, _, _) inside talk.serve { true }
-claim before commands.run(_, _, _, _) inside session.Session.run { true }
-claim before session.Session.run(_, _, _) inside talk.serve { true }
+claim before commands.run(_, _, _, _) inside talk.serve { true }
+claim never uses commands.run except [session.Session.run, hanging_up.run_leftover]
 
 data Options is cli.Cli {
   listen: net.Address,  // where callers connect

@@ -61,50 +61,47 @@ pub fn abandoned(state: State) -> List<(Name, SessionId)> {
 }
 
 // Returns the events that came before the command and then its reply, once its edits are on disk.
-pub fn Session.run(self, command: Command, is_connected: Bool) -> Text {
-  // A session that's over can't start a wait or a chat, or act in the next one's.
-  proved require is_connected or command is :block(_) | :report(_, _)
+// It fails with `Replaced`, and does nothing, if the student has signed in again.
+pub fn Session.run(self, command: Command) -> Text {
+  // It's carried out under this student's own name, before there's any reply.
+  claim before commands.run(_, sender, given, _) { sender == @name and is_as_sent(given, command) }
+  claim if succeeds { commands.run returned _ }
 
-  // It's carried out as it was sent. Only if that fails may a complaint lose its reason.
-  claim before Session.carry_out(_, given, _) {
-    given == command
-      or (Session.carry_out failed
-        and command is :report(nickname, _)
-        and given == :report(nickname, none))
-  }
+  save(command, (state, given, now) => {
+    earlier = @take_events_from(edit state)
+    earlier + commands.run(edit state, @name, given, now)
+  })
+}
 
-  claim if succeeds { Session.carry_out returned _ }
+// Only if the store has refused it may a complaint lose its reason.
+pub spec fn is_as_sent(given: Command, sent: Command) -> Bool {
+  given == sent
+    or (save_once failed and sent is :report(nickname, _) and given == :report(nickname, none))
+}
 
-  @carry_out(command, is_connected) catch error.Error(failure) {
+// Has `run` carry out a student's command, as one change to the store.
+pub fn save<E: Copy + Owned>(
+  command: Command,
+  run: fn(edit State, Command, MonotonicTime) -> Text fails E,
+) -> Text {
+  save_once(command, run) catch error.Error(failure) {
     // A full store still takes a small change, and the block matters more than the reason.
     :report(nickname, some(_)) = command else fail failure
     if failure.status != store_is_full or not failure.had_no_effect() { fail failure }
     Log.line("trying a complaint again without its reason: {failure}")
-    @carry_out(:report(nickname, none), is_connected)
+    save_once(:report(nickname, none), run)
   }
 }
 
-// Takes a command that was still waiting when the connection ended or was replaced. It doesn't wait
-// for a turn, so it's carried out only if it's a block or a complaint that would change something.
-// Otherwise anyone could keep the disk busy by hanging up.
-pub fn Session.run_leftover(self, command: Command) {
-  if not commands.is_new_block_or_report(database.state(), @name, command) { return }
-  _ = @run(command, is_connected: false) catch e {
-    return Log.line("can't save a block or a complaint that a caller left behind: {e}")
-  }
-}
-
-fn Session.carry_out(self, command: Command, is_connected: Bool) -> Text {
-  // It's carried out under this student's own name, before there's any reply.
-  claim before commands.run(_, sender, given, _) { sender == @name and given == command }
-  claim if succeeds { commands.run returned _ }
-
+fn save_once<E: Copy + Owned>(
+  command: Command,
+  run: fn(edit State, Command, MonotonicTime) -> Text fails E,
+) -> Text {
   now = Clock.monotonic()
   database.change(rules.no_caller(), (state, tx) => {
     // Whether a rating adds a row depends on marks, which a refusal would give away.
     if command is :block(_) | :report(_, _) | :rate(_, _) | :careful(_) { tx.allow_when_full() }
-    earlier = if is_connected { @take_events_from(edit state) } else { "" }
-    earlier + commands.run(edit state, @name, command, now)
+    run(edit state, command, now)
   })
 }
 
