@@ -1,10 +1,11 @@
-// How a student's record may change. `State.rules` holds every change to these, whoever makes it.
-// They have numbers of their own, so that one slip can't change both a rule and the code.
+// How a student's record, blocks, ties and case may change. `State.rules` holds every change to
+// these, whoever makes it. They have numbers of their own, so that one slip can't change both a
+// rule and the code.
 part of state
 
 // Tests the students whose records were added, edited or removed.
-inline fn all_records(before: State, after: State, rule: fn(Name) -> Bool) -> Bool {
-  after.records.all_changes(before.records, (name, _, _) => rule(name))
+inline fn all_records(before: State, after: State, rule: fn(State, State, Name) -> Bool) -> Bool {
+  after.records.all_changes(before.records, (name, _, _) => rule(before, after, name))
 }
 
 // The rules below, for a change that closes no case.
@@ -27,9 +28,28 @@ pub spec fn forgets_nothing(before: State, after: State) -> Bool {
     }
 }
 
+// ## Blocks and ties
+
+fn keeps_blocks(before: State, after: State) -> Bool {
+  after.blocks.all_changes(before.blocks, (_, _, block) => block is not none)
+}
+
+fn keeps_ties(before: State, after: State) -> Bool {
+  after.ties.all_changes(before.ties, (_, was, now) => keeps_tie(was, now))
+}
+
+// A tie is what stops a second good chat, complaint or mark from counting.
+fn keeps_tie(was: Tie?, now: Tie?) -> Bool {
+  earlier = was else return true
+  later = now else return false
+  (later.has_earned_trust or not earlier.has_earned_trust)
+    and (later.has_complained or not earlier.has_complained)
+    and (later.has_turned_away or not earlier.has_turned_away)
+}
+
 // ## Cases
 
-fn keeps_case(before: State, after: State, name: Name) -> Bool {
+fn keeps_complaints_until_cleared(before: State, after: State, name: Name) -> Bool {
   keeps_complaints(before.record(name), after.record(name)) or closes_case(before, after, name)
 }
 
@@ -51,9 +71,11 @@ pub fn opens_case_if_due(before: State, after: State, name: Name) -> Bool {
 }
 
 // Without their case, a suspended student could never be cleared.
-fn keeps_open(after: State, was: Name?, now: Name?) -> Bool {
-  accused = was else return true
-  now is none and after.record(accused).status is :active
+fn keeps_cases_until_cleared(before: State, after: State) -> Bool {
+  after.cases.all_changes(before.cases, (_, was, now) => {
+    accused = was else return true
+    now is none and after.record(accused).status is :active
+  })
 }
 
 fn opens_case(before: State, after: State, name: Name) -> Bool {
@@ -65,15 +87,6 @@ fn closes_case(before: State, after: State, name: Name) -> Bool {
 }
 
 // ## Trust
-
-// A tie is what stops a second good chat, complaint or mark from counting.
-fn keeps_tie(was: Tie?, now: Tie?) -> Bool {
-  earlier = was else return true
-  later = now else return false
-  (later.has_earned_trust or not earlier.has_earned_trust)
-    and (later.has_complained or not earlier.has_complained)
-    and (later.has_turned_away or not earlier.has_turned_away)
-}
 
 // Good chats are what end a newcomer's protection.
 fn earns_good_chats(before: State, after: State, name: Name) -> Bool {

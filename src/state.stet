@@ -1,5 +1,6 @@
-// The relay's tables, and the rules that every change to them has to follow.
-part invariants, queue_rules, record_rules
+// The relay's tables, and the ways to read and edit them. The parts have what's said about them:
+// the rules that every change follows, and the terms that claims use.
+part invariants, pairing_rules, queue_rules, record_rules, store_rules
 
 import tasks
 import server/saved_state
@@ -78,86 +79,6 @@ pub State is store.Tables
 pub fn State.new() -> State { State {} }
 
 pub const database = saved_state.Database<State>.new()
-
-pub State is saved_state.Stored {
-  // This runs after every change, and nothing is saved if a rule is broken.
-  fn rules(before: State, after: State, edit tx: saved_state.Tx) {
-    blocks_stay = after.blocks.all_changes(before.blocks, (_, _, block) => block is not none)
-    kept_blocks = tx.keeps_rule("a block is never removed", blocks_stay)
-    proved require kept_blocks
-
-    cases_stand = all_records(before, after, name => keeps_case(before, after, name))
-    kept_cases = tx.keeps_rule("complaints and suspensions last until they're cleared", cases_stand)
-    proved require kept_cases
-
-    cases_open = all_records(before, after, name => opens_case_if_due(before, after, name))
-    kept_review = tx.keeps_rule("the lowest trust or six marks go to a moderator", cases_open)
-    proved require kept_review
-
-    cases_stay = after.cases.all_changes(before.cases, (_, was, now) => keeps_open(after, was, now))
-    kept_open = tx.keeps_rule("a case stays open until its record is cleared", cases_stay)
-    proved require kept_open
-
-    ties_stay = after.ties.all_changes(before.ties, (_, was, now) => keeps_tie(was, now))
-    kept_ties = tx.keeps_rule("what has passed between two people is never forgotten", ties_stay)
-    proved require kept_ties
-
-    chats_are_earned = all_records(before, after, name => earns_good_chats(before, after, name))
-    kept_good_chats =
-      tx.keeps_rule("a good chat is earned, once for each partner", chats_are_earned)
-    proved require kept_good_chats
-
-    trust_adds_up = all_records(before, after, name => accounts_for_trust(before, after, name))
-    kept_trust = tx.keeps_rule("trust moves only for good chats and complaints", trust_adds_up)
-    proved require kept_trust
-
-    marks_tally = all_records(before, after, name => accounts_for_marks(before, after, name))
-    kept_marks = tx.keeps_rule("marks come one at a time, and go only for good chats", marks_tally)
-    proved require kept_marks
-
-    pairings_are_safe = after.chats.all_changes(before.chats, (name, _, chat) => {
-      partner = chat?.partner else return true
-      after.is_safe(name, partner)
-        and after.is_within_pool(name, partner)
-        and after.heeds_marks(name, partner)
-    })
-
-    tx.guard_rule("only those who may meet are paired", pairings_are_safe)
-
-    if not tx.skips_proof {
-      proved require if before.has_safe_chats() { after.has_safe_chats() }
-      proved require if before.has_no_match_waiting() { after.has_no_match_waiting() }
-    }
-  }
-}
-
-// The harm that a pairing must never do. It's written apart from `may_meet`, with numbers of its
-// own, so that one slip can't change both.
-fn State.is_safe(self, name: Name, partner: Name) -> Bool {
-  is_blocked = @blocks.has((name, partner)) or @blocks.has((partner, name))
-  exposes_newcomer = @record(name).good_chats < 3 and @record(partner).trust < 40
-  not is_blocked and not exposes_newcomer and @record(name).status is not :suspended
-}
-
-// Someone under 20 is paired only with others who are below the threshold, and someone who is
-// careful only with those who aren't.
-fn State.is_within_pool(self, name: Name, partner: Name) -> Bool {
-  if @record(partner).trust < 40 { not @careful.has(name) } else { @record(name).trust >= 20 }
-}
-
-// Someone who is new or careful isn't paired with a caller who is held back.
-fn State.heeds_marks(self, name: Name, partner: Name) -> Bool {
-  @record(partner).marks < 3 or (@record(name).good_chats >= 3 and not @careful.has(name))
-}
-
-// All that README.md says about who can meet.
-pub spec fn State.is_allowed_pair(self, a: Name, b: Name) -> Bool {
-  a != b and @is_allowed_apart_from_marks(a, b) and @heeds_marks(a, b) and @heeds_marks(b, a)
-}
-
-pub spec fn State.is_allowed_apart_from_marks(self, a: Name, b: Name) -> Bool {
-  @is_safe(a, b) and @is_safe(b, a) and @is_within_pool(a, b) and @is_within_pool(b, a)
-}
 
 // ## Who may meet
 
