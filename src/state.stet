@@ -1,6 +1,6 @@
 // The relay's tables, and the ways to read and edit them. The parts have what's said about them:
 // the rules that every change follows, and the terms that claims use.
-part invariants, pairing_rules, queue_rules, record_rules, store_rules
+part invariants, pairing_rules, queue_rules, record_rules, state_terms, store_rules
 
 import tasks
 import server/saved_state
@@ -114,8 +114,6 @@ fn State.standing(self, name: Name) -> Standing {
 // A student has no row until something happens to their record.
 pub fn State.record(self, name: Name) -> Record { @records.get(name) else Record() }
 
-pub spec fn State.is_suspended(self, name: Name) -> Bool { @record(name).status is :suspended }
-
 pub fn State.tie(self, name: Name, partner: Name) -> Tie {
   @ties.get((name, partner)) else panic("a chat gives each side a tie")
 }
@@ -127,28 +125,12 @@ pub fn State.turned_away_count(self, name: Name) -> Size {
   @ties.all().under(name).values().count(tie => tie.has_turned_away)
 }
 
-pub spec fn State.has_turned_away(self, name: Name, partner: Name) -> Bool {
-  @ties.row((name, partner))?.has_turned_away == true
-}
-
-// There may be new ties, but none has been edited.
-pub spec fn State.has_ties_of(self, before: State) -> Bool {
-  every key: (Name, Name) {
-    before.ties.row(key) is none or @ties.row(key) == before.ties.row(key)
-  }
-}
-
 pub fn State.history(self, name: Name) -> History { @histories.get(name) else History() }
 
 // A student names a partner by a nickname from their own history, so a command can't land on
 // whoever they were paired with next.
 pub fn State.look_up_partner(self, name: Name, nickname: Nickname) -> Name {
   @history(name).chat_with(nickname)?.partner else fail Rejection.no_partner
-}
-
-// Whom a nickname stands for, in this student's own history.
-pub spec fn State.partner_called(self, name: Name, nickname: Nickname) -> Name? {
-  @history(name).chat_with(nickname)?.partner
 }
 
 // Edits a student's record, and opens a case if that brings them under review.
@@ -180,47 +162,6 @@ pub fn State.is_current(self, name: Name, session: SessionId) -> Bool {
 // A student who isn't connected misses the event.
 pub fn State.tell(edit self, name: Name, event: Event) {
   _ = @online.update(name, presence => presence.unsent.push(event))
-}
-
-pub spec fn State.events_for(self, name: Name) -> [Event] { @online.row(name)?.unsent else [] }
-
-// A block may have been saved again, which changes nothing.
-pub spec fn State.is_same_as(self, before: State) -> Bool {
-  identical(self, State { ..before, blocks: @blocks })
-    and every key: (Name, Name) { @blocks.has(key) == before.blocks.has(key) }
-}
-
-pub spec fn State.differs_only_in_events(self, before: State) -> Bool {
-  identical(self, State { ..before, online: @online })
-}
-
-pub spec fn State.differs_only_in_who_is_careful(self, before: State) -> Bool {
-  identical(self, State { ..before, careful: @careful })
-}
-
-pub spec fn State.differs_only_in_history_of(self, name: Name, before: State) -> Bool {
-  identical(self, State { ..before, histories: @histories })
-    and @histories.differs_only_at(before.histories, name)
-}
-
-// Only this student's history, their tie to the partner, and the partner's record or case differ.
-pub spec fn State.differs_only_in_turning_away(
-  self,
-  name: Name,
-  partner: Name,
-  before: State,
-) -> Bool {
-  identical(self, State {
-    ..before,
-    histories: @histories,
-    ties: @ties,
-    records: @records,
-    cases: @cases,
-    last_case: @last_case,
-  })
-    and @histories.differs_only_at(before.histories, name)
-    and @ties.differs_only_at(before.ties, (name, partner))
-    and @records.differs_only_at(before.records, partner)
 }
 
 pub fn State.unsent_count(self, name: Name) -> Size {
