@@ -88,7 +88,7 @@ pub fn run(edit state: State, name: Name, command: Command, now: MonotonicTime) 
         and not has_complained(old state, name, other) {
       succeeds and was_filed(old state, state, name, other)
     } else {
-      state.record(other).is_no_worse_than((old state).record(other))
+      state.record(other).is_no_worse_apart_from_marks((old state).record(other))
     }
   }
 

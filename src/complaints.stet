@@ -39,7 +39,7 @@ pub fn report(edit state: State, name: Name, accused: Name, reason: Message?) {
     if other == accused and not has_complained(old state, name, accused) {
       was_filed(old state, state, name, accused)
     } else {
-      state.record(other).is_no_worse_than((old state).record(other))
+      state.record(other).is_no_worse_apart_from_marks((old state).record(other))
     }
   }
 
@@ -96,7 +96,7 @@ fn add_reason(edit state: State, name: Name, accused: Name, reason: Message) {
   claim every other: Name {
     (was, now) = ((old state).record(other), state.record(other))
     now.differs_only_in_reason_from(name, was)
-      and now.is_no_worse_than(was)
+      and now.is_no_worse_apart_from_marks(was)
       and is_fair_edit(name, was, now)
   }
 
@@ -112,7 +112,7 @@ fn weigh_and_file(edit state: State, name: Name, accused: Name, reason: Message?
   claim every other: Name { is_complaint_edit(old state, state, name, other) }
   claim every other: Name {
     (was, now) = ((old state).record(other), state.record(other))
-    other == accused or (now.is_no_worse_than(was) and now.status == was.status)
+    other == accused or (now.is_no_worse_apart_from_marks(was) and now.status == was.status)
   }
 
   claim was_filed(old state, state, name, accused) and opens_one_case(old state, state, accused)

@@ -114,7 +114,7 @@ pub spec fn only_discounts(before: State, after: State, name: Name) -> Bool {
       (was, now) = (before.record(other), after.record(other))
       is_fair_edit(name, was, now)
         and now.has_marks_of(was)
-        and now.is_no_worse_than(was)
+        and now.is_no_worse_apart_from_marks(was)
         and now.status == was.status
         and now.reason_from(name) == was.reason_from(name)
     }

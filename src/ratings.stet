@@ -19,7 +19,7 @@ pub fn rate(edit state: State, name: Name, nickname: Nickname, rating: Rating) {
   claim keeps_record_rules(old state, state)
   claim every other: Name {
     (was, now) = ((old state).record(other), state.record(other))
-    now.is_no_worse_than(was) and now.differs_only_by(name, was)
+    now.is_no_worse_apart_from_marks(was) and now.differs_only_by(name, was)
   }
 
   claim if succeeds {

@@ -1,4 +1,6 @@
 // One student's record, how trust is earned and lost, and how marks are given and taken off.
+part trust_saving, trust_terms
+
 import server/store
 import ./events { Message }
 import ./roster { Name }
@@ -29,232 +31,7 @@ pub type Weight = Int where 0 <= it <= max_weight
 
 pub data Complaint { weight: Weight, reason: Message? }
 
-pub type Record {
-  pub readonly trust: Trust = starting_trust,
-  pub readonly good_chats: Size = 0,  // Each was with a different partner.
-  pub readonly status: Status = :active,
-  complaints: Map<Name, Complaint> = Map(),  // by who made them
-
-  // What they've taken between them, which is less than they weigh if there wasn't that much.
-  pub readonly trust_lost: Size = 0,
-  pub readonly marks: Size = 0,
-
-  // All the marks since the record was last cleared, even those that good chats have taken off.
-  // Each came from a different person.
-  pub readonly marks_received: Size = 0,
-}
-  // Nobody loses more than `max_weight` to any one person. Saved rows are tested against this as
-  // they're read, so changing either number may need a migration.
-  claim @trust >= starting_trust - max_weight * @complaints.size
-
-  // A case, and so a suspension, takes complaints from three different people or marks from six.
-  claim @status is :active or @complaints.size >= 3 or @marks_received >= 6
-  claim @marks <= @marks_received
-
-  // Nobody has six marks without a case.
-  claim @marks < 6 or @status is not :active
-
-  // Complaints and marks alone suspend nobody.
-  claim every method except [suspend] { @status is not :suspended or old @status is :suspended }
-
-pub Record is store.Row {
-  version = 2
-
-  fn upgrade(take old: RecordV1) -> Record {
-    var complaints = Map<Name, Complaint>()
-    for complainer, each in old.complaints {
-      complaints[complainer] = Complaint { weight: each.weight, reason: each.reason }
-    }
-
-    trust_lost = old.complaints.values().sum(each => each.cost)
-    Record {
-      trust: old.trust,
-      good_chats: old.good_chats,
-      status: old.status,
-      complaints,
-      trust_lost,
-    }
-  }
-}
-
-// In version 1, each complaint had the trust that it took.
-data ComplaintV1 { weight: Weight, cost: Weight, reason: Message? }
-
-type RecordV1 {
-  trust: Trust = starting_trust,
-  good_chats: Size = 0,
-  status: Status = :active,
-  complaints: Map<Name, ComplaintV1> = Map(),
-}
-  claim @trust >= starting_trust - max_weight * @complaints.size
-  claim @status is :active or @complaints.size >= 3
-
-pub RecordV1 is store.Row
-
-pub fn Record.new() -> Record { Record {} }
-
-pub fn Record.is_newcomer(self) -> Bool { @good_chats < good_chats_to_settle_in }
-
-pub fn Record.is_held_back(self) -> Bool { @marks >= marks_to_hold_back }
-
-pub fn Record.level(self) -> Level {
-  if @status is :suspended { return :suspended }
-  if @trust >= threshold { :trusted } else if @trust >= lowest_below { :low } else { :lowest }
-}
-
-pub fn Record.standing(self, is_careful: Bool) -> Standing {
-  Standing {
-    level: @level(),
-    is_protected: @is_newcomer() or is_careful,
-    is_held_back: @is_held_back(),
-  }
-}
-
-pub fn Record.add_good_chat(edit self) {
-  claim @good_chats == old @good_chats + 1 and @trust == min(old @trust + 5, 100)
-  claim @marks == max(old @marks - 1, 0)
-
-  @good_chats += 1
-  @trust = min(@trust + trust_per_good_chat, max_trust)
-  @marks = max(@marks - 1, 0)
-}
-
-pub fn Record.add_mark(edit self) {
-  @marks += 1
-  @marks_received += 1
-  if @marks >= marks_to_open_case and @status is :active { @status = :under_review }
-}
-
-pub fn Record.add_complaint(edit self, complainer: Name, weight: Weight, reason: Message?) {
-  require not @complaints.has(complainer)
-  claim @trust == max(old @trust - weight, 0)
-  claim @weight_from(complainer) == weight
-  claim if @trust < 20 { @status is not :active }
-  claim @trust + @trust_lost == old @trust + old @trust_lost
-
-  cost = min(weight, @trust)
-  @complaints[complainer] = Complaint { weight, reason }
-  @trust -= cost
-  @trust_lost += cost
-  if @level() is :lowest { @status = :under_review }
-}
-
-// Whether this person has a complaint that stands, and has no reason.
-pub fn Record.lacks_reason_from(self, complainer: Name) -> Bool {
-  @complaints.get(complainer) is some(complaint) and complaint.reason is none
-}
-
-pub fn Record.add_reason(edit self, complainer: Name, reason: Message) {
-  require @lacks_reason_from(complainer)
-  claim @reason_from(complainer) == reason and @differs_only_in_reason_from(complainer, old self)
-
-  @complaints[complainer] = Complaint { weight: @weight_from(complainer), reason }
-}
-
-// Lowers a complaint's weight to `weight` at most, and gives back what the complaints have taken
-// beyond what they now weigh.
-pub fn Record.discount_complaint(edit self, complainer: Name, weight: Weight) {
-  claim @trust >= old @trust and @status == old @status
-  claim @trust + @trust_lost <= old @trust + old @trust_lost
-  claim @weight_from(complainer) == min((old self).weight_from(complainer), weight)
-  claim @trust == min(old @trust + max(old @trust_lost - @total_weight(), 0), 100)
-    or not @has_complaint_from(complainer)
-  claim @total_weight() <= (old self).total_weight()
-  claim @complaint_count() == (old self).complaint_count()
-
-  var complaint = @complaints.get(complainer) else return  // A moderator has dismissed it.
-  complaint.weight = min(complaint.weight, weight)
-  @complaints[complainer] = complaint
-  refund = max(@trust_lost - @total_weight(), 0)
-  @trust_lost -= refund
-  @trust = min(@trust + refund, max_trust)
-}
-
-// The oldest comes first. They don't say who made them.
-pub fn Record.complaint_list(self) -> List<Complaint> { @complaints.values() }
-
-pub spec fn Record.has_complaint_from(self, complainer: Name) -> Bool {
-  @complaints.has(complainer)
-}
-
-// No complaint has been added, edited or dropped, except perhaps this person's.
-pub spec fn Record.differs_only_by(self, complainer: Name, was: Record) -> Bool {
-  every other: Name {
-    other == complainer or @complaints.get(other) == was.complaints.get(other)
-  }
-}
-
-// Every complaint also keeps its weight and its place.
-pub spec fn Record.differs_only_in_reason_from(self, complainer: Name, was: Record) -> Bool {
-  (@trust, @trust_lost, @good_chats, @status)
-      == (was.trust, was.trust_lost, was.good_chats, was.status)
-    and @has_marks_of(was)
-    and @differs_only_by(complainer, was)
-    and @weight_from(complainer) == was.weight_from(complainer)
-    and @complaints.keys() == was.complaints.keys()
-}
-
-pub spec fn Record.has_status_of_apart_from_marks(self, was: Record) -> Bool {
-  @status == was.status or (was.status is :active and @status is :under_review and @marks >= 6)
-}
-
-// Marks change nobody's trust.
-pub spec fn Record.differs_only_in_marks(self, was: Record) -> Bool {
-  @trust == was.trust
-    and @trust_lost == was.trust_lost
-    and @good_chats == was.good_chats
-    and identical(@complaints, was.complaints)
-    and @has_status_of_apart_from_marks(was)
-}
-
-// That's apart from marks, and the case that a sixth one opens.
-pub spec fn Record.is_no_worse_than(self, was: Record) -> Bool {
-  @trust >= was.trust
-    and @has_status_of_apart_from_marks(was)
-    and @complaints.size == was.complaints.size
-    and @total_weight() <= was.total_weight()
-    and every complainer: Name { @weight_from(complainer) <= was.weight_from(complainer) }
-}
-
-pub spec fn Record.has_marks_of(self, was: Record) -> Bool {
-  @marks == was.marks and @marks_received == was.marks_received
-}
-
-pub fn Record.complaint_count(self) -> Size { @complaints.size }
-
-// Returns 0 if they have no complaint that stands.
-pub fn Record.weight_from(self, complainer: Name) -> Weight {
-  @complaints.get(complainer)?.weight else 0
-}
-
-pub spec fn Record.reason_from(self, complainer: Name) -> Message? {
-  @complaints.get(complainer)?.reason
-}
-
-pub fn Record.total_weight(self) -> Int { @complaints.values().sum(complaint => complaint.weight) }
-
-// Each is still there, with any reason that it had.
-pub fn Record.has_complaints_of(self, earlier: Record) -> Bool {
-  earlier.complaints.all((complainer, was) => {
-    @complaints.get(complainer) is some(now) and (was.reason is none or now.reason == was.reason)
-  })
-}
-
-pub fn Record.suspend(edit self) {
-  require @status is :under_review
-
-  @status = :suspended
-}
-
-// Dismisses every complaint, takes off every mark, and lifts a suspension.
-pub fn Record.clear(edit self) {
-  @status = :active
-  @trust = max(@trust, starting_trust)
-  @complaints.clear()
-  @trust_lost = 0
-  @marks = 0
-  @marks_received = 0
-}
+// ## What a complaint weighs, and who can give a mark
 
 // Weighs a complaint from someone who has met `partners` people, including the accused, and has
 // already complained about `accused_before` of them.
@@ -285,42 +62,143 @@ pub fn gives_mark(giver: Record, partners: Size, turned_away: Size) -> Bool {
   giver.level() is :trusted and not giver.is_held_back() and not turns_most_away
 }
 
-pub proof fn complaining_more_never_adds_weight(
-  complainer: Record,
-  partners: Size,
-  few: Size,
-  many: Size,
-) {
-  require few <= many < partners
-  claim complaint_weight(complainer, partners, many) <= complaint_weight(complainer, partners, few)
+// ## The record
+
+pub type Record {
+  pub readonly trust: Trust = starting_trust,
+  pub readonly good_chats: Size = 0,  // Each was with a different partner.
+  pub readonly status: Status = :active,
+  complaints: Map<Name, Complaint> = Map(),  // by who made them
+
+  // What they've taken between them, which is less than they weigh if there wasn't that much.
+  pub readonly trust_lost: Size = 0,
+  pub readonly marks: Size = 0,
+
+  // All the marks since the record was last cleared, even those that good chats have taken off.
+  // Each came from a different person.
+  pub readonly marks_received: Size = 0,
+}
+  // Nobody loses more than `max_weight` to any one person. Saved rows are tested against this as
+  // they're read, so changing either number may need a migration.
+  claim @trust >= starting_trust - max_weight * @complaints.size
+
+  // A case, and so a suspension, takes complaints from three different people or marks from six.
+  claim @status is :active or @complaints.size >= 3 or @marks_received >= 6
+  claim @marks <= @marks_received
+
+  // Nobody has six marks without a case.
+  claim @marks < 6 or @status is not :active
+
+  // Complaints and marks alone suspend nobody.
+  claim every method except [suspend] { @status is not :suspended or old @status is :suspended }
+
+pub fn Record.new() -> Record { Record {} }
+
+// ## Reading a record
+
+pub fn Record.is_newcomer(self) -> Bool { @good_chats < good_chats_to_settle_in }
+
+pub fn Record.is_held_back(self) -> Bool { @marks >= marks_to_hold_back }
+
+pub fn Record.level(self) -> Level {
+  if @status is :suspended { return :suspended }
+  if @trust >= threshold { :trusted } else if @trust >= lowest_below { :low } else { :lowest }
 }
 
-// Its weight shows in the accused's trust, so a complaint mustn't give away its sender's marks.
-pub proof fn marks_do_not_change_a_weight(one: Record, two: Record, partners: Size, accused: Size) {
-  require accused < partners
-  require one.trust == two.trust and (one.status is :suspended) == (two.status is :suspended)
-  claim complaint_weight(one, partners, accused) == complaint_weight(two, partners, accused)
-}
-
-pub proof fn one_person_cannot_narrow_a_pool(record: Record) {
-  claim if record.complaints.size <= 1 { record.trust >= 40 }
-  claim if record.complaints.size <= 1 and record.marks_received <= 1 {
-    record.level() is :trusted and not record.is_held_back()
+pub fn Record.standing(self, is_careful: Bool) -> Standing {
+  Standing {
+    level: @level(),
+    is_protected: @is_newcomer() or is_careful,
+    is_held_back: @is_held_back(),
   }
 }
 
-test "trust stops at 100, so nobody can save up against complaints" {
-  var record = Record()
-  for _ in 0..9 { record.add_good_chat() }
-  expect record.trust == 100
+// The oldest comes first. They don't say who made them.
+pub fn Record.complaint_list(self) -> List<Complaint> { @complaints.values() }
+
+pub fn Record.complaint_count(self) -> Size { @complaints.size }
+
+// Returns 0 if they have no complaint that stands.
+pub fn Record.weight_from(self, complainer: Name) -> Weight {
+  @complaints.get(complainer)?.weight else 0
 }
 
-test "a discounted complaint gives back no more than it took" {
-  var record = Record()
-  for (complainer, weight) in [("a", 20), ("b", 20), ("c", 15), ("d", 20)] {
-    record.add_complaint(complainer, weight, none)
-  }
+pub fn Record.total_weight(self) -> Int { @complaints.values().sum(complaint => complaint.weight) }
 
-  for weight in [10, 2, 2, 20] { record.discount_complaint("d", weight) }
-  expect record.trust == 3
+// Whether this person has a complaint that stands, and has no reason.
+pub fn Record.lacks_reason_from(self, complainer: Name) -> Bool {
+  @complaints.get(complainer) is some(complaint) and complaint.reason is none
+}
+
+// ## Changing a record
+
+pub fn Record.add_good_chat(edit self) {
+  claim @good_chats == old @good_chats + 1 and @trust == min(old @trust + 5, 100)
+  claim @marks == max(old @marks - 1, 0)
+
+  @good_chats += 1
+  @trust = min(@trust + trust_per_good_chat, max_trust)
+  @marks = max(@marks - 1, 0)
+}
+
+pub fn Record.add_mark(edit self) {
+  @marks += 1
+  @marks_received += 1
+  if @marks >= marks_to_open_case and @status is :active { @status = :under_review }
+}
+
+pub fn Record.add_complaint(edit self, complainer: Name, weight: Weight, reason: Message?) {
+  require not @complaints.has(complainer)
+  claim @trust == max(old @trust - weight, 0)
+  claim @weight_from(complainer) == weight
+  claim if @trust < 20 { @status is not :active }
+  claim @trust + @trust_lost == old @trust + old @trust_lost
+
+  cost = min(weight, @trust)
+  @complaints[complainer] = Complaint { weight, reason }
+  @trust -= cost
+  @trust_lost += cost
+  if @level() is :lowest { @status = :under_review }
+}
+
+pub fn Record.add_reason(edit self, complainer: Name, reason: Message) {
+  require @lacks_reason_from(complainer)
+  claim @reason_from(complainer) == reason and @differs_only_in_reason_from(complainer, old self)
+
+  @complaints[complainer] = Complaint { weight: @weight_from(complainer), reason }
+}
+
+// Lowers a complaint's weight to `weight` at most, and gives back what the complaints have taken
+// beyond what they now weigh.
+pub fn Record.discount_complaint(edit self, complainer: Name, weight: Weight) {
+  claim @trust >= old @trust and @status == old @status
+  claim @trust + @trust_lost <= old @trust + old @trust_lost
+  claim @weight_from(complainer) == min((old self).weight_from(complainer), weight)
+  claim @trust == min(old @trust + max(old @trust_lost - @total_weight(), 0), 100)
+    or not @has_complaint_from(complainer)
+  claim @total_weight() <= (old self).total_weight()
+  claim @complaint_count() == (old self).complaint_count()
+
+  var complaint = @complaints.get(complainer) else return  // A moderator has dismissed it.
+  complaint.weight = min(complaint.weight, weight)
+  @complaints[complainer] = complaint
+  refund = max(@trust_lost - @total_weight(), 0)
+  @trust_lost -= refund
+  @trust = min(@trust + refund, max_trust)
+}
+
+pub fn Record.suspend(edit self) {
+  require @status is :under_review
+
+  @status = :suspended
+}
+
+// Dismisses every complaint, takes off every mark, and lifts a suspension.
+pub fn Record.clear(edit self) {
+  @status = :active
+  @trust = max(@trust, starting_trust)
+  @complaints.clear()
+  @trust_lost = 0
+  @marks = 0
+  @marks_received = 0
 }

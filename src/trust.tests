@@ -43,3 +43,19 @@ test "a good chat takes off a mark even at trust 100, and is no credit against a
   record.add_good_chat()
   expect record.marks == 2 and not record.is_held_back()
 }
+
+test "trust stops at 100, so nobody can save up against complaints" {
+  var record = Record()
+  for _ in 0..9 { record.add_good_chat() }
+  expect record.trust == 100
+}
+
+test "a discounted complaint gives back no more than it took" {
+  var record = Record()
+  for (complainer, weight) in [("a", 20), ("b", 20), ("c", 15), ("d", 20)] {
+    record.add_complaint(complainer, weight, none)
+  }
+
+  for weight in [10, 2, 2, 20] { record.discount_complaint("d", weight) }
+  expect record.trust == 3
+}
