@@ -4,7 +4,6 @@
 // connection's buffer, or still in the socket. However the call ends, short of a QUIT, `cover`
 // gathers the lines from all three and carries out each BLOCK and REPORT, in order. It drops the
 // other commands, since a session that's over mustn't start a wait or act in the next one's chat.
-import net
 import tasks
 import server/listener { Connection }
 import ./commands

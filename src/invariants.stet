@@ -4,9 +4,9 @@
 //
 // Each is about every student at once, which is too much to check as the relay runs. So they're
 // proved instead: both hold at the start, and `State.rules` has every change prove that it keeps
-// them. That proof is put together from the functions that the change calls, which is why each
-// function that could break one opens with `claim keeps_invariants(old state, state)`. A new
-// function needs that line too if it edits chats, waits, blocks, records or who is careful.
+// them. That proof is put together from the claims of the functions that the change calls, which is
+// why so many open with `claim keeps_invariants(old state, state)`. Give a new function that line
+// if it edits chats, waits, blocks, records or who is careful, and both are true when it returns.
 //
 // A few helpers claim `has_safe_chats` alone. They run in the middle of a change, when there may be
 // a match that `lobby.search` has yet to pair.

@@ -6,8 +6,7 @@ import ./marks
 import ./nicknames { Nickname }
 import ./roster { Name }
 import ./state {
-  forgets_nothing, keeps_complaints, keeps_invariants, keeps_record_rules, marks_add_up, State, Tie,
-  trust_adds_up,
+  forgets_nothing, keeps_invariants, keeps_record_rules, marks_add_up, State, Tie, trust_adds_up,
 }
 
 // A chat that both rate well earns each of them trust and takes off a mark, unless one has blocked
@@ -50,6 +49,5 @@ fn earn_trust(edit state: State, name: Name, partner: Name) {
   tie = state.tie(name, partner)
   if tie.has_earned_trust { return }
   state.ties.put((name, partner), Tie { ..tie, has_earned_trust: true })
-
   state.edit_record(name, record => record.add_good_chat())
 }
