@@ -1,32 +1,81 @@
 # A Stranger on Campus
 
-An anonymous chat relay for students, over TCP. It pairs callers by their interests under fresh nicknames, weighs complaints by the complainer's record, and keeps callers with low trust, or whom others keep turning away, from newcomers.
+This is the server for a student association's late-night line, where a student can chat anonymously with a random fellow student. Callers connect over TCP and give a few interests, and the relay pairs them under fresh nicknames.
+
+It also protects them from pests. Anyone can block a partner or complain about them, and a complaint is weighed by the complainer's own record. Callers who have low trust, or whom others keep turning away, are kept from newcomers, and the worst cases go to a moderator.
 
 ## Running it
-Build it with `stet build`, which writes tmp/main. The roster has a line for each person, with a name, a role (0 for a student, 1 for a moderator) and a secret token. Give each their own token, and restart after editing the file.
+Paste the blocks below into one bash shell (4.1 or later), at the top of a fresh checkout. The comments show what each step prints, though your nicknames will differ, and the relay's log adds a few lines.
 
-    for person in "ann 0" "bob 0" "max 1"; do
-      echo "$person $(od -An -N16 -tx1 /dev/urandom | tr -d ' ')"
-    done > roster
-    tmp/main --listen 127.0.0.1:7000 --roster roster --data data
+First build the relay, write a roster and start it. The roster has a line for each person, with a name, a role (0 for a student, 1 for a moderator) and a secret token of their own.
 
-In place of a token, a line can have `sha256:` and the token's hash in hex. The relay speaks plain text, so put a TLS tunnel in front of it before other machines connect.
+```bash
+stet build
+for person in "ann 0" "bob 0" "cal 0" "dee 0" "max 1"; do
+  echo "$person $(od -An -N16 -tx1 /dev/urandom | tr -d ' ')"
+done > roster
+tmp/main --listen 127.0.0.1:7000 --roster roster --data data &
+relay=$!
+sleep 1                       # listening on 127.0.0.1:7000
+```
 
-Call it with `nc 127.0.0.1 7000`, or any client that sends lines. Here Ann's lines are on the left:
+A caller can use any client that sends lines, such as `nc 127.0.0.1 7000`. They begin with `HELLO` and their token, which is the last word on their line of the roster. These functions let one shell play everybody.
 
-    HELLO (her token)
-                          OK student
-    FIND jazz bonsai
-                          OK
-                          * PAIRED misty-otter-417 you=calm-lynx-882 shared=bonsai
-    SAY still awake?
-                          OK
-                          * FROM misty-otter-417 repotting, actually
-    LEAVE
-                          OK
-                          * ENDED misty-otter-417
-    RATE misty-otter-417 good
-                          OK
+```bash
+token() { awk -v name="$1" '$1 == name { print $3 }' roster; }
+hear() { while read -r -t 0.5 -u "${!1}" line; do echo "$line"; done; }
+send() { echo "$2" >&"${!1}"; hear "$1"; }
+sign_in() {
+  exec {socket}<>/dev/tcp/127.0.0.1/7000
+  printf -v "$1" %s "$socket"
+  send "$1" "HELLO $(token "$1")"
+}
+```
+
+### Two callers chat
+```bash
+sign_in ann                   # OK student
+sign_in bob                   # OK student
+send ann "FIND jazz bonsai"   # OK
+send bob "FIND bonsai chess"  # OK
+                              # * PAIRED calm-lynx-882 you=misty-otter-417 shared=bonsai
+hear ann                      # * PAIRED misty-otter-417 you=calm-lynx-882 shared=bonsai
+send ann "SAY still awake?"   # OK
+hear bob                      # * FROM calm-lynx-882 still awake?
+send bob "SAY repotting"      # OK
+hear ann                      # * FROM misty-otter-417 repotting
+send ann LEAVE                # OK
+                              # * ENDED misty-otter-417
+hear bob                      # * ENDED calm-lynx-882
+```
+
+### A moderator reads a case
+A case takes complaints from three people. So Cal and Dee chat with Bob too, and then all three report him, each by the nickname that `RECENT` lists for them.
+
+```bash
+for name in cal dee; do
+  sign_in $name; send $name "FIND chess"; send bob "FIND chess"; send $name LEAVE
+done > /dev/null
+for name in ann cal dee; do
+  send $name "REPORT $(send $name RECENT | cut -d ' ' -f 2) was rude"
+done > /dev/null
+
+sign_in max                   # OK moderator
+                              # * CASE 1
+send max CASES                # OK 1
+                              # 1 under_review trust=0 complaints=3 marks=3 partners=3 good=0
+send max "CASE 1"             # OK 3
+                              # weight=20 was rude
+                              # weight=20 was rude
+                              # weight=20 was rude
+send max "SUSPEND 1"          # OK
+kill $relay
+```
+
+The relay keeps its records in data/, so delete that folder before you run the example again.
+
+### Running it for real
+The relay speaks plain text, so put a TLS tunnel in front of it before other machines connect. In place of a token, a line of the roster can have `sha256:` and the token's hash in hex. Restart the relay after you edit the roster.
 
 ## The protocol
 Each side sends lines of UTF-8, and a client's may have 2,048 bytes. The first is `HELLO token`. Each command then gets `OK …` or `ERR code explanation`, and one that gets `ERR` has changed nothing. A line that starts with `*` is an event, and can come at any time.
