@@ -182,70 +182,98 @@ Marks, who has turned whom away, and `CAREFUL` survive a crash. Data from before
 - Whom you're paired with can hint at their standing. If you're new or careful, your partner wasn't held back or below the threshold. If `CAREFUL off` gets a regular paired at once, their partner is one or the other.
 
 ## What's proved
-The proofs take the library's store on trust, and say nothing of a command that panics, which changes nothing. They begin once the roster has said who a caller is, and that step is only tested. They cover the commands that the relay carries out. That those include a `BLOCK` or `REPORT` that was waiting when its connection ended is only tested.
+### The brief's three promises
+1. **Two students are never paired again once either has blocked the other.** They're never in a chat together after that, and a block is never removed.
+2. **One person's complaints can never suspend anyone.** Only a moderator's command suspends, and nobody is under review or suspended without complaints under three different names, or six marks since they were last cleared. A student complains only under their own name, and gives another one mark at most, ever.
+3. **A newcomer is never matched with a caller below the threshold,** however long either waits. The two are never in a chat together.
 
-Three things about waits and `CAREFUL` are only tested: that hanging up, signing in again or a suspension ends a wait, that a wait with `AGAIN` never turns into a wait for anyone, and that `CAREFUL` stays on through a new sign-in or a moderator's decision.
+### Where the proofs stop
+The proofs begin once the roster has said who a caller is, and cover the commands that the relay then carries out. They take the library's store on trust, and say nothing of a command that panics, which changes nothing. The store can refuse any change, as on a full disk, and what follows about refusals and replies leaves that out.
 
+### The other proved rules
 **Blocks**
-- Two people are never in a chat together if either has blocked the other, and a block is never removed.
-- `BLOCK` or `REPORT` with a listed nickname blocks that person and nobody else, unless the store refuses the change. A caller's partner is always on their list, and a new chat never gives a listed nickname to someone else.
-- The lines `BLOCK nickname` and `REPORT nickname` are read as those commands, and so is `REPORT nickname` with a space and any bytes after it. Other spellings, how a reason is tidied, and the other commands' lines are only tested.
+- `BLOCK` or `REPORT` with a listed nickname blocks that person and nobody else. A caller's partner is always on their list, and a new chat never gives a listed nickname to someone else.
+- The lines `BLOCK nickname` and `REPORT nickname` are read as those commands, and so is `REPORT nickname` with a space and any bytes after it.
 
-**Complaints and suspensions**
-- A record can't be under review or suspended without complaints under three different names, or six marks since it was last cleared. A student's command files or discounts a complaint only under their own name.
-- Of a student's commands, only their first `REPORT` of someone lowers that person's trust, and by 20 at most, or 10 if it's a complaint back. No later command of a student's adds to a complaint's weight. One complaint alone can't take anyone below the threshold.
-- If a `REPORT` leaves its sender's complaint standing, that has the reason that it had before, or else the one just given. One that adds a reason changes nothing else in anyone's record, so no trust, mark or weight, and no complaint's place.
-- Only a moderator's command suspends or clears anyone, and it changes no record but the one in that case.
-- A moderator's command never changes the record under their own name. `CASE`, `SUSPEND` and `CLEAR` get `no_case` for their own case, as for an unused number, and for no other. That `CASES` and `* CASE` show them all the other cases, and not their own, is only tested.
-- `CLEAR` gets `ERR unread`, and changes nothing, exactly when the case has a complaint, a reason or a suspension that isn't among those counted as shown. Only `CASE` counts a complaint or a reason as shown, only `CASES` or `SUSPEND` a suspension, and only one that's there at the time. That the reply's lines show all that's counted and no more, that each connection keeps its own count, and that a complaint keeps its place, is only tested.
-- No change drops a complaint, drops or replaces its reason, or lifts a suspension without closing that person's case, which only a moderator's command does. Trust that falls under 20 opens a case unless there is one, and it stays open until the record is cleared.
-- The formula for a complaint's weight gives 20 to a caller in good standing who has never complained, and at most 20/n once they've complained about all n of their partners. A complaint is filed at that weight, or half of it if it's a complaint back, and either way a discount lowers an earlier one to that weight. Counting their partners, and finding every earlier complaint, is only tested.
+**Complaints**
+- Of a student's commands, only their first `REPORT` of someone lowers that person's trust, and by 20 at most, or 10 for a complaint back. One complaint alone can't take anyone below the threshold. No later command of a student's adds to its weight, and only its sender's can discount it.
+- The formula for a weight gives 20 to a caller in good standing who has never complained, and at most 20/n once they've complained about all n of their partners. A complaint is filed at that weight, or half of it for a complaint back. Either way, a discount lowers an earlier one to that weight.
+- A complaint that a `REPORT` leaves standing has the reason that it had before, or else the one just given. Adding a reason changes nothing else in anyone's record.
 
-**Newcomers and trust**
-- A newcomer is never in a chat with a caller below the threshold, and a suspended caller is in no chat at all.
-- A good chat takes a `good` rating from both sides of that chat, with no block between them, and counts once for each partner. That every such chat does count is only tested.
+**Cases and moderators**
+- A case opens when trust falls under 20 or a sixth mark comes, unless there is one, and it stays open until the record is cleared.
+- No change drops a complaint, drops or replaces its reason, or lifts a suspension without closing that person's case, which only a moderator's command does.
+- A moderator's command changes no record but the one in that case, and never their own. `CASE`, `SUSPEND` and `CLEAR` get `no_case` for their own case and for an unused number, and for no other.
+- `CLEAR` gets `ERR unread`, and changes nothing, exactly when the case has a complaint, a reason or a suspension that hasn't been counted as shown. Only `CASE` counts a complaint or a reason, and only `CASES` or `SUSPEND` counts a suspension. Each counts only what's there at the time.
+- A suspended caller is in no chat.
+
+**Trust, marks and `CAREFUL`**
+- A good chat takes a `good` rating from both sides of that chat, with no block between them, and counts once for each partner.
 - Short of a cleared case, trust rises in just two ways. A good chat adds 5 at most, and a discount gives back no more than the complaints have taken beyond what they now weigh.
+- A student's command gives a mark exactly when the rules above say so, and only to the person whom it names. Turning someone away is never forgotten.
+- Marks come off only for a good chat, which takes off one, or a cleared case, which takes off all. Nobody has six without being under review or suspended.
+- A newcomer or a careful caller is never paired with someone who is held back or below the threshold.
+- No student's command but their own `CAREFUL` changes whether they're careful, and it's never refused.
 
-**Marks and `CAREFUL`**
-- Neither `FIND` nor `AGAIN` ever pairs a newcomer or a careful caller with someone who is held back or below the threshold.
-- A student's command gives a mark exactly when the rules above say so, and only to the person whom it names. Counting the people that the student has met and turned away is only tested.
-- Turning someone away is never forgotten, so one person gives another one mark at most, ever.
-- Marks come off only for a good chat, which takes off one, or when that person's case is cleared, which takes off all. Nobody has six without being under review or suspended, and a case opens as they come under review.
-- No student's command but their own `CAREFUL` changes whether they're careful, and only the store can refuse it. That a wait keeps its place and its time is only tested.
-
-**Matching**
+**Matching and `AGAIN`**
 - Two waiting callers are paired if they may meet and they suit each other, and never otherwise. They may meet if blocks, suspensions, trust, marks and `CAREFUL` all allow it. They suit each other if both sent `FIND` and their interests and waits allow it, or both sent `AGAIN` for the same chat.
-- A `FIND` with valid interests is turned down only for a caller who is suspended, waiting or chatting, or if the store refuses the change. `LEAVE` always takes a caller out of their chat or the queue, and no student's command takes anyone else out of the queue without pairing them.
-- When the relay checks the queue, it finds every `FIND` that has waited 15 or 60 seconds, and lets that caller settle for less. That it checks every second, and which partners are recent, is only tested.
-- Of the candidates whom the waits allow, as far as the relay has checked them, the choice is a stranger if there is one, then has the highest score, and then has waited longest. The scores, and that the caller is then paired with that choice, are only tested.
-
-**`AGAIN`**
-- A caller who is waiting with `AGAIN` is paired only with the person whom they named, and only while that person is asking for them too. No student's command but their own `AGAIN` starts such a wait, and it's for the chat that the nickname is from.
-- With a listed nickname, it's turned down only for a caller who is suspended, waiting or chatting, or if the store refuses the change. It changes nobody's latest interests.
-- Unless it pairs the caller, it queues no event, and changes nothing that anyone else's replies depend on. That leaves out the store's own refusals: on a disk with room for a small change but not for a pairing, `ERR unavailable` can show that the partner is asking. That the partner is sent the same lines all through the wait is only tested, and so is the empty `shared=`.
+- A `FIND` with valid interests, or an `AGAIN` with a listed nickname, is refused only if the caller is suspended, waiting or chatting.
+- `LEAVE` always takes a caller out of their chat or the queue. No student's command takes anyone else out of the queue without pairing them.
+- When the relay checks the queue, it finds every `FIND` that has waited 15 or 60 seconds, and lets that caller settle for less.
+- Of the candidates whom the waits allow, as far as the relay has checked them, it chooses a stranger if there is one, then the highest score, and then the longest wait.
+- A caller who is waiting with `AGAIN` is paired only with the person whom they named, and only while that person is asking for them too. No student's command but their own `AGAIN` starts such a wait. It's for the chat that the nickname is from, and changes nobody's latest interests.
 
 **Privacy**
-- The reply to a student's command, even a refusal, depends only on the command and these: their own trust, whether they're a newcomer, careful, suspended, waiting or chatting, the nicknames on their list, which of those they've rated, and whether their partner has fallen behind. Nobody's marks are among those. That leaves out the store's own refusals.
+
+These proofs stop at the queue of events. They don't cover timing, or whom a caller is paired with and when, which has to depend on blocks and trust.
+- The reply to a student's command, even a refusal, depends only on the command and these: their own trust, whether they're a newcomer, careful, suspended, waiting or chatting, the nicknames on their list, which of those they've rated, and whether their partner has fallen behind. Nobody's marks are among those.
 - `SAY` queues the message for the partner alone, under the sender's nickname, and in no table that's saved. No other command of a student's passes a message on.
-- `BLOCK` queues the same events as `LEAVE` if it names the current partner, and otherwise none. A `good` rating changes nothing but the rater's own list, unless both rated the chat `good` and neither has blocked the other. A `bad` one also turns the partner away, which queues no event and changes nothing that anyone else's replies depend on.
-- `CAREFUL` ends no chat, and queues no event unless it gets a waiting caller paired. The formula for a complaint's weight, and the test of whether a complaint ends a chat, both leave marks aside.
-- These stop at the queue of events. They don't cover timing, or whom a caller is paired with and when, which has to depend on blocks and trust.
+- `BLOCK` queues the same events as `LEAVE` if it names the current partner, and otherwise none.
+- A `good` rating changes nothing but the rater's own list, unless both rated the chat `good` and neither has blocked the other. A `bad` one also turns the partner away, which queues no event and changes nothing that anyone else's replies depend on.
+- `CAREFUL` ends no chat, and queues no event unless it gets a waiting caller paired.
+- The formula for a complaint's weight, and the test of whether a complaint ends a chat, both leave marks aside.
+- Unless it pairs the caller, `AGAIN` queues no event, and changes nothing that anyone else's replies depend on. But on a disk with room for a small change and not for a pairing, `ERR unavailable` can show that the partner is asking.
 
-**Checked at run time.** The store also checks each change against its rules for blocks, records, marks and cases, and each new pairing against the blocks, the pools, marks and `CAREFUL`. It saves nothing if one is broken.
+## What's checked as it runs
+The store checks each change against its rules for blocks, records, marks and cases, and each new pairing against the blocks, the pools, marks and `CAREFUL`. It saves nothing if one is broken.
 
-**Only tested.** That's the rest, which includes:
-- That confirmed blocks, complaints, suspensions, marks and `CAREFUL` survive crashes and failing disks, and that data from before marks opens. src/before_marks holds some that the old build wrote.
-- That all the lines that a student is sent are the same whoever their partner is, and whether that partner left, blocked them or rated them badly, whether that partner is asking for them or idle, whether their own complaint was halved, and whatever marks either has. The same goes for a moderator, whoever a case is about. src/privacy.tests runs the server in two worlds, and compares them.
-- That a complaint still blocks if a full store has no room for its reason, which is then left out, and that `RATE` and `CAREFUL` work while memory is full.
-- That a completely full disk or full memory refuses `AGAIN` as it does `FIND`, whether or not the partner is asking.
-- That no client is sent a name from the roster, and no message is logged.
-- That a student who floods the relay is slowed down, however many connections they use, apart from the blocks and complaints that they leave behind.
-- The time limits on lines, and which interests count as the same.
+## What's only tested
+Everything else is only tested. That includes these steps, which the proved rules rely on or stop short of:
+- **Connections.** Tests cover signing in, the time limits on lines, and carrying out a `BLOCK` or `REPORT` that was waiting when its connection ended. They check that a student who floods the relay is slowed down, however many connections they use, apart from the blocks and complaints that they leave behind.
+- **Reading lines.** They cover other spellings of `BLOCK` and `REPORT`, the other commands' lines, how a reason is tidied, and which interests count as the same.
+- **Counting.** They check the counts of whom a student has met and turned away, that a discount finds every earlier complaint, and that every chat that should count as good does.
+- **Waits.** They check that hanging up, signing in again or a suspension ends a wait, that a wait with `AGAIN` never turns into a wait for anyone, and that a wait keeps its place and its time through `CAREFUL`. They also check that `CAREFUL` stays on through a new sign-in or a moderator's decision.
+- **Choosing a partner.** They cover checking the queue every second, which partners are recent, the scores, pairing the caller with whoever was chosen, and the empty `shared=` after `AGAIN`.
+- **What a moderator is shown.** They check that `CASES` and `* CASE` show every case but the moderator's own, that a reply's lines show all that's counted as shown and no more, that each connection keeps its own count, and that a complaint keeps its place.
+- **Crashes.** They check that confirmed blocks, complaints, suspensions, marks and `CAREFUL` survive crashes and failing disks, and that data from before marks opens. src/before_marks holds some that the old build wrote.
+- **A full store.** They check that a complaint still blocks if there's no room for its reason, and that `RATE` and `CAREFUL` work while memory is full. A completely full disk or full memory refuses `AGAIN` as it does `FIND`, whether or not the partner is asking.
+- **Privacy on the wire.** They check that no client is sent a name from the roster, and no message is logged. src/privacy.tests runs the server in two worlds, and compares all the lines that a student is sent. Those are the same whoever their partner is, whether that partner left, blocked them or rated them badly, whether that partner is asking for them or idle, whether their own complaint was halved, and whatever marks either has. A moderator's are the same whoever a case is about.
 
-Random nights are compared with a plain model. test/busy_night.stet runs 2,000 callers against the built server, test/full_memory.stet fills its memory, and test/hanging_up.stet closes and resets real connections.
+src/model.tests compares random nights with a plain model. Against the built server, test/busy_night.stet runs 2,000 callers, test/full_memory.stet fills its memory, and test/hanging_up.stet closes and resets real connections.
+
+To check it all, run `stet prove --thorough`, and then `stet test --thorough --scripts`.
 
 ## How it's built
-- **main**, **talk**, **session** and **chores** deal with connections and time, and **roster** with signing in.
-- **protocol** parses commands, and **commands**, **lobby**, **chats**, **feedback** and **moderation** carry each one out as a single change to the tables in **state**.
-- **trust**, **pools**, **matching**, **interests** and **history** have the rules, as plain functions.
-- **record_rules** says how a record may change, and **queue_rules** who should be paired. Both are parts of **state**, written apart from the code that they judge. **privacy** has the proofs about what's sent.
+This is a map of src/, from the socket down to the rules.
+
+| Files | What they do |
+|-|-|
+| main, roster, chores | They start the relay, say who may sign in, and tend the queue each second |
+| talk, student_talk, moderator_talk, lines | talk signs a caller in and says goodbye. In between, each role has a loop that answers its lines |
+| hanging_up | It carries out the blocks and complaints that a student leaves waiting |
+| session, moderator_session | They make each command one change to the store |
+| protocol, events, rejection | They define the commands, the events and the refusals |
+| commands, moderation | They carry out a student's and a moderator's commands on the tables, and have the main claims |
+| lobby, chats, blocks, ratings, complaints, marks | Each has one thing that a student can do |
+| state | It has the tables |
+| trust, pools, matching, interests, history, nicknames | They have the rules, as plain functions. trust_saving has the migration of old records |
+
+These files judge that code, and are written apart from it on purpose, so that one slip can't change both.
+
+| Files | What they say |
+|-|-|
+| invariants | It explains `keeps_invariants`, which many functions claim. Read it first |
+| store_rules, record_rules, pairing_rules | They have the rules that the store holds every change to |
+| queue_rules, feedback_rules | They say who should be paired, and what a block, a rating or a complaint may do |
+| state_terms, trust_terms | They have the terms that claims use about the tables and about a record |
+| privacy | It has the proofs about what a student is sent |
