@@ -1,8 +1,5 @@
 # Notes
 
-## Open questions
-There are none.
-
 ## Rules that must always hold
 1. Once either of us has blocked the other, we're never paired again.
 2. One person's complaints can never get me suspended.
@@ -26,42 +23,33 @@ There are none.
 20. Within the limits in README.md, hanging up never loses my block or report.
 
 ## Other rules
-- A person is a name in the roster. The rules above hold only if it lists each student once.
-- Only a moderator suspends. Until then, a caller whose case is open goes on chatting, in a narrow pool.
-- A newcomer has had good chats with fewer than three people. One who falls below the threshold is still protected as a newcomer.
-- The numbers in README.md stand, and so does the rounding of scores.
+**People**
+- A person is a name in the roster, so the rules above hold only if it lists each student once. The relay won't start if a name has both roles.
+- A moderator can't chat. A student who is made one keeps their record and any case, and may decide a case in which they once complained.
 - Callers are anonymous to each other and to moderators, but not to whoever can read the data folder. It holds who has met, blocked, turned away and complained about whom, the reasons that they gave, and each student's marks, latest interests and whether they're careful. Nothing in it expires, apart from the list of recent chats.
-- A moderator can't chat, and the relay won't start if a name has both roles. Their decisions are logged under their name, and the caller's isn't logged.
-- A student whom the roster makes a moderator keeps their record and any case, and may decide a case in which they once complained. Under a new name, they'd be a different person.
+- A moderator's decisions are logged under their name, and the caller's name isn't logged.
+
+**Chats, ratings and cases**
+- A nickname is never one that either partner has seen or used in their last 20 chats.
+- Nobody is told why a chat ended, or that they were blocked. But callers can tell when their own trust drops, and blocking an earlier partner ends a second chat with them, which shows that the two nicknames were one person.
+- A chat can be rated while it's going on. A `bad` rating costs nobody any trust, and two `good` ones earn nothing if the chat has dropped out of the first rater's last 20.
+- A complaint back blocks, counts towards a case and is discounted like any other. It stays halved if the first complaint is later discounted or dismissed.
+- A newcomer who falls below the threshold is still protected as one. So a newcomer or a careful caller whose trust is under 20 can meet nobody, and waits until they're cleared or their trust recovers.
+- A caller whose case is open goes on chatting with whomever their trust and marks allow, until a moderator suspends them. Even then they can sign in, rate, block and complain.
+
+**Text**
+- Commands ignore case, but nicknames don't. A line that isn't UTF-8 gets `ERR bad_text`, unless the fault is in a complaint's reason.
+- Messages and interests can't have control characters, or marks that change the direction of text. Spaces around a message are dropped.
+- Interests are separated by ASCII spaces or commas, and may have 40 bytes each, counted in the form that `shared=` shows. A partner sees only the shared ones, sorted.
+- An interest that an older build saved with `İ` or `ı` keeps that form until the student's next `FIND`, which affects only how rare it seems.
+
+**Connections**
 - Signing in as a student ends that student's earlier connection, and its chat. If that client is two seconds behind in reading, it's cut off with no `BYE`. A restart ends every chat.
+- After a burst of 50 commands, a student's are slowed to five a second, even if they sign in again. None is dropped while the connection lasts, and a `BLOCK` or `REPORT` that's left when it ends takes no turn.
+- A client that has closed only its sending side is still connected. So the relay learns that a client has gone only when a reply bounces, and a few more of its commands may be carried out first.
+- `SAY` is refused while the partner has 64 events that the relay couldn't yet send them. Such a flood can delay that partner's commands, even a `BLOCK` or `REPORT`, and a client that reads nothing for a minute while the relay is waiting to write is disconnected.
+
+**A full or failing store**
 - Once memory is three quarters full, `FIND`, `AGAIN` and `SAY` are refused. Signing in, `LEAVE`, `RATE`, `BLOCK`, `REPORT` and `CAREFUL` still work, until the store's small reserve is gone too.
 - If the memory or the disk has room for a complaint but not for its reason, it's saved without one, or a later reason is left out. The caller gets `OK`, and the log says so.
-- After a burst of 50 commands, a student's are slowed to five a second, even if they sign in again. None is dropped while the connection lasts. A `BLOCK` or `REPORT` that's left when it ends takes no turn.
-- A client that has closed only its sending side is still connected, and its waiting commands are answered at that pace. So the relay learns that a client has gone only when a reply bounces, and a few more of its commands may be carried out first.
-- `SAY` is refused while the partner has 64 events that the relay couldn't yet send them.
-- A flood can delay a slow reader's commands, even a `BLOCK` or `REPORT`. A client that reads nothing for a minute while the relay is waiting to write to it is disconnected.
 - A failing disk can disturb chats, though they save nothing. A `SAY` may be refused, or a caller may get `BYE down` and miss messages that got `OK`.
-- Messages and interests can't have control characters, or marks that change the direction of text. Spaces around a message are dropped.
-- Commands and interests ignore case, but nicknames don't. Interests are separated by ASCII spaces or commas, and may have 40 bytes each, counted in the form that `shared=` shows. A partner sees only the shared ones, sorted.
-- An interest that was saved with `İ` or `ı` keeps its old form until that student's next `FIND`. That affects only how rare it seems.
-- A nickname is never one that either partner has seen or used in their last 20 chats.
-- Nobody is told why a chat ended, or that they were blocked. Callers see their own trust, and so can tell when it drops.
-- Replies needn't take equal time.
-- A block comes first, even if it links two nicknames. If I block an earlier partner while I'm chatting with them again, that chat ends, which tells me that both were one person.
-- A chat ends at once if one side blocks the other or is suspended, or if, after a complaint about one side, the two couldn't be paired now. That counts who is careful, and leaves marks aside.
-- A chat goes on when one side's trust recovers, or they get a mark or send `CAREFUL`, even if the two couldn't be paired now.
-- A chat can be rated while it's going on. A `bad` rating costs nobody any trust.
-- Two `good` ratings earn nothing if either has blocked the other by then, or if the chat has dropped out of the first rater's last 20.
-- A complaint's weight is rounded down, and never rises again. When it drops, the accused gets back only what all their complaints have taken beyond what they now weigh. So one that came when there was no trust left still counts.
-- A complaint back blocks, counts towards a case and is discounted like any other. Nothing that its sender is told shows that it was halved. It stays halved if the first complaint is later discounted or dismissed.
-- A block, complaint or `bad` rating from before there were marks turned nobody away. So the next one about that person does, and can give a mark, unless it's a `REPORT` that adds a reason.
-- Someone whom I turn away without a mark can't get one from me later, and counts among those I've turned away.
-- A good chat counts when its second `good` rating comes, and is no credit against marks that come after that. So one that's rated late can take off a mark given since the chat. It can take off a mark that the same partner gave, by a `bad` rating of another chat.
-- A `SUSPEND` that got `ERR` doesn't count as knowing of a suspension.
-- A case stays open until a moderator clears it, even if trust recovers or marks fall. Clearing it removes no block, and leaves `CAREFUL` as it was.
-- A newcomer or a careful caller whose trust is under 20 has nobody that they can meet, so they wait until a moderator clears them or their trust recovers.
-- Two who ask for each other with `AGAIN` suit each other, but rules 1, 3, 6 and 13 and the pools still decide whether they may meet. If they may not, each gets `OK` and waits, even one who has blocked the other. They're paired as soon as they may meet.
-- A block doesn't end a wait with `AGAIN`, whichever of the two sends it.
-- While the disk has no room at all, `AGAIN` gets `ERR unavailable` as `FIND` does, whether or not the partner is asking too.
-- A line that isn't UTF-8 gets `ERR bad_text`, even if it begins with `CAREFUL`. Only a complaint's reason is excepted.
-- A suspended student can still sign in, rate, block and complain.

@@ -112,7 +112,7 @@ A student's events are `* PAIRED nickname you=nickname shared=a,b`, `* FROM nick
 
 A case takes complaints from three people, or marks from six. A moderator gets `* CASE number` when a case opens, and on signing in for each that needs a decision. To a moderator, a case about their own name doesn't exist: it isn't listed, counted or announced, and its number gets `ERR no_case`.
 
-`CLEAR` gets `ERR unread` if the case has a complaint or a reason that `CASE` hasn't shown you on this connection. So it does if the caller is suspended, unless on this connection `CASES` has shown you that, or you've sent `SUSPEND` for that case. Changes to weights, trust and marks don't count. `ERR no_case` comes first, and `SUSPEND` needs no reading.
+`CLEAR` gets `ERR unread` if the case has a complaint or a reason that `CASE` hasn't shown you on this connection. So it does if the caller is suspended, unless on this connection `CASES` has shown you that, or your `SUSPEND` for that case has got `OK`. Changes to weights, trust and marks don't count. `ERR no_case` comes first, and `SUSPEND` needs no reading.
 
 The relay's last line is `BYE` and one of `quit`, `hello_expected`, `bad_token`, `try_later`, `replaced`, `idle`, `too_long`, `full`, `shutdown` or `down`. After `down`, or no reply, the last command may or may not have been saved. It's safe to send again.
 
@@ -142,14 +142,14 @@ You're paired as soon as they ask for you too, with no shared interest and no mi
 - **They aren't told that you're asking,** and you aren't told whether they're connected, busy or have blocked you.
 - **You wait for them alone.** Nobody who sent `FIND` is given to you, not even that partner. Your latest `FIND` still counts towards how rare an interest is.
 - **The wait has no time limit of its own,** and `STATUS` says `waiting`. Like any wait, it ends if you send `LEAVE`, send nothing for two hours, lose your connection, sign in again or are suspended, or if the relay restarts. It's then forgotten, so you'd have to ask again.
-- **Blocks, trust, marks and `CAREFUL` still apply.** If they keep you two apart, you get `OK` all the same, and wait for as long as they do. So if you both agreed to ask and nothing happens, that can hint at one of them.
+- **Blocks, trust, marks and `CAREFUL` still apply.** If they keep you two apart, you get `OK` all the same, and wait for as long as they do. A block that comes during the wait doesn't end it either. So if you both agreed to ask and nothing happens, that can hint at one of them.
 
 A nickname that `RECENT` doesn't list gets `ERR no_partner`. Otherwise `AGAIN` is refused when a `FIND` would be, with `ERR suspended`, `ERR busy` or `ERR unavailable`.
 
 ## Trust
 Trust runs from 0 to 100, and starts at 60. A chat that both rate `good` adds 5, once for each pair of people. A caller is a newcomer until they've had three of those, and then a regular.
 
-A complaint takes away 20, times the share of the complainer's partners that they haven't already complained about. That's halved if they're below the threshold or suspended themselves. Their earlier complaints then drop to that weight too, and the difference is given back, unless it's owed to complaints that came when there was no trust left. So someone who complains about all five of their partners takes just 4 from each. One person's complaint about another only ever counts once.
+A complaint takes away 20, times the share of the complainer's partners that they haven't already complained about, rounded down. That's halved if they're below the threshold or suspended themselves. Their earlier complaints then drop to that weight too, and the difference is given back, unless it's owed to complaints that came when there was no trust left. So someone who complains about all five of their partners takes just 4 from each. One person's complaint about another only ever counts once.
 
 If the accused has a standing complaint against the complainer that then weighs 10 or more, the new one is a *complaint back*, and is halved once more, rounded down. That doesn't change the first complaint, and the complainer's earlier ones drop only to the weight from before this halving. The relay can't know who is telling the truth, so an honest caller who reports second is halved too.
 
@@ -164,7 +164,7 @@ You don't have to report a pest to protect others from them. You *turn someone a
 - You're held back, below the threshold or suspended.
 - You've already turned away three or more people, and they're more than half of all the people you've been paired with.
 
-Mark or no mark, your block, complaint or rating works just the same. Marks change nobody's trust, no student is shown any, and turning more people away doesn't undo the ones that you gave. A good chat, which counts once for each pair of people, takes one mark off each side that has any, even at trust 100. It counts when the second rating comes, so a chat that's rated `good` late can take off a mark given since.
+Mark or no mark, your block, complaint or rating works just the same. Marks change nobody's trust, no student is shown any, and turning more people away doesn't undo the ones that you gave. A good chat, which counts once for each pair of people, takes one mark off each side that has any, even at trust 100. It counts when the second rating comes, so a chat that's rated `good` late can take off a mark given since, even by the same partner.
 
 | Marks | What happens |
 |-|-|
@@ -173,9 +173,9 @@ Mark or no mark, your block, complaint or rating works just the same. Marks chan
 
 **Being careful.** Holding pests back sends them to the regulars, so anyone can keep a newcomer's protection. After `CAREFUL on`, you aren't paired with anyone who is held back or below the threshold. It starts off, and a newcomer is protected either way. You can change it at any time. It applies at once to a wait, which keeps its place and its time.
 
-**Chats that are going on.** Neither a mark nor `CAREFUL` ends a chat, since that would give away a block or a rating. A complaint ends one if the two couldn't be paired now, counting who is careful but leaving marks aside.
+**Chats that are going on.** A chat ends at once if one side blocks the other or is suspended. A complaint about one side ends it if the two couldn't be paired now, counting who is careful but leaving marks aside. Neither a mark nor `CAREFUL` ends a chat, since that would give away a block or a rating, and nor does trust that recovers.
 
-Marks, who has turned whom away, and `CAREFUL` survive a crash. Data from before there were marks opens with none, and with nobody counted as having turned anyone away. Adding a reason to one of its complaints turns nobody away, and so gives no mark.
+Marks, who has turned whom away, and `CAREFUL` survive a crash. Data from before there were marks opens with none, and with nobody counted as having turned anyone away. So the next block, complaint or `bad` rating about the same person can give a mark, unless it only adds a reason to an old complaint.
 
 **Limits.**
 - Three people acting together can hold someone back. Short of a case, only a good chat with a regular who isn't careful, or an earlier chat that both then rate `good`, can undo that.
