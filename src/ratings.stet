@@ -6,7 +6,8 @@ import ./marks
 import ./nicknames { Nickname }
 import ./roster { Name }
 import ./state {
-  forgets_nothing, keeps_invariants, keeps_record_rules, marks_add_up, State, Tie, trust_adds_up,
+  forgets_nothing, keeps_complaints, keeps_invariants, keeps_record_rules, marks_add_up, State, Tie,
+  trust_adds_up,
 }
 
 // A chat that both rate well earns each of them trust and takes off a mark, unless one has blocked
@@ -34,6 +35,13 @@ pub fn rate(edit state: State, name: Name, nickname: Nickname, rating: Rating) {
   if both_liked_it and not state.is_blocked_either_way(name, chat.partner) {
     earn_trust(edit state, name, chat.partner)
     earn_trust(edit state, chat.partner, name)
+
+    // The searches change no record, so the rules for records are easiest to prove before them.
+    prove every other: Name {
+      (was, now) = ((old state).record(other), state.record(other))
+      trust_adds_up(was, now) and keeps_complaints(was, now) and now.status == was.status
+    }
+
     lobby.search(edit state, name)
     lobby.search(edit state, chat.partner)
   }
